@@ -1,0 +1,95 @@
+// These tests run the real main on a simulated network, disk and clock.
+import tasks
+import server/scenarios { checkpoint, power_loss, send_sigterm, set_disk_fault, start, write_bytes }
+
+with scenarios
+
+fn with_server(scenario: fn()) {
+  scenarios.run(main, settings: ["--listen", "127.0.0.1:8090"], scenario)
+}
+
+// Sends lines on the named connection, which stays open. Returns the reply, which is empty if there
+// wasn't one.
+fn send(connection: Str, lines: Str) -> Text {
+  write_bytes(connection, "{lines}\n", 10s).bytes().utf8_lossy().trim_end()
+}
+
+test "a page that any station has reported is a rescan" {
+  with_server(() => {
+    expect send("a", "PAGE 1901-03-04 100 main 1") == "OK new"
+    expect send("a", "PAGE 1901-03-04 100 main 2") == "OK new"
+    expect send("b", "PAGE  1901-03-04\t0100 Main 01\r") == "OK rescan"
+    expect send("b", "PAGE 1901-03-04 100 extra 1") == "OK new"
+  })
+}
+
+test "a bad report is told which part is wrong, and the station can carry on" {
+  with_server(() => {
+    for (line, reason) in [
+      ("PAGE 1901-03-04 100 main", "arguments"),
+      ("PAGE 1900-02-29 100 main 1", "date"),
+      ("PAGE 1901-03-04 -1 main 1", "number"),
+      ("PAGE 1901-03-04 1000000000 main 1", "number"),
+      ("PAGE 1901-03-04 99999999999999999999 main 1", "number"),
+      ("PAGE 1901-03-04 100 ma/in 1", "edition"),
+      ("PAGE 1901-03-04 100 main 0", "page"),
+      ("PAGE 1901-03-04 100 main 10000", "page"),
+    ] {
+      expect send("a", line) == "ERR {reason}"
+    }
+
+    expect send("a", "PAGE 1901-03-04 100 main 1") == "OK new"
+  })
+}
+
+test "a line that isn't a command closes the connection, and the lines after it aren't run" {
+  with_server(() => {
+    (line, reason) = each(("HELLO", "command"), ("PAGE {"9".repeat(300)}", "long"))
+    reply = write_bytes("stranger", "{line}\nPAGE 1901-03-04 100 main 1\n", 5s)
+    expect reply.bytes() == "ERR {reason}\n"
+    expect reply.is_closed()
+    expect send("a", "PAGE 1901-03-04 100 main 1") == "OK new"
+  })
+}
+
+test "when stations report the same page at once, it's new to only one" {
+  with_server(() => {
+    replies = simulate(
+      only: [],
+      () => tasks.map_index(3, i => send("station-{i}", "PAGE 1901-03-04 100 main 1")),
+    )
+    expect replies.sorted() == ["OK new", "OK rescan", "OK rescan"]
+  })
+}
+
+test "a page that can't be saved isn't confirmed" {
+  with_server(() => {
+    set_disk_fault(:full)
+    expect send("a", "PAGE 1901-03-04 100 main 1") == "ERR down"
+    set_disk_fault(:ok)
+    expect send("a", "PAGE 1901-03-04 100 main 1") == "OK new"
+  })
+}
+
+test "whatever fails, a confirmed page is kept" {
+  with_server(() => {
+    expect send("a", "PAGE 1901-03-04 100 main 1") == "OK new"
+    reply = simulate(() => send("a", "PAGE 1901-03-04 100 main 2"))
+
+    power_loss()
+    start([])
+    expect send("b", "PAGE 1901-03-04 100 main 1") == "OK rescan"
+    again = send("b", "PAGE 1901-03-04 100 main 2")
+    expect again == "OK rescan" or (again == "OK new" and reply != "OK new")
+  })
+}
+
+test "a shutdown doesn't wait for an idle station" {
+  with_server(() => {
+    expect send("a", "PAGE 1901-03-04 100 main 1") == "OK new"
+    since = checkpoint()
+    send_sigterm()
+    expect since.exit_codes() == [0]
+    expect checkpoint().at - since.at < 1000
+  })
+}

@@ -1,0 +1,32 @@
+// A set of page numbers.
+import server/store
+
+// The thickest newspaper on record had 1,612 pages.
+pub type Page = Int where 1 <= it <= 9_999
+
+// Keeping the numbers strictly rising is what stops a page from being counted twice.
+pub type Pages { pub readonly numbers: List<Page> = [] }
+  claim every i in 1..@numbers.size { @numbers[i - 1] < @numbers[i] }
+
+pub Pages is store.Row
+
+pub fn Pages.new() -> Pages { Pages {} }
+
+pub fn Pages.count(self) -> Size { @numbers.size }
+
+pub fn Pages.has(self, page: Page) -> Bool {
+  claim result == @numbers.has(page)
+
+  @numbers.get(@numbers.partition_point(number => number < page)) == page
+}
+
+pub fn Pages.has_all(self, other: Pages) -> Bool { other.numbers.all(page => @has(page)) }
+
+pub fn Pages.add(edit self, page: Page) {
+  // A rescan leaves the count alone, and a new page raises it by one.
+  claim @count() == old @count() + if (old self).has(page) { 0 } else { 1 }
+  claim every other: Page { @has(other) == (other == page or (old self).has(other)) }
+
+  at = @numbers.partition_point(number => number < page)
+  if @numbers.get(at) != page { @numbers.insert(at, page) }
+}

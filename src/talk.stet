@@ -1,0 +1,54 @@
+// Handles one connection. A page gets its reply only once it's on disk.
+import net
+import server/listener
+import server/rules
+import ./protocol
+import ./scan { Scan }
+import ./state { database }
+
+const max_line_size = 256
+
+pub const options: listener.Options = listener.Options {
+  idle_timeout: 30m,  // A station is silent while its operator changes reels.
+  request_read_timeout: 30s,
+  shutdown_timeout: 4s,
+}
+
+pub fn handle_connection(edit connection: listener.Connection) {
+  loop {
+    connection.mark_idle()  // A shutdown doesn't wait for a connection that is between requests.
+    request = protocol.parse(connection.read_line(max_line_size)) catch protocol.BadLine(reason) {
+      connection.send("ERR {reason.name}\n")
+
+      // The client may be speaking another protocol, so its later lines mustn't run as commands.
+      if reason is :command { return }
+      continue
+    }
+
+    match request {
+      :page(scan) => connection.send("{save(scan)}\n")
+    }
+  }
+}
+
+// Returns the reply.
+fn save(scan: Scan) -> Str {
+  receipt = database.change(rules.no_caller(), (state, _) => state.record(scan)) catch e {
+    Log.line("can't save a page: {e}")
+    return "ERR down"
+  }
+
+  match receipt {
+    :new => "OK new"
+    :rescan => "OK rescan"
+    :full => "ERR full"
+  }
+}
+
+pub fn send_goodbye(socket: net.Conn, reason: listener.EndReason) {
+  match reason {
+    :full => _ = Net.write(socket, "ERR busy\n")
+    :too_long => _ = Net.write(socket, "ERR long\n")
+    :draining | :idle | :stopped(_) | :closed | :aborted => {}
+  }
+}
