@@ -23,7 +23,30 @@ test "a page that any station has reported is a rescan" {
   })
 }
 
-test "a bad report is told which part is wrong, and the station can carry on" {
+test "an archivist reads the issues of a period" {
+  with_server(() => {
+    expect send("archivist", "ISSUES") == "OK 0"
+    for page in [
+      "9999-12-31 9 main 1",
+      "1901-03-04 5 main 2",
+      "0000-01-01 1 main 1",
+      "1901-03-04 5 main 1",
+    ] {
+      expect send("station", "PAGE {page}") == "OK new"
+    }
+
+    expect send("archivist", "ISSUES 1901-03-04 1901-03-04")
+      == "OK 1\nissue 1901-03-04 5 main pages=2"
+    expect send("archivist", "ISSUES").lines() == [
+      "OK 3",
+      "issue 0000-01-01 1 main pages=1",
+      "issue 1901-03-04 5 main pages=2",
+      "issue 9999-12-31 9 main pages=1",
+    ]
+  })
+}
+
+test "a bad request is told which part is wrong, and the client can carry on" {
   with_server(() => {
     for (line, reason) in [
       ("PAGE 1901-03-04 100 main", "arguments"),
@@ -34,6 +57,9 @@ test "a bad report is told which part is wrong, and the station can carry on" {
       ("PAGE 1901-03-04 100 ma/in 1", "edition"),
       ("PAGE 1901-03-04 100 main 0", "page"),
       ("PAGE 1901-03-04 100 main 10000", "page"),
+      ("ISSUES 1901-03-04", "arguments"),
+      ("ISSUES 1901-03-04 1901-13-01", "date"),
+      ("ISSUES 1901-03-04 1901-03-03", "order"),
     ] {
       expect send("a", line) == "ERR {reason}"
     }
@@ -59,6 +85,23 @@ test "when stations report the same page at once, it's new to only one" {
       () => tasks.map_index(3, i => send("station-{i}", "PAGE 1901-03-04 100 main 1")),
     )
     expect replies.sorted() == ["OK new", "OK rescan", "OK rescan"]
+  })
+}
+
+test "when stations scan one issue while archivists read, no page is lost or counted twice" {
+  with_server(() => {
+    expect send("a", "PAGE 1901-03-04 100 main 1") == "OK new"
+    (_, readings) = simulate(
+      only: [],
+      () => tasks.all(
+        () => tasks.map_index(4, i => send("station-{i}", "PAGE 1901-03-04 100 main {2 + i % 2}")),
+        () => tasks.map_index(3, i => send("archivist-{i}", "ISSUES")),
+      ),
+    )
+
+    possible = [1, 2, 3].map(count => "OK 1\nissue 1901-03-04 100 main pages={count}")
+    expect readings.all(reading => possible.has(reading))
+    expect send("a", "ISSUES") == possible[2]
   })
 }
 

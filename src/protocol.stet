@@ -1,16 +1,19 @@
 // Parses a line into a request. README.md lists the commands.
 import time
+import ./days { Span }
 import ./pages { Page }
+import ./report { Topic }
 import ./scan { Edition, Number, Scan }
 
-pub type Request = page(Scan)
+pub type Request = page(Scan) | list(topic: Topic, period: Span)
 
 // Why a line was refused. The client gets "ERR" and the case's name.
-pub type BadLine = command | arguments | date | number | edition | page
+pub type BadLine = command | arguments | date | order | number | edition | page
 
 pub fn parse(line: [u8]) -> Request {
   text = line.utf8_lossy()
-  match text.words().list() {
+  words = text.words().list()
+  match words {
     ["PAGE", date, number, edition, page] => :page(Scan {
       date: parse_date(date),
       number: parse_number(number) else fail BadLine.number,
@@ -18,8 +21,21 @@ pub fn parse(line: [u8]) -> Request {
       page: parse_page(page) else fail BadLine.page,
     })
     ["PAGE", ..] => fail BadLine.arguments
+    [word, ..] if parse_topic(word) is some(topic) => :list(topic, parse_period(words[1..]))
     else => fail BadLine.command
   }
+}
+
+fn parse_topic(word: Str) -> Topic? {
+  Topic.all.first_where(topic => topic.name.upper_ascii() == word)
+}
+
+fn parse_period(words: [Str]) -> Span {
+  if words.is_empty() { return days.all_time }
+  [from, to] = words else fail BadLine.arguments
+  (first, last) = (parse_date(from).day_number(), parse_date(to).day_number())
+  if first > last { fail BadLine.order }
+  Span { first, last }
 }
 
 fn parse_date(word: Str) -> time.Date { time.Date.read(word) else fail BadLine.date }

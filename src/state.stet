@@ -3,6 +3,7 @@
 import time
 import server/saved_state
 import server/store
+import ./issues { Sheaf }
 import ./pages { Pages }
 import ./scan { Edition, Number, Scan }
 
@@ -10,7 +11,6 @@ import ./scan { Edition, Number, Scan }
 const max_sheaves = 500_000
 const max_sheaves_per_date = 200
 
-// A sheaf is the pages that bear the same date, edition and number.
 type SheafKey = (time.Date, Edition, Number)
 
 pub type State { sheaves: store.Table<SheafKey, Pages> = store.Table(max_rows: max_sheaves) }
@@ -18,6 +18,8 @@ pub type State { sheaves: store.Table<SheafKey, Pages> = store.Table(max_rows: m
 pub State is store.Tables
 
 pub const database = saved_state.Database<State>.new()
+
+pub fn State.new() -> State { State {} }
 
 pub State is saved_state.Stored {
   fn rules(before: State, after: State, edit tx: saved_state.Tx) {
@@ -53,4 +55,12 @@ pub fn State.record(edit self, scan: Scan) -> Receipt {
 
 fn State.has_room_on(self, date: time.Date) -> Bool {
   @sheaves.size() < max_sheaves and @sheaves.count_under(date) < max_sheaves_per_date
+}
+
+// Returns them sorted by day, edition and number.
+pub fn State.all_sheaves(self) -> List<Sheaf> {
+  @sheaves.all().map(row => {
+    (date, edition, number) = row.key()
+    Sheaf { day: date.day_number(), edition, number, pages: row.value() }
+  })
 }

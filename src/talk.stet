@@ -1,12 +1,20 @@
 // Handles one connection. A page gets its reply only once it's on disk.
+import cores
 import net
 import server/listener
 import server/rules
+import server/slots
+import ./days { Span }
 import ./protocol
+import ./report { Topic }
 import ./scan { Scan }
 import ./state { database }
 
 const max_line_size = 256
+
+// Working out a list takes a copy of the whole collection, so archivists take turns.
+const max_lists_at_once = 2
+const max_wait_for_turn = 30s
 
 pub const options: listener.Options = listener.Options {
   idle_timeout: 30m,  // A station is silent while its operator changes reels.
@@ -27,6 +35,7 @@ pub fn handle_connection(edit connection: listener.Connection) {
 
     match request {
       :page(scan) => connection.send("{save(scan)}\n")
+      :list(topic, period) => connection.send(listing(topic, period) else "ERR busy\n")
     }
   }
 }
@@ -43,6 +52,20 @@ fn save(scan: Scan) -> Str {
     :rescan => "OK rescan"
     :full => "ERR full"
   }
+}
+
+// Returns the reply, or none if the server is too busy. It shows the collection at one moment, and
+// stations are served while it's worked out.
+fn listing(topic: Topic, period: Span) -> Text? {
+  try slots.run_when_free("lists", () => max_lists_at_once, max_wait_for_turn, () => {
+    sheaves = database.state().all_sheaves()
+    cores.compute(() => {
+      lines = report.list(sheaves, topic, period)
+      var reply = "OK {lines.size}\n"
+      for line in lines { reply.add("{line}\n") }
+      reply
+    })
+  })
 }
 
 pub fn send_goodbye(socket: net.Conn, reason: listener.EndReason) {

@@ -1,0 +1,52 @@
+// Assembles scanned pages into issues.
+import ./days { Day }
+import ./pages { Pages }
+import ./scan { Edition, Number }
+
+// The pages that bear the same date, edition and number.
+pub data Sheaf { day: Day, edition: Edition, number: Number, pages: Pages }
+
+pub data Issue {
+  day: Day,
+  edition: Edition,
+  number: Number,  // what most of its pages say, which may still be a misprint
+  pages: Pages,
+  outvoted: List<Sheaf> = [],  // those of its pages that say another number
+}
+
+// The sheaves have to be sorted by day and then edition, and so is the result.
+pub fn assemble(sheaves: [Sheaf]) -> List<Issue> {
+  sheaves
+    .chunks_by(sheaf => (sheaf.day, sheaf.edition[..]))
+    .flat_map(same => assemble_edition(same))
+}
+
+// One edition of one day is nearly always one issue, whatever numbers its pages bear.
+fn assemble_edition(sheaves: [Sheaf]) -> List<Issue> {
+  leader =
+    sheaves.max_by(sheaf => (sheaf.pages.count(), sheaf.pages.has(1), -sheaf.number)) else return []
+
+  var main = Issue.of(leader), others = List<Issue>()
+  for sheaf in sheaves {
+    if sheaf.number == leader.number { continue }
+    if is_second_issue(sheaf, leader) { others.push(Issue.of(sheaf)) } else { main.take_in(sheaf) }
+  }
+
+  others.push(main)
+  others.sorted_by(issue => issue.number)
+}
+
+// An issue with a misprinted date lands on another's, and shows by having its own front page. A
+// front page alone isn't enough, since it may be a rescan whose number was misread.
+fn is_second_issue(sheaf: Sheaf, leader: Sheaf) -> Bool {
+  leader.pages.has(1) and sheaf.pages.has(1) and sheaf.pages.count() >= 2
+}
+
+fn Issue.of(sheaf: Sheaf) -> Issue {
+  Issue { day: sheaf.day, edition: sheaf.edition, number: sheaf.number, pages: sheaf.pages }
+}
+
+fn Issue.take_in(edit self, sheaf: Sheaf) {
+  for page in sheaf.pages.numbers { @pages.add(page) }
+  @outvoted.push(sheaf)
+}

@@ -1,0 +1,37 @@
+// Helpers that build a collection, and read its lists as an archivist would.
+import time
+import ./days { Day }
+import ./pages { Page }
+import ./report { Topic }
+import ./scan { Edition, Number, Scan }
+import ./state { State }
+
+pub type Collection { state: State = State.new() }
+
+pub fn day(text: Str) -> Day { (time.Date.read(text) else panic("not a date")).day_number() }
+
+// Each issue is written as "1901-03-04 100", which is four pages of the main edition, or in full
+// as "1901-03-04 100 extra 1,2".
+pub fn collection(issues: [Str]) -> Collection {
+  var result = Collection {}
+  for issue in issues { result.add(issue) }
+  result
+}
+
+pub fn Collection.add(edit self, issue: Str) {
+  words = issue.words().list()
+  pages = (words.get(3) else "1,2,3,4").split(',').map(page => Page(number_in(page)))
+  @add_pages(day(words[0]), number_in(words[1]), words.get(2) else "main", pages)
+}
+
+fn number_in(word: Str) -> Int { word.to_int() else panic("not a number") }
+
+pub fn Collection.add_pages(edit self, on: Day, number: Number, edition: Edition, pages: [Page]) {
+  for page in pages {
+    expect @state.record(Scan { date: days.date(on), number, edition, page }) != :full
+  }
+}
+
+pub fn Collection.list(self, topic: Topic) -> List<Text> {
+  report.list(@state.all_sheaves(), topic, days.all_time)
+}
