@@ -5,6 +5,9 @@ pub type Day = time.DayNumber
 
 pub fn date(day: Day) -> time.Date { time.Date.from_day_number(day) }
 
+// From 0 for Monday to 6 for Sunday. Day 0 was a Thursday.
+pub fn weekday(day: Int) -> Int { (day + 3).floor_mod(7) }
+
 // A run of days, including both ends.
 pub data Span { first: Day, last: Day } where first <= last
 
@@ -13,3 +16,7 @@ pub const all_time = Span { first: -719_528, last: 2_932_896 }
 pub fn Span.of_day(day: Day) -> Span { Span { first: day, last: day } }
 
 pub fn Span.overlaps(self, other: Span) -> Bool { @first <= other.last and other.first <= @last }
+
+pub fn Span.text(self) -> Text {
+  if @first == @last { "{date(@first)}" } else { "{date(@first)}..{date(@last)}" }
+}

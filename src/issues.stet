@@ -2,6 +2,7 @@
 import ./days { Day }
 import ./pages { Pages }
 import ./scan { Edition, Number }
+import ./schedule { Mark }
 
 // The pages that bear the same date, edition and number.
 pub data Sheaf { day: Day, edition: Edition, number: Number, pages: Pages }
@@ -49,4 +50,14 @@ fn Issue.of(sheaf: Sheaf) -> Issue {
 fn Issue.take_in(edit self, sheaf: Sheaf) {
   for page in sheaf.pages.numbers { @pages.add(page) }
   @outvoted.push(sheaf)
+}
+
+pub fn Issue.mark(self) -> Mark { Mark { day: @day, number: @number } }
+
+// Returns each mark once, sorted by day and then number.
+pub fn marks_of(issues: [Issue]) -> List<Mark> {
+  var marks = issues.map(issue => issue.mark())
+  marks.sort_by(mark => (mark.day, mark.number))
+  marks.dedup()
+  marks
 }

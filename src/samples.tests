@@ -4,6 +4,7 @@ import ./days { Day }
 import ./pages { Page }
 import ./report { Topic }
 import ./scan { Edition, Number, Scan }
+import ./schedule { Mark }
 import ./state { State }
 
 pub type Collection { state: State = State.new() }
@@ -34,4 +35,36 @@ pub fn Collection.add_pages(edit self, on: Day, number: Number, edition: Edition
 
 pub fn Collection.list(self, topic: Topic) -> List<Text> {
   report.list(@state.all_sheaves(), topic, days.all_time)
+}
+
+pub const mon_to_sat = "123456"
+pub const daily = "1234567"
+
+// A paper's true run, with a mark for each issue. It starts on Monday 1901-03-04, at number 100.
+pub type Paper { pub marks: List<Mark> = [], today: Day = day("1901-03-04"), number: Number = 100 }
+
+pub fn Paper.new() -> Paper { Paper {} }
+
+// Prints an issue for each time that a weekday is in `weekdays`, where "1" is Monday.
+pub fn Paper.publish(edit self, weekdays: Str, weeks: Int) {
+  for _ in 0..7 * weeks {
+    for _ in 0..weekdays.count("{days.date(@today).weekday()}") {
+      @marks.push(Mark { day: @today, number: @number })
+      @number += 1
+    }
+
+    @today += 1
+  }
+}
+
+// Scans two pages of each issue. A day's later issues are editions of their own.
+pub fn Paper.scanned(self) -> Collection {
+  var result = Collection {}
+  for issues in @marks.chunks_by(mark => mark.day) {
+    for at, mark in issues {
+      result.add_pages(mark.day, mark.number, ["main", "second", "third"][at], [1, 2])
+    }
+  }
+
+  result
 }

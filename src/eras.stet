@@ -1,0 +1,88 @@
+// Infers which weekdays the paper appeared on, and when that changed.
+//
+// Each step from one mark to the next is evidence: of the weekday that it ends on, and by its
+// numbers, of the days that it passes over. So a daily shows as one even where only its Sundays
+// have been scanned. The Viterbi algorithm finds the sequence of schedules that costs least.
+import ./days { Day, Span }
+import ./schedule { Mark, Schedule, extra_cost, max_surprise }
+
+// The span runs from the era's first scanned issue to its last.
+pub data Era { span: Span, schedule: Schedule }
+
+// This is high enough that a holiday week, a strike or a month of Sunday extras isn't an era.
+const change_cost = 20
+
+// Simpler schedules come first, and win ties. Among equals, those without Sunday do.
+const candidates: List<Schedule> = all_schedules()
+
+fn all_schedules() -> List<Schedule> {
+  var all = List<Schedule>()
+  for per_day in 1..=3 {
+    for weekdays in 1..=127 { all.push(Schedule { weekdays, per_day }) }
+  }
+
+  all.sorted_by(it => (it.per_day, it.days_per_week()))
+}
+
+// The cheapest account of the marks so far that ends in this schedule, which began at mark `start`.
+data Account { schedule: Schedule, start: Size, cost: Int }
+
+// The marks have to be sorted. Each one is in exactly one era.
+pub fn infer(marks: [Mark]) -> List<Era> {
+  var accounts = candidates.map(it => Account { schedule: it, start: 0, cost: opening_cost(it) })
+  var best_through = List<Account>(), earlier_today = 0
+  for at, mark in marks {
+    earlier_today = if at > 0 and marks[at - 1].day == mark.day { earlier_today + 1 } else { 0 }
+    if earlier_today == 0 and best_through.last() is some(best) {
+      for edit account in accounts { account.consider_change(at, best) }
+    }
+
+    for edit account in accounts {
+      account.cost += mark_cost(account.schedule, mark, earlier_today)
+      if at > 0 {
+        account.cost += step_cost(account.schedule, marks[at - 1], mark)
+      }
+    }
+
+    best_through.push(accounts.min_by(it => it.cost) else panic("there are candidates"))
+  }
+
+  trace_back(marks, best_through)
+}
+
+// Starts this schedule afresh at a mark, after the best account of the earlier ones, if that's
+// cheaper.
+fn Account.consider_change(edit self, at: Size, best: Account) {
+  cost = best.cost + change_cost + opening_cost(@schedule)
+  if cost < @cost { self = Account { schedule: @schedule, start: at, cost } }
+}
+
+// More numbers a day would excuse any extra, so they have a cost here and at each mark.
+fn opening_cost(schedule: Schedule) -> Int { (schedule.per_day - 1) * max_surprise }
+
+fn mark_cost(schedule: Schedule, mark: Mark, earlier_today: Int) -> Int {
+  is_extra = not schedule.is_due(mark.day) or earlier_today >= schedule.per_day
+  schedule.per_day - 1 + if is_extra { extra_cost } else { 0 }
+}
+
+// A misprint costs every schedule the same, and so favors none.
+fn step_cost(schedule: Schedule, before: Mark, after: Mark) -> Int {
+  if schedule.can_lead(before, after) { schedule.surprise(before, after) } else { max_surprise }
+}
+
+fn trace_back(marks: [Mark], best_through: [Account]) -> List<Era> {
+  var eras = List<Era>(), end = marks.size
+  while end > 0 {
+    account = best_through[end - 1]
+    span = Span { first: marks[account.start].day, last: marks[end - 1].day }
+    eras.push(Era { span, schedule: account.schedule })
+    end = account.start
+  }
+
+  eras.reversed()
+}
+
+// The day mustn't be after the last era. One that's between two eras belongs to the later.
+pub fn schedule_on(eras: [Era], day: Day) -> Schedule {
+  eras[eras.partition_point(era => era.span.last < day)].schedule
+}

@@ -1,0 +1,51 @@
+import random
+import ./samples { Paper, collection, daily, mon_to_sat }
+
+test "with nothing scanned there's no era, and one issue makes one" {
+  expect collection([]).list(:eras) == []
+  expect collection(["1901-03-04 100"]).list(:eras) == ["era 1901-03-04 Mon"]
+}
+
+test "a weekly grows into a daily, and then drops its Monday" {
+  var paper = Paper()
+  for weekdays in ["4", "26", mon_to_sat, daily, "234567"] { paper.publish(weekdays, 26) }
+
+  // An era begins at the first issue that its schedule leads to without a surprise. So the
+  // seven-day one begins on the Tuesday after the last Sunday without a paper.
+  expect paper.scanned().list(:eras) == [
+    "era 1901-03-07..1901-08-29 Thu",
+    "era 1901-09-03..1902-03-01 Tue,Sat",
+    "era 1902-03-03..1902-09-01 Mon,Tue,Wed,Thu,Fri,Sat",
+    "era 1902-09-02..1903-02-23 Mon,Tue,Wed,Thu,Fri,Sat,Sun",
+    "era 1903-02-24..1903-08-30 Tue,Wed,Thu,Fri,Sat,Sun",
+  ]
+}
+
+fn weekdays_by_era(paper: Paper) -> List<Text> {
+  paper.scanned().list(:eras).map(line => line.words().list()[2..].join(" "))
+}
+
+test "a holiday week, a strike or a month of extras isn't an era" {
+  (weekdays, weeks) = each(("15", 1), ("", 12), (daily, 4), ("11223456", 2))
+  var paper = Paper()
+  paper.publish(mon_to_sat, 10)
+  paper.publish(weekdays, weeks)
+  paper.publish(mon_to_sat, 10)
+  expect weekdays_by_era(paper) == ["Mon,Tue,Wed,Thu,Fri,Sat"]
+}
+
+test "the numbers reveal weekdays that nobody has scanned yet" {
+  var paper = Paper()
+  paper.publish(mon_to_sat, 20)
+  paper.marks.retain(mark => days.weekday(mark.day) == 2)
+  expect weekdays_by_era(paper) == ["Mon,Tue,Wed,Thu,Fri,Sat"]
+}
+
+test "eras show when only a quarter of the issues are scanned" {
+  var paper = Paper(), rng = random.new(each(1..6))
+  for weekdays in ["135", mon_to_sat, "112233445566"] { paper.publish(weekdays, 52) }
+
+  paper.marks.retain(_ => rng.below(4) == 0)
+  expect weekdays_by_era(paper)
+    == ["Mon,Wed,Fri", "Mon,Tue,Wed,Thu,Fri,Sat", "Mon,Tue,Wed,Thu,Fri,Sat numbers-per-day=2"]
+}

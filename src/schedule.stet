@@ -1,0 +1,74 @@
+// When a paper is due, and how well two issues' dates and numbers agree with that.
+import ./days { Day }
+import ./scan { Number }
+
+// A day and an issue number that was printed on it. Editions that share both make one mark.
+pub data Mark { day: Day, number: Number }
+
+// A bit for each weekday, from Monday in the lowest.
+pub type Weekdays = Int where 1 <= it <= 127
+
+// A paper uses several numbers a day if, say, its morning and evening editions each have one.
+pub type NumbersPerDay = Int where 1 <= it <= 3
+
+pub data Schedule { weekdays: Weekdays, per_day: NumbersPerDay = 1 }
+
+pub fn Schedule.is_due(self, day: Day) -> Bool { ((@weekdays >> days.weekday(day)) & 1) == 1 }
+
+pub fn Schedule.days_per_week(self) -> Int { Int(u8(@weekdays).count_ones()) }
+
+// Counts the days from `first` through `last` on which the paper is due.
+pub fn Schedule.count_due(self, first: Int, last: Int) -> Int {
+  if last < first { return 0 }
+  length = last - first + 1
+  fortnight = @weekdays | (@weekdays << 7)
+  part_week = (fortnight >> days.weekday(first)) & ((1 << (length % 7)) - 1)
+  length / 7 * @days_per_week() + Int(u8(part_week).count_ones())
+}
+
+pub fn Schedule.weekday_names(self) -> Text {
+  var names = List<Str>()
+  for bit, name in ["Mon", "Tue", "Wed", "Thu", "Fri", "Sat", "Sun"] {
+    if ((@weekdays >> bit) & 1) == 1 { names.push(name) }
+  }
+
+  names.join(",")
+}
+
+pub fn days_between(before: Mark, after: Mark) -> Int { max(after.day - before.day - 1, 0) }
+
+pub fn numbers_between(before: Mark, after: Mark) -> Int { after.number - before.number - 1 }
+
+// Returns false if the numbering stalls, goes back, or jumps further than the paper could have
+// printed by appearing every day, with a few extras.
+pub fn Schedule.can_lead(self, before: Mark, after: Mark) -> Bool {
+  length = days_between(before, after)
+  0 <= numbers_between(before, after) <= @per_day * (length + 2) + length / 10
+}
+
+// The costs here and in other modules rank explanations: the cheapest is the one that takes the
+// fewest coincidences. They share one scale.
+pub const holiday_cost = 2
+pub const extra_cost = 4
+
+// A strike is one event however long it lasts, and so is a run of extras.
+const max_holiday_cost = 3 * holiday_cost
+pub const max_surprise = 2 * extra_cost
+
+// The cost of the holidays or extras that it takes for `before` to lead to `after`. One a month is
+// no surprise.
+pub fn Schedule.surprise(self, before: Mark, after: Mark) -> Int {
+  due = @count_due(before.day + 1, after.day - 1)
+  numbers = numbers_between(before, after)
+  usual = days_between(before, after) / 30
+
+  // With several numbers a day, the marks' own days may have some left over.
+  extras = numbers - @per_day * due - 2 * (@per_day - 1)
+  if extras > usual { return min((extras - usual) * extra_cost, max_surprise) }
+  holidays = due - numbers / @per_day
+  if holidays > usual {
+    return min((holidays - usual) * holiday_cost, max_holiday_cost)
+  }
+
+  0
+}
