@@ -1,9 +1,11 @@
 // The lists that archivists read. README.md explains each kind of line.
 import ./days { Span, date }
 import ./eras { Era }
+import ./gaps { Gap }
+import ./history { History }
 import ./issues { Issue, Sheaf }
 
-pub type Topic = issues | eras
+pub type Topic = issues | eras | holidays | hunt
 
 // A line of a list, and the days that it's about.
 data Line { span: Span, text: Text }
@@ -11,10 +13,12 @@ data Line { span: Span, text: Text }
 // Returns the lines that touch a period, in order of date. The period only selects lines, so the
 // issues outside it still count as evidence.
 pub fn list(sheaves: [Sheaf], topic: Topic, period: Span) -> List<Text> {
-  found = issues.assemble(sheaves)
+  history = History.of(sheaves)
   var lines = match topic {
-    :issues => found.map(issue => issue_line(issue))
-    :eras => eras.infer(issues.marks_of(found)).map(era => era_line(era))
+    :issues => history.issues.map(issue => issue_line(issue))
+    :eras => history.eras.map(era => era_line(era))
+    :holidays => history.gaps.flat_map(gap => holiday_lines(gap))
+    :hunt => history.gaps.filter_map(gap => lost_issues_line(gap))
   }
 
   lines.retain(line => line.span.overlaps(period))
@@ -28,6 +32,41 @@ fn era_line(era: Era) -> Line {
   var text = "era {era.span.text()} {era.schedule.weekday_names()}"
   if era.schedule.per_day > 1 { text.add(" numbers-per-day={era.schedule.per_day}") }
   Line { span: era.span, text }
+}
+
+fn holiday_lines(gap: Gap) -> List<Line> {
+  gap.holidays.map(span => {
+    Line {
+      span,
+      text: "holiday {span.text()} days={gap.schedule.count_due(span.first, span.last)}",
+    }
+  })
+}
+
+fn lost_issues_line(gap: Gap) -> Line? {
+  if gap.lost == 0 { return none }
+  numbers = "numbers={range_text(gap.before.number + 1, gap.after.number - 1)}"
+  if gap.suspects.is_empty() {
+    return Line {
+      span: Span { first: gap.before.day, last: gap.after.day },
+      text: "extras after={date(gap.before.day)} {numbers} count={try gap.lost}",
+    }
+  }
+
+  span = Span { first: gap.suspects[0].first, last: gap.suspects[gap.suspects.size - 1].last }
+  dates = gap.suspects.map(each => each.text()).join(",")
+  lost = gap.lost else return Line { span, text: "unsure {dates} days={gap.suspect_days()}" }
+
+  var text = "issues {dates} {numbers} count={lost}"
+  extras = lost - gap.suspect_days() * gap.schedule.per_day
+  holidays = gap.suspect_days() - lost.ceil_div(gap.schedule.per_day)
+  if extras > 0 { text.add(" extras={extras}") }
+  if holidays > 0 { text.add(" holidays={holidays}") }
+  Line { span, text }
+}
+
+fn range_text(first: Int, last: Int) -> Text {
+  if first == last { "{first}" } else { "{first}..{last}" }
 }
 
 fn about(kind: Str, issue: Issue, details: Str = "") -> Line {

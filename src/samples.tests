@@ -57,14 +57,25 @@ pub fn Paper.publish(edit self, weekdays: Str, weeks: Int) {
   }
 }
 
-// Scans two pages of each issue. A day's later issues are editions of their own.
+// Scans four pages of each issue. A day's later issues are editions of their own.
 pub fn Paper.scanned(self) -> Collection {
   var result = Collection {}
   for issues in @marks.chunks_by(mark => mark.day) {
     for at, mark in issues {
-      result.add_pages(mark.day, mark.number, ["main", "second", "third"][at], [1, 2])
+      result.add_pages(mark.day, mark.number, ["main", "second", "third"][at], [1, 2, 3, 4])
     }
   }
 
+  result
+}
+
+// Ten weeks of a Monday-to-Saturday paper, ending with number 159 on Saturday 1901-05-11, and then
+// these issues.
+pub fn established(issues: [Str]) -> Collection {
+  var paper = Paper()
+  paper.publish(mon_to_sat, 10)
+
+  var result = paper.scanned()
+  for issue in issues { result.add(issue) }
   result
 }

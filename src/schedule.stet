@@ -1,5 +1,5 @@
 // When a paper is due, and how well two issues' dates and numbers agree with that.
-import ./days { Day }
+import ./days { Day, Span }
 import ./scan { Number }
 
 // A day and an issue number that was printed on it. Editions that share both make one mark.
@@ -24,6 +24,14 @@ pub fn Schedule.count_due(self, first: Int, last: Int) -> Int {
   fortnight = @weekdays | (@weekdays << 7)
   part_week = (fortnight >> days.weekday(first)) & ((1 << (length % 7)) - 1)
   length / 7 * @days_per_week() + Int(u8(part_week).count_ones())
+}
+
+// Returns the span from the first to the last day that's due, strictly between two others.
+pub fn Schedule.due_between(self, before: Day, after: Day) -> Span? {
+  var first = before + 1, last = after - 1
+  while first <= last and not @is_due(first) { first += 1 }
+  while first <= last and not @is_due(last) { last -= 1 }
+  if first <= last { Span { first, last } } else { none }
 }
 
 pub fn Schedule.weekday_names(self) -> Text {

@@ -1,0 +1,46 @@
+import ./samples { established }
+
+test "a complete run has nothing to hunt for, and its Sundays aren't holidays" {
+  expect established([]).list(:hunt) == []
+  expect established([]).list(:holidays) == []
+}
+
+test "skipped dates between consecutive numbers are holidays" {
+  paper = established(["1901-05-14 160", "1901-05-15 161", "1901-06-04 162"])
+  expect paper.list(:hunt) == []
+  expect paper.list(:holidays)
+    == ["holiday 1901-05-13 days=1", "holiday 1901-05-16..1901-06-03 days=16"]
+}
+
+test "skipped numbers are lost issues, on the days that the paper was due" {
+  paper = established(["1901-05-14 161", "1901-05-21 167"])
+  expect paper.list(:hunt) == [
+    "issues 1901-05-13 numbers=160 count=1",
+    "issues 1901-05-15..1901-05-20 numbers=162..166 count=5",
+  ]
+  expect paper.list(:holidays) == []
+}
+
+test "a gap may hide a holiday or an extra edition as well" {
+  expect established(["1901-05-16 162"]).list(:hunt)
+    == ["issues 1901-05-13..1901-05-15 numbers=160..161 count=2 holidays=1"]
+  expect established(["1901-05-14 162"]).list(:hunt)
+    == ["issues 1901-05-13 numbers=160..161 count=2 extras=1"]
+}
+
+test "a skipped number with no skipped date is a lost extra" {
+  expect established(["1901-05-13 161"]).list(:hunt)
+    == ["extras after=1901-05-11 numbers=160 count=1"]
+}
+
+test "a numbering that jumps or restarts loses no issues, but leaves its dates unsure" {
+  n = each(1, 660)
+  expect established(["1901-05-13 {n}", "1901-05-14 {n + 1}"]).list(:hunt) == []
+  expect established(["1901-05-15 {n}", "1901-05-16 {n + 1}"]).list(:hunt)
+    == ["unsure 1901-05-13..1901-05-14 days=2"]
+}
+
+test "an unscanned decade is one line" {
+  expect established(["1911-05-01 3280"]).list(:hunt)
+    == ["issues 1901-05-13..1911-04-29 numbers=160..3279 count=3120"]
+}
