@@ -44,3 +44,25 @@ test "an unscanned decade is one line" {
   expect established(["1911-05-01 3280"]).list(:hunt)
     == ["issues 1901-05-13..1911-04-29 numbers=160..3279 count=3120"]
 }
+
+test "a misprint doesn't hide an issue that's lost beside it" {
+  expect established(["1901-05-14 {each(61, 159, 163, 961)}", "1901-05-16 163"]).list(:hunt)
+    == ["issues 1901-05-13,1901-05-15 numbers=160..162 count=2"]
+}
+
+test "an extra without a number of its own doesn't stand in for a lost issue" {
+  extra = each("1901-05-12 159 extra", "1901-05-11 900 extra", "1901-05-14 16 extra")
+  expect established([extra, "1901-05-14 161"]).list(:hunt)
+    == ["issues 1901-05-13 numbers=160 count=1"]
+}
+
+test "a misprinted extra takes the number that no other day needs" {
+  extra = "1901-05-{each(11, 12, 13)} {each(16, 900)} extra"
+  expect established([extra, "1901-05-13 161", "1901-05-14 162"]).list(:hunt) == []
+}
+
+test "a date skipped between consecutive numbers isn't hunted, even if both are misprints" {
+  paper = established(["1901-05-13 500", "1901-05-15 501", "1901-05-17 163"])
+  expect paper.list(:hunt) == ["issues 1901-05-16 numbers=160..162 count=1"]
+  expect paper.list(:holidays) == ["holiday 1901-05-14 days=1"]
+}

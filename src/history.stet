@@ -2,12 +2,18 @@
 import ./eras { Era }
 import ./gaps { Gap }
 import ./issues { Issue, Sheaf }
+import ./numbering
 
 pub data History { issues: List<Issue>, eras: List<Era>, gaps: List<Gap> }
 
 pub fn History.of(sheaves: [Sheaf]) -> History {
   assembled = issues.assemble(sheaves)
   marks = issues.marks_of(assembled)
-  inferred = eras.infer(marks)
-  History { issues: assembled, eras: inferred, gaps: gaps.find(marks, inferred) }
+
+  // It takes the eras to spot a misprint, and they're inferred better once the misprints are out.
+  believed = numbering.believed(marks, eras.infer(marks))
+  believed_marks = believed.map(at => marks[at])
+  inferred = eras.infer(believed_marks)
+  misfits = numbering.misfits(assembled, believed_marks, inferred)
+  History { issues: assembled, eras: inferred, gaps: gaps.find(marks, believed, misfits, inferred) }
 }

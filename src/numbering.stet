@@ -1,0 +1,86 @@
+// Decides which printed numbers to believe.
+//
+// It finds the cheapest path through the marks from first to last. A path pays for each mark that
+// it leaves out as a misfit, and for each step that the schedule can't explain.
+import ./eras { Era }
+import ./issues { Issue }
+import ./schedule { Mark, Schedule, numbers_between }
+
+// This is more than a step can cost without a break, so a number is never doubted for one surprise.
+const misfit_cost = 12
+
+// A misfit costs more if no number is left for it to have been, so a swapped pair is seen as one.
+const unplaced_cost = 6
+
+// A break costs more than one misfit and any step over it, so a lone misprint is never taken for a
+// change of numbering. It costs less than two, so two issues that agree are enough to start one.
+const break_cost = 2 * misfit_cost - 1
+
+// A longer run of misfits comes out as breaks, which lose no issues either.
+const max_misfits_in_a_row = 8
+
+// The cheapest path to a mark, and where it came from.
+data Route { cost: Int, previous: Size? }
+
+// Returns the positions of the marks to believe, in order. The marks have to be sorted. The first
+// and last have only one neighbor to judge them by, and are always believed.
+pub fn believed(marks: [Mark], history: [Era]) -> List<Size> {
+  var routes = List<Route>()
+  for to, mark in marks {
+    schedule = eras.schedule_on(history, mark.day)
+    var best = Route { cost: 0, previous: none }
+    for from in max(to - 1 - max_misfits_in_a_row, 0)..to {
+      cost = routes[from].cost + step_cost(schedule, marks, from, to)
+
+      // The earliest wins a tie, so if two issues bear one number, the second is the misfit.
+      if best.previous is none or cost < best.cost { best = Route { cost, previous: from } }
+    }
+
+    routes.push(best)
+  }
+
+  var path = List<Size>(), next = Size.of(marks.size - 1)
+  while next is some(at) {
+    path.push(at)
+    next = routes[at].previous
+  }
+
+  path.reversed()
+}
+
+fn step_cost(schedule: Schedule, marks: [Mark], from: Size, to: Size) -> Int {
+  (before, after) = (marks[from], marks[to])
+  misfits = to - from - 1
+  if not schedule.can_lead(before, after) { return misfits * misfit_cost + break_cost }
+
+  // All else being equal, prefer the account in which nothing is lost.
+  lost = numbers_between(before, after) - misfits
+  cost = misfits * misfit_cost + schedule.surprise(before, after)
+  if lost > 0 { return cost + 1 }
+  if lost == 0 or has_number_beside(marks, from, to) { cost } else { cost - lost * unplaced_cost }
+}
+
+// Whether a misfit of this step shares its day with one end, and a number is skipped just beyond.
+fn has_number_beside(marks: [Mark], from: Size, to: Size) -> Bool {
+  (marks[from + 1].day == marks[from].day and is_number_skipped_after(marks, from - 1))
+    or (marks[to - 1].day == marks[to].day and is_number_skipped_after(marks, to))
+}
+
+fn is_number_skipped_after(marks: [Mark], at: Int) -> Bool {
+  marks.get(at) is some(a) and marks.get(at + 1) is some(b) and numbers_between(a, b) > 0
+}
+
+// Returns a mark for each issue whose true number may not be the printed one, sorted by day.
+pub fn misfits(issues: [Issue], believed: [Mark], history: [Era]) -> List<Mark> {
+  is_believed = Set.of(believed)
+  issues.chunks_by(issue => issue.day).flat_map(editions => {
+    printed = editions.map(issue => issue.mark()).sorted_by(mark => mark.number)
+    alike = printed.chunks_by(mark => mark.number)
+
+    // Editions may share a number, but it's odd if the day then has fewer numbers than usual.
+    is_short = alike.size < eras.schedule_on(history, editions[0].day).per_day
+    alike
+      .filter(same => not is_believed.has(same[0]) or (is_short and same.size > 1))
+      .map(same => same[0])
+  })
+}
