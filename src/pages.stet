@@ -30,3 +30,20 @@ pub fn Pages.add(edit self, page: Page) {
   at = @numbers.partition_point(number => number < page)
   if @numbers.get(at) != page { @numbers.insert(at, page) }
 }
+
+// Returns 0 if there are no pages.
+pub fn Pages.last(self) -> Int { @numbers.last() else 0 }
+
+// Consecutive pages, including both ends.
+pub data Run { first: Int, last: Int }
+
+// Returns the pages before the last that are absent.
+pub fn Pages.holes(self) -> List<Run> {
+  var holes = List<Run>(), previous = 0
+  for page in @numbers {
+    if page > previous + 1 { holes.push(Run { first: previous + 1, last: page - 1 }) }
+    previous = page
+  }
+
+  holes
+}

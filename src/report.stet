@@ -4,6 +4,7 @@ import ./eras { Era }
 import ./gaps { Gap }
 import ./history { History }
 import ./issues { Issue, Sheaf }
+import ./lost_pages { LostPages }
 
 pub type Topic = issues | eras | holidays | hunt
 
@@ -19,6 +20,7 @@ pub fn list(sheaves: [Sheaf], topic: Topic, period: Span) -> List<Text> {
     :eras => history.eras.map(era => era_line(era))
     :holidays => history.gaps.flat_map(gap => holiday_lines(gap))
     :hunt => history.gaps.filter_map(gap => lost_issues_line(gap))
+      + lost_pages.find(history.issues).map(lost => lost_pages_line(lost))
   }
 
   lines.retain(line => line.span.overlaps(period))
@@ -63,6 +65,16 @@ fn lost_issues_line(gap: Gap) -> Line? {
   if extras > 0 { text.add(" extras={extras}") }
   if holidays > 0 { text.add(" holidays={holidays}") }
   Line { span, text }
+}
+
+fn lost_pages_line(lost: LostPages) -> Line {
+  var details = ""
+  if not lost.holes.is_empty() {
+    details.add(" lost={lost.holes.map(run => range_text(run.first, run.last)).join(",")}")
+  }
+
+  if lost.tail is some(run) { details.add(" likely={range_text(run.first, run.last)}") }
+  about("pages", lost.issue, details)
 }
 
 fn range_text(first: Int, last: Int) -> Text {

@@ -9,6 +9,8 @@ import ./state { State }
 
 pub type Collection { state: State = State.new() }
 
+pub fn Collection.new() -> Collection { Collection {} }
+
 pub fn day(text: Str) -> Day { (time.Date.read(text) else panic("not a date")).day_number() }
 
 // Each issue is written as "1901-03-04 100", which is four pages of the main edition, or in full

@@ -1,0 +1,56 @@
+// What's usual for a day is judged by its peers, which are the nearest scanned days that fall on
+// the same weekday. That allows for a thick Sunday paper, and for habits that change within an era.
+import ./days
+import ./issues { Issue }
+
+const peers_each_way = 6
+
+// Each item is one day's issues.
+pub data Peers { earlier: [[Issue]], later: [[Issue]] }
+
+// Calls `f` with each day's issues and its peers, and joins the results. The issues have to be
+// sorted by day and then edition.
+pub fn flat_map_days<T: Copy + Owned>(
+  issues: [Issue],
+  f: fn([Issue], Peers) -> List<T>,
+) -> List<T> {
+  all_days = issues.chunks_by(issue => issue.day)
+  by_weekday =
+    List.filled_by(7, weekday => all_days.filter(it => days.weekday(it[0].day) == weekday))
+
+  var results = List<T>()
+  for today in all_days {
+    // In a collection this small, any neighbor is better than none.
+    alike = by_weekday[days.weekday(today[0].day)]
+    results.append(
+      f(today, around(if alike.size > 1 { alike[..] } else { all_days[..] }, today[0].day))
+    )
+  }
+
+  results
+}
+
+fn around(pool: [[Issue]], day: Int) -> Peers {
+  at = pool.partition_point(it => it[0].day < day)
+  Peers {
+    earlier: pool[..at].last_items(peers_each_way),
+    later: pool[at + 1..].first_items(peers_each_way),
+  }
+}
+
+pub fn find_edition(day: [Issue], edition: Str) -> read Issue? {
+  issue = try day.get(day.partition_point(it => it.edition < edition))
+  if issue.edition == edition { issue } else { none }
+}
+
+// Returns the last page of this edition, for each peer that has it.
+pub fn Peers.last_pages(self, edition: Str) -> List<Int> {
+  var found = List<Int>()
+  for side in [@earlier, @later] {
+    for day in side {
+      if find_edition(day, edition) is some(issue) { found.push(issue.pages.last()) }
+    }
+  }
+
+  found
+}
