@@ -54,3 +54,5 @@ pub fn Peers.last_pages(self, edition: Str) -> List<Int> {
 
   found
 }
+
+pub fn Peers.count_with(self, edition: Str) -> Int { @last_pages(edition).size }

@@ -1,12 +1,13 @@
 // The lists that archivists read. README.md explains each kind of line.
 import ./days { Span, date }
+import ./editions { LostEdition }
 import ./eras { Era }
 import ./gaps { Gap }
 import ./history { History }
 import ./issues { Issue, Sheaf }
 import ./lost_pages { LostPages }
 
-pub type Topic = issues | eras | holidays | hunt
+pub type Topic = issues | eras | holidays | extras | hunt
 
 // A line of a list, and the days that it's about.
 data Line { span: Span, text: Text }
@@ -19,7 +20,9 @@ pub fn list(sheaves: [Sheaf], topic: Topic, period: Span) -> List<Text> {
     :issues => history.issues.map(issue => issue_line(issue))
     :eras => history.eras.map(era => era_line(era))
     :holidays => history.gaps.flat_map(gap => holiday_lines(gap))
+    :extras => editions.extras(history.issues, history.eras).map(issue => about("extra", issue))
     :hunt => history.gaps.filter_map(gap => lost_issues_line(gap))
+      + editions.lost(history.issues).map(lost => lost_edition_line(lost))
       + lost_pages.find(history.issues).map(lost => lost_pages_line(lost))
   }
 
@@ -65,6 +68,10 @@ fn lost_issues_line(gap: Gap) -> Line? {
   if extras > 0 { text.add(" extras={extras}") }
   if holidays > 0 { text.add(" holidays={holidays}") }
   Line { span, text }
+}
+
+fn lost_edition_line(lost: LostEdition) -> Line {
+  Line { span: Span.of_day(lost.day), text: "edition {date(lost.day)} {lost.edition}" }
 }
 
 fn lost_pages_line(lost: LostPages) -> Line {

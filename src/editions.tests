@@ -1,0 +1,52 @@
+import ./samples { Collection, Paper, collection, day, established, mon_to_sat }
+
+test "an extra is found whether or not it has a number or a day of its own" {
+  (extra, next) = each(
+    ("1901-05-11 159 extra", 160),
+    ("1901-05-11 160 extra", 161),
+    ("1901-05-12 159 extra", 160),
+    ("1901-05-12 160 main", 161),
+  )
+  paper = established([extra, "1901-05-13 {next}"])
+  expect paper.list(:extras) == ["extra {extra}"]
+  expect paper.list(:hunt) == []
+  expect paper.list(:holidays) == []
+}
+
+test "on a day with no peers, the thickest edition is the ordinary one" {
+  expect collection(["1901-03-04 100", "1901-03-04 100 extra 1,2"]).list(:extras)
+    == ["extra 1901-03-04 100 extra"]
+}
+
+// Twelve weeks of mornings, and the chosen evenings, which share their morning's number.
+fn with_evenings(is_scanned: fn(Int) -> Bool) -> Collection {
+  var paper = Paper()
+  paper.publish(mon_to_sat, 12)
+
+  var result = paper.scanned()
+  for mark in paper.marks {
+    if is_scanned(mark.number) { result.add_pages(mark.day, mark.number, "evening", [1, 2]) }
+  }
+
+  result
+}
+
+test "a regular evening edition isn't an extra, and is missed when it's absent" {
+  paper = with_evenings(number => number != 130)
+  expect paper.list(:extras) == []
+  expect paper.list(:hunt) == ["edition 1901-04-08 evening"]
+}
+
+test "an edition isn't missed before it began or after it ended" {
+  paper = with_evenings(number => 118 <= number < 154)
+  expect paper.list(:extras) == []
+  expect paper.list(:hunt) == []
+}
+
+test "an edition with its own number is hunted once, by that number" {
+  var paper = Paper()
+  paper.publish("112233445566", 12)
+  paper.marks.retain(mark => mark.number != 161)
+  expect paper.scanned().list(:extras) == []
+  expect paper.scanned().list(:hunt) == ["extras after=1901-04-08 numbers=161 count=1"]
+}
