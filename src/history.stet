@@ -3,8 +3,9 @@ import ./eras { Era }
 import ./gaps { Gap }
 import ./issues { Issue, Sheaf }
 import ./numbering
+import ./schedule { Mark }
 
-pub data History { issues: List<Issue>, eras: List<Era>, gaps: List<Gap> }
+pub data History { issues: List<Issue>, believed: Set<Mark>, eras: List<Era>, gaps: List<Gap> }
 
 pub fn History.of(sheaves: [Sheaf]) -> History {
   assembled = issues.assemble(sheaves)
@@ -15,5 +16,10 @@ pub fn History.of(sheaves: [Sheaf]) -> History {
   believed_marks = believed.map(at => marks[at])
   inferred = eras.infer(believed_marks)
   misfits = numbering.misfits(assembled, believed_marks, inferred)
-  History { issues: assembled, eras: inferred, gaps: gaps.find(marks, believed, misfits, inferred) }
+  History {
+    issues: assembled,
+    believed: Set.of(believed_marks),
+    eras: inferred,
+    gaps: gaps.find(marks, believed, misfits, inferred),
+  }
 }

@@ -6,8 +6,9 @@ import ./gaps { Gap }
 import ./history { History }
 import ./issues { Issue, Sheaf }
 import ./lost_pages { LostPages }
+import ./mistakes { Mistake }
 
-pub type Topic = issues | eras | holidays | extras | hunt
+pub type Topic = issues | eras | holidays | extras | hunt | mistakes
 
 // A line of a list, and the days that it's about.
 data Line { span: Span, text: Text }
@@ -24,6 +25,7 @@ pub fn list(sheaves: [Sheaf], topic: Topic, period: Span) -> List<Text> {
     :hunt => history.gaps.filter_map(gap => lost_issues_line(gap))
       + editions.lost(history.issues).map(lost => lost_edition_line(lost))
       + lost_pages.find(history.issues).map(lost => lost_pages_line(lost))
+    :mistakes => mistakes.find(history).map(mistake => mistake_line(mistake))
   }
 
   lines.retain(line => line.span.overlaps(period))
@@ -59,7 +61,7 @@ fn lost_issues_line(gap: Gap) -> Line? {
   }
 
   span = Span { first: gap.suspects[0].first, last: gap.suspects[gap.suspects.size - 1].last }
-  dates = gap.suspects.map(each => each.text()).join(",")
+  dates = dates_text(gap.suspects)
   lost = gap.lost else return Line { span, text: "unsure {dates} days={gap.suspect_days()}" }
 
   var text = "issues {dates} {numbers} count={lost}"
@@ -83,6 +85,27 @@ fn lost_pages_line(lost: LostPages) -> Line {
   if lost.tail is some(run) { details.add(" likely={range_text(run.first, run.last)}") }
   about("pages", lost.issue, details)
 }
+
+fn mistake_line(mistake: Mistake) -> Line {
+  match mistake {
+    :misprint(issue, low, high) => about("misprint", issue, " probably={range_text(low, high)}")
+    :repeat(issue) => about("repeat", issue)
+    :stray(issue, none) => about("stray", issue)
+    :stray(issue, some(home)) => about("stray", issue, " lost-on={dates_text(home.suspects)}")
+    :twin(issue, other) => about("twin", issue, " of={other}")
+    :page(issue, sheaf) => about(
+      "page",
+      issue,
+      " pages={sheaf.pages.numbers.map(page => "{page}").join(",")} printed={sheaf.number}",
+    )
+    :jump(before, after) => {
+      span = Span { first: before.day, last: after.day }
+      Line { span, text: "jump {span.text()} from={before.number} to={after.number}" }
+    }
+  }
+}
+
+fn dates_text(spans: [Span]) -> Text { spans.map(span => span.text()).join(",") }
 
 fn range_text(first: Int, last: Int) -> Text {
   if first == last { "{first}" } else { "{first}..{last}" }

@@ -1,0 +1,126 @@
+// Says what the printer probably got wrong.
+import ./editions
+import ./gaps { Gap }
+import ./history { History }
+import ./issues { Issue, Sheaf }
+import ./schedule { Mark, numbers_between }
+
+pub type Mistake =
+  | misprint(issue: Issue, low: Int, high: Int)  // Its true number is probably in this range.
+  | repeat(issue: Issue)                         // It bears a neighboring day's number.
+  | stray(issue: Issue, home: Gap?)              // It doesn't fit here. Its number is lost at home.
+  | twin(issue: Issue, other: Int)               // Another issue has the same date and edition.
+  | page(issue: Issue, sheaf: Sheaf)             // These pages disagree with the rest.
+  | jump(before: Mark, after: Mark)              // The numbering breaks, and carries on from there.
+
+// In a longer gap, it's likely to be chance that a stray has one of the lost numbers.
+const max_numbers_in_home = 7
+
+pub fn find(history: History) -> List<Mistake> {
+  extras = Set.of(editions.extras(history.issues, history.eras).map(it => (it.mark(), it.edition)))
+
+  // An extra may well bear the number of an issue beside it, so these are the marks that mustn't.
+  ordinary = Set.of(
+    history.issues.filter(it => not extras.has((it.mark(), it.edition))).map(it => it.mark())
+  )
+
+  var found = numbering_mistakes(history, ordinary) + twins(history) + jumps(history.gaps, ordinary)
+  for issue in history.issues {
+    for sheaf in issue.outvoted { found.push(:page(issue, sheaf)) }
+  }
+
+  found
+}
+
+fn numbering_mistakes(history: History, ordinary: Set<Mark>) -> List<Mistake> {
+  readings = true_numbers(history.gaps)
+  homes = homes_by_number(history.gaps)
+  by_day = history.issues.chunks_by(issue => issue.day)
+
+  var found = List<Mistake>()
+  for at, today in by_day {
+    neighbors = by_day[max(at - 1, 0)..min(at + 2, by_day.size)]
+    for issue in today {
+      if readings.get(issue.mark()) is some((low, high)) {
+        found.push(:misprint(issue, low, high))
+        continue
+      }
+
+      if history.believed.has(issue.mark()) { continue }
+      match same_number(issue, neighbors) {
+        some(other) => if ordinary.has(issue.mark()) and ordinary.has(other) {
+          found.push(:repeat(issue))
+        }
+        none => found.push(
+          :stray(issue, only(homes.get(issue.number) else []).map(it => history.gaps[it]))
+        )
+      }
+    }
+  }
+
+  found
+}
+
+// Finds this issue's number on another of these days.
+fn same_number(issue: Issue, days: [[Issue]]) -> Mark? {
+  day = try days.first_where(
+    it => it[0].day != issue.day and it.any(other => other.number == issue.number)
+  )
+  Mark { day: day[0].day, number: issue.number }
+}
+
+// Returns the range of numbers that each misprinted mark may stand for. Counting due days from one
+// end of its gap and from the other gives the same answer, unless the gap hides a holiday or an
+// extra.
+fn true_numbers(gaps: [Gap]) -> Map<Mark, (Int, Int)> {
+  var readings = Map<Mark, (Int, Int)>()
+  for gap in gaps {
+    Gap { before, after, schedule, .. } = gap
+    for at, mark in gap.misprinted {
+      // The gap's other misprints need numbers too.
+      (least, most) = (before.number + 1 + at, after.number - gap.misprinted.size + at)
+      counting_up =
+        before.number + 1 + schedule.per_day * schedule.count_due(before.day + 1, mark.day - 1)
+      counting_down =
+        after.number - 1 - schedule.per_day * schedule.count_due(mark.day + 1, after.day - 1)
+      (a, b) = (counting_up.clamp(least, most), counting_down.clamp(least, most))
+      readings[mark] = (min(a, b), max(a, b))
+    }
+  }
+
+  readings
+}
+
+// Returns the positions of the short gaps that may have lost each number.
+fn homes_by_number(gaps: [Gap]) -> Map<Int, List<Size>> {
+  var homes = Map<Int, List<Size>>()
+  for at, gap in gaps {
+    is_short = numbers_between(gap.before, gap.after) <= max_numbers_in_home
+    if gap.lost is none or gap.suspects.is_empty() or not is_short { continue }
+    for number in gap.before.number + 1..gap.after.number {
+      homes.get_or_insert(number, []).push(at)
+    }
+  }
+
+  homes
+}
+
+fn only(positions: [Size]) -> Size? {
+  if positions.size == 1 { positions[0] } else { none }
+}
+
+// When both numbers fit, one of the two issues probably has the wrong date.
+fn twins(history: History) -> List<Mistake> {
+  believed = history.issues.filter(issue => history.believed.has(issue.mark()))
+  believed
+    .chunks_by(issue => (issue.day, issue.edition[..]))
+    .flat_map(same => same[1..].map(issue => Mistake.twin(issue, same[0].number)))
+}
+
+fn jumps(gaps: [Gap], ordinary: Set<Mark>) -> List<Mistake> {
+  gaps.filter_map(gap => {
+    Gap { before, after, .. } = gap
+    is_shared = before.number == after.number and not (ordinary.has(before) and ordinary.has(after))
+    if gap.lost is none and not is_shared { Mistake.jump(before, after) } else { none }
+  })
+}

@@ -1,0 +1,61 @@
+import ./samples { established }
+
+test "holidays, lost issues and extras aren't mistakes" {
+  issues = each(
+    ["1901-05-14 160", "1901-05-15 161"],
+    ["1901-05-15 162", "1901-05-17 164"],
+    ["1901-05-13 160", "1901-05-13 161 extra 1,2"],
+    ["1901-05-12 159 extra", "1901-05-13 160"],
+    ["1901-05-12 159 extra", "1901-05-12 159 extra"],
+  )
+  expect established(issues).list(:mistakes) == []
+}
+
+test "a misprint is given its probable number" {
+  number = each(16, 159, 161, 162, 660)
+  expect established(["1901-05-13 {number}", "1901-05-14 161", "1901-05-15 162"]).list(:mistakes)
+    == ["misprint 1901-05-13 {number} main probably=160"]
+}
+
+test "among lost issues, a misprint's date gives its number, unless a holiday may lie either side" {
+  expect established(["1901-05-14 16", "1901-05-16 163"]).list(:mistakes)
+    == ["misprint 1901-05-14 16 main probably=161"]
+  expect established(["1901-05-14 16", "1901-05-16 162"]).list(:mistakes)
+    == ["misprint 1901-05-14 16 main probably=160..161"]
+}
+
+test "a swapped pair is two misprints" {
+  expect established(["1901-05-13 161", "1901-05-14 160", "1901-05-15 162"]).list(:mistakes)
+    == ["misprint 1901-05-13 161 main probably=160", "misprint 1901-05-14 160 main probably=161"]
+}
+
+test "a number that's used twice and never made up for is a repeat" {
+  paper = established(["1901-05-13 160", "1901-05-14 160", "1901-05-15 161", "1901-05-16 162"])
+  expect paper.list(:mistakes) == ["repeat 1901-05-14 160 main"]
+  expect paper.list(:hunt) == []
+}
+
+test "a change of numbering is one jump" {
+  n = each(1, 150, 660)
+  expect established(["1901-05-13 {n}", "1901-05-14 {n + 1}", "1901-05-15 {n + 2}"]).list(:mistakes)
+    == ["jump 1901-05-11..1901-05-13 from=159 to={n}"]
+}
+
+test "an issue dated a month early points to where it belongs, which is still hunted" {
+  paper = established(["1901-04-13 160", "1901-05-14 161"])
+  expect paper.list(:mistakes) == ["stray 1901-04-13 160 main lost-on=1901-05-13"]
+  expect paper.list(:hunt) == ["issues 1901-05-13 numbers=160 count=1"]
+  expect established(["1901-04-13 900"]).list(:mistakes) == ["stray 1901-04-13 900 main"]
+}
+
+test "an issue that bears yesterday's date is a twin" {
+  paper = established(["1901-05-13 160", "1901-05-13 161", "1901-05-15 162"])
+  expect paper.list(:mistakes) == ["twin 1901-05-13 161 main of=160"]
+  expect paper.list(:hunt) == []
+}
+
+test "pages that disagree with their issue are named" {
+  paper = established(["1901-05-13 160 main 1,4,5,6", "1901-05-13 159 main 2,3"])
+  expect paper.list(:mistakes) == ["page 1901-05-13 160 main pages=2,3 printed=159"]
+  expect paper.list(:hunt) == []
+}
