@@ -25,7 +25,11 @@ pub fn find(marks: [Mark], believed: [Size], misfits: [Mark], history: [Era]) ->
       next_misfit += 1
     }
 
-    gap = examine(marks, from, to, waiting, eras.schedule_on(history, last_day))
+    var gap = examine(marks, from, to, waiting, eras.schedule_on(history, last_day))
+
+    // Between two eras, a day that only the new one has is no holiday.
+    earlier = eras.schedule_on(history, gap.before.day)
+    gap.holidays.retain(span => earlier.count_due(span.first, span.last) > 0)
 
     // Nothing shows the order of a day's editions, so a misfit may belong on either side of one.
     waiting.retain(mark => mark.day == last_day and not gap.misprinted.has(mark))

@@ -1,4 +1,4 @@
-import ./samples { established }
+import ./samples { Paper, established }
 
 test "a complete run has nothing to hunt for, and its Sundays aren't holidays" {
   expect established([]).list(:hunt) == []
@@ -65,4 +65,10 @@ test "a date skipped between consecutive numbers isn't hunted, even if both are 
   paper = established(["1901-05-13 500", "1901-05-15 501", "1901-05-17 163"])
   expect paper.list(:hunt) == ["issues 1901-05-16 numbers=160..162 count=1"]
   expect paper.list(:holidays) == ["holiday 1901-05-14 days=1"]
+}
+
+test "a change of weekdays isn't a holiday" {
+  var paper = Paper()
+  for weekdays in ["4", "25"] { paper.publish(weekdays, 26) }
+  expect paper.scanned().list(:holidays) == []
 }
