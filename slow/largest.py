@@ -1,0 +1,45 @@
+#!/usr/bin/env python3
+"""Fills the built server to its quotas in the most awkward ways, and reads every list. Run it in an
+empty folder, with the program's path in PROGRAM and a free port in PORT."""
+import datetime
+import os
+import random
+import sys
+
+sys.path.insert(0, os.path.join(os.path.dirname(os.path.abspath(__file__)), "..", "test"))
+from client import read, running_server, scan
+
+QUOTA = 500_000
+QUOTA_PER_DATE = 200
+TOPICS = ["ISSUES", "ERAS", "HOLIDAYS", "EXTRAS", "HUNT", "MISTAKES"]
+
+
+def date(n):
+    return datetime.date.fromordinal(1 + n)
+
+
+def fill(name, lines):
+    print(name)
+    with running_server(name):
+        assert scan(lines) == {"OK new": len(lines)}
+        if len(lines) == QUOTA:
+            assert scan(["PAGE 9999-12-31 1 main 1"]) == {"ERR full": 1}
+        for topic in TOPICS:
+            read(topic)
+
+
+def main():
+    rng = random.Random(1)
+    fill("scattered", [
+        f"PAGE {date(7 * n + rng.randrange(7))} {3 * n + rng.randrange(20)} main {rng.randint(1, 9)}"
+        for n in range(QUOTA)
+    ])
+    fill("crowded", [
+        f"PAGE {date(n // QUOTA_PER_DATE)} {n + rng.randrange(300)} e{n % QUOTA_PER_DATE}-{rng.randrange(2)} 2"
+        for n in range(QUOTA)
+    ])
+    fill("thick", [f"PAGE {date(0)} 1 main {page}" for page in range(9_999, 0, -1)])
+
+
+if __name__ == "__main__":
+    main()
