@@ -14,8 +14,35 @@ pub data Gap {
   holidays: List<Span>,    // where the paper was due, and the numbering shows that it didn't appear
 }
 
+spec fn is_by_day(marks: [Mark]) -> Bool {
+  every i in 1..marks.size { marks[i - 1].day <= marks[i].day }
+}
+
+// Whether `b` bears the number after `a`'s, and nothing is dated between them.
+spec fn is_consecutive(marks: [Mark], a: Mark, b: Mark) -> Bool {
+  b.number == a.number + 1
+    and a.day < b.day
+    and every mark in marks { not a.day < mark.day < b.day }
+}
+
+// Whether a span keeps clear of every date that's skipped between consecutive issues.
+pub spec fn spares_skipped_dates(marks: [Mark], span: Span) -> Bool {
+  every a in marks {
+    every b in marks {
+      if is_consecutive(marks, a, b) { span.last <= a.day or b.day <= span.first }
+    }
+  }
+}
+
 // The marks and misfits have to be sorted by day. `believed` has positions in the marks.
 pub fn find(marks: [Mark], believed: [Size], misfits: [Mark], history: [Era]) -> List<Gap> {
+  require every i in 1..marks.size { marks[i - 1].day <= marks[i].day }
+
+  // A skipped date between consecutively numbered issues is never hunted, whichever are believed.
+  claim every gap in result {
+    every span in gap.suspects { spares_skipped_dates(marks, span) }
+  }
+
   var found = List<Gap>(), waiting = List<Mark>(), next_misfit = 0
   for at in 1..believed.size {
     (from, to) = (believed[at - 1], believed[at])
@@ -41,6 +68,28 @@ pub fn find(marks: [Mark], believed: [Size], misfits: [Mark], history: [Era]) ->
 
 // Works out the gap between the marks at two positions.
 fn examine(marks: [Mark], from: Size, to: Size, misfits: [Mark], schedule: Schedule) -> Gap {
+  proved require is_by_day(marks)
+  claim every span in result.suspects { spares_skipped_dates(marks, span) }
+
+  // Each skipped number is either lost or taken by a misprint, and a misfit's own number plays no
+  // part. So a wild misprint can't add to the count.
+  spec skipped_numbers = marks[to].number - marks[from].number - 1
+  claim if result.lost is some(lost) {
+    0 <= lost <= skipped_numbers and lost + result.misprinted.size == skipped_numbers
+  }
+
+  claim result.misprinted.size <= misfits.size
+
+  // The numbering is only given up on if it goes back, or runs ahead of an issue a day.
+  claim if 0 <= skipped_numbers < marks[to].day - marks[from].day { result.lost is not none }
+
+  // A misprint on a due day between neighbors that are two apart leaves nothing to hunt for.
+  claim if skipped_numbers == 1 and any mark in misfits {
+    marks[from].day < mark.day < marks[to].day and schedule.is_due(mark.day)
+  } {
+    result.lost == 0 and result.suspects.is_empty()
+  }
+
   var gap = Gap {
     before: marks[from],
     after: marks[to],
@@ -67,6 +116,12 @@ fn examine(marks: [Mark], from: Size, to: Size, misfits: [Mark], schedule: Sched
 // call. Any other may be an extra that has no number of its own, and would hide a lost issue if it
 // took one, so it gets only what the suspect days leave over.
 fn Gap.misfits_with_numbers(self, misfits: [Mark]) -> List<Mark> {
+  proved require numbers_between(@before, @after) >= 0
+  claim result.size <= numbers_between(@before, @after) and result.size <= misfits.size
+  claim if numbers_between(@before, @after) > 0 and any mark in misfits { @has_own_day(mark) } {
+    result.size > 0
+  }
+
   numbers = numbers_between(@before, @after)
   var chosen = List<Mark>(), others = List<Mark>()
   for mark in misfits {
@@ -88,11 +143,25 @@ fn Gap.has_own_day(self, mark: Mark) -> Bool {
 // Whether the numbering runs straight on from this mark's day to the next mark's. Any edition of
 // either day may show that it does.
 fn is_bridged(marks: [Mark], at: Size) -> Bool {
+  proved require is_by_day(marks)
+  claim every a in marks {
+    every b in marks {
+      if a.day == marks[at].day and b.day == marks[at + 1].day and b.number == a.number + 1 {
+        result
+      }
+    }
+  }
+
   later = marks_on(marks, marks[at + 1].day)
   marks_on(marks, marks[at].day).any(a => later.any(b => b.number == a.number + 1))
 }
 
 fn marks_on(marks: [Mark], day: Int) -> [Mark] {
+  proved require is_by_day(marks)
+  claim every mark in marks {
+    if mark.day == day { result.has(mark) }
+  }
+
   marks[
     marks.partition_point(mark => mark.day < day)..marks.partition_point(mark => mark.day <= day)
   ]

@@ -8,6 +8,13 @@ import ./schedule { Mark }
 pub data History { issues: List<Issue>, believed: Set<Mark>, eras: List<Era>, gaps: List<Gap> }
 
 pub fn History.of(sheaves: [Sheaf]) -> History {
+  // A skipped date between consecutively numbered issues is never a suspect.
+  claim every gap in result.gaps {
+    every span in gap.suspects {
+      gaps.spares_skipped_dates(issues.marks_of(result.issues), span)
+    }
+  }
+
   assembled = issues.assemble(sheaves)
   marks = issues.marks_of(assembled)
 

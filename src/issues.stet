@@ -48,6 +48,11 @@ fn Issue.of(sheaf: Sheaf) -> Issue {
 }
 
 fn Issue.take_in(edit self, sheaf: Sheaf) {
+  // A page that the issue has already isn't counted again for bearing another number.
+  claim if every page in sheaf.pages.numbers { (old @pages).has(page) } {
+    @pages.count() == old @pages.count()
+  }
+
   for page in sheaf.pages.numbers { @pages.add(page) }
   @outvoted.push(sheaf)
 }
@@ -56,6 +61,11 @@ pub fn Issue.mark(self) -> Mark { Mark { day: @day, number: @number } }
 
 // Returns each mark once, sorted by day and then number.
 pub fn marks_of(issues: [Issue]) -> List<Mark> {
+  claim every issue in issues { result.has(Mark { day: issue.day, number: issue.number }) }
+  claim every mark in result {
+    any issue in issues { issue.day == mark.day and issue.number == mark.number }
+  }
+
   var marks = issues.map(issue => issue.mark())
   marks.sort_by(mark => (mark.day, mark.number))
   marks.dedup()

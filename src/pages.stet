@@ -39,8 +39,19 @@ pub data Run { first: Int, last: Int }
 
 // Returns the pages before the last that are absent.
 pub fn Pages.holes(self) -> List<Run> {
+  claim every page: Page {
+    (any run in result { run.first <= page <= run.last })
+      == (page < @last() and not @numbers.has(page))
+  }
+
   var holes = List<Run>(), previous = 0
-  for page in @numbers {
+  for at, page in @numbers {
+    invariant previous == (@numbers[..at].last() else 0)
+    invariant every other: Page {
+      (any run in holes { run.first <= other <= run.last })
+        == (other < previous and not @numbers.has(other))
+    }
+
     if page > previous + 1 { holes.push(Run { first: previous + 1, last: page - 1 }) }
     previous = page
   }

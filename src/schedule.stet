@@ -28,6 +28,8 @@ pub fn Schedule.count_due(self, first: Int, last: Int) -> Int {
 
 // Returns the span from the first to the last day that's due, strictly between two others.
 pub fn Schedule.due_between(self, before: Day, after: Day) -> Span? {
+  claim if result is some(span) { before < span.first and span.last < after }
+
   var first = before + 1, last = after - 1
   while first <= last and not @is_due(first) { first += 1 }
   while first <= last and not @is_due(last) { last -= 1 }
