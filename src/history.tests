@@ -1,0 +1,85 @@
+// These tests read the lists as text, so they cover the whole way from a scan to an archivist.
+import random
+import ./report { Topic }
+import ./samples { Collection, Paper, day, daily, mon_to_sat }
+
+// The ranges are small, so that reports often collide.
+type Offset = Int where 0 <= it <= 20
+type Few = Int where 1 <= it <= 3
+data Report { day: Offset, number: Offset, is_extra: Bool, page: Few }
+
+fn collect(reports: [Report]) -> Collection {
+  var result = Collection()
+  for it in reports {
+    result.add_pages(
+      day("1901-03-04") + it.day,
+      it.number,
+      if it.is_extra { "extra" } else { "main" },
+      [it.page],
+    )
+  }
+
+  result
+}
+
+test "no list depends on the order of reports, or on rescans" (reports: List<Report>) {
+  (once, twice) = (collect(reports), collect(reports.reversed() + reports))
+  for topic in Topic.all { expect once.list(topic) == twice.list(topic) }
+}
+
+fn hunted_days(collection: Collection) -> Set<Int> {
+  var hunted = Set<Int>()
+  for line in collection.list(:hunt) {
+    ["issues" | "unsure" | "edition", dates, ..] = line.words().list() else continue
+    for span in dates.split(',') {
+      (first, last) = span.cut_text("..")
+      for it in day(first)..=day(last else first) { hunted.add(it) }
+    }
+  }
+
+  hunted
+}
+
+test "whatever is reported, no date between consecutive issues is hunted" (reports: List<Report>) {
+  collection = collect(reports)
+  hunted = hunted_days(collection)
+  by_day = collection.list(:issues).map(line => {
+    words = line.words().list()
+    (Int(day(words[1])), words[2].to_int() else panic("not a number"))
+  })
+
+  runs = by_day.chunks_by(it => it.0)
+  for at in 1..runs.size {
+    if not runs[at - 1].any(a => runs[at].any(b => b.1 == a.1 + 1)) { continue }
+    for skipped in runs[at - 1][0].0 + 1..runs[at][0].0 { expect not hunted.has(skipped) }
+  }
+}
+
+// Twenty weeks in which one issue in twenty falls to a holiday, and the numbering runs on.
+fn with_holidays(weekdays: Str, edit rng: random.Rng) -> Paper {
+  var paper = Paper()
+  paper.publish(weekdays, 20)
+  paper.marks.retain(_ => rng.below(20) != 0)
+  for at in 0..paper.marks.size { paper.marks[at].number = 100 + at }
+  paper
+}
+
+test "amid holidays and a misprint, the date of every lost issue is hunted" {
+  var rng = random.new(each(0..40))
+  var paper = with_holidays(each("25", mon_to_sat, daily), edit rng)
+
+  // The ends stay, since nothing can show what lies beyond them.
+  lost = paper.marks[1..paper.marks.size - 1].filter(_ => rng.below(5) == 0)
+  paper.marks.retain(mark => not lost.has(mark))
+  paper.marks[1 + rng.below(paper.marks.size - 2)].number += 1_000
+
+  hunted = hunted_days(paper.scanned())
+  for mark in lost { expect hunted.has(mark.day) }
+}
+
+test "amid holidays, one misprint leaves a complete run complete" {
+  var rng = random.new(each(0..40))
+  var paper = with_holidays(each("25", mon_to_sat, daily), edit rng)
+  paper.marks[1 + rng.below(paper.marks.size - 2)].number += rng.below(9) - 4
+  expect paper.scanned().list(:hunt) == []
+}
