@@ -12,3 +12,16 @@
 4. An issue or a page that the numbering shows to be lost is on the list to hunt for.
 5. The lists don't depend on who scanned what, or in which order.
 6. A page that the server has confirmed is never forgotten, even if the power fails.
+
+## Other rules
+- An issue is one edition of one date. Its number is the one that most of its pages bear, and in a tie the front page's, or else the lowest.
+- Pages of that date and edition that bear another number are a second issue only if both have a front page, and they're at least two pages.
+- Pages are filed by their printed date. So a misdated inner page is a mistake in one issue, and is still hunted in its own, and so is a misdated issue that's a stray.
+- A period in a request only selects lines. Issues outside it still count as evidence, and a line isn't cut to fit it.
+- Nothing is hunted before the first scanned issue or after the last. Those two have one neighbor each, so a misprint there shows as a jump, or looks like lost issues if the dates allow.
+- Numbers that rise faster than the paper could print by appearing every day, with two extras and one more every ten days, are a jump and not lost issues.
+- Up to three misprints in a row that agree with each other are misprints, and a longer run is two jumps.
+- An era needs weeks of evidence, so a holiday week, a strike or a month of Sunday extras isn't one. It runs from its first scanned issue to its last, and uses up to three numbers a day.
+- A day's peers are the six nearest scanned days on the same weekday, each way. An edition is regular if a third of them have it, and is missed if most on each side do.
+- Pages after the last are likely if over two thirds of the peers with that edition end on one later page. An odd last page is taken to have a back, unless it's where they end.
+- A station that's silent for 30 minutes is disconnected.
