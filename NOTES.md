@@ -15,7 +15,7 @@
 
 ## Other rules
 - An issue is one edition of one date. Its number is the one that most of its pages bear, and in a tie the front page's, or else the lowest.
-- Pages of that date and edition that bear another number are a second issue only if both have a front page, and they're at least two pages.
+- A date and edition has several issues only if several numbers each have a front page and another. A page with any other number then goes to the thickest, and counts only if none of them has that page, since it may be a misread rescan.
 - Pages are filed by their printed date. So a misdated inner page is a mistake in one issue, and is still hunted in its own, and so is a misdated issue that's a stray.
 - A period in a request only selects lines. Issues outside it still count as evidence, and a line isn't cut to fit it.
 - Nothing is hunted before the first scanned issue or after the last. Those two have one neighbor each, so a misprint there shows as a jump, or looks like lost issues if the dates allow.

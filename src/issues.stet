@@ -24,13 +24,22 @@ pub fn assemble(sheaves: [Sheaf]) -> List<Issue> {
 
 // One edition of one day is nearly always one issue, whatever numbers its pages bear.
 fn assemble_edition(sheaves: [Sheaf]) -> List<Issue> {
-  leader =
-    sheaves.max_by(sheaf => (sheaf.pages.count(), sheaf.pages.has(1), -sheaf.number)) else return []
+  has_several = sheaves.count(sheaf => sheaf.could_be_issue()) > 1
+  leader = sheaves.max_by(sheaf => {
+    (has_several and sheaf.could_be_issue(), sheaf.pages.count(), sheaf.pages.has(1), -sheaf.number)
+  }) else return []
 
-  var main = Issue.of(leader), others = List<Issue>()
+  var others = List<Issue>(), in_others = Pages()
   for sheaf in sheaves {
-    if sheaf.number == leader.number { continue }
-    if is_second_issue(sheaf, leader) { others.push(Issue.of(sheaf)) } else { main.take_in(sheaf) }
+    if sheaf.number == leader.number or not (has_several and sheaf.could_be_issue()) { continue }
+    others.push(Issue.of(sheaf))
+    in_others.add_all(sheaf.pages)
+  }
+
+  var main = Issue.of(leader)
+  for sheaf in sheaves {
+    if sheaf.number == leader.number or (has_several and sheaf.could_be_issue()) { continue }
+    main.take_in(sheaf, in_others)
   }
 
   others.push(main)
@@ -39,21 +48,23 @@ fn assemble_edition(sheaves: [Sheaf]) -> List<Issue> {
 
 // An issue with a misprinted date lands on another's, and shows by having its own front page. A
 // front page alone isn't enough, since it may be a rescan whose number was misread.
-fn is_second_issue(sheaf: Sheaf, leader: Sheaf) -> Bool {
-  leader.pages.has(1) and sheaf.pages.has(1) and sheaf.pages.count() >= 2
-}
+fn Sheaf.could_be_issue(self) -> Bool { @pages.has(1) and @pages.count() >= 2 }
 
 fn Issue.of(sheaf: Sheaf) -> Issue {
   Issue { day: sheaf.day, edition: sheaf.edition, number: sheaf.number, pages: sheaf.pages }
 }
 
-fn Issue.take_in(edit self, sheaf: Sheaf) {
+// A page that another issue of the date has may be a rescan of that one's, and so isn't counted.
+fn Issue.take_in(edit self, sheaf: Sheaf, in_others: Pages) {
   // A page that the issue has already isn't counted again for bearing another number.
   claim if every page in sheaf.pages.numbers { (old @pages).has(page) } {
     @pages.count() == old @pages.count()
   }
 
-  for page in sheaf.pages.numbers { @pages.add(page) }
+  for page in sheaf.pages.numbers {
+    if not in_others.has(page) { @pages.add(page) }
+  }
+
   @outvoted.push(sheaf)
 }
 

@@ -31,6 +31,10 @@ pub fn Pages.add(edit self, page: Page) {
   if @numbers.get(at) != page { @numbers.insert(at, page) }
 }
 
+pub fn Pages.add_all(edit self, other: Pages) {
+  for page in other.numbers { @add(page) }
+}
+
 // Returns 0 if there are no pages.
 pub fn Pages.last(self) -> Int { @numbers.last() else 0 }
 

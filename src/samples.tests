@@ -27,7 +27,7 @@ pub fn Collection.add(edit self, issue: Str) {
   @add_pages(day(words[0]), number_in(words[1]), words.get(2) else "main", pages)
 }
 
-fn number_in(word: Str) -> Int { word.to_int() else panic("not a number") }
+pub fn number_in(word: Str) -> Int { word.to_int() else panic("not a number") }
 
 pub fn Collection.add_pages(edit self, on: Day, number: Number, edition: Edition, pages: [Page]) {
   for page in pages {
