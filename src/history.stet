@@ -8,6 +8,8 @@ import ./schedule { Mark }
 pub data History { issues: List<Issue>, believed: Set<Mark>, eras: List<Era>, gaps: List<Gap> }
 
 pub fn History.of(sheaves: [Sheaf]) -> History {
+  claim result.issues == issues.assemble(sheaves)
+
   // A skipped date between consecutively numbered issues is never a suspect.
   claim every gap in result.gaps {
     every span in gap.suspects {

@@ -1,6 +1,8 @@
 // Assembles scanned pages into issues.
+part page_counts, proofs/issues
+
 import ./days { Day }
-import ./pages { Pages }
+import ./pages { Page, Pages }
 import ./scan { Edition, Number }
 import ./schedule { Mark }
 
@@ -15,35 +17,126 @@ pub data Issue {
   outvoted: List<Sheaf> = [],  // those of its pages that say another number
 }
 
-// The sheaves have to be sorted by day and then edition, and so is the result.
-pub fn assemble(sheaves: [Sheaf]) -> List<Issue> {
-  sheaves
-    .chunks_by(sheaf => (sheaf.day, sheaf.edition[..]))
-    .flat_map(same => assemble_edition(same))
+fn Sheaf.is_before(self, other: Sheaf) -> Bool {
+  (@day, @edition[..], @number) < (other.day, other.edition[..], other.number)
 }
+
+// The result is sorted as the sheaves are.
+pub fn assemble(sheaves: [Sheaf]) -> List<Issue> {
+  require every i in 1..sheaves.size { sheaves[i - 1].is_before(sheaves[i]) }
+  claim every issue in result { has_right_pages(issue, sheaves) }
+  claim counts_every_page(result, sheaves)
+
+  editions = sheaves.chunks_by(day_and_edition)
+  proof sorted_throughout(sheaves)
+  proof chunks_are_editions(sheaves)
+  prove every same in editions { is_one_edition(same) and is_whole_edition(same, sheaves) }
+  issues = editions.flat_map(same => assemble_edition(same))
+  prove every issue in issues {
+    any same in editions { assemble_edition(same).has(issue) }
+  }
+
+  prove every same in editions {
+    every issue in assemble_edition(same) { has_right_pages(issue, sheaves) }
+  } by {
+    other_editions_are_ignored(issue, same, sheaves)
+  }
+
+  prove every same in editions {
+    every issue in assemble_edition(same) { issues.has(issue) }
+  }
+
+  prove every same in editions { counts_every_page(assemble_edition(same), same) }
+  prove every same in editions { counts_every_page(issues, same) }
+  issues
+}
+
+fn day_and_edition(sheaf: Sheaf) -> (Day, Str) { (sheaf.day, sheaf.edition[..]) }
 
 // One edition of one day is nearly always one issue, whatever numbers its pages bear.
 fn assemble_edition(sheaves: [Sheaf]) -> List<Issue> {
-  has_several = sheaves.count(sheaf => sheaf.could_be_issue()) > 1
-  leader = sheaves.max_by(sheaf => {
-    (has_several and sheaf.could_be_issue(), sheaf.pages.count(), sheaf.pages.has(1), -sheaf.number)
-  }) else return []
-
-  var others = List<Issue>(), in_others = Pages()
-  for sheaf in sheaves {
-    if sheaf.number == leader.number or not (has_several and sheaf.could_be_issue()) { continue }
-    others.push(Issue.of(sheaf))
-    in_others.add_all(sheaf.pages)
+  proved require is_one_edition(sheaves)
+  claim every issue in result {
+    is_for(sheaves[0], issue) and has_right_pages(issue, sheaves)
   }
 
-  var main = Issue.of(leader)
-  for sheaf in sheaves {
-    if sheaf.number == leader.number or (has_several and sheaf.could_be_issue()) { continue }
-    main.take_in(sheaf, in_others)
+  claim counts_every_page(result, sheaves)
+
+  rivals = sheaves.filter(sheaf => sheaf.could_be_issue())
+  if rivals.size > 1 { several_issues(sheaves, rivals) } else { [only_issue(sheaves)] }
+}
+
+fn only_issue(sheaves: [Sheaf]) -> Issue {
+  proved require is_one_edition(sheaves)
+  claim is_for(sheaves[0], result)
+  claim every page: Page {
+    result.pages.numbers.has(page) == is_reported(page, result, sheaves)
   }
 
-  others.push(main)
-  others.sorted_by(issue => issue.number)
+  leader = sheaves.max_by(sheaf => (sheaf.pages.count(), sheaf.pages.has(1), -sheaf.number))
+    else panic("an edition has a sheaf")
+
+  var issue = Issue.of(leader)
+  for at, sheaf in sheaves {
+    invariant is_for(leader, issue)
+    invariant every page: Page {
+      issue.pages.numbers.has(page)
+        == (leader.pages.numbers.has(page) or any i in 0..at { sheaves[i].pages.numbers.has(page) })
+    }
+
+    if sheaf.number != leader.number { issue.take_in(sheaf, Pages()) }
+  }
+
+  issue
+}
+
+// Each rival is an issue, and the thickest takes in the other sheaves.
+fn several_issues(sheaves: [Sheaf], rivals: [Sheaf]) -> List<Issue> {
+  proved require is_one_edition(sheaves)
+  proved require every rival in rivals { sheaves.has(rival) and rival.could_be_issue() }
+  proved require every sheaf in sheaves {
+    if sheaf.could_be_issue() { rivals.has(sheaf) }
+  }
+
+  claim every issue in result {
+    any own in sheaves { is_one_of_several(issue, own, sheaves) }
+  }
+
+  claim counts_every_page(result, sheaves)
+
+  var in_rivals = Pages()
+  for at, rival in rivals {
+    invariant every page: Page {
+      in_rivals.numbers.has(page) == any i in 0..at { rivals[i].pages.numbers.has(page) }
+    }
+
+    in_rivals.add_all(rival.pages)
+  }
+
+  thickest = rivals.max_by(it => (it.pages.count(), -it.number)) else panic("there are rivals")
+  var main = Issue.of(thickest)
+  for at, sheaf in sheaves {
+    invariant is_for(thickest, main) and main.number == thickest.number
+    invariant every page: Page {
+      main.pages.numbers.has(page)
+        == (thickest.pages.numbers.has(page)
+          or (not in_rivals.numbers.has(page)
+            and any i in 0..at { sheaves[i].pages.numbers.has(page) }))
+    }
+
+    if not sheaf.could_be_issue() { main.take_in(sheaf, in_rivals) }
+  }
+
+  prove is_thickest(thickest, main, sheaves)
+  prove is_one_of_several(main, thickest, sheaves)
+  prove every rival in rivals {
+    if rival.number != main.number { is_one_of_several(Issue.of(rival), rival, sheaves) }
+  }
+
+  issues = rivals.map(rival => if rival.number == main.number { main } else { Issue.of(rival) })
+  prove issues.has(main)
+  prove every i in 0..rivals.size { is_one_of_several(issues[i], rivals[i], sheaves) }
+  issues
 }
 
 // An issue with a misprinted date lands on another's, and shows by having its own front page. A
@@ -60,6 +153,14 @@ fn Issue.take_in(edit self, sheaf: Sheaf, in_others: Pages) {
   claim if every page in sheaf.pages.numbers { (old @pages).has(page) } {
     @pages.count() == old @pages.count()
   }
+
+  claim every page: Page {
+    @pages.numbers.has(page)
+      == ((old @pages).numbers.has(page)
+        or (sheaf.pages.numbers.has(page) and not in_others.numbers.has(page)))
+  }
+
+  claim @day == old @day and @edition == old @edition and @number == old @number
 
   for page in sheaf.pages.numbers {
     if not in_others.has(page) { @pages.add(page) }

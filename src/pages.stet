@@ -32,7 +32,18 @@ pub fn Pages.add(edit self, page: Page) {
 }
 
 pub fn Pages.add_all(edit self, other: Pages) {
+  claim every page: Page {
+    @numbers.has(page) == ((old @numbers).has(page) or other.numbers.has(page))
+  }
+
   for page in other.numbers { @add(page) }
+}
+
+pub proof fn part_is_no_larger(some_of: Pages, all: Pages) {
+  require every page in some_of.numbers { all.numbers.has(page) }
+  claim some_of.numbers.size <= all.numbers.size
+
+  pigeonhole(some_of.numbers, page => page, all.numbers)
 }
 
 // Returns 0 if there are no pages.

@@ -16,8 +16,31 @@ data Line { span: Span, text: Text }
 // Returns the lines that touch a period, in order of date. The period only selects lines, so the
 // issues outside it still count as evidence.
 pub fn list(sheaves: [Sheaf], topic: Topic, period: Span) -> List<Text> {
-  history = History.of(sheaves)
-  var lines = match topic {
+  // ISSUES has a line for each issue of the period and no other, and it gives that issue's count.
+  spec history = History.of(sheaves)
+  claim if topic is :issues {
+    every issue in history.issues {
+      if period.first <= issue.day <= period.last { result.has(count_text(issue)) }
+    }
+  }
+
+  claim if topic is :issues {
+    every text in result {
+      any issue in history.issues { text == count_text(issue) }
+    }
+  }
+
+  lines_in(period, all_lines(History.of(sheaves), topic))
+}
+
+fn all_lines(history: History, topic: Topic) -> List<Line> {
+  claim if topic is :issues {
+    result.size == history.issues.size and every at, issue in history.issues {
+      result[at].text == count_text(issue) and result[at].span == Span.of_day(issue.day)
+    }
+  }
+
+  match topic {
     :issues => history.issues.map(issue => issue_line(issue))
     :eras => history.eras.map(era => era_line(era))
     :holidays => history.gaps.flat_map(gap => holiday_lines(gap))
@@ -27,13 +50,35 @@ pub fn list(sheaves: [Sheaf], topic: Topic, period: Span) -> List<Text> {
       + lost_pages.find(history.issues).map(lost => lost_pages_line(lost))
     :mistakes => mistakes.find(history).map(mistake => mistake_line(mistake))
   }
+}
+
+fn lines_in(period: Span, take lines: List<Line>) -> List<Text> {
+  claim every line in old lines {
+    if touches(line.span, period) { result.has(line.text) }
+  }
+
+  claim every text in result {
+    any line in old lines { line.text == text and touches(line.span, period) }
+  }
 
   lines.retain(line => line.span.overlaps(period))
   lines.sort_by(line => line.span.first)
   lines.map(line => line.text)
 }
 
-fn issue_line(issue: Issue) -> Line { about("issue", issue, " pages={issue.pages.count()}") }
+spec fn touches(span: Span, period: Span) -> Bool {
+  max(span.first, period.first) <= min(span.last, period.last)
+}
+
+spec fn count_text(issue: Issue) -> [u8] {
+  "issue {date(issue.day)} {issue.number} {issue.edition} pages={issue.pages.numbers.size}"
+}
+
+fn issue_line(issue: Issue) -> Line {
+  claim result.text == count_text(issue) and result.span == Span.of_day(issue.day)
+
+  about("issue", issue, " pages={issue.pages.count()}")
+}
 
 fn era_line(era: Era) -> Line {
   var text = "era {era.span.text()} {era.schedule.weekday_names()}"

@@ -28,7 +28,8 @@ pub State is saved_state.Stored {
       earlier is none or (earlier is some(pages) and kept.has_all(pages))
     })
 
-    tx.guard_rule("a page is never forgotten", pages_are_kept)
+    is_kept = tx.keeps_rule("a page is never forgotten", pages_are_kept)
+    proved require is_kept
   }
 }
 
@@ -43,6 +44,14 @@ pub fn State.record(edit self, scan: Scan) -> Receipt {
   claim (result is :rescan) == (old self).has(scan)
   claim if result is not :new { identical(self, old self) }
   claim if result is not :full { @has(scan) }
+
+  // No other page comes or goes.
+  claim every other: Scan { other == scan or @has(other) == (old self).has(other) }
+
+  // A page is only refused at a quota.
+  claim if result is :full {
+    @sheaves.size() >= 500_000 or @sheaves.count_under(scan.date) >= 200
+  }
 
   key: SheafKey = (scan.date, scan.edition, scan.number)
   var pages = @sheaves.get(key) else Pages()
@@ -59,8 +68,15 @@ fn State.has_room_on(self, date: time.Date) -> Bool {
 
 // Returns them sorted by day, edition and number.
 pub fn State.all_sheaves(self) -> List<Sheaf> {
-  @sheaves.all().map(row => {
-    (date, edition, number) = row.key()
-    Sheaf { day: date.day_number(), edition, number, pages: row.value() }
-  })
+  // Each saved row is a sheaf, as it was saved.
+  claim result == @sheaves.entries().map(((key, pages)) => sheaf_of(key, pages))
+
+  var sheaves = List<Sheaf>()
+  for (key, pages) in take @sheaves.all().to_list() { sheaves.push(sheaf_of(key, pages)) }
+  sheaves
+}
+
+fn sheaf_of(take key: SheafKey, take pages: Pages) -> Sheaf {
+  (date, edition, number) = take key
+  Sheaf { day: date.day_number(), edition, number, pages }
 }
