@@ -18,9 +18,10 @@
 - A date and edition has several issues only if several numbers each have a front page and another. A page with any other number then goes to the thickest, and counts only if none of them has that page, since it may be a misread rescan.
 - Pages are filed by their printed date. So a misdated inner page is a mistake in one issue, and is still hunted in its own, and so is a misdated issue that's a stray.
 - A period in a request only selects lines. Issues outside it still count as evidence, and a line isn't cut to fit it.
-- Nothing is hunted before the first scanned issue or after the last. Those two have one neighbor each, so a misprint there shows as a jump, or looks like lost issues if the dates allow.
+- Nothing is hunted before the first scanned issue or after the last. The first and last days have a neighbor on only one side, so a misprint in any of their editions may show as a jump, or look like lost issues if the dates allow.
 - Numbers that rise faster than the paper could print by appearing every day, with two extras and one more every ten days, are a jump and not lost issues.
-- Up to three misprints in a row that agree with each other are misprints, and a longer run is two jumps.
+- Up to three misprints in a row that agree with each other are misprints, and a longer run is two jumps. But two or more that follow or precede a long break in the dates may look like lost issues and a jump.
+- A number that's repeated, however often, is no jump if the numbering then runs on.
 - An era needs weeks of evidence, so a holiday week, a strike or a month of Sunday extras isn't one. It runs from its first scanned issue to its last, and uses up to three numbers a day.
 - A day's peers are the six nearest scanned days on the same weekday, each way. An edition is regular if a third of them have it, and is missed if most on each side do.
 - Pages after the last are likely if over two thirds of the peers with that edition end on one later page. An odd last page is taken to have a back, unless it's where they end.

@@ -1,5 +1,6 @@
 // These tests read the lists as text, so they cover the whole way from a scan to an archivist.
 import random
+import ./papers { any_habits, made_up, scanned }
 import ./report { Topic }
 import ./samples { Collection, Paper, day, daily, mon_to_sat }
 
@@ -82,4 +83,38 @@ test "amid holidays, one misprint leaves a complete run complete" {
   var paper = with_holidays(each("25", mon_to_sat, daily), edit rng)
   paper.marks[1 + rng.below(paper.marks.size - 2)].number += rng.below(9) - 4
   expect paper.scanned().list(:hunt) == []
+}
+
+// Returns the lines of HUNT that come from the numbering.
+fn gap_lines(collection: Collection) -> List<Text> {
+  collection.list(:hunt).filter(line => line.cut(' ').0 is "issues" | "extras" | "unsure")
+}
+
+fn count_lost(collection: Collection) -> Int {
+  gap_lines(collection).sum(line => samples.field(line, "count").map(samples.number_in) else 0)
+}
+
+const papers_per_seed = 8
+
+test "whatever a paper's habits, no date or number of a complete run is hunted" (seed: u32) {
+  var rng = random.new(seed)
+  for _ in 0..papers_per_seed {
+    expect gap_lines(scanned(made_up(any_habits(edit rng), edit rng))) == []
+  }
+}
+
+const errors: List<Int> = [-900, -10, -4, -3, -2, -1, 1, 2, 3, 4, 10, 900]
+
+// One may be hunted, where the same reports could as well come from a lost issue and an extra.
+test "whatever a paper's habits, one misprint never makes a run of lost issues" (seed: u32) {
+  var rng = random.new(seed)
+  for _ in 0..papers_per_seed {
+    var run = made_up(any_habits(edit rng), edit rng)
+
+    // The first and last days have no neighbor on one side.
+    from = run.count(it => it.day == run[0].day)
+    to = run.size - run.count(it => it.day == run[run.size - 1].day)
+    run[from + rng.below(to - from)].number += errors[rng.below(errors.size)]
+    expect count_lost(scanned(run)) <= 1
+  }
 }

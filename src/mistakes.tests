@@ -36,7 +36,7 @@ test "a number that's used twice and never made up for is a repeat" {
 }
 
 test "a change of numbering is one jump" {
-  n = each(1, 150, 660)
+  n = each(1, 150, 158, 660)
   expect established(["1901-05-13 {n}", "1901-05-14 {n + 1}", "1901-05-15 {n + 2}"]).list(:mistakes)
     == ["jump 1901-05-11..1901-05-13 from=159 to={n}"]
 }

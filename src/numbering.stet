@@ -12,8 +12,8 @@ const misfit_cost = 12
 // A misfit costs more if no number is left for it to have been, so a swapped pair is seen as one.
 const unplaced_cost = 6
 
-// A break costs more than one misfit and any step over it, so a lone misprint is never taken for a
-// change of numbering. It costs less than two, so two issues that agree are enough to start one.
+// A break costs more than one misfit and any step that leaves it a number, so a lone misprint isn't
+// taken for a change of numbering. It costs less than two, so two issues that agree can start one.
 const break_cost = 2 * misfit_cost - 1
 
 // A longer run of misfits comes out as breaks, which lose no issues either.
@@ -25,6 +25,30 @@ data Route { cost: Int, previous: Size? }
 // Returns the positions of the marks to believe, in order. The marks have to be sorted. The first
 // and last have only one neighbor to judge them by, and are always believed.
 pub fn believed(marks: [Mark], history: [Era]) -> List<Size> {
+  var kept = List<Size>()
+
+  // With other misfits beside it, a lone misprint may be cheaper to take for a break.
+  for at in cheapest_path(marks, history) {
+    schedule = eras.schedule_on(history, marks[at].day)
+    while kept is [.., before, last] and is_lone(schedule, marks[before], marks[last], marks[at]) {
+      _ = kept.pop()
+    }
+
+    kept.push(at)
+  }
+
+  kept
+}
+
+// Whether the numbering runs on from `before` to `after`, and `mark` has no place in it. If two
+// issues bear one number, the first keeps it.
+fn is_lone(schedule: Schedule, before: Mark, mark: Mark, after: Mark) -> Bool {
+  // A numbering that only goes back by one is a jump, and loses no issues.
+  if before.number == after.number { return (mark.number - before.number).abs() != 1 }
+  schedule.can_lead(before, after) and not before.number < mark.number <= after.number
+}
+
+fn cheapest_path(marks: [Mark], history: [Era]) -> List<Size> {
   var routes = List<Route>()
   for to, mark in marks {
     schedule = eras.schedule_on(history, mark.day)

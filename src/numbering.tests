@@ -33,6 +33,25 @@ test "misprints side by side lose no issue" {
   expect established(issues.map(it => it[..])).list(:hunt) == []
 }
 
+test "a date between consecutive numbers isn't hunted for the extras that repeat one of them" {
+  extras = ["1901-05-12 159 extra", "1901-05-15 {each(159, 160)} extra"]
+  paper = established([extras[0], extras[1], "1901-05-16 160", "1901-05-17 161"])
+  expect paper.list(:hunt) == []
+  expect paper.list(:holidays) == ["holiday 1901-05-13..1901-05-14 days=2"]
+}
+
+test "a strike isn't hunted for a number that's repeated after it" {
+  paper = established(["1901-05-27 159", "1901-05-28 160", "1901-05-29 161"])
+  expect paper.list(:hunt) == []
+  expect paper.list(:mistakes) == ["repeat 1901-05-27 159 main"]
+}
+
+test "a misprint loses no issues for being beside an extra that repeats a number" {
+  paper = established(["1901-05-11 162 extra", "1901-05-12 159 extra", "1901-05-13 160"])
+  expect paper.list(:hunt) == []
+  expect paper.list(:mistakes) == ["stray 1901-05-11 162 extra"]
+}
+
 fn count_lost(paper: Paper) -> Int {
   paper.scanned().list(:hunt).sum(line => {
     count = line.words().list().filter_map(word => word.strip_prefix("count=")).first()

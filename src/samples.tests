@@ -29,6 +29,11 @@ pub fn Collection.add(edit self, issue: Str) {
 
 pub fn number_in(word: Str) -> Int { word.to_int() else panic("not a number") }
 
+// Returns what follows `name=` in a line of a list.
+pub fn field(line: Str, name: Str) -> Text? {
+  line.words().filter_map(word => word.strip_prefix("{name}=")).first().map(it => copy it)
+}
+
 pub fn Collection.add_pages(edit self, on: Day, number: Number, edition: Edition, pages: [Page]) {
   for page in pages {
     expect @state.record(Scan { date: days.date(on), number, edition, page }) != :full
