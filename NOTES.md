@@ -20,6 +20,8 @@
 - A period in a request only selects lines. Issues outside it still count as evidence, and a line isn't cut to fit it.
 - Nothing is hunted before the first scanned issue or after the last. The first and last days have a neighbor on only one side, so a misprint in any of their editions may show as a jump, or look like lost issues if the dates allow.
 - Numbers that rise faster than the paper could print by appearing every day, with two extras and one more every ten days, are a jump and not lost issues.
+- Where a misprint could as well be an extra beside one lost issue, that issue is hunted. That takes a misprint on a day off, or on a day that has another edition.
+- A gap between two eras is dated by the later one's weekdays.
 - Up to three misprints in a row that agree with each other are misprints, and a longer run is two jumps. But two or more that follow or precede a long break in the dates may look like lost issues and a jump.
 - A number that's repeated, however often, is no jump if the numbering then runs on.
 - An era needs weeks of evidence, so a holiday week, a strike or a month of Sunday extras isn't one. It runs from its first scanned issue to its last, and uses up to three numbers a day.

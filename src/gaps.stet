@@ -8,6 +8,7 @@ pub data Gap {
   before: Mark,
   after: Mark,
   schedule: Schedule,
+  earlier: Schedule,       // the schedule at `before`, which differs if an era ends in this gap
   misprinted: List<Mark>,  // the misfits that stand for some of the numbers between, by day
   lost: Int?,              // how many issues, or none if the numbering breaks and so can't say
   suspects: List<Span>,    // where to look for them
@@ -52,10 +53,10 @@ pub fn find(marks: [Mark], believed: [Size], misfits: [Mark], history: [Era]) ->
       next_misfit += 1
     }
 
-    var gap = examine(marks, from, to, waiting, eras.schedule_on(history, last_day))
+    earlier = eras.schedule_on(history, marks[from].day)
+    var gap = examine(marks, from, to, waiting, eras.schedule_on(history, last_day), earlier)
 
     // Between two eras, a day that only the new one has is no holiday.
-    earlier = eras.schedule_on(history, gap.before.day)
     gap.holidays.retain(span => earlier.count_due(span.first, span.last) > 0)
 
     // Nothing shows the order of a day's editions, so a misfit may belong on either side of one.
@@ -67,7 +68,14 @@ pub fn find(marks: [Mark], believed: [Size], misfits: [Mark], history: [Era]) ->
 }
 
 // Works out the gap between the marks at two positions.
-fn examine(marks: [Mark], from: Size, to: Size, misfits: [Mark], schedule: Schedule) -> Gap {
+fn examine(
+  marks: [Mark],
+  from: Size,
+  to: Size,
+  misfits: [Mark],
+  schedule: Schedule,
+  earlier: Schedule,
+) -> Gap {
   proved require is_by_day(marks)
   claim every span in result.suspects { spares_skipped_dates(marks, span) }
 
@@ -94,6 +102,7 @@ fn examine(marks: [Mark], from: Size, to: Size, misfits: [Mark], schedule: Sched
     before: marks[from],
     after: marks[to],
     schedule,
+    earlier,
     misprinted: [],
     lost: none,
     suspects: [],
@@ -129,7 +138,9 @@ fn Gap.misfits_with_numbers(self, misfits: [Mark]) -> List<Mark> {
     if has_first_call and chosen.size < numbers { chosen.push(mark) } else { others.push(mark) }
   }
 
-  left_over = numbers - chosen.size - @suspect_days() * @schedule.per_day
+  // A day needs all of its numbers, or else it's likelier to be a holiday.
+  spare = numbers - chosen.size
+  left_over = spare - min(@suspect_days(), spare / @schedule.per_day) * @schedule.per_day
   if left_over > 0 { chosen.extend(others.first_items(left_over)) }
   chosen.sorted_by(mark => mark.day)
 }
@@ -137,7 +148,8 @@ fn Gap.misfits_with_numbers(self, misfits: [Mark]) -> List<Mark> {
 // An extra on a day off often repeats a neighbor's number, and that day doesn't count.
 fn Gap.has_own_day(self, mark: Mark) -> Bool {
   is_repeat = mark.number == @before.number or mark.number == @after.number
-  @before.day < mark.day < @after.day and (@schedule.is_due(mark.day) or not is_repeat)
+  is_due = @schedule.is_due(mark.day) or @earlier.is_due(mark.day)
+  @before.day < mark.day < @after.day and (is_due or not is_repeat)
 }
 
 // Whether the numbering runs straight on from this mark's day to the next mark's. Any edition of

@@ -61,6 +61,18 @@ test "a misprinted extra takes the number that no other day needs" {
   expect established([extra, "1901-05-13 161", "1901-05-14 162"]).list(:hunt) == []
 }
 
+test "with two numbers a day, a misprint beside a holiday doesn't make it a lost issue" {
+  var paper = Paper()
+  paper.publish("112233445566", 6)
+  paper.publish("2233445566", 1)
+  paper.publish("112233445566", 6)
+
+  // These are Saturday's second edition and Tuesday's first.
+  paper.marks[each(71, 72)].number += each(-90, -2, -1, 1, 2, 900)
+  expect paper.scanned().list(:hunt) == []
+  expect paper.scanned().list(:holidays) == ["holiday 1901-04-15 days=1"]
+}
+
 test "a date skipped between consecutive numbers isn't hunted, even if both are misprints" {
   paper = established(["1901-05-13 500", "1901-05-15 501", "1901-05-17 163"])
   expect paper.list(:hunt) == ["issues 1901-05-16 numbers=160..162 count=1"]

@@ -118,3 +118,30 @@ test "whatever a paper's habits, one misprint never makes a run of lost issues" 
     expect count_lost(scanned(run)) <= 1
   }
 }
+
+test "one misprint loses no issue, wherever it falls around a change of weekdays" {
+  weekdays = ["4", "25", mon_to_sat, daily]
+  var paper = Paper()
+  paper.publish(weekdays[each(0..weekdays.size)], 12)
+  change = paper.marks.size
+  paper.publish(weekdays[each(0..weekdays.size)], 12)
+  paper.marks[change + each(-2..2)].number += each(-90, -2, -1, 1, 2, 900)
+  expect paper.scanned().list(:hunt) == []
+}
+
+// The very first or last second edition could as well be an extra, beside one lost issue.
+test "one misprint loses no issue where a second edition begins or ends, unless it's in that" {
+  (other, twice) = (each("4", mon_to_sat, daily), "112233445566")
+  (first, then, second_edition) = each((other, twice, 1), (twice, other, -1))
+  var paper = Paper()
+  paper.publish(first, 12)
+  change = paper.marks.size
+  paper.publish(then, 12)
+  offset = each(-2..2)
+  paper.marks[change + offset].number += each(-90, -2, -1, 1, 2, 900)
+  if offset == second_edition {
+    expect count_lost(paper.scanned()) <= 1
+  } else {
+    expect paper.scanned().list(:hunt) == []
+  }
+}
