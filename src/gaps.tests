@@ -56,6 +56,18 @@ test "an extra without a number of its own doesn't stand in for a lost issue" {
     == ["issues 1901-05-13 numbers=160 count=1"]
 }
 
+test "an extra that repeats a number doesn't hide the issue that's lost before it" {
+  (lost, issues) = each(
+    ("1901-05-17 numbers=164", ["1901-05-16 163", "1901-05-18 165", "1901-05-19 165 extra"]),
+    ("1901-05-16 numbers=163", ["1901-05-17 164", "1901-05-18 164 extra", "1901-05-18 165"]),
+  )
+  paper =
+    established(["1901-05-13 160", "1901-05-14 161", "1901-05-15 162", "1901-05-20 166"] + issues)
+  expect paper.list(:hunt) == ["issues {lost} count=1"]
+  expect paper.list(:holidays) == []
+  expect paper.list(:mistakes) == []
+}
+
 test "a misprinted extra takes the number that no other day needs" {
   extra = "1901-05-{each(11, 12, 13)} {each(16, 900)} extra"
   expect established([extra, "1901-05-13 161", "1901-05-14 162"]).list(:hunt) == []

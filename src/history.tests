@@ -1,6 +1,6 @@
 // These tests read the lists as text, so they cover the whole way from a scan to an archivist.
 import random
-import ./papers { any_habits, made_up, scanned }
+import ./papers { Habit, any_habits, made_up, scanned }
 import ./report { Topic }
 import ./samples { Collection, Paper, day, daily, mon_to_sat }
 
@@ -143,5 +143,30 @@ test "one misprint loses no issue where a second edition begins or ends, unless 
     expect count_lost(paper.scanned()) <= 1
   } else {
     expect paper.scanned().list(:hunt) == []
+  }
+}
+
+// Returns the numbers that HUNT names.
+fn hunted_numbers(collection: Collection) -> List<Int> {
+  gap_lines(collection).flat_map(line => {
+    numbers = samples.field(line, "numbers") else panic("the line has no numbers: {line}")
+    (first, last) = numbers.cut_text("..")
+    (from, to) = (samples.number_in(first), samples.number_in(last else first))
+    List.filled_by(to - from + 1, at => from + at)
+  })
+}
+
+test "whatever is lost of a paper, its number is hunted, and the count is exact" (seed: u32) {
+  var rng = random.new(seed)
+  for habit in [Habit.one_edition, :shared_number, :two_numbers, :numbered_extras] {
+    var run = made_up([habit, habit], edit rng)
+    (first, last) = (run[0].number, run[run.size - 1].number)
+    lost = List.filled_by(last - first - 1, at => first + 1 + at).filter(_ => rng.below(5) == 0)
+    run.retain(it => not lost.has(it.number))
+
+    collection = scanned(run)
+    hunted = hunted_numbers(collection)
+    expect lost.all(number => hunted.has(number))
+    expect count_lost(collection) == lost.size
   }
 }

@@ -81,7 +81,17 @@ fn step_cost(schedule: Schedule, marks: [Mark], from: Size, to: Size) -> Int {
   lost = numbers_between(before, after) - misfits
   cost = misfits * misfit_cost + schedule.surprise(before, after)
   if lost > 0 { return cost + 1 }
-  if lost == 0 or has_number_beside(marks, from, to) { cost } else { cost - lost * unplaced_cost }
+  if lost == 0 or has_number_beside(marks, from, to) { return cost }
+  sharing = marks[from + 1..to].count(mark => may_share_number(schedule, before, mark, after))
+  cost + max(-lost - sharing, 0) * unplaced_cost
+}
+
+// An extra that bears a neighbor's number needs none of its own. If it were charged for lacking
+// one, it would be cheaper to give it a lost issue's.
+fn may_share_number(schedule: Schedule, before: Mark, mark: Mark, after: Mark) -> Bool {
+  is_second = schedule.per_day == 1 and (mark.day == before.day or mark.day == after.day)
+  (mark.number == before.number or mark.number == after.number)
+    and (is_second or not schedule.is_due(mark.day))
 }
 
 // Whether a misfit of this step shares its day with one end, and a number is skipped just beyond.
