@@ -1,6 +1,9 @@
 // Compares each gap in the dates with the gap in the numbering.
-import ./days { Span }
+part gap_rules
+
+import ./days { Day, Span }
 import ./eras { Era }
+import ./numbering
 import ./schedule { Mark, Schedule, numbers_between }
 
 // What lies between one issue whose number is believed and the next.
@@ -19,25 +22,15 @@ spec fn is_by_day(marks: [Mark]) -> Bool {
   every i in 1..marks.size { marks[i - 1].day <= marks[i].day }
 }
 
-// Whether `b` bears the number after `a`'s, and nothing is dated between them.
-spec fn is_consecutive(marks: [Mark], a: Mark, b: Mark) -> Bool {
-  b.number == a.number + 1
-    and a.day < b.day
-    and every mark in marks { not a.day < mark.day < b.day }
-}
-
-// Whether a span keeps clear of every date that's skipped between consecutive issues.
-pub spec fn spares_skipped_dates(marks: [Mark], span: Span) -> Bool {
-  every a in marks {
-    every b in marks {
-      if is_consecutive(marks, a, b) { span.last <= a.day or b.day <= span.first }
-    }
-  }
-}
-
-// The marks and misfits have to be sorted by day. `believed` has positions in the marks.
+// `believed` has positions in the marks.
 pub fn find(marks: [Mark], believed: [Size], misfits: [Mark], history: [Era]) -> List<Gap> {
   require every i in 1..marks.size { marks[i - 1].day <= marks[i].day }
+  require every i in 1..misfits.size { misfits[i - 1].is_before(misfits[i]) }
+  proved require numbering.is_path(believed, marks)
+  proved require every mark in misfits { marks.has(mark) }
+  claim cover(result, marks)
+  claim every gap in result { gap.is_sound(marks, misfits) }
+  claim every gap in result { gap.schedule == eras.schedule_on(history, gap.after.day) }
 
   // A skipped date between consecutively numbered issues is never hunted, whichever are believed.
   claim every gap in result {
@@ -45,10 +38,36 @@ pub fn find(marks: [Mark], believed: [Size], misfits: [Mark], history: [Era]) ->
   }
 
   var found = List<Gap>(), waiting = List<Mark>(), next_misfit = 0
+  proof days_rise(marks)
+  proof schedule.sorted_throughout(misfits)
   for at in 1..believed.size {
+    invariant found.size == at - 1
+    invariant every i, gap in found {
+      gap.before == marks[believed[i]] and gap.after == marks[believed[i + 1]]
+    }
+
+    invariant every gap in found { gap.is_sound(marks, misfits) }
+    invariant 0 <= next_misfit <= misfits.size
+    invariant every mark in waiting {
+      mark.day == marks[believed[at - 1]].day
+        and misfits[..next_misfit].has(mark)
+        and waiting.count_of(mark) == 1
+    }
+
+    invariant every mark in misfits[next_misfit..] { marks[believed[at - 1]].day <= mark.day }
+
     (from, to) = (believed[at - 1], believed[at])
     last_day = marks[to].day
     while misfits.get(next_misfit) is some(mark) and mark.day <= last_day {
+      invariant 0 <= next_misfit <= misfits.size
+      invariant every it in waiting {
+        marks[from].day <= it.day <= last_day
+          and misfits[..next_misfit].has(it)
+          and waiting.count_of(it) == 1
+      }
+
+      invariant every it in misfits[next_misfit..] { marks[from].day <= it.day }
+
       waiting.push(mark)
       next_misfit += 1
     }
@@ -56,11 +75,17 @@ pub fn find(marks: [Mark], believed: [Size], misfits: [Mark], history: [Era]) ->
     earlier = eras.schedule_on(history, marks[from].day)
     var gap = examine(marks, from, to, waiting, eras.schedule_on(history, last_day), earlier)
 
+    prove gap.counts_numbers(misfits)
+
     // Between two eras, a day that only the new one has is no holiday.
     gap.holidays.retain(span => earlier.count_due(span.first, span.last) > 0)
 
     // Nothing shows the order of a day's editions, so a misfit may belong on either side of one.
     waiting.retain(mark => mark.day == last_day and not gap.misprinted.has(mark))
+    prove gap.counts_numbers(misfits)
+    prove gap.suspects_due_days(marks)
+    prove gap.has_true_holidays(marks)
+    prove gap.has_suspects_in_order()
     found.push(gap)
   }
 
@@ -77,7 +102,17 @@ fn examine(
   earlier: Schedule,
 ) -> Gap {
   proved require is_by_day(marks)
+  proved require from < to < marks.size
+  proved require every mark in misfits {
+    marks[from].day <= mark.day <= marks[to].day and misfits.count_of(mark) == 1
+  }
+
+  claim result.before == marks[from] and result.after == marks[to] and result.schedule == schedule
   claim every span in result.suspects { spares_skipped_dates(marks, span) }
+  claim result.counts_numbers(misfits)
+  claim result.suspects_due_days(marks)
+  claim result.has_true_holidays(marks)
+  claim result.has_suspects_in_order()
 
   // Each skipped number is either lost or taken by a misprint, and a misfit's own number plays no
   // part. So a wild misprint can't add to the count.
@@ -109,7 +144,24 @@ fn examine(
     holidays: [],
   }
 
+  proof days_rise(marks)
   for at in from..to {
+    invariant gap.has_true_holidays(marks)
+    invariant gap.has_suspects_in_order()
+    invariant every span in gap.suspects {
+      marks[from].day < span.first
+        and span.last < marks[at].day
+        and every mark in marks { not span.first <= mark.day <= span.last }
+    }
+
+    invariant every day: Day {
+      if marks[from].day < day < marks[at].day and schedule.is_due(day) {
+        (any mark in marks { mark.day == day })
+          or is_skipped(marks, day, day)
+          or any span in gap.suspects { span.first <= day <= span.last }
+      }
+    }
+
     skipped = schedule.due_between(marks[at].day, marks[at + 1].day) else continue
     if is_bridged(marks, at) { gap.holidays.push(skipped) } else { gap.suspects.push(skipped) }
   }
@@ -127,13 +179,18 @@ fn examine(
 fn Gap.misfits_with_numbers(self, misfits: [Mark]) -> List<Mark> {
   proved require numbers_between(@before, @after) >= 0
   claim result.size <= numbers_between(@before, @after) and result.size <= misfits.size
+  claim every mark in result { result.count_of(mark) <= misfits.count_of(mark) }
   claim if numbers_between(@before, @after) > 0 and any mark in misfits { @has_own_day(mark) } {
     result.size > 0
   }
 
   numbers = numbers_between(@before, @after)
   var chosen = List<Mark>(), others = List<Mark>()
-  for mark in misfits {
+  for at, mark in misfits {
+    invariant every it: Mark {
+      chosen.count_of(it) + others.count_of(it) == misfits[..at].count_of(it)
+    }
+
     has_first_call = @has_own_day(mark) and chosen.last()?.day != mark.day
     if has_first_call and chosen.size < numbers { chosen.push(mark) } else { others.push(mark) }
   }
@@ -164,6 +221,14 @@ fn is_bridged(marks: [Mark], at: Size) -> Bool {
     }
   }
 
+  claim if result {
+    any a in marks {
+      any b in marks {
+        a.day == marks[at].day and b.day == marks[at + 1].day and b.number == a.number + 1
+      }
+    }
+  }
+
   later = marks_on(marks, marks[at + 1].day)
   marks_on(marks, marks[at].day).any(a => later.any(b => b.number == a.number + 1))
 }
@@ -174,6 +239,8 @@ fn marks_on(marks: [Mark], day: Int) -> [Mark] {
     if mark.day == day { result.has(mark) }
   }
 
+  claim every mark in result { marks.has(mark) and mark.day == day }
+
   marks[
     marks.partition_point(mark => mark.day < day)..marks.partition_point(mark => mark.day <= day)
   ]
@@ -181,4 +248,11 @@ fn marks_on(marks: [Mark], day: Int) -> [Mark] {
 
 pub fn Gap.suspect_days(self) -> Int {
   @suspects.sum(span => @schedule.count_due(span.first, span.last))
+}
+
+proof fn days_rise(marks: [Mark]) {
+  require is_by_day(marks)
+  claim every j in 0..marks.size {
+    every i in 0..j { marks[i].day <= marks[j].day }
+  }
 }

@@ -73,6 +73,11 @@ test "a misprinted extra takes the number that no other day needs" {
   expect established([extra, "1901-05-13 161", "1901-05-14 162"]).list(:hunt) == []
 }
 
+test "a misprinted extra takes a number on only one side of its day" {
+  paper = established(["1901-05-13 161", "1901-05-13 900 extra", "1901-05-14 163"])
+  expect paper.list(:hunt) == ["extras after=1901-05-13 numbers=162 count=1"]
+}
+
 test "with two numbers a day, a misprint beside a holiday doesn't make it a lost issue" {
   var paper = Paper()
   paper.publish("112233445566", 6)

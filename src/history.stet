@@ -5,7 +5,13 @@ import ./issues { Issue, Sheaf }
 import ./numbering
 import ./schedule { Mark }
 
-pub data History { issues: List<Issue>, believed: Set<Mark>, eras: List<Era>, gaps: List<Gap> }
+pub data History {
+  issues: List<Issue>,
+  believed: Set<Mark>,
+  misfits: List<Mark>,
+  eras: List<Era>,
+  gaps: List<Gap>,
+}
 
 pub fn History.of(sheaves: [Sheaf]) -> History {
   claim result.issues == issues.assemble(sheaves)
@@ -15,6 +21,15 @@ pub fn History.of(sheaves: [Sheaf]) -> History {
     every span in gap.suspects {
       gaps.spares_skipped_dates(issues.marks_of(result.issues), span)
     }
+  }
+
+  // From the first issue to the last, every skipped number and every due day is accounted for.
+  spec all_marks = issues.marks_of(result.issues)
+  claim gaps.cover(result.gaps, all_marks)
+  claim every gap in result.gaps { gap.is_sound(all_marks, result.misfits) }
+  claim every gap in result.gaps { gap.schedule == eras.schedule_on(result.eras, gap.after.day) }
+  claim every mark in result.misfits {
+    numbering.is_doubtful(mark, result.issues, result.believed.keys())
   }
 
   assembled = issues.assemble(sheaves)
@@ -28,6 +43,7 @@ pub fn History.of(sheaves: [Sheaf]) -> History {
   History {
     issues: assembled,
     believed: Set.of(believed_marks),
+    misfits,
     eras: inferred,
     gaps: gaps.find(marks, believed, misfits, inferred),
   }

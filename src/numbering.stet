@@ -22,15 +22,42 @@ const max_misfits_in_a_row = 8
 // The cheapest path to a mark, and where it came from.
 data Route { cost: Int, previous: Size? }
 
+// Whether these positions rise from the first mark's to the last's.
+pub spec fn is_path(path: [Size], marks: [Mark]) -> Bool {
+  if marks.size == 0 { return path.size == 0 }
+  path.size > 0
+    and path[0] == 0
+    and path[path.size - 1] == marks.size - 1
+    and every j in 0..path.size {
+      every i in 0..j { path[i] < path[j] }
+    }
+}
+
 // Returns the positions of the marks to believe, in order. The marks have to be sorted. The first
 // and last have only one neighbor to judge them by, and are always believed.
 pub fn believed(marks: [Mark], history: [Era]) -> List<Size> {
+  claim is_path(result, marks)
+
   var kept = List<Size>()
 
   // With other misfits beside it, a lone misprint may be cheaper to take for a break.
-  for at in cheapest_path(marks, history) {
+  path = cheapest_path(marks, history)
+  for step, at in path {
+    invariant (kept.size == 0) == (step == 0)
+    invariant step == 0 or (kept[0] == 0 and kept[kept.size - 1] == path[step - 1])
+    invariant every j in 0..kept.size {
+      every i in 0..j { kept[i] < kept[j] }
+    }
+
     schedule = eras.schedule_on(history, marks[at].day)
     while kept is [.., before, last] and is_lone(schedule, marks[before], marks[last], marks[at]) {
+      invariant (kept.size == 0) == (step == 0)
+      invariant step == 0 or kept[0] == 0
+      invariant every it in kept { it < at }
+      invariant every j in 0..kept.size {
+        every i in 0..j { kept[i] < kept[j] }
+      }
+
       _ = kept.pop()
     }
 
@@ -49,8 +76,15 @@ fn is_lone(schedule: Schedule, before: Mark, mark: Mark, after: Mark) -> Bool {
 }
 
 fn cheapest_path(marks: [Mark], history: [Era]) -> List<Size> {
+  claim is_path(result, marks)
+
   var routes = List<Route>()
   for to, mark in marks {
+    invariant routes.size == to
+    invariant every i, route in routes {
+      if route.previous is some(from) { from < i } else { i == 0 }
+    }
+
     schedule = eras.schedule_on(history, mark.day)
     var best = Route { cost: 0, previous: none }
     for from in max(to - 1 - max_misfits_in_a_row, 0)..to {
@@ -65,6 +99,18 @@ fn cheapest_path(marks: [Mark], history: [Era]) -> List<Size> {
 
   var path = List<Size>(), next = Size.of(marks.size - 1)
   while next is some(at) {
+    invariant every j in 0..path.size {
+      every i in 0..j { path[i] > path[j] }
+    }
+
+    invariant if path.size == 0 {
+      next == Size.of(marks.size - 1)
+    } else {
+      path[0] == marks.size - 1
+        and path[path.size - 1] < marks.size
+        and next == routes[path[path.size - 1]].previous
+    }
+
     path.push(at)
     next = routes[at].previous
   }
@@ -106,15 +152,56 @@ fn is_number_skipped_after(marks: [Mark], at: Int) -> Bool {
 
 // Returns a mark for each issue whose true number may not be the printed one, sorted by day.
 pub fn misfits(issues: [Issue], believed: [Mark], history: [Era]) -> List<Mark> {
-  is_believed = Set.of(believed)
-  issues.chunks_by(issue => issue.day).flat_map(editions => {
-    printed = editions.map(issue => issue.mark()).sorted_by(mark => mark.number)
-    alike = printed.chunks_by(mark => mark.number)
+  claim every mark in result { is_doubtful(mark, issues, believed) }
+  claim every issue in issues { believed.has(issue.mark()) or result.has(issue.mark()) }
 
-    // Editions may share a number, but it's odd if the day then has fewer numbers than usual.
-    is_short = alike.size < eras.schedule_on(history, editions[0].day).per_day
-    alike
-      .filter(same => not is_believed.has(same[0]) or (is_short and same.size > 1))
-      .map(same => same[0])
-  })
+  is_believed = Set.of(believed)
+  by_day = issues.chunks_by(issue => issue.day)
+  prove every issue in issues {
+    any today in by_day { today.has(issue) }
+  }
+
+  found = by_day.flat_map(today => misfits_on(today, is_believed, history))
+  prove every mark in found {
+    any today in by_day { misfits_on(today, is_believed, history).has(mark) }
+  }
+
+  prove every today in by_day {
+    every mark in misfits_on(today, is_believed, history) {
+      found.has(mark) and is_doubtful(mark, issues, believed)
+    }
+  }
+
+  found
+}
+
+// Whether an issue bears this mark, and either it isn't believed or another edition bears it too.
+pub spec fn is_doubtful(mark: Mark, issues: [Issue], believed: [Mark]) -> Bool {
+  any issue in issues {
+    issue.mark() == mark
+      and (not believed.has(mark)
+        or any other in issues { other.mark() == mark and other.edition != issue.edition })
+  }
+}
+
+fn misfits_on(today: [Issue], believed: Set<Mark>, history: [Era]) -> List<Mark> {
+  claim every mark in result {
+    any issue in today {
+      issue.mark() == mark
+        and (not believed.has(mark)
+          or any other in today { other.mark() == mark and other.edition != issue.edition })
+    }
+  }
+
+  claim every issue in today { believed.has(issue.mark()) or result.has(issue.mark()) }
+
+  marks = issues.marks_of(today)
+
+  // Editions may share a number, but it's odd if the day then has fewer numbers than usual.
+  is_short = marks.size < eras.schedule_on(history, today[0].day).per_day
+  marks.filter(mark => not believed.has(mark) or (is_short and is_shared(mark, today)))
+}
+
+fn is_shared(mark: Mark, today: [Issue]) -> Bool {
+  today.any(a => a.mark() == mark and today.any(b => b.mark() == mark and b.edition != a.edition))
 }

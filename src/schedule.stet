@@ -5,6 +5,17 @@ import ./scan { Number }
 // A day and an issue number that was printed on it. Editions that share both make one mark.
 pub data Mark { day: Day, number: Number }
 
+pub fn Mark.is_before(self, other: Mark) -> Bool {
+  @day < other.day or (@day == other.day and @number < other.number)
+}
+
+pub proof fn sorted_throughout(marks: [Mark]) {
+  require every i in 1..marks.size { marks[i - 1].is_before(marks[i]) }
+  claim every j in 0..marks.size {
+    every i in 0..j { marks[i].is_before(marks[j]) }
+  }
+}
+
 // A bit for each weekday, from Monday in the lowest.
 pub type Weekdays = Int where 1 <= it <= 127
 
@@ -29,6 +40,11 @@ pub fn Schedule.count_due(self, first: Int, last: Int) -> Int {
 // Returns the span from the first to the last day that's due, strictly between two others.
 pub fn Schedule.due_between(self, before: Day, after: Day) -> Span? {
   claim if result is some(span) { before < span.first and span.last < after }
+  claim every day: Day {
+    if before < day < after and @is_due(day) {
+      result is some(span) and span.first <= day <= span.last
+    }
+  }
 
   var first = before + 1, last = after - 1
   while first <= last and not @is_due(first) { first += 1 }

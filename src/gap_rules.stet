@@ -1,0 +1,79 @@
+// Says what has to be true of a gap, whichever numbers are believed.
+part of gaps
+
+// Whether `b` bears the number after `a`'s, and nothing is dated between them.
+spec fn is_consecutive(marks: [Mark], a: Mark, b: Mark) -> Bool {
+  b.number == a.number + 1
+    and a.day < b.day
+    and every mark in marks { not a.day < mark.day < b.day }
+}
+
+// Whether a span keeps clear of every date that's skipped between consecutive issues.
+pub spec fn spares_skipped_dates(marks: [Mark], span: Span) -> Bool {
+  every a in marks {
+    every b in marks {
+      if is_consecutive(marks, a, b) { span.last <= a.day or b.day <= span.first }
+    }
+  }
+}
+
+spec fn is_skipped(marks: [Mark], first: Int, last: Int) -> Bool {
+  any a in marks {
+    any b in marks {
+      is_consecutive(marks, a, b) and a.day < first and last < b.day
+    }
+  }
+}
+
+// Whether the gaps run from the first mark to the last, with nothing left out between them.
+pub spec fn cover(gaps: [Gap], marks: [Mark]) -> Bool {
+  if marks.size < 2 { return gaps.size == 0 }
+  gaps.size > 0
+    and gaps[0].before == marks[0]
+    and gaps[gaps.size - 1].after == marks[marks.size - 1]
+    and every i in 1..gaps.size { gaps[i - 1].after == gaps[i].before }
+}
+
+// Each skipped number is lost, unless a misfit from the gap's own dates takes it, and none takes
+// two. The numbering is only given up on if it stalls, goes back or outruns the dates.
+pub spec fn Gap.counts_numbers(self, misfits: [Mark]) -> Bool {
+  skipped = @after.number - @before.number - 1
+  lost = @lost else return not 0 <= skipped <= @schedule.per_day * (@after.day - @before.day + 1)
+  lost >= 0 and lost + @misprinted.size == skipped and every mark in @misprinted {
+    misfits.has(mark) and @before.day <= mark.day <= @after.day and @misprinted.count_of(mark) == 1
+  }
+}
+
+// Each due day with no issue is a suspect, unless the numbering leaves no issue for it.
+pub spec fn Gap.suspects_due_days(self, marks: [Mark]) -> Bool {
+  @lost == 0 or every day: Day {
+    if @before.day < day < @after.day and @schedule.is_due(day) {
+      (any mark in marks { mark.day == day })
+        or is_skipped(marks, day, day)
+        or any span in @suspects { span.first <= day <= span.last }
+    }
+  }
+}
+
+// A holiday has no scanned issue, and the numbering leaves none for it.
+pub spec fn Gap.has_true_holidays(self, marks: [Mark]) -> Bool {
+  every span in @holidays {
+    @before.day < span.first
+      and span.last < @after.day
+      and (every mark in marks { not span.first <= mark.day <= span.last })
+      and (@lost == 0 or is_skipped(marks, span.first, span.last))
+  }
+}
+
+pub spec fn Gap.has_suspects_in_order(self) -> Bool {
+  every span in @suspects {
+    @suspects[0].first <= span.first and span.last <= @suspects[@suspects.size - 1].last
+  }
+}
+
+pub spec fn Gap.is_sound(self, marks: [Mark], misfits: [Mark]) -> Bool {
+  @counts_numbers(misfits)
+    and @suspects_due_days(marks)
+    and @has_true_holidays(marks)
+    and @has_suspects_in_order()
+}
