@@ -10,13 +10,35 @@ pub data LostPages {
 }
 
 pub fn find(issues: [Issue]) -> List<LostPages> {
-  peers.flat_map_days(
-    issues,
-    (today, others) => today.filter_map(issue => lost_from(issue, others)),
-  )
+  claim every lost in result {
+    issues.has(lost.issue) and lost.issue.pages.lacks_just(lost.holes)
+  }
+
+  claim every issue in issues {
+    issue.pages.lacks_just([]) or any lost in result { lost.issue == issue }
+  }
+
+  peers.flat_map_days(issues, lost_on)
+}
+
+fn lost_on(today: [Issue], others: Peers) -> List<LostPages> {
+  claim every lost in result {
+    today.has(lost.issue) and lost.issue.pages.lacks_just(lost.holes)
+  }
+
+  claim every issue in today {
+    issue.pages.lacks_just([]) or any lost in result { identical(lost.issue, issue) }
+  }
+
+  today.filter_map(issue => lost_from(issue, others))
 }
 
 fn lost_from(issue: Issue, others: Peers) -> LostPages? {
+  claim match result {
+    some(lost) => identical(lost.issue, issue) and issue.pages.lacks_just(lost.holes)
+    none => issue.pages.lacks_just([])
+  }
+
   last = issue.pages.last()
   likely = likely_last_page(last, usual_last_page(others.last_pages(issue.edition)))
   tail: Run? = if likely > last { Run { first: last + 1, last: likely } } else { none }

@@ -46,6 +46,25 @@ test "an archivist reads the issues of a period" {
   })
 }
 
+test "an archivist hunts for what's lost in a period, and never for a holiday" {
+  with_server(() => {
+    issues = "01 98,02 99,04 100,05 191,06 102,08 103,11 105,12 106,13 107,14 108,15 109,16 110,18 111,19 112,20 113,21 114"
+    for issue in issues.split(',') {
+      for page in [1, 2] {
+        expect send("a", "PAGE 1901-03-{issue} main {page}") == "OK new"
+      }
+    }
+
+    expect send("a", "PAGE 1901-03-04 100 main 4") == "OK new"
+    (pages, issue) = ("pages 1901-03-04 100 main lost=3", "issues 1901-03-09 numbers=104 count=1")
+    expect send("b", "HUNT") == "OK 2\n{pages}\n{issue}"
+    expect send("b", "HUNT 1901-03-04 1901-03-04") == "OK 1\n{pages}"
+    expect send("b", "HUNT 1901-03-05 1901-03-08") == "OK 0"
+    expect send("b", "HUNT 1901-03-09 1901-03-09") == "OK 1\n{issue}"
+    expect send("b", "HOLIDAYS") == "OK 1\nholiday 1901-03-07 days=1"
+  })
+}
+
 test "a bad request is told which part is wrong, and the client can carry on" {
   with_server(() => {
     for (line, reason) in [

@@ -52,12 +52,20 @@ pub fn Pages.last(self) -> Int { @numbers.last() else 0 }
 // Consecutive pages, including both ends.
 pub data Run { first: Int, last: Int }
 
+// Whether this page is absent, though a later one is there.
+pub spec fn Pages.lacks(self, page: Page) -> Bool {
+  not @numbers.has(page) and any later in @numbers { page < later }
+}
+
+pub spec fn Pages.lacks_just(self, runs: [Run]) -> Bool {
+  (every run in runs { 1 <= run.first <= run.last <= 9_999 }) and every page: Page {
+    (any run in runs { run.first <= page <= run.last }) == @lacks(page)
+  }
+}
+
 // Returns the pages before the last that are absent.
 pub fn Pages.holes(self) -> List<Run> {
-  claim every page: Page {
-    (any run in result { run.first <= page <= run.last })
-      == (page < @last() and not @numbers.has(page))
-  }
+  claim @lacks_just(result)
 
   var holes = List<Run>(), previous = 0
   for at, page in @numbers {

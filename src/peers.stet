@@ -10,7 +10,7 @@ pub data Peers { earlier: [[Issue]], later: [[Issue]] }
 
 // Calls `f` with each day's issues and its peers, and joins the results. The issues have to be
 // sorted by day and then edition.
-pub fn flat_map_days<T: Copy + Owned>(
+pub inline fn flat_map_days<T: Copy + Owned>(
   issues: [Issue],
   f: fn([Issue], Peers) -> List<T>,
 ) -> List<T> {
@@ -18,16 +18,24 @@ pub fn flat_map_days<T: Copy + Owned>(
   by_weekday =
     List.filled_by(7, weekday => all_days.filter(it => days.weekday(it[0].day) == weekday))
 
-  var results = List<T>()
-  for today in all_days {
-    // In a collection this small, any neighbor is better than none.
-    alike = by_weekday[days.weekday(today[0].day)]
-    results.append(
-      f(today, around(if alike.size > 1 { alike[..] } else { all_days[..] }, today[0].day))
-    )
+  results = all_days.flat_map(today => f(today, peers_of(today[0].day, all_days, by_weekday)))
+  prove every issue in issues {
+    any today in all_days { today.has(issue) }
+  }
+
+  prove every today in all_days {
+    every item in f(today, peers_of(today[0].day, all_days, by_weekday)) {
+      any it in results { identical(it, item) }
+    }
   }
 
   results
+}
+
+fn peers_of(day: Int, all_days: [[Issue]], by_weekday: [List<[Issue]>]) -> Peers {
+  // In a collection this small, any neighbor is better than none.
+  alike = by_weekday[days.weekday(day)]
+  around(if alike.size > 1 { alike[..] } else { all_days[..] }, day)
 }
 
 fn around(pool: [[Issue]], day: Int) -> Peers {

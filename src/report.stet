@@ -1,5 +1,7 @@
 // The lists that archivists read. README.md explains each kind of line.
-import ./days { Span, date }
+part line_rules, proofs/report
+
+import ./days { Day, Span, date }
 import ./editions { LostEdition }
 import ./eras { Era }
 import ./gaps { Gap }
@@ -7,6 +9,7 @@ import ./history { History }
 import ./issues { Issue, Sheaf }
 import ./lost_pages { LostPages }
 import ./mistakes { Mistake }
+import ./pages { Page, Run }
 
 pub type Topic = issues | eras | holidays | extras | hunt | mistakes
 
@@ -16,66 +19,76 @@ data Line { span: Span, text: Text }
 // Returns the lines that touch a period, in order of date. The period only selects lines, so the
 // issues outside it still count as evidence.
 pub fn list(sheaves: [Sheaf], topic: Topic, period: Span) -> List<Text> {
-  // ISSUES has a line for each issue of the period and no other, and it gives that issue's count.
   spec history = History.of(sheaves)
-  claim if topic is :issues {
-    every issue in history.issues {
-      if period.first <= issue.day <= period.last { result.has(count_text(issue)) }
+  claim if topic is :issues { counts_each_issue(result, history.issues, period) }
+  claim if topic is :holidays { has_only_holidays(result, history.gaps) }
+  claim if topic is :hunt { hunts_all_that_is_lost(result, history, period) }
+  claim if topic is :hunt { hunts_nothing_else(result, history) }
+
+  // So a hunted date is either scanned or a suspect, and no suspect is skipped between
+  // consecutively numbered issues.
+  claim every gap in history.gaps {
+    every span in gap.suspects {
+      gaps.spares_skipped_dates(issues.marks_of(history.issues), span)
     }
   }
 
-  claim if topic is :issues {
-    every text in result {
-      any issue in history.issues { text == count_text(issue) }
-    }
+  found = History.of(sheaves)
+  match topic {
+    :issues => issue_counts(found.issues, period)
+    :eras => lines_in(period, found.eras.map(era => era_line(era)))
+    :holidays => holidays(found.gaps, period)
+    :extras => lines_in(
+      period,
+      editions.extras(found.issues, found.eras).map(issue => about("extra", issue)),
+    )
+    :hunt => hunt(found, period)
+    :mistakes => lines_in(period, mistakes.find(found).map(mistake => mistake_line(mistake)))
   }
-
-  lines_in(period, all_lines(History.of(sheaves), topic))
 }
 
-fn all_lines(history: History, topic: Topic) -> List<Line> {
-  claim if topic is :issues {
-    result.size == history.issues.size and every at, issue in history.issues {
-      result[at].text == count_text(issue) and result[at].span == Span.of_day(issue.day)
-    }
+fn issue_counts(found: [Issue], period: Span) -> List<Text> {
+  claim counts_each_issue(result, found, period)
+
+  lines_in(period, found.map(issue => issue_line(issue)))
+}
+
+fn holidays(found: [Gap], period: Span) -> List<Text> {
+  claim has_only_holidays(result, found)
+
+  lines = found.flat_map(gap => holiday_lines(gap))
+  prove every line in lines {
+    any gap in found { holiday_lines(gap).has(line) }
   }
 
-  match topic {
-    :issues => history.issues.map(issue => issue_line(issue))
-    :eras => history.eras.map(era => era_line(era))
-    :holidays => history.gaps.flat_map(gap => holiday_lines(gap))
-    :extras => editions.extras(history.issues, history.eras).map(issue => about("extra", issue))
-    :hunt => history.gaps.filter_map(gap => lost_issues_line(gap))
-      + editions.lost(history.issues).map(lost => lost_edition_line(lost))
-      + lost_pages.find(history.issues).map(lost => lost_pages_line(lost))
-    :mistakes => mistakes.find(history).map(mistake => mistake_line(mistake))
+  lines_in(period, lines)
+}
+
+fn hunt(history: History, period: Span) -> List<Text> {
+  proved require every gap in history.gaps {
+    gap.has_suspects_in_order() and (gap.lost else 0) >= 0
   }
+
+  claim hunts_all_that_is_lost(result, history, period)
+  claim hunts_nothing_else(result, history)
+
+  for_gaps = history.gaps.filter_map(gap => lost_issues_line(gap))
+  for_editions = editions.lost(history.issues).map(lost => lost_edition_line(lost))
+  for_pages = lost_pages.find(history.issues).map(lost => lost_pages_line(lost))
+  proof lines_make_a_hunt(for_gaps, for_editions, for_pages, history, period)
+  lines_in(period, for_gaps + for_editions + for_pages)
 }
 
 fn lines_in(period: Span, take lines: List<Line>) -> List<Text> {
-  claim every line in old lines {
-    if touches(line.span, period) { result.has(line.text) }
-  }
-
-  claim every text in result {
-    any line in old lines { line.text == text and touches(line.span, period) }
-  }
+  claim selects(result, old lines, period)
 
   lines.retain(line => line.span.overlaps(period))
   lines.sort_by(line => line.span.first)
   lines.map(line => line.text)
 }
 
-spec fn touches(span: Span, period: Span) -> Bool {
-  max(span.first, period.first) <= min(span.last, period.last)
-}
-
-spec fn count_text(issue: Issue) -> [u8] {
-  "issue {date(issue.day)} {issue.number} {issue.edition} pages={issue.pages.numbers.size}"
-}
-
 fn issue_line(issue: Issue) -> Line {
-  claim result.text == count_text(issue) and result.span == Span.of_day(issue.day)
+  claim gives_count(result.text, issue) and result.span == Span.of_day(issue.day)
 
   about("issue", issue, " pages={issue.pages.count()}")
 }
@@ -87,6 +100,10 @@ fn era_line(era: Era) -> Line {
 }
 
 fn holiday_lines(gap: Gap) -> List<Line> {
+  claim every line in result {
+    any span in gap.holidays { gives_holiday(line.text, span) }
+  }
+
   gap.holidays.map(span => {
     Line {
       span,
@@ -96,6 +113,15 @@ fn holiday_lines(gap: Gap) -> List<Line> {
 }
 
 fn lost_issues_line(gap: Gap) -> Line? {
+  proved require gap.has_suspects_in_order() and (gap.lost else 0) >= 0
+  claim (result is not none) == has_quarry(gap)
+  claim if result is some(line) { hunts_gap(line.text, gap) }
+  claim if result is some(line) {
+    every period: Span {
+      if is_asked_for(gap, period) { touches(line.span, period) }
+    }
+  }
+
   if gap.lost == 0 { return none }
   numbers = "numbers={range_text(gap.before.number + 1, gap.after.number - 1)}"
   if gap.suspects.is_empty() {
@@ -118,17 +144,21 @@ fn lost_issues_line(gap: Gap) -> Line? {
 }
 
 fn lost_edition_line(lost: LostEdition) -> Line {
+  claim hunts_edition(result.text, lost.day)
+
   Line { span: Span.of_day(lost.day), text: "edition {date(lost.day)} {lost.edition}" }
 }
 
 fn lost_pages_line(lost: LostPages) -> Line {
-  var details = ""
-  if not lost.holes.is_empty() {
-    details.add(" lost={lost.holes.map(run => range_text(run.first, run.last)).join(",")}")
-  }
+  proved require lost.issue.pages.lacks_just(lost.holes)
+  claim hunts_pages(result.text, lost.issue) and result.span == Span.of_day(lost.issue.day)
 
+  var details = ""
+  if not lost.holes.is_empty() { details.add(" lost={runs_text(lost.holes)}") }
   if lost.tail is some(run) { details.add(" likely={range_text(run.first, run.last)}") }
-  about("pages", lost.issue, details)
+  line = about("pages", lost.issue, details)
+  prove names_holes(line.text, lost.issue, lost.holes)
+  line
 }
 
 fn mistake_line(mistake: Mistake) -> Line {
@@ -150,7 +180,17 @@ fn mistake_line(mistake: Mistake) -> Line {
   }
 }
 
-fn dates_text(spans: [Span]) -> Text { spans.map(span => span.text()).join(",") }
+fn dates_text(spans: [Span]) -> Text {
+  claim result == spelled_spans(spans)
+
+  spans.map(span => span.text()).join(",")
+}
+
+fn runs_text(runs: [Run]) -> Text {
+  claim result == spelled_runs(runs)
+
+  runs.map(run => range_text(run.first, run.last)).join(",")
+}
 
 fn range_text(first: Int, last: Int) -> Text {
   if first == last { "{first}" } else { "{first}..{last}" }

@@ -1,0 +1,135 @@
+// Says what the lists' lines have to say. The wording is spelled out again here, on purpose, so
+// that a slip in the code that writes a date or a number isn't also in the claims.
+part of report
+
+// There's a line for each issue of the period, with its count, and no line is for anything else.
+spec fn counts_each_issue(lines: [Text], found: [Issue], period: Span) -> Bool {
+  (every text in lines {
+    any issue in found { gives_count(text, issue) }
+  })
+    and every issue in found {
+      if period.first <= issue.day <= period.last {
+        any text in lines { gives_count(text, issue) }
+      }
+    }
+}
+
+spec fn has_only_holidays(lines: [Text], found: [Gap]) -> Bool {
+  every text in lines {
+    any gap in found {
+      any span in gap.holidays { gives_holiday(text, span) }
+    }
+  }
+}
+
+// Every lost issue of the period is hunted, and so is every hole in an issue.
+spec fn hunts_all_that_is_lost(lines: [Text], history: History, period: Span) -> Bool {
+  (every gap in history.gaps {
+    if has_quarry(gap) and is_asked_for(gap, period) {
+      any text in lines { hunts_gap(text, gap) }
+    }
+  })
+    and every issue in history.issues {
+      if has_hole(issue) and period.first <= issue.day <= period.last {
+        any text in lines { hunts_pages(text, issue) }
+      }
+    }
+}
+
+spec fn hunts_nothing_else(lines: [Text], history: History) -> Bool {
+  every text in lines {
+    (any gap in history.gaps { hunts_gap(text, gap) })
+      or any issue in history.issues { hunts_edition(text, issue.day) or hunts_pages(text, issue) }
+  }
+}
+
+spec fn spelled_range(first: Int, last: Int) -> [u8] {
+  if first == last { "{first}" } else { "{first}..{last}" }
+}
+
+spec fn spelled_span(span: Span) -> [u8] {
+  if span.first == span.last {
+    "{date(span.first)}"
+  } else {
+    "{date(span.first)}..{date(span.last)}"
+  }
+}
+
+spec fn spelled_spans(spans: [Span]) -> [u8] { spans.map(spelled_span).join(",") }
+
+spec fn spelled_runs(runs: [Run]) -> [u8] {
+  runs.map(run => spelled_range(run.first, run.last)).join(",")
+}
+
+spec fn spelled_issue(issue: Issue) -> [u8] { "{date(issue.day)} {issue.number} {issue.edition}" }
+
+// Whether the text is these words, with or without more after them.
+spec fn begins(text: [u8], words: [u8]) -> Bool {
+  text == words or (words + " ").is_prefix_of(text)
+}
+
+spec fn gives_count(text: [u8], issue: Issue) -> Bool {
+  text == "issue " + spelled_issue(issue) + " pages={issue.pages.numbers.size}"
+}
+
+spec fn gives_holiday(text: [u8], span: Span) -> Bool {
+  begins(text, "holiday " + spelled_span(span))
+}
+
+// Whether the line names just this gap's suspects, its numbers and how many of them are lost.
+spec fn hunts_gap(text: [u8], gap: Gap) -> Bool {
+  lost = gap.lost
+    else return gap.suspects.size > 0 and begins(text, "unsure " + spelled_spans(gap.suspects))
+  numbers =
+    " numbers=" + spelled_range(gap.before.number + 1, gap.after.number - 1) + " count={lost}"
+  if gap.suspects.size == 0 {
+    return lost > 0 and text == "extras after={date(gap.before.day)}" + numbers
+  }
+
+  lost > 0 and begins(text, "issues " + spelled_spans(gap.suspects) + numbers)
+}
+
+// Whether the line names just this issue's holes as its lost pages.
+spec fn hunts_pages(text: [u8], issue: Issue) -> Bool {
+  any holes: List<Run> {
+    issue.pages.lacks_just(holes) and names_holes(text, issue, holes)
+  }
+}
+
+spec fn names_holes(text: [u8], issue: Issue, holes: [Run]) -> Bool {
+  lost: [u8] = if holes.size == 0 { "" } else { " lost=" + spelled_runs(holes) }
+  words = "pages " + spelled_issue(issue) + lost
+  text == words or (words + " likely=").is_prefix_of(text)
+}
+
+spec fn hunts_edition(text: [u8], day: Day) -> Bool { begins(text, "edition {date(day)}") }
+
+spec fn has_hole(issue: Issue) -> Bool {
+  any page: Page { issue.pages.lacks(page) }
+}
+
+spec fn has_quarry(gap: Gap) -> Bool {
+  if gap.lost is some(lost) { lost > 0 } else { gap.suspects.size > 0 }
+}
+
+// Whether a period has any of the days on which to look for a gap's issues.
+spec fn is_asked_for(gap: Gap, period: Span) -> Bool {
+  if gap.suspects.size == 0 {
+    return gap.before.day <= period.last and period.first <= gap.after.day
+  }
+
+  any span in gap.suspects { touches(span, period) }
+}
+
+spec fn selects(texts: [Text], lines: [Line], period: Span) -> Bool {
+  (every line in lines {
+    if touches(line.span, period) { texts.has(line.text) }
+  })
+    and every text in texts {
+      any line in lines { line.text == text and touches(line.span, period) }
+    }
+}
+
+spec fn touches(span: Span, period: Span) -> Bool {
+  max(span.first, period.first) <= min(span.last, period.last)
+}

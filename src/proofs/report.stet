@@ -1,0 +1,46 @@
+part of report
+
+proof fn lines_make_a_hunt(
+  for_gaps: [Line],
+  for_editions: [Line],
+  for_pages: [Line],
+  history: History,
+  period: Span,
+) {
+  require every line in for_gaps {
+    any gap in history.gaps { hunts_gap(line.text, gap) }
+  }
+
+  require every line in for_editions {
+    any issue in history.issues { hunts_edition(line.text, issue.day) }
+  }
+
+  require every line in for_pages {
+    any issue in history.issues { hunts_pages(line.text, issue) }
+  }
+
+  require every gap in history.gaps {
+    if has_quarry(gap) and is_asked_for(gap, period) {
+      any line in for_gaps { hunts_gap(line.text, gap) and touches(line.span, period) }
+    }
+  }
+
+  require every issue in history.issues {
+    not has_hole(issue) or any line in for_pages {
+      hunts_pages(line.text, issue) and line.span == Span.of_day(issue.day)
+    }
+  }
+
+  spec lines = for_gaps + for_editions + for_pages
+  claim every texts: List<Text> {
+    if selects(texts, lines, period) {
+      hunts_all_that_is_lost(texts, history, period) and hunts_nothing_else(texts, history)
+    }
+  }
+
+  prove every line in for_gaps { lines.has(line) }
+  prove every line in for_pages { lines.has(line) }
+  prove every line in lines {
+    for_gaps.has(line) or for_editions.has(line) or for_pages.has(line)
+  }
+}
