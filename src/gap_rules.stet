@@ -65,6 +65,17 @@ pub spec fn Gap.has_true_holidays(self, marks: [Mark]) -> Bool {
   }
 }
 
+// While any number is lost, each day that has a misfit takes one, whatever it bears. The exception
+// is a repeat on a day off, which may be an extra.
+pub spec fn Gap.places_misfits(self, misfits: [Mark]) -> Bool {
+  (@lost else 0) == 0 or every mark in misfits {
+    is_repeat = mark.number == @before.number or mark.number == @after.number
+    if @before.day < mark.day < @after.day and (@schedule.is_due(mark.day) or not is_repeat) {
+      any taker in @misprinted { taker.day == mark.day }
+    }
+  }
+}
+
 pub spec fn Gap.has_suspects_in_order(self) -> Bool {
   every span in @suspects {
     @suspects[0].first <= span.first and span.last <= @suspects[@suspects.size - 1].last
@@ -73,6 +84,7 @@ pub spec fn Gap.has_suspects_in_order(self) -> Bool {
 
 pub spec fn Gap.is_sound(self, marks: [Mark], misfits: [Mark]) -> Bool {
   @counts_numbers(misfits)
+    and @places_misfits(misfits)
     and @suspects_due_days(marks)
     and @has_true_holidays(marks)
     and @has_suspects_in_order()

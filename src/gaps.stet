@@ -29,6 +29,11 @@ pub fn find(marks: [Mark], believed: [Size], misfits: [Mark], history: [Era]) ->
   proved require numbering.is_path(believed, marks)
   proved require every mark in misfits { marks.has(mark) }
   claim cover(result, marks)
+  claim result.size == max(believed.size - 1, 0)
+  claim every i, gap in result {
+    gap.before == marks[believed[i]] and gap.after == marks[believed[i + 1]]
+  }
+
   claim every gap in result { gap.is_sound(marks, misfits) }
   claim every gap in result { gap.schedule == eras.schedule_on(history, gap.after.day) }
 
@@ -42,6 +47,8 @@ pub fn find(marks: [Mark], believed: [Size], misfits: [Mark], history: [Era]) ->
   proof schedule.sorted_throughout(misfits)
   for at in 1..believed.size {
     invariant found.size == at - 1
+    invariant next_misfit <= misfits.size
+      and every mark in misfits[..next_misfit] { mark.day <= marks[believed[at - 1]].day }
     invariant every i, gap in found {
       gap.before == marks[believed[i]] and gap.after == marks[believed[i + 1]]
     }
@@ -59,6 +66,10 @@ pub fn find(marks: [Mark], believed: [Size], misfits: [Mark], history: [Era]) ->
     (from, to) = (believed[at - 1], believed[at])
     last_day = marks[to].day
     while misfits.get(next_misfit) is some(mark) and mark.day <= last_day {
+      invariant next_misfit <= misfits.size and every it in misfits[..next_misfit] {
+        it.day <= last_day and (it.day <= marks[from].day or waiting.has(it))
+      }
+
       invariant 0 <= next_misfit <= misfits.size
       invariant every it in waiting {
         marks[from].day <= it.day <= last_day
@@ -72,6 +83,10 @@ pub fn find(marks: [Mark], believed: [Size], misfits: [Mark], history: [Era]) ->
       next_misfit += 1
     }
 
+    prove every mark in misfits {
+      if marks[from].day < mark.day <= last_day { waiting.has(mark) }
+    }
+
     earlier = eras.schedule_on(history, marks[from].day)
     var gap = examine(marks, from, to, waiting, eras.schedule_on(history, last_day), earlier)
 
@@ -83,6 +98,7 @@ pub fn find(marks: [Mark], believed: [Size], misfits: [Mark], history: [Era]) ->
     // Nothing shows the order of a day's editions, so a misfit may belong on either side of one.
     waiting.retain(mark => mark.day == last_day and not gap.misprinted.has(mark))
     prove gap.counts_numbers(misfits)
+    prove gap.places_misfits(misfits)
     prove gap.suspects_due_days(marks)
     prove gap.has_true_holidays(marks)
     prove gap.has_suspects_in_order()
@@ -110,6 +126,7 @@ fn examine(
   claim result.before == marks[from] and result.after == marks[to] and result.schedule == schedule
   claim every span in result.suspects { spares_skipped_dates(marks, span) }
   claim result.counts_numbers(misfits)
+  claim result.places_misfits(misfits)
   claim result.suspects_due_days(marks)
   claim result.has_true_holidays(marks)
   claim result.has_suspects_in_order()
@@ -180,6 +197,12 @@ fn Gap.misfits_with_numbers(self, misfits: [Mark]) -> List<Mark> {
   proved require numbers_between(@before, @after) >= 0
   claim result.size <= numbers_between(@before, @after) and result.size <= misfits.size
   claim every mark in result { result.count_of(mark) <= misfits.count_of(mark) }
+  claim result.size == numbers_between(@before, @after) or every mark in misfits {
+    if @has_own_day(mark) {
+      any taker in result { taker.day == mark.day }
+    }
+  }
+
   claim if numbers_between(@before, @after) > 0 and any mark in misfits { @has_own_day(mark) } {
     result.size > 0
   }
@@ -187,6 +210,12 @@ fn Gap.misfits_with_numbers(self, misfits: [Mark]) -> List<Mark> {
   numbers = numbers_between(@before, @after)
   var chosen = List<Mark>(), others = List<Mark>()
   for at, mark in misfits {
+    invariant chosen.size == numbers or every it in misfits[..at] {
+      if @has_own_day(it) {
+        any taker in chosen { taker.day == it.day }
+      }
+    }
+
     invariant every it: Mark {
       chosen.count_of(it) + others.count_of(it) == misfits[..at].count_of(it)
     }

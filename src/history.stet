@@ -1,4 +1,6 @@
 // Reconstructs a paper's publishing history from its scanned pages.
+part proofs/history
+
 import ./eras { Era }
 import ./gaps { Gap }
 import ./issues { Issue, Sheaf }
@@ -11,6 +13,32 @@ pub data History {
   misfits: List<Mark>,
   eras: List<Era>,
   gaps: List<Gap>,
+}
+
+// In a run that's complete but for one misprint, from one believed issue to another, nothing is
+// lost away from the misprint, and no more than one issue beside it.
+spec fn History.survives_a_misprint(
+  self,
+  marks: [Mark],
+  first: Int,
+  wrong: Int,
+  last: Int,
+) -> Bool {
+  not numbering.is_complete_but_for(marks, first, wrong, last)
+    or not (@believed.has(marks[first]) and @believed.has(marks[last]))
+    or every gap in @gaps {
+      if marks[first..=last].has(gap.before) and marks[first..=last].has(gap.after) {
+        loses_little(gap, marks[wrong])
+      }
+    }
+}
+
+spec fn loses_little(gap: Gap, misprint: Mark) -> Bool {
+  if gap.before.day <= misprint.day <= gap.after.day {
+    (gap.lost else 0) <= 1
+  } else {
+    gap.lost == 0
+  }
 }
 
 pub fn History.of(sheaves: [Sheaf]) -> History {
@@ -32,6 +60,23 @@ pub fn History.of(sheaves: [Sheaf]) -> History {
     numbering.is_doubtful(mark, result.issues, result.believed.keys())
   }
 
+  claim every mark in all_marks { result.believed.has(mark) or result.misfits.has(mark) }
+
+  // However much is lost around it, a number isn't believed if it's out of order between neighbors
+  // that agree.
+  claim every i in 1..result.gaps.size {
+    numbering.is_in_order(result.gaps[i - 1].before, result.gaps[i].before, result.gaps[i].after)
+  }
+
+  // The first and last issues are always believed, so this covers any complete collection.
+  claim all_marks.size == 0
+    or (result.believed.has(all_marks[0]) and result.believed.has(all_marks[all_marks.size - 1]))
+  claim every first in 0..all_marks.size {
+    every wrong in 0..all_marks.size {
+      every last in 0..all_marks.size { result.survives_a_misprint(all_marks, first, wrong, last) }
+    }
+  }
+
   assembled = issues.assemble(sheaves)
   marks = issues.marks_of(assembled)
 
@@ -40,11 +85,15 @@ pub fn History.of(sheaves: [Sheaf]) -> History {
   believed_marks = believed.map(at => marks[at])
   inferred = eras.infer(believed_marks)
   misfits = numbering.misfits(assembled, believed_marks, inferred)
-  History {
+  history = History {
     issues: assembled,
     believed: Set.of(believed_marks),
     misfits,
     eras: inferred,
     gaps: gaps.find(marks, believed, misfits, inferred),
   }
+
+  proof schedule.sorted_throughout(marks)
+  proof misprints_are_survived(history, marks, believed)
+  history
 }

@@ -178,6 +178,8 @@ pub fn marks_of(issues: [Issue]) -> List<Mark> {
     any issue in issues { issue.day == mark.day and issue.number == mark.number }
   }
 
+  claim every i in 1..result.size { result[i - 1].is_before(result[i]) }
+
   var marks = issues.map(issue => issue.mark())
   marks.sort_by(mark => (mark.day, mark.number))
   marks.dedup()

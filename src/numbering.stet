@@ -2,9 +2,11 @@
 //
 // It finds the cheapest path through the marks from first to last. A path pays for each mark that
 // it leaves out as a misfit, and for each step that the schedule can't explain.
+part proofs/numbering
+
 import ./eras { Era }
 import ./issues { Issue }
-import ./schedule { Mark, Schedule, numbers_between }
+import ./schedule { Mark, Schedule, max_holiday_cost, numbers_between }
 
 // This is more than a step can cost without a break, so a number is never doubted for one surprise.
 const misfit_cost = 12
@@ -33,16 +35,60 @@ pub spec fn is_path(path: [Size], marks: [Mark]) -> Bool {
     }
 }
 
+// Whether each issue from `first` to `last` has been scanned, has a day to itself and bears the
+// next number, except that the one at `wrong` may bear any.
+pub spec fn is_complete_but_for(marks: [Mark], first: Int, wrong: Int, last: Int) -> Bool {
+  0 <= first < wrong < last < marks.size
+    and (every i in first..last { marks[i].day < marks[i + 1].day })
+    and every i in first..=last { i == wrong or error_at(marks, first, i) == 0 }
+}
+
+pub spec fn error_at(marks: [Mark], first: Int, at: Int) -> Int {
+  if 0 <= first <= at < marks.size {
+    marks[at].number - marks[first].number - (at - first)
+  } else {
+    0
+  }
+}
+
+// In a complete run, a number that's off by two or more is never on the path.
+pub spec fn doubts_misprints(path: [Size], marks: [Mark]) -> Bool {
+  every first in path {
+    every wrong in path {
+      every last in path {
+        if is_complete_but_for(marks, first, wrong, last) {
+          -1 <= error_at(marks, first, wrong) <= 1
+        }
+      }
+    }
+  }
+}
+
+// Whether a mark is in order, if its neighbors agree with each other and with their dates.
+pub spec fn is_in_order(before: Mark, mark: Mark, after: Mark) -> Bool {
+  not 0 < after.number - before.number <= after.day - before.day
+    or before.number < mark.number <= after.number
+}
+
 // Returns the positions of the marks to believe, in order. The marks have to be sorted. The first
 // and last have only one neighbor to judge them by, and are always believed.
 pub fn believed(marks: [Mark], history: [Era]) -> List<Size> {
   claim is_path(result, marks)
+  claim doubts_misprints(result, marks)
+  claim every i in 2..result.size {
+    is_in_order(marks[result[i - 2]], marks[result[i - 1]], marks[result[i]])
+  }
 
   var kept = List<Size>()
 
   // With other misfits beside it, a lone misprint may be cheaper to take for a break.
   path = cheapest_path(marks, history)
   for step, at in path {
+    invariant every it in kept { path.has(it) }
+    invariant every i in 2..kept.size {
+      is_in_order(marks[kept[i - 2]], marks[kept[i - 1]], marks[kept[i]])
+    }
+
     invariant (kept.size == 0) == (step == 0)
     invariant step == 0 or (kept[0] == 0 and kept[kept.size - 1] == path[step - 1])
     invariant every j in 0..kept.size {
@@ -58,9 +104,15 @@ pub fn believed(marks: [Mark], history: [Era]) -> List<Size> {
         every i in 0..j { kept[i] < kept[j] }
       }
 
+      invariant every i in 2..kept.size {
+        is_in_order(marks[kept[i - 2]], marks[kept[i - 1]], marks[kept[i]])
+      }
+
       _ = kept.pop()
     }
 
+    prove kept.size < 2
+      or is_in_order(marks[kept[kept.size - 2]], marks[kept[kept.size - 1]], marks[at])
     kept.push(at)
   }
 
@@ -70,6 +122,8 @@ pub fn believed(marks: [Mark], history: [Era]) -> List<Size> {
 // Whether the numbering runs on from `before` to `after`, and `mark` has no place in it. If two
 // issues bear one number, the first keeps it.
 fn is_lone(schedule: Schedule, before: Mark, mark: Mark, after: Mark) -> Bool {
+  claim result or is_in_order(before, mark, after)
+
   // A numbering that only goes back by one is a jump, and loses no issues.
   if before.number == after.number { return (mark.number - before.number).abs() != 1 }
   schedule.can_lead(before, after) and not before.number < mark.number <= after.number
@@ -77,9 +131,11 @@ fn is_lone(schedule: Schedule, before: Mark, mark: Mark, after: Mark) -> Bool {
 
 fn cheapest_path(marks: [Mark], history: [Era]) -> List<Size> {
   claim is_path(result, marks)
+  claim doubts_misprints(result, marks)
 
   var routes = List<Route>()
   for to, mark in marks {
+    invariant every i in 0..to { is_cheapest(routes, marks, i) }
     invariant routes.size == to
     invariant every i, route in routes {
       if route.previous is some(from) { from < i } else { i == 0 }
@@ -88,6 +144,15 @@ fn cheapest_path(marks: [Mark], history: [Era]) -> List<Size> {
     schedule = eras.schedule_on(history, mark.day)
     var best = Route { cost: 0, previous: none }
     for from in max(to - 1 - max_misfits_in_a_row, 0)..to {
+      invariant (best.previous is none) == (from == max(to - 1 - max_misfits_in_a_row, 0))
+      invariant if best.previous is some(it) {
+        it < from and is_enough(best.cost - routes[it].cost, marks, it, to)
+      }
+
+      invariant every it in max(to - 2, 0)..from {
+        is_cheap(best.cost - routes[it].cost, marks, it, to)
+      }
+
       cost = routes[from].cost + step_cost(schedule, marks, from, to)
 
       // The earliest wins a tie, so if two issues bear one number, the second is the misfit.
@@ -99,6 +164,7 @@ fn cheapest_path(marks: [Mark], history: [Era]) -> List<Size> {
 
   var path = List<Size>(), next = Size.of(marks.size - 1)
   while next is some(at) {
+    invariant every i in 1..path.size { routes[path[i - 1]].previous == path[i] }
     invariant every j in 0..path.size {
       every i in 0..j { path[i] > path[j] }
     }
@@ -115,10 +181,14 @@ fn cheapest_path(marks: [Mark], history: [Era]) -> List<Size> {
     next = routes[at].previous
   }
 
+  proof cheapest_doubts_misprints(path.reversed(), routes, marks)
   path.reversed()
 }
 
 fn step_cost(schedule: Schedule, marks: [Mark], from: Size, to: Size) -> Int {
+  proved require from < to
+  claim is_enough(result, marks, from, to) and is_cheap(result, marks, from, to)
+
   (before, after) = (marks[from], marks[to])
   misfits = to - from - 1
   if not schedule.can_lead(before, after) { return misfits * misfit_cost + break_cost }

@@ -78,12 +78,15 @@ pub const holiday_cost = 2
 pub const extra_cost = 4
 
 // A strike is one event however long it lasts, and so is a run of extras.
-const max_holiday_cost = 3 * holiday_cost
+pub const max_holiday_cost = 3 * holiday_cost
 pub const max_surprise = 2 * extra_cost
 
 // The cost of the holidays or extras that it takes for `before` to lead to `after`. One a month is
 // no surprise.
 pub fn Schedule.surprise(self, before: Mark, after: Mark) -> Int {
+  claim 0 <= result <= max_surprise
+  claim if numbers_between(before, after) <= 1 { result <= max_holiday_cost }
+
   due = @count_due(before.day + 1, after.day - 1)
   numbers = numbers_between(before, after)
   usual = days_between(before, after) / 30
