@@ -3,12 +3,13 @@ import cores
 import net
 import server/listener
 import server/rules
+import server/saved_state
 import server/slots
 import ./days { Span }
 import ./protocol
 import ./report { Topic }
 import ./scan { Scan }
-import ./state { database }
+import ./state { Receipt, State, database }
 
 const max_line_size = 256
 
@@ -42,6 +43,11 @@ pub fn handle_connection(edit connection: listener.Connection) {
 
 // Returns the reply.
 fn save(scan: Scan) -> Str {
+  // A page is only confirmed after the store has saved it.
+  claim if result.starts_with("OK") {
+    any saved_state.Database<State>.change<Receipt>(_, _) returned receipt { receipt is not :full }
+  }
+
   receipt = database.change(rules.no_caller(), (state, _) => state.record(scan)) catch e {
     Log.line("can't save a page: {e}")
     return "ERR down"
