@@ -27,13 +27,15 @@ pub data LostEdition { day: Day, edition: Edition }
 
 // An edition that shares its number with another leaves no gap in the numbering when it's lost, so
 // it's missed only because most days before and most days after have it.
-pub fn lost(issues: [Issue]) -> List<LostEdition> {
+pub fn lost(issues: [Issue], history: [Era]) -> List<LostEdition> {
   // It's only missed on a day that has been scanned, and so never on a skipped date.
   claim every lost in result {
     any issue in issues { issue.day == lost.day }
   }
 
   peers.flat_map_days(issues, (today, others) => {
+    if is_day_off(history, today[0].day) { return [] }
+
     var absent = List<Edition>()
     for day in others.earlier {
       for issue in day {

@@ -37,6 +37,12 @@ test "a regular evening edition isn't an extra, and is missed when it's absent" 
   expect paper.list(:hunt) == ["edition 1901-04-08 evening"]
 }
 
+test "the regular editions aren't missed on a day off that had an extra" {
+  var paper = with_evenings(_ => true)
+  paper.add("1901-04-14 135 extra 1,2")
+  expect paper.list(:hunt) == []
+}
+
 test "an edition isn't missed before it began or after it ended" {
   paper = with_evenings(number => 118 <= number < 154)
   expect paper.list(:extras) == []
