@@ -22,7 +22,7 @@
 - Numbers that rise faster than the paper could print by appearing every day, with two extras and one more every ten days, are a jump and not lost issues.
 - Where a misprint could as well be an extra beside one lost issue, that issue is hunted. That takes a misprint on a day off, or on a day that has another edition.
 - A gap between two eras is dated by the later one's weekdays.
-- Up to three misprints in a row that agree with each other are misprints, and a longer run is two jumps. But two or more that follow or precede a long break in the dates may look like lost issues and a jump.
+- Up to three misprints in a row that agree with each other are misprints, and a longer run is two jumps. But where they'd also fill a strike's dates, they're taken for lost issues and one jump.
 - A number that's repeated, however often, is no jump if the numbering then runs on.
 - An era needs weeks of evidence, so a holiday week, a strike or a month of Sunday extras isn't one. It runs from its first scanned issue to its last, and uses up to three numbers a day.
 - A day's peers are the six nearest scanned days on the same weekday, each way. An edition is regular if a third of them have it, and is missed on a due day if most on each side do.

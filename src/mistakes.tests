@@ -35,6 +35,22 @@ test "a number that's used twice and never made up for is a repeat" {
   expect paper.list(:hunt) == []
 }
 
+test "a number that's repeated for weeks is no jump, if the count then runs on" {
+  var paper = established(["1901-05-27 160", "1901-05-28 161"])
+  for day in 13..=24 {
+    if day != 19 { paper.add("1901-05-{day} 159") }
+  }
+
+  expect paper.list(:mistakes).map(line => line.cut(' ').0) == List.filled(11, "repeat")
+  expect paper.list(:hunt) == []
+}
+
+test "two misprints that agree with each other and with a strike's dates look like a jump" {
+  paper = established(["1901-05-27 172", "1901-05-28 173", "1901-05-29 162", "1901-05-30 163"])
+  expect paper.list(:mistakes) == ["jump 1901-05-28..1901-05-29 from=173 to=162"]
+  expect paper.list(:hunt) == ["issues 1901-05-13..1901-05-25 numbers=160..171 count=12"]
+}
+
 test "a change of numbering is one jump" {
   n = each(1, 150, 158, 660)
   expect established(["1901-05-13 {n}", "1901-05-14 {n + 1}", "1901-05-15 {n + 2}"]).list(:mistakes)
