@@ -210,6 +210,8 @@ fn Gap.misfits_with_numbers(self, misfits: [Mark]) -> List<Mark> {
   numbers = numbers_between(@before, @after)
   var chosen = List<Mark>(), others = List<Mark>()
   for at, mark in misfits {
+    // This step isn't needed, but makes the proof quick.
+    invariant chosen.size + others.size == at and chosen.size <= numbers
     invariant chosen.size == numbers or every it in misfits[..at] {
       if @has_own_day(it) {
         any taker in chosen { taker.day == it.day }

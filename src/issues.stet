@@ -169,6 +169,22 @@ fn Issue.take_in(edit self, sheaf: Sheaf, in_others: Pages) {
   @outvoted.push(sheaf)
 }
 
+// Returns each day's issues. They have to be sorted by day.
+pub fn by_day(issues: [Issue]) -> List<[Issue]> {
+  claim every issue in issues {
+    any today in result { today.has(issue) }
+  }
+
+  claim every today in result {
+    today.size > 0 and every issue in today { issues.has(issue) }
+  }
+
+  proof days_leave_none_out(issues)
+  issues.chunks_by(day_of)
+}
+
+fn day_of(issue: Issue) -> Day { issue.day }
+
 pub fn Issue.mark(self) -> Mark { Mark { day: @day, number: @number } }
 
 // Returns each mark once, sorted by day and then number.

@@ -15,7 +15,7 @@ pub fn find(issues: [Issue]) -> List<LostPages> {
   }
 
   claim every issue in issues {
-    issue.pages.lacks_just([]) or any lost in result { lost.issue == issue }
+    issue.pages.lacks_just([]) or any lost in result { identical(lost.issue, issue) }
   }
 
   peers.flat_map_days(issues, lost_on)

@@ -5,7 +5,7 @@
 part proofs/numbering
 
 import ./eras { Era }
-import ./issues { Issue }
+import ./issues { Issue, by_day }
 import ./schedule { Mark, Schedule, max_holiday_cost, numbers_between }
 
 // This is more than a step can cost without a break, so a number is never doubted for one surprise.
@@ -226,17 +226,17 @@ pub fn misfits(issues: [Issue], believed: [Mark], history: [Era]) -> List<Mark> 
   claim every issue in issues { believed.has(issue.mark()) or result.has(issue.mark()) }
 
   is_believed = Set.of(believed)
-  by_day = issues.chunks_by(issue => issue.day)
+  all_days = by_day(issues)
   prove every issue in issues {
-    any today in by_day { today.has(issue) }
+    any today in all_days { today.has(issue) }
   }
 
-  found = by_day.flat_map(today => misfits_on(today, is_believed, history))
+  found = all_days.flat_map(today => misfits_on(today, is_believed, history))
   prove every mark in found {
-    any today in by_day { misfits_on(today, is_believed, history).has(mark) }
+    any today in all_days { misfits_on(today, is_believed, history).has(mark) }
   }
 
-  prove every today in by_day {
+  prove every today in all_days {
     every mark in misfits_on(today, is_believed, history) {
       found.has(mark) and is_doubtful(mark, issues, believed)
     }

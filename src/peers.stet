@@ -1,7 +1,7 @@
 // What's usual for a day is judged by its peers, which are the nearest scanned days that fall on
 // the same weekday. That allows for a thick Sunday paper, and for habits that change within an era.
 import ./days
-import ./issues { Issue }
+import ./issues { Issue, by_day }
 
 const peers_each_way = 6
 
@@ -14,22 +14,11 @@ pub inline fn flat_map_days<T: Copy + Owned>(
   issues: [Issue],
   f: fn([Issue], Peers) -> List<T>,
 ) -> List<T> {
-  all_days = issues.chunks_by(issue => issue.day)
+  all_days = by_day(issues)
   by_weekday =
     List.filled_by(7, weekday => all_days.filter(it => days.weekday(it[0].day) == weekday))
 
-  results = all_days.flat_map(today => f(today, peers_of(today[0].day, all_days, by_weekday)))
-  prove every issue in issues {
-    any today in all_days { today.has(issue) }
-  }
-
-  prove every today in all_days {
-    every item in f(today, peers_of(today[0].day, all_days, by_weekday)) {
-      any it in results { identical(it, item) }
-    }
-  }
-
-  results
+  all_days.flat_map(today => f(today, peers_of(today[0].day, all_days, by_weekday)))
 }
 
 fn peers_of(day: Int, all_days: [[Issue]], by_weekday: [List<[Issue]>]) -> Peers {

@@ -117,3 +117,15 @@ proof fn rescans_add_no_page(before: [Sheaf], after: [Sheaf], was: Issue, now: I
     prove not is_thickest(later, now, after)
   }
 }
+
+proof fn days_leave_none_out(issues: [Issue]) {
+  spec runs = issues.chunks_by(day_of)
+  claim every issue in issues {
+    any today in runs { today.has(issue) }
+  }
+
+  if issues.size == 0 { return }
+  end = runs[0].size
+  prove identical(runs, [issues[..end]] + issues[end..].chunks_by(day_of))
+  days_leave_none_out(issues[end..])
+}
