@@ -28,13 +28,8 @@ pub fn assemble(sheaves: [Sheaf]) -> List<Issue> {
   claim counts_every_page(result, sheaves)
 
   editions = sheaves.chunks_by(day_and_edition)
-  proof sorted_throughout(sheaves)
   proof chunks_are_editions(sheaves)
-  prove every same in editions { is_one_edition(same) and is_whole_edition(same, sheaves) }
   issues = editions.flat_map(same => assemble_edition(same))
-  prove every issue in issues {
-    any same in editions { assemble_edition(same).has(issue) }
-  }
 
   prove every same in editions {
     every issue in assemble_edition(same) { has_right_pages(issue, sheaves) }
@@ -42,11 +37,12 @@ pub fn assemble(sheaves: [Sheaf]) -> List<Issue> {
     other_editions_are_ignored(issue, same, sheaves)
   }
 
+  // Each edition's issues count all of its pages, and they're all in the result.
   prove every same in editions {
-    every issue in assemble_edition(same) { issues.has(issue) }
+    counts_every_page(assemble_edition(same), same)
+      and every issue in assemble_edition(same) { issues.has(issue) }
   }
 
-  prove every same in editions { counts_every_page(assemble_edition(same), same) }
   prove every same in editions { counts_every_page(issues, same) }
   issues
 }
@@ -78,7 +74,6 @@ fn only_issue(sheaves: [Sheaf]) -> Issue {
 
   var issue = Issue.of(leader)
   for at, sheaf in sheaves {
-    invariant is_for(leader, issue)
     invariant every page: Page {
       issue.pages.numbers.has(page)
         == (leader.pages.numbers.has(page) or any i in 0..at { sheaves[i].pages.numbers.has(page) })
@@ -116,7 +111,6 @@ fn several_issues(sheaves: [Sheaf], rivals: [Sheaf]) -> List<Issue> {
   thickest = rivals.max_by(it => (it.pages.count(), -it.number)) else panic("there are rivals")
   var main = Issue.of(thickest)
   for at, sheaf in sheaves {
-    invariant is_for(thickest, main) and main.number == thickest.number
     invariant every page: Page {
       main.pages.numbers.has(page)
         == (thickest.pages.numbers.has(page)
@@ -127,14 +121,7 @@ fn several_issues(sheaves: [Sheaf], rivals: [Sheaf]) -> List<Issue> {
     if not sheaf.could_be_issue() { main.take_in(sheaf, in_rivals) }
   }
 
-  prove is_thickest(thickest, main, sheaves)
-  prove is_one_of_several(main, thickest, sheaves)
-  prove every rival in rivals {
-    if rival.number != main.number { is_one_of_several(Issue.of(rival), rival, sheaves) }
-  }
-
   issues = rivals.map(rival => if rival.number == main.number { main } else { Issue.of(rival) })
-  prove issues.has(main)
   prove every i in 0..rivals.size { is_one_of_several(issues[i], rivals[i], sheaves) }
   issues
 }

@@ -85,11 +85,6 @@ pub fn believed(marks: [Mark], history: [Era]) -> List<Size> {
   path = cheapest_path(marks, history)
   for step, at in path {
     invariant every it in kept { path.has(it) }
-    invariant every i in 2..kept.size {
-      is_in_order(marks[kept[i - 2]], marks[kept[i - 1]], marks[kept[i]])
-    }
-
-    invariant (kept.size == 0) == (step == 0)
     invariant step == 0 or (kept[0] == 0 and kept[kept.size - 1] == path[step - 1])
     invariant every j in 0..kept.size {
       every i in 0..j { kept[i] < kept[j] }
@@ -97,13 +92,7 @@ pub fn believed(marks: [Mark], history: [Era]) -> List<Size> {
 
     schedule = eras.schedule_on(history, marks[at].day)
     while kept is [.., before, last] and is_lone(schedule, marks[before], marks[last], marks[at]) {
-      invariant (kept.size == 0) == (step == 0)
       invariant step == 0 or kept[0] == 0
-      invariant every it in kept { it < at }
-      invariant every j in 0..kept.size {
-        every i in 0..j { kept[i] < kept[j] }
-      }
-
       invariant every i in 2..kept.size {
         is_in_order(marks[kept[i - 2]], marks[kept[i - 1]], marks[kept[i]])
       }
@@ -111,8 +100,6 @@ pub fn believed(marks: [Mark], history: [Era]) -> List<Size> {
       _ = kept.pop()
     }
 
-    prove kept.size < 2
-      or is_in_order(marks[kept[kept.size - 2]], marks[kept[kept.size - 1]], marks[at])
     kept.push(at)
   }
 
@@ -135,7 +122,6 @@ fn cheapest_path(marks: [Mark], history: [Era]) -> List<Size> {
 
   var routes = List<Route>()
   for to, mark in marks {
-    invariant every i in 0..to { is_cheapest(routes, marks, i) }
     invariant routes.size == to
     invariant every i, route in routes {
       if route.previous is some(from) { from < i } else { i == 0 }

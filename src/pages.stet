@@ -70,10 +70,6 @@ pub fn Pages.holes(self) -> List<Run> {
   var holes = List<Run>(), previous = 0
   for at, page in @numbers {
     invariant previous == (@numbers[..at].last() else 0)
-    invariant every other: Page {
-      (any run in holes { run.first <= other <= run.last })
-        == (other < previous and not @numbers.has(other))
-    }
 
     if page > previous + 1 { holes.push(Run { first: previous + 1, last: page - 1 }) }
     previous = page

@@ -56,12 +56,7 @@ fn issue_counts(found: [Issue], period: Span) -> List<Text> {
 fn holidays(found: [Gap], period: Span) -> List<Text> {
   claim has_only_holidays(result, found)
 
-  lines = found.flat_map(gap => holiday_lines(gap))
-  prove every line in lines {
-    any gap in found { holiday_lines(gap).has(line) }
-  }
-
-  lines_in(period, lines)
+  lines_in(period, found.flat_map(gap => holiday_lines(gap)))
 }
 
 fn hunt(history: History, period: Span) -> List<Text> {

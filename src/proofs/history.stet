@@ -63,23 +63,12 @@ proof fn gap_loses_little(
   claim loses_little(gap, marks[wrong])
 
   days_outrun_positions(marks, first, last)
-  prove every i in first..=last { i == wrong or numbering.error_at(marks, first, i) == 0 }
-  prove every i in first..=last {
-    i == wrong or marks[i].number == marks[first].number + i - first
-  }
 
-  prove marks[to].day - marks[from].day >= to - from
   if (gap.lost else 0) == 0 { return }
 
   // This is the only mark that can bear the same number as an end.
   error = numbering.error_at(marks, first, wrong)
   repeat = if from == wrong or to == wrong { wrong + error } else { wrong }
-  prove every i in from + 1..to {
-    i == repeat or any taker in gap.misprinted { taker.day == marks[i].day }
-  } by {
-    prove marks[from].day < marks[i].day < marks[to].day
-    prove misfits.has(marks[i])
-  }
 
   inner_marks_take_numbers(
     gap,
@@ -110,12 +99,6 @@ proof fn misprint_is_survived(
       loses_little(gap, marks[wrong])
     }
   } by {
-    prove first <= path[i] < path[i + 1] <= last
-    prove every j in path[i] + 1..path[i + 1] {
-      not any at in path { at == j }
-    }
-
-    prove every j in path[i] + 1..path[i + 1] { history.misfits.has(marks[j]) }
     gap_loses_little(gap, marks, history.misfits, first, wrong, last, path[i], path[i + 1])
   }
 }

@@ -14,21 +14,10 @@ spec fn is_whole_edition(same: [Sheaf], sheaves: [Sheaf]) -> Bool {
   }
 }
 
-spec fn is_sorted(sheaves: [Sheaf]) -> Bool {
-  every i in 1..sheaves.size { sheaves[i - 1].is_before(sheaves[i]) }
-}
-
 spec fn is_sorted_throughout(sheaves: [Sheaf]) -> Bool {
   every j in 0..sheaves.size {
     every i in 0..j { sheaves[i].is_before(sheaves[j]) }
   }
-}
-
-proof fn sorted_throughout(sheaves: [Sheaf]) {
-  require is_sorted(sheaves)
-  claim is_sorted_throughout(sheaves)
-
-  if sheaves.size > 1 { sorted_throughout(sheaves[..sheaves.size - 1]) }
 }
 
 proof fn chunks_are_editions(sheaves: [Sheaf]) {
@@ -59,13 +48,8 @@ proof fn other_editions_are_ignored(issue: Issue, same: [Sheaf], sheaves: [Sheaf
   require is_whole_edition(same, sheaves), is_for(same[0], issue), has_right_pages(issue, same)
   claim has_right_pages(issue, sheaves)
 
-  prove is_alone(issue, same) == is_alone(issue, sheaves)
   prove every page: Page {
     is_reported(page, issue, same) == is_reported(page, issue, sheaves)
-  }
-
-  prove every page: Page {
-    is_loose(page, issue, same) == is_loose(page, issue, sheaves)
   }
 
   prove every own in same {
@@ -84,9 +68,6 @@ proof fn rescans_add_no_page(before: [Sheaf], after: [Sheaf], was: Issue, now: I
   require now.number == was.number or is_alone(was, before)
   claim every page in now.pages.numbers { was.pages.numbers.has(page) }
 
-  prove every page in now.pages.numbers { is_reported(page, now, after) }
-  prove every page in now.pages.numbers { is_reported(page, was, before) }
-
   if is_alone(was, before) { return }
   prove every sheaf in before {
     if is_rival(sheaf, was) {
@@ -104,7 +85,6 @@ proof fn rescans_add_no_page(before: [Sheaf], after: [Sheaf], was: Issue, now: I
     }
   }
 
-  prove not is_alone(now, after)
   own = before.first_where(it => is_one_of_several(was, it, before)) else return
   later = after.first_where(it => is_one_of_several(now, it, after)) else return
   prove every page in later.pages.numbers { was.pages.numbers.has(page) }
@@ -126,6 +106,5 @@ proof fn days_leave_none_out(issues: [Issue]) {
 
   if issues.size == 0 { return }
   end = runs[0].size
-  prove identical(runs, [issues[..end]] + issues[end..].chunks_by(day_of))
   days_leave_none_out(issues[end..])
 }

@@ -45,19 +45,10 @@ proof fn true_route_is_cheap(routes: [Route], marks: [Mark], from: Int, wrong: I
   decreases to - from
   claim routes[to].cost - routes[from].cost <= (to - from - 1) * max_holiday_cost + misfit_cost
 
-  prove error_at(marks, from, to) == 0
-
   if from + 1 < wrong {
-    prove error_at(marks, from, from + 1) == 0
-    prove is_cheapest(routes, marks, from + 1)
-    run_narrows(marks, from, from + 1, wrong, to, to)
     true_route_is_cheap(routes, marks, from + 1, wrong, to)
   } else if wrong < to - 1 {
-    prove error_at(marks, from, to - 1) == 0
-    prove is_cheapest(routes, marks, to)
     true_route_is_cheap(routes, marks, from, wrong, to - 1)
-  } else {
-    prove is_cheapest(routes, marks, to)
   }
 }
 
@@ -65,24 +56,6 @@ proof fn run_narrows(marks: [Mark], first: Int, from: Int, wrong: Int, to: Int, 
   require is_complete_but_for(marks, first, wrong, last), first <= from < wrong < to <= last
   claim is_complete_but_for(marks, from, wrong, to)
   claim error_at(marks, from, wrong) == error_at(marks, first, wrong)
-
-  prove error_at(marks, first, from) == 0
-  prove every i in from..=to { i == wrong or error_at(marks, first, i) == 0 }
-}
-
-proof fn one_repeat_at_most(misfits: [Mark], before: Mark, after: Mark, number: Int) {
-  require every i in 0..misfits.size { misfits[i].number == number + i }
-  require not number <= before.number < number + misfits.size
-    or not number <= after.number < number + misfits.size
-  claim misfits.count(mark => repeats_an_end(mark, before, after)) <= 1
-
-  if misfits.size == 0 { return }
-  rest = misfits[..misfits.size - 1]
-  if repeats_an_end(misfits[misfits.size - 1], before, after) {
-    prove every mark in rest { not repeats_an_end(mark, before, after) }
-  } else {
-    one_repeat_at_most(rest, before, after, number)
-  }
 }
 
 proof fn false_route_is_dear(routes: [Route], marks: [Mark], from: Int, wrong: Int, to: Int) {
@@ -92,22 +65,6 @@ proof fn false_route_is_dear(routes: [Route], marks: [Mark], from: Int, wrong: I
   claim -1 <= error_at(marks, from, wrong) <= 1
 
   true_route_is_cheap(routes, marks, from, wrong, to)
-  prove every i in from..=to { i == wrong or error_at(marks, from, i) == 0 }
-  prove error_at(marks, from, to) == 0
-  prove every i in from..=to {
-    i == wrong or marks[i].number == marks[from].number + i - from
-  }
-
-  one_repeat_at_most(marks[from + 1..wrong], marks[from], marks[wrong], marks[from].number + 1)
-  one_repeat_at_most(
-    marks[wrong + 1..to],
-    marks[wrong],
-    marks[to],
-    marks[from].number + wrong + 1 - from,
-  )
-  prove is_cheapest(routes, marks, wrong) and is_cheapest(routes, marks, to)
-  prove is_enough(routes[wrong].cost - routes[from].cost, marks, from, wrong)
-  prove is_enough(routes[to].cost - routes[wrong].cost, marks, wrong, to)
 }
 
 proof fn cheapest_doubts_misprints(path: [Size], routes: [Route], marks: [Mark]) {
@@ -128,7 +85,6 @@ proof fn cheapest_doubts_misprints(path: [Size], routes: [Route], marks: [Mark])
       }
     }
   } by {
-    prove a < b < c
     run_narrows(marks, path[a], path[b - 1], path[b], path[b + 1], path[c])
     false_route_is_dear(routes, marks, path[b - 1], path[b], path[b + 1])
   }

@@ -37,10 +37,4 @@ proof fn lines_make_a_hunt(
       hunts_all_that_is_lost(texts, history, period) and hunts_nothing_else(texts, history)
     }
   }
-
-  prove every line in for_gaps { lines.has(line) }
-  prove every line in for_pages { lines.has(line) }
-  prove every line in lines {
-    for_gaps.has(line) or for_editions.has(line) or for_pages.has(line)
-  }
 }
