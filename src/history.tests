@@ -2,6 +2,7 @@
 import random
 import ./papers { Habit, any_habits, made_up, scanned }
 import ./report { Topic }
+import ./scan
 import ./samples { Collection, Paper, day, daily, mon_to_sat }
 
 // The ranges are small, so that reports often collide.
@@ -26,6 +27,20 @@ fn collect(reports: [Report]) -> Collection {
 test "no list depends on the order of reports, or on rescans" (reports: List<Report>) {
   (once, twice) = (collect(reports), collect(reports.reversed() + reports))
   for topic in Topic.all { expect once.list(topic) == twice.list(topic) }
+}
+
+// The issues are assembled in the store's order, which has to be the one that `assemble` requires.
+test "any dates, editions and numbers are listed alike, in any order" (scans: List<scan.Scan>) {
+  var forward = Collection(), backward = Collection()
+  for it in scans {
+    forward.add_pages(it.date.day_number(), it.number, it.edition, [it.page])
+  }
+
+  for it in reverse scans {
+    backward.add_pages(it.date.day_number(), it.number, it.edition, [it.page])
+  }
+
+  for topic in Topic.all { expect forward.list(topic) == backward.list(topic) }
 }
 
 fn hunted_days(collection: Collection) -> Set<Int> {

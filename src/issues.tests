@@ -6,6 +6,12 @@ test "editions of one day are separate issues" {
     == ["issue 1901-03-04 100 extra pages=2", "issue 1901-03-04 100 main pages=4"]
 }
 
+test "editions are in order, even where one's name begins another's" {
+  names = ["-", "0", "a", "a-", "a0", "aa", "b"]
+  paper = collection(names.reversed().map(name => "1901-03-04 100 {name}").map(it => it[..]))
+  expect paper.list(:issues) == names.map(name => "issue 1901-03-04 100 {name} pages=4")
+}
+
 test "a page with the wrong number still belongs to its issue" {
   (right, wrong) = each(("1,2,4", "3"), ("2,3,4", "1"), ("1,2", "3,4"))
   number = each(99, 190)
