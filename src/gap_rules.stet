@@ -31,7 +31,8 @@ pub spec fn cover(gaps: [Gap], marks: [Mark]) -> Bool {
   gaps.size > 0
     and gaps[0].before == marks[0]
     and gaps[gaps.size - 1].after == marks[marks.size - 1]
-    and every i in 1..gaps.size { gaps[i - 1].after == gaps[i].before }
+    and (every i in 1..gaps.size { gaps[i - 1].after == gaps[i].before })
+    and every gap in gaps { marks.has(gap.after) and gap.before.day <= gap.after.day }
 }
 
 // Each skipped number is lost, unless a misfit from the gap's own dates takes it, and none takes
@@ -76,9 +77,13 @@ pub spec fn Gap.places_misfits(self, misfits: [Mark]) -> Bool {
   }
 }
 
+// The suspects lie inside the gap, from the first of them to the last.
 pub spec fn Gap.has_suspects_in_order(self) -> Bool {
   every span in @suspects {
-    @suspects[0].first <= span.first and span.last <= @suspects[@suspects.size - 1].last
+    @before.day < span.first
+      and span.last < @after.day
+      and @suspects[0].first <= span.first
+      and span.last <= @suspects[@suspects.size - 1].last
   }
 }
 

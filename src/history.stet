@@ -54,6 +54,10 @@ pub fn History.of(sheaves: [Sheaf]) -> History {
   // From the first issue to the last, every skipped number and every due day is accounted for.
   spec all_marks = issues.marks_of(result.issues)
   claim gaps.cover(result.gaps, all_marks)
+  claim every gap in result.gaps {
+    result.believed.has(gap.before) and result.believed.has(gap.after)
+  }
+
   claim every gap in result.gaps { gap.is_sound(all_marks, result.misfits) }
   claim every gap in result.gaps { gap.schedule == eras.schedule_on(result.eras, gap.after.day) }
   claim every mark in result.misfits {

@@ -20,7 +20,11 @@ pub fn Pages.has(self, page: Page) -> Bool {
   @numbers.get(@numbers.partition_point(number => number < page)) == page
 }
 
-pub fn Pages.has_all(self, other: Pages) -> Bool { other.numbers.all(page => @has(page)) }
+pub fn Pages.has_all(self, other: Pages) -> Bool {
+  claim result == every page in other.numbers { @numbers.has(page) }
+
+  other.numbers.all(page => @has(page))
+}
 
 pub fn Pages.add(edit self, page: Page) {
   // A rescan leaves the count alone, and a new page raises it by one.
