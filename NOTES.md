@@ -2,6 +2,7 @@
 
 ## Open questions
 - **Is there one numbering?** The program assumes so, though it may jump or restart. A Sunday edition with a series of its own would be reported as misprinted every week, and could be taken for a lost Saturday or Monday issue.
+- **Is one issue a run?** The program assumes not. Where the same reports could come from a misprint, or from an extra beside one lost issue, it hunts that issue, since rule 4 would otherwise be at risk.
 - **Who may connect?** The brief has no accounts, so anyone who can reach the port can report and read.
 - **Can a report be taken back?** The brief has no way, so a station's typing error stays, and looks like a printer's.
 
@@ -15,12 +16,11 @@
 
 ## Other rules
 - An issue is one edition of one date. Its number is the one that most of its pages bear, and in a tie the front page's, or else the lowest.
-- A date and edition has several issues only if several numbers each have a front page and another. A page with any other number then goes to the thickest, and counts only if none of them has that page, since it may be a misread rescan.
+- A date and edition has several issues only if several numbers each have a front page and another, and those are then their numbers. A page with any other number goes to the thickest, and counts only if none of them has that page, since it may be a misread rescan.
 - Pages are filed by their printed date. So a misdated inner page is a mistake in one issue, and is still hunted in its own, and so is a misdated issue that's a stray.
 - A period in a request only selects lines. Issues outside it still count as evidence, and a line isn't cut to fit it.
 - Nothing is hunted before the first scanned issue or after the last. The first and last days have a neighbor on only one side, so a misprint in any of their editions may show as a jump, or look like lost issues if the dates allow.
 - Numbers that rise faster than the paper could print by appearing every day, with two extras and one more every ten days, are a jump and not lost issues.
-- Where a misprint could as well be an extra beside one lost issue, that issue is hunted. That takes a misprint on a day off, or on a day that has another edition.
 - A gap between two eras is dated by the later one's weekdays.
 - Up to three misprints in a row that agree with each other are misprints, and a longer run is two jumps. But where they'd also fill a strike's dates, they're taken for lost issues and one jump.
 - A number that's repeated, however often, is no jump if the numbering then runs on.
