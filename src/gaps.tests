@@ -101,3 +101,23 @@ test "a change of weekdays isn't a holiday" {
   for weekdays in ["4", "25"] { paper.publish(weekdays, 26) }
   expect paper.scanned().list(:holidays) == []
 }
+
+test "an edition that shares another's number doesn't stand in for a lost one" {
+  var paper = Paper()
+  paper.publish("112233445566", 20)
+  paper.marks.retain(mark => mark.number != 220)
+
+  // It's either a regular edition, or an extra on that day alone.
+  is_regular = each(true, false)
+  var scanned = samples.Collection()
+  for mark in paper.marks {
+    is_second = mark.number % 2 == 1
+    scanned.add_pages(mark.day, mark.number, if is_second { "second" } else { "main" }, [1, 2])
+    if is_second and (is_regular or mark.number == 221) {
+      scanned.add_pages(mark.day, mark.number, "late", [1, 2])
+    }
+  }
+
+  expect scanned.list(:hunt).has("extras after=1901-05-11 numbers=220 count=1")
+  expect scanned.list(:mistakes) == []
+}
