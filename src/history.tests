@@ -1,6 +1,6 @@
 // These tests read the lists as text, so they cover the whole way from a scan to an archivist.
 import random
-import ./papers { Habit, any_habits, made_up, scanned }
+import ./papers { Habit, Printed, any_habits, made_up, scanned, with_editions }
 import ./report { Topic }
 import ./scan
 import ./samples { Collection, Paper, day, daily, mon_to_sat }
@@ -171,17 +171,25 @@ fn hunted_numbers(collection: Collection) -> List<Int> {
   })
 }
 
+// Loses one number in five, and checks that just those are hunted.
+fn expect_losses_are_hunted(run: [Printed], edit rng: random.Rng) {
+  (first, last) = (run[0].number, run[run.size - 1].number)
+  lost = List.filled_by(last - first - 1, at => first + 1 + at).filter(_ => rng.below(5) == 0)
+
+  collection = scanned(run.filter(it => not lost.has(it.number)))
+  hunted = hunted_numbers(collection)
+  expect lost.all(number => hunted.has(number))
+  expect count_lost(collection) == lost.size
+}
+
 test "whatever is lost of a paper, its number is hunted, and the count is exact" (seed: u32) {
   var rng = random.new(seed)
   for habit in [Habit.one_edition, :shared_number, :two_numbers, :numbered_extras] {
-    var run = made_up([habit, habit], edit rng)
-    (first, last) = (run[0].number, run[run.size - 1].number)
-    lost = List.filled_by(last - first - 1, at => first + 1 + at).filter(_ => rng.below(5) == 0)
-    run.retain(it => not lost.has(it.number))
-
-    collection = scanned(run)
-    hunted = hunted_numbers(collection)
-    expect lost.all(number => hunted.has(number))
-    expect count_lost(collection) == lost.size
+    expect_losses_are_hunted(made_up([habit, habit], edit rng), edit rng)
   }
+}
+
+test "whichever editions share a number, every lost number is hunted" {
+  var rng = random.new(each(0..40))
+  expect_losses_are_hunted(with_editions(each(1, 2), edit rng), edit rng)
 }

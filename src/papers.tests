@@ -51,6 +51,33 @@ pub fn any_habits(edit rng: random.Rng) -> List<Habit> {
   List.filled_by(1 + rng.below(2), _ => Habit.all[rng.below(Habit.all.size)])
 }
 
+pub const numbered_editions: List<Text> = ["main", "second", "third"]
+
+// Half a year of a paper that has this many numbers a day, and a holiday now and then. A late
+// edition shares one of the numbers always, often or seldom, and a rare extra shares any of them.
+pub fn with_editions(numbers_per_day: Int, edit rng: random.Rng) -> List<Printed> {
+  weekdays = usual_weekdays[rng.below(usual_weekdays.size)]
+  (late_shares, late_percent) = (rng.below(numbers_per_day), [100, 50, 5][rng.below(3)])
+  first_day = samples.day("1901-03-04")
+
+  var run = List<Printed>(), number = 1_000
+  for day in first_day..first_day + 182 {
+    if not weekdays.contains("{days.date(day).weekday()}") or rng.below(30) == 0 { continue }
+    extra_shares = rng.below(20 * numbers_per_day)
+    for at, edition in numbered_editions[..numbers_per_day] {
+      number += 1
+      run.push(Printed { day, number, edition })
+      if at == late_shares and rng.below(100) < late_percent {
+        run.push(Printed { day, number, edition: "late" })
+      }
+
+      if at == extra_shares { run.push(Printed { day, number, edition: "extra" }) }
+    }
+  }
+
+  run
+}
+
 pub fn scanned(run: [Printed]) -> Collection {
   var result = Collection()
   for it in run { result.add_pages(it.day, it.number, it.edition, [1, 2]) }
