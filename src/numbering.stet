@@ -5,7 +5,8 @@
 part proofs/numbering
 
 import ./eras { Era }
-import ./issues { Issue, by_day }
+import ./issues { Issue }
+import ./peers { Peers }
 import ./schedule { Mark, Schedule, max_holiday_cost, numbers_between }
 
 // This is more than a step can cost without a break, so a number is never doubted for one surprise.
@@ -212,23 +213,7 @@ pub fn misfits(issues: [Issue], believed: [Mark], history: [Era]) -> List<Mark> 
   claim every issue in issues { believed.has(issue.mark()) or result.has(issue.mark()) }
 
   is_believed = Set.of(believed)
-  all_days = by_day(issues)
-  prove every issue in issues {
-    any today in all_days { today.has(issue) }
-  }
-
-  found = all_days.flat_map(today => misfits_on(today, is_believed, history))
-  prove every mark in found {
-    any today in all_days { misfits_on(today, is_believed, history).has(mark) }
-  }
-
-  prove every today in all_days {
-    every mark in misfits_on(today, is_believed, history) {
-      found.has(mark) and is_doubtful(mark, issues, believed)
-    }
-  }
-
-  found
+  peers.flat_map_days(issues, (today, others) => misfits_on(today, others, is_believed, history))
 }
 
 // Whether an issue bears this mark, and either it isn't believed or another edition bears it too.
@@ -240,7 +225,7 @@ pub spec fn is_doubtful(mark: Mark, issues: [Issue], believed: [Mark]) -> Bool {
   }
 }
 
-fn misfits_on(today: [Issue], believed: Set<Mark>, history: [Era]) -> List<Mark> {
+fn misfits_on(today: [Issue], others: Peers, believed: Set<Mark>, history: [Era]) -> List<Mark> {
   claim every mark in result {
     any issue in today {
       issue.mark() == mark
@@ -253,11 +238,13 @@ fn misfits_on(today: [Issue], believed: Set<Mark>, history: [Era]) -> List<Mark>
 
   marks = issues.marks_of(today)
 
-  // Editions may share a number, but it's odd if the day then has fewer numbers than usual.
   is_short = marks.size < eras.schedule_on(history, today[0].day).per_day
-  marks.filter(mark => not believed.has(mark) or (is_short and is_shared(mark, today)))
+  marks.filter(mark => not believed.has(mark) or (is_short and is_clash(mark, today, others)))
 }
 
-fn is_shared(mark: Mark, today: [Issue]) -> Bool {
-  today.any(a => a.mark() == mark and today.any(b => b.mark() == mark and b.edition != a.edition))
+// Whether two editions bear this mark, though each usually has a number of its own. Editions that
+// may rightly share one mustn't be doubted, or they'd be given the number of another that's lost.
+fn is_clash(mark: Mark, today: [Issue], others: Peers) -> Bool {
+  sharing = today.filter(it => it.mark() == mark).map(it => (it.edition, others.series(it.edition)))
+  sharing.any(a => sharing.any(b => a.0 != b.0 and a.1.is_apart_from(b.1)))
 }

@@ -53,3 +53,30 @@ pub fn Peers.last_pages(self, edition: Str) -> List<Int> {
 }
 
 pub fn Peers.count_with(self, edition: Str) -> Int { @last_pages(edition).size }
+
+// An edition's number on each of a day's peers, or none where it's absent.
+pub type Series { numbers: List<Int?> }
+
+pub fn Peers.series(self, edition: Str) -> Series {
+  var numbers = List<Int?>()
+  for side in [@earlier, @later] {
+    for day in side {
+      numbers.push(find_edition(day, edition).map(issue => Int(issue.number)))
+    }
+  }
+
+  Series { numbers }
+}
+
+// Whether two editions each have a number of their own: a third of the peers have both, and on
+// none do they share one. The series have to be from the same peers.
+pub fn Series.is_apart_from(self, other: Series) -> Bool {
+  var both = 0
+  for at, number in @numbers {
+    if number is none or other.numbers[at] is none { continue }
+    if number == other.numbers[at] { return false }
+    both += 1
+  }
+
+  both > 0 and 3 * both >= @numbers.size
+}
