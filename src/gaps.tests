@@ -121,3 +121,10 @@ test "an edition that shares another's number doesn't stand in for a lost one" {
   expect scanned.list(:hunt).has("extras after=1901-05-11 numbers=220 count=1")
   expect scanned.list(:mistakes) == []
 }
+
+test "an odd number on a day off doesn't make a holiday of the lost issue beside it" {
+  odd = each("1901-05-12 0 extra", "1901-05-12 10 sunday", "1901-05-12 130 main 1,2")
+  paper = established([odd, "1901-05-14 161"])
+  expect paper.list(:hunt).has("issues 1901-05-13 numbers=160 count=1")
+  expect paper.list(:holidays) == []
+}
