@@ -4,6 +4,7 @@ import ./papers { Habit, Printed, any_habits, made_up, scanned, with_editions }
 import ./report { Topic }
 import ./scan
 import ./samples { Collection, Paper, day, daily, mon_to_sat }
+import ./days
 
 // The ranges are small, so that reports often collide.
 type Offset = Int where 0 <= it <= 20
@@ -192,4 +193,22 @@ test "whatever is lost of a paper, its number is hunted, and the count is exact"
 test "whichever editions share a number, every lost number is hunted" {
   var rng = random.new(each(0..40))
   expect_losses_are_hunted(with_editions(each(1, 2), edit rng), edit rng)
+}
+
+test "whatever number turns up on a day off, every lost issue's date is still hunted" {
+  var rng = random.new(each(0..20)), paper = Paper()
+  weekdays = each("4", "25", mon_to_sat)
+  paper.publish(weekdays, 30)
+  (first, last) = (paper.marks[0], paper.marks[paper.marks.size - 1])
+  lost = paper.marks[1..paper.marks.size - 1].filter(_ => rng.below(5) == 0)
+  paper.marks.retain(mark => not lost.has(mark))
+
+  var collection = paper.scanned()
+  for on in first.day..last.day {
+    if weekdays.contains("{days.date(on).weekday()}") or rng.below(20) != 0 { continue }
+    collection.add_pages(on, [0, rng.below(90), 1_000 + rng.below(9_000)][rng.below(3)], "odd", [1])
+  }
+
+  hunted = hunted_days(collection)
+  for mark in lost { expect hunted.has(mark.day) }
 }
