@@ -66,12 +66,12 @@ pub spec fn Gap.has_true_holidays(self, marks: [Mark]) -> Bool {
   }
 }
 
-// While any number is lost, each day that has a misfit takes one, whatever it bears. The exception
-// is a repeat on a day off, which may be an extra.
+// While any number is lost, each due day that has a misfit takes one, whatever it bears. So does a
+// day off, if its misfit bears one of the gap's numbers.
 pub spec fn Gap.places_misfits(self, misfits: [Mark]) -> Bool {
   (@lost else 0) == 0 or every mark in misfits {
-    is_repeat = mark.number == @before.number or mark.number == @after.number
-    if @before.day < mark.day < @after.day and (@schedule.is_due(mark.day) or not is_repeat) {
+    fits = @before.number < mark.number < @after.number
+    if @before.day < mark.day < @after.day and (@schedule.is_due(mark.day) or fits) {
       any taker in @misprinted { taker.day == mark.day }
     }
   }

@@ -216,11 +216,12 @@ fn Gap.misfits_with_numbers(self, misfits: [Mark]) -> List<Mark> {
   chosen.sorted_by(mark => mark.day)
 }
 
-// An extra on a day off often repeats a neighbor's number, and that day doesn't count.
+// A day off counts only if the number fits. Any other may be an extra that repeats a number or has
+// none, or a misdated page.
 fn Gap.has_own_day(self, mark: Mark) -> Bool {
-  is_repeat = mark.number == @before.number or mark.number == @after.number
+  fits = @before.number < mark.number < @after.number
   is_due = @schedule.is_due(mark.day) or @earlier.is_due(mark.day)
-  @before.day < mark.day < @after.day and (is_due or not is_repeat)
+  @before.day < mark.day < @after.day and (is_due or fits)
 }
 
 // Whether the numbering runs straight on from this mark's day to the next mark's. Any edition of

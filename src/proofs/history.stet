@@ -66,14 +66,14 @@ proof fn gap_loses_little(
 
   if (gap.lost else 0) == 0 { return }
 
-  // This is the only mark that can bear the same number as an end.
+  // This is the only mark whose number may not lie between those of the ends.
   error = numbering.error_at(marks, first, wrong)
-  repeat = if from == wrong or to == wrong { wrong + error } else { wrong }
+  outsider = if from == wrong or to == wrong { wrong + error } else { wrong }
 
   inner_marks_take_numbers(
     gap,
     marks[from + 1..to],
-    if from < repeat < to { [marks[repeat]] } else { [] },
+    if from < outsider < to { [marks[outsider]] } else { [] },
   )
 }
 
