@@ -56,3 +56,14 @@ test "an edition with its own number is hunted once, by that number" {
   expect paper.scanned().list(:extras) == []
   expect paper.scanned().list(:hunt) == ["extras after=1901-04-08 numbers=161 count=1"]
 }
+
+test "the main edition is missed when only an extra bears its day's number" {
+  var paper = Paper()
+  paper.publish(mon_to_sat, 20)
+  paper.marks.retain(mark => mark.number != 160)
+
+  // The extra shares the lost edition's number, or repeats Saturday's.
+  var scanned = paper.scanned()
+  scanned.add("1901-05-13 {each(160, 159)} extra")
+  expect scanned.list(:hunt) == ["edition 1901-05-13 main"]
+}
