@@ -212,3 +212,24 @@ test "whatever number turns up on a day off, every lost issue's date is still hu
   hunted = hunted_days(collection)
   for mark in lost { expect hunted.has(mark.day) }
 }
+
+test "a lost regular edition is hunted by number or by name, whatever is left of its day" {
+  var rng = random.new(each(0..60))
+  run = with_editions(each(1, 2), edit rng)
+
+  // It's on a day with company, and far enough from the ends to have peers on each side.
+  (first, last) = (run[0].day + 42, run[run.size - 1].day - 42)
+  choices = run.filter(it => {
+    first <= it.day <= last
+      and papers.numbered_editions.has(it.edition)
+      and run.count(other => other.day == it.day) > 1
+  })
+
+  lost = rng.choice(choices) else return
+  rest = run.filter(it => it != lost)
+  if rest.any(it => it.number == lost.number) {
+    expect scanned(rest).list(:hunt).has("edition {days.date(lost.day)} {lost.edition}")
+  } else {
+    expect hunted_numbers(scanned(rest)) == [lost.number]
+  }
+}
