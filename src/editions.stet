@@ -25,8 +25,8 @@ fn is_regular(edition: Edition, others: Peers) -> Bool {
 
 pub data LostEdition { day: Day, edition: Edition }
 
-// An edition that shares its number with another leaves no gap in the numbering when it's lost, so
-// it's missed only because most days before and most days after have it.
+// An edition leaves no gap in the numbering when it's lost, if another of that day bears its
+// number. So it's missed only because most days before and most days after have it.
 pub fn lost(issues: [Issue], history: [Era]) -> List<LostEdition> {
   // It's only missed on a day that has been scanned, and so never on a skipped date.
   claim every lost in result {
@@ -35,27 +35,37 @@ pub fn lost(issues: [Issue], history: [Era]) -> List<LostEdition> {
 
   peers.flat_map_days(issues, (today, others) => {
     if is_day_off(history, today[0].day) { return [] }
-
-    var absent = List<Edition>()
-    for day in others.earlier {
-      for issue in day {
-        if find_edition(today, issue.edition) is none { absent.push(issue.edition) }
-      }
-    }
-
-    absent.sort()
-    absent.dedup()
-    absent.retain(it => mostly_shares(others.earlier, it) and mostly_shares(others.later, it))
-    absent.map(edition => LostEdition { day: today[0].day, edition })
+    missed_on(today, others).map(edition => LostEdition { day: today[0].day, edition })
   })
 }
 
-// Whether several of these days, and most, have this edition under another edition's number.
-fn mostly_shares(side: [[Issue]], edition: Edition) -> Bool {
-  count = side.count(day => {
-    issue = find_edition(day, edition) else return false
-    day.any(other => other.number == issue.number and other.edition != edition)
-  })
+fn missed_on(today: [Issue], others: Peers) -> List<Edition> {
+  var absent = List<Edition>()
+  for day in others.earlier {
+    for issue in day {
+      if find_edition(today, issue.edition) is none { absent.push(issue.edition) }
+    }
+  }
 
+  absent.sort()
+  absent.dedup()
+  absent.retain(it => most_have(others.earlier, it) and most_have(others.later, it))
+  if absent.is_empty() { return absent }
+
+  // If each of today's numbers is known not to be an edition's, the numbering tells if it's lost.
+  present = today.map(issue => (issue.number, others.series(issue.edition)))
+  absent.filter(edition => {
+    series = others.series(edition)
+    not_its_own = Set.of(present.filter_map(((number, other)) => {
+      if series.is_apart_from(other) { number } else { none }
+    }))
+
+    today.any(issue => not not_its_own.has(issue.number))
+  })
+}
+
+// Whether several of these days, and most, have this edition.
+fn most_have(side: [[Issue]], edition: Edition) -> Bool {
+  count = side.count(day => find_edition(day, edition) is not none)
   count >= 2 and 2 * count > side.size
 }
