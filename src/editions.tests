@@ -67,3 +67,15 @@ test "the main edition is missed when only an extra bears its day's number" {
   scanned.add("1901-05-13 {each(160, 159)} extra")
   expect scanned.list(:hunt) == ["edition 1901-05-13 main"]
 }
+
+test "the regular editions aren't missed on a holiday that has an extra or a misdated page" {
+  var paper = Paper()
+  for (weekdays, weeks) in [(mon_to_sat, 10), ("23456", 1), (mon_to_sat, 10)] {
+    paper.publish(weekdays, weeks)
+  }
+
+  var scanned = paper.scanned()
+  for mark in paper.marks { scanned.add_pages(mark.day, mark.number, "evening", [1, 2]) }
+  scanned.add("1901-05-13 {each("159 extra", "160 extra", "135 main")}")
+  expect scanned.list(:hunt) == []
+}
