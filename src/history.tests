@@ -233,3 +233,21 @@ test "a lost regular edition is hunted by number or by name, whatever is left of
     expect hunted_numbers(scanned(rest)) == [lost.number]
   }
 }
+
+test "no holiday is hunted for an extra or a misdated page that bears its date" {
+  var rng = random.new(each(0..40))
+  var run = with_editions(each(1, 2), edit rng)
+  holidays = List
+    .filled_by(run[run.size - 1].day - run[0].day, at => run[0].day + at)
+    .filter(on => {
+      run.any(it => it.day == on - 7) and not run.any(it => it.day == on)
+    })
+
+  holiday = rng.choice(holidays) else return
+  previous = run[run.count(it => it.day < holiday) - 1].number
+  (number, edition) = each((previous, "extra"), (previous + 1, "extra"), (previous - 30, "main"))
+  run.push(Printed { day: holiday, number, edition })
+
+  hunted = hunted_days(scanned(run))
+  for on in holidays { expect not hunted.has(on) }
+}
