@@ -1,6 +1,7 @@
 // Tells extra editions from regular ones, and finds regular ones that are absent.
 import ./days { Day }
 import ./eras { Era }
+import ./history { History }
 import ./issues { Issue }
 import ./peers { Peers, find_edition }
 import ./scan { Edition }
@@ -27,16 +28,28 @@ pub data LostEdition { day: Day, edition: Edition }
 
 // An edition leaves no gap in the numbering when it's lost, if another of that day bears its
 // number. So it's missed only because most days before and most days after have it.
-pub fn lost(issues: [Issue], history: [Era]) -> List<LostEdition> {
+pub fn lost(history: History) -> List<LostEdition> {
   // It's only missed on a day that has been scanned, and so never on a skipped date.
   claim every lost in result {
-    any issue in issues { issue.day == lost.day }
+    any issue in history.issues { issue.day == lost.day }
   }
 
-  peers.flat_map_days(issues, (today, others) => {
-    if is_day_off(history, today[0].day) { return [] }
+  misprinted = Set.of(history.gaps.flat_map(gap => gap.misprinted))
+  peers.flat_map_days(history.issues, (today, others) => {
+    has_appeared = today.any(it => misprinted.has(it.mark()) or shows_a_paper(it, others, history))
+    if is_day_off(history.eras, today[0].day) or not has_appeared { return [] }
     missed_on(today, others).map(edition => LostEdition { day: today[0].day, edition })
   })
+}
+
+// Whether an issue shows that the paper came out on its date. A holiday may have a stray, or an
+// extra that borrows a neighboring day's number.
+fn shows_a_paper(issue: Issue, others: Peers, history: History) -> Bool {
+  if issues.same_number_nearby(issue, history.issues) is none {
+    history.believed.has(issue.mark())
+  } else {
+    is_regular(issue.edition, others)
+  }
 }
 
 fn missed_on(today: [Issue], others: Peers) -> List<Edition> {

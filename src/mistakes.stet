@@ -35,38 +35,25 @@ pub fn find(history: History) -> List<Mistake> {
 fn numbering_mistakes(history: History, ordinary: Set<Mark>) -> List<Mistake> {
   readings = true_numbers(history.gaps)
   homes = homes_by_number(history.gaps)
-  by_day = history.issues.chunks_by(issue => issue.day)
 
   var found = List<Mistake>()
-  for at, today in by_day {
-    neighbors = by_day[max(at - 1, 0)..min(at + 2, by_day.size)]
-    for issue in today {
-      if readings.get(issue.mark()) is some((low, high)) {
-        found.push(:misprint(issue, low, high))
-        continue
-      }
+  for issue in history.issues {
+    if readings.get(issue.mark()) is some((low, high)) {
+      found.push(:misprint(issue, low, high))
+      continue
+    }
 
-      if history.believed.has(issue.mark()) { continue }
-      match same_number(issue, neighbors) {
-        some(other) => if ordinary.has(issue.mark()) and ordinary.has(other) {
-          found.push(:repeat(issue))
-        }
-        none => found.push(
-          :stray(issue, only(homes.get(issue.number) else []).map(it => history.gaps[it]))
-        )
+    if history.believed.has(issue.mark()) { continue }
+    match issues.same_number_nearby(issue, history.issues) {
+      some(other) => if ordinary.has(issue.mark()) and ordinary.has(other) {
+        found.push(:repeat(issue))
       }
+      none =>
+        found.push(:stray(issue, only(homes.get(issue.number) else []).map(it => history.gaps[it])))
     }
   }
 
   found
-}
-
-// Finds this issue's number on another of these days.
-fn same_number(issue: Issue, days: [[Issue]]) -> Mark? {
-  day = try days.first_where(
-    it => it[0].day != issue.day and it.any(other => other.number == issue.number)
-  )
-  Mark { day: day[0].day, number: issue.number }
 }
 
 // Returns the range of numbers that each misprinted mark may stand for. Counting due days from one

@@ -68,7 +68,7 @@ fn hunt(history: History, period: Span) -> List<Text> {
   claim hunts_nothing_else(result, history)
 
   for_gaps = history.gaps.filter_map(gap => lost_issues_line(gap))
-  for_editions = editions.lost(history.issues, history.eras).map(lost => lost_edition_line(lost))
+  for_editions = editions.lost(history).map(lost => lost_edition_line(lost))
   for_pages = lost_pages.find(history.issues).map(lost => lost_pages_line(lost))
   proof lines_make_a_hunt(for_gaps, for_editions, for_pages, history, period)
   lines_in(period, for_gaps + for_editions + for_pages)
