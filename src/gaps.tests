@@ -128,3 +128,22 @@ test "an odd number on a day off doesn't make a holiday of the lost issue beside
   expect paper.list(:hunt).has("issues 1901-05-13 numbers=160 count=1")
   expect paper.list(:holidays) == []
 }
+
+test "the last issues of an era are hunted on that era's weekdays" {
+  var paper = Paper()
+  for weekdays in [samples.mon_to_sat, "7"] { paper.publish(weekdays, 20) }
+  paper.marks.retain(mark => not 215 <= mark.number <= 219)
+
+  // They're of 07-16 to 07-20, and the first Sunday's issue is of 07-28.
+  expect paper.scanned().list(:hunt)
+    == ["issues 1901-07-16..1901-07-27 numbers=215..219 count=5 holidays=7"]
+}
+
+test "an unscanned year is no jump, for ending in an era that uses fewer numbers" {
+  var paper = Paper()
+  paper.publish("112233445566", 100)
+  paper.publish("7", 40)
+  paper.marks.retain(mark => not 620 <= mark.number < 1_308)
+  expect paper.scanned().list(:mistakes) == []
+  expect paper.scanned().list(:hunt).map(line => samples.field(line, "count")) == ["688"]
+}
