@@ -87,6 +87,20 @@ pub spec fn Gap.has_suspects_in_order(self) -> Bool {
   }
 }
 
+// Whether the gap is wide enough for the eras at both of its ends, if anything in it may be lost.
+// Nothing shows when one gave way to the other.
+pub spec fn Gap.allows_for_eras(self, history: [Era]) -> Bool {
+  @lost == 0
+    or (includes(@schedule, eras.schedule_on(history, @before.day))
+      and includes(@schedule, eras.schedule_on(history, @after.day)))
+}
+
+spec fn includes(wide: Schedule, narrow: Schedule) -> Bool {
+  narrow.per_day <= wide.per_day and every day: Day {
+    if narrow.is_due(day) { wide.is_due(day) }
+  }
+}
+
 pub spec fn Gap.is_sound(self, marks: [Mark], misfits: [Mark]) -> Bool {
   @counts_numbers(misfits)
     and @places_misfits(misfits)

@@ -35,6 +35,7 @@ pub fn find(marks: [Mark], believed: [Size], misfits: [Mark], history: [Era]) ->
   }
 
   claim every gap in result { gap.is_sound(marks, misfits) }
+  claim every gap in result { gap.allows_for_eras(history) }
   claim every gap in result { gap.schedule == eras.schedule_on(history, gap.after.day) }
 
   // A skipped date between consecutively numbered issues is never hunted, whichever are believed.
