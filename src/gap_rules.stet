@@ -87,18 +87,16 @@ pub spec fn Gap.has_suspects_in_order(self) -> Bool {
   }
 }
 
-// Whether the gap is wide enough for the eras at both of its ends, if anything in it may be lost.
-// Nothing shows when one gave way to the other.
+// If anything in a gap may be lost, it's due whenever the era at either of its ends is, since
+// nothing shows when one gave way to the other.
 pub spec fn Gap.allows_for_eras(self, history: [Era]) -> Bool {
-  @lost == 0
-    or (includes(@schedule, eras.schedule_on(history, @before.day))
-      and includes(@schedule, eras.schedule_on(history, @after.day)))
+  (earlier, later) = (eras.schedule_on(history, @before.day), eras.schedule_on(history, @after.day))
+  (@lost == 0 and @schedule == later) or is_either(@schedule, earlier, later)
 }
 
-spec fn includes(wide: Schedule, narrow: Schedule) -> Bool {
-  narrow.per_day <= wide.per_day and every day: Day {
-    if narrow.is_due(day) { wide.is_due(day) }
-  }
+spec fn is_either(schedule: Schedule, a: Schedule, b: Schedule) -> Bool {
+  schedule.per_day == max(a.per_day, b.per_day)
+    and every day: Day { schedule.is_due(day) == (a.is_due(day) or b.is_due(day)) }
 }
 
 pub spec fn Gap.is_sound(self, marks: [Mark], misfits: [Mark]) -> Bool {

@@ -36,7 +36,6 @@ pub fn find(marks: [Mark], believed: [Size], misfits: [Mark], history: [Era]) ->
 
   claim every gap in result { gap.is_sound(marks, misfits) }
   claim every gap in result { gap.allows_for_eras(history) }
-  claim every gap in result { gap.schedule == eras.schedule_on(history, gap.after.day) }
 
   // A skipped date between consecutively numbered issues is never hunted, whichever are believed.
   claim every gap in result {
@@ -77,7 +76,12 @@ pub fn find(marks: [Mark], believed: [Size], misfits: [Mark], history: [Era]) ->
     }
 
     earlier = eras.schedule_on(history, marks[from].day)
-    var gap = examine(marks, from, to, waiting, eras.schedule_on(history, last_day), earlier)
+    later = eras.schedule_on(history, last_day)
+
+    // What's lost between two eras may be of either.
+    is_plain = earlier == later or examine(marks, from, to, waiting, later, earlier).lost == 0
+    widest = if is_plain { later } else { earlier.joined_with(later) }
+    var gap = examine(marks, from, to, waiting, widest, earlier)
 
     prove gap.counts_numbers(misfits)
 

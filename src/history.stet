@@ -60,7 +60,6 @@ pub fn History.of(sheaves: [Sheaf]) -> History {
 
   claim every gap in result.gaps { gap.is_sound(all_marks, result.misfits) }
   claim every gap in result.gaps { gap.allows_for_eras(result.eras) }
-  claim every gap in result.gaps { gap.schedule == eras.schedule_on(result.eras, gap.after.day) }
   claim every mark in result.misfits {
     numbering.is_doubtful(mark, result.issues, result.believed.keys())
   }

@@ -26,6 +26,14 @@ pub data Schedule { weekdays: Weekdays, per_day: NumbersPerDay = 1 }
 
 pub fn Schedule.is_due(self, day: Day) -> Bool { ((@weekdays >> days.weekday(day)) & 1) == 1 }
 
+// Returns the smallest schedule that has room for the issues of both.
+pub fn Schedule.joined_with(self, other: Schedule) -> Schedule {
+  claim result.per_day == max(@per_day, other.per_day)
+  claim every day: Day { result.is_due(day) == (@is_due(day) or other.is_due(day)) }
+
+  Schedule { weekdays: @weekdays | other.weekdays, per_day: max(@per_day, other.per_day) }
+}
+
 pub fn Schedule.days_per_week(self) -> Int { Int(u8(@weekdays).count_ones()) }
 
 // Counts the days from `first` through `last` on which the paper is due.
