@@ -49,3 +49,11 @@ test "eras show when only a quarter of the issues are scanned" {
   expect weekdays_by_era(paper)
     == ["Mon,Wed,Fri", "Mon,Tue,Wed,Thu,Fri,Sat", "Mon,Tue,Wed,Thu,Fri,Sat numbers-per-day=2"]
 }
+
+test "three numbers a day show when only the mornings are scanned, so a lost month is no jump" {
+  var paper = Paper()
+  paper.publish("111222333444555666", 20)
+  paper.marks.retain(mark => mark.number % 3 == 1 and not 250 <= mark.number < 331)
+  expect paper.scanned().list(:mistakes) == []
+  expect weekdays_by_era(paper) == ["Mon,Tue,Wed,Thu,Fri,Sat numbers-per-day=3"]
+}
