@@ -57,3 +57,19 @@ test "three numbers a day show when only the mornings are scanned, so a lost mon
   expect paper.scanned().list(:mistakes) == []
   expect weekdays_by_era(paper) == ["Mon,Tue,Wed,Thu,Fri,Sat numbers-per-day=3"]
 }
+
+test "whatever the weekdays and numbers a day, they show when much is unscanned" {
+  var paper = Paper(), rng = random.new(each(0..4))
+  (weekdays, names) = each(
+    ("4", "Thu"),
+    ("25", "Tue,Fri"),
+    (mon_to_sat, "Mon,Tue,Wed,Thu,Fri,Sat"),
+    (daily, "Mon,Tue,Wed,Thu,Fri,Sat,Sun"),
+  )
+  (per_day, percent_scanned) = (each(1..4), each(30, 50, 70))
+  paper.publish(weekdays.repeat(per_day), 52)
+  paper.marks.retain(_ => rng.below(100) < percent_scanned)
+
+  expect weekdays_by_era(paper)
+    == [if per_day == 1 { names } else { "{names} numbers-per-day={per_day}" }]
+}

@@ -192,7 +192,7 @@ test "whatever is lost of a paper, its number is hunted, and the count is exact"
 
 test "whichever editions share a number, every lost number is hunted" {
   var rng = random.new(each(0..40))
-  expect_losses_are_hunted(with_editions(each(1, 2), edit rng), edit rng)
+  expect_losses_are_hunted(with_editions(each(1..4), edit rng), edit rng)
 }
 
 test "whatever number turns up on a day off, every lost issue's date is still hunted" {
@@ -215,7 +215,7 @@ test "whatever number turns up on a day off, every lost issue's date is still hu
 
 test "a lost regular edition is hunted by number or by name, whatever is left of its day" {
   var rng = random.new(each(0..60))
-  run = with_editions(each(1, 2), edit rng)
+  run = with_editions(each(1..4), edit rng)
 
   // It's on a day with company, and far enough from the ends to have peers on each side.
   (first, last) = (run[0].day + 42, run[run.size - 1].day - 42)
@@ -236,7 +236,7 @@ test "a lost regular edition is hunted by number or by name, whatever is left of
 
 test "no holiday is hunted for an extra or a misdated page that bears its date" {
   var rng = random.new(each(0..40))
-  var run = with_editions(each(1, 2), edit rng)
+  var run = with_editions(each(1..4), edit rng)
   holidays = List
     .filled_by(run[run.size - 1].day - run[0].day, at => run[0].day + at)
     .filter(on => {
