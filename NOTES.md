@@ -25,7 +25,7 @@
 - An issue on a day off, with a number that doesn't fit there, is taken for a misprint only if the due days around it leave a number over.
 - Up to three misprints in a row that agree with each other are misprints, and a longer run is two jumps. But where they'd also fill a strike's dates, they're taken for lost issues and one jump.
 - A number that's repeated, however often, is no jump if the numbering then runs on.
-- An era needs weeks of evidence, so a holiday week, a strike or a month of Sunday extras isn't one. It runs from its first scanned issue to its last, and uses up to three numbers a day.
+- An era needs weeks of evidence, so a holiday week, a strike or a month of Sunday extras isn't one. It runs from its first scanned issue to its last, and uses up to three numbers a day. Where few days have two of their numbers scanned, the others are put down to more weekdays, if the week has room.
 - A day's peers are the six nearest scanned days on the same weekday, each way. An edition is regular if a third of them have it, and is missed on a due day if most on each side do. It's left to the numbering if the peers show that none of that day's numbers could be its own.
 - No edition is missed on a day that has only strays, or extras that repeat a neighboring day's number and are given none of their own. An extra with its own number may be sharing a lost edition's, so that one is missed, even on a holiday.
 - Pages after the last are likely if over two thirds of the peers with that edition end on one later page. An odd last page is taken to have a back, unless it's where they end.

@@ -4,7 +4,7 @@
 // numbers, of the days that it passes over. So a daily shows as one even where only its Sundays
 // have been scanned. The Viterbi algorithm finds the sequence of schedules that costs least.
 import ./days { Day, Span }
-import ./schedule { Mark, Schedule, extra_cost, max_surprise }
+import ./schedule { Mark, Place, Schedule, extra_cost, max_surprise }
 
 // The span runs from the era's first scanned issue to its last.
 pub data Era { span: Span, schedule: Schedule }
@@ -25,7 +25,12 @@ fn all_schedules() -> List<Schedule> {
 }
 
 // The cheapest account of the marks so far that ends in this schedule, which began at mark `start`.
-data Account { schedule: Schedule, start: Size, cost: Int }
+data Account {
+  schedule: Schedule,
+  start: Size,
+  cost: Int,
+  place: Place = Place {},  // that of the latest mark
+}
 
 // The marks have to be sorted. Each one is in exactly one era.
 pub fn infer(marks: [Mark]) -> List<Era> {
@@ -39,9 +44,7 @@ pub fn infer(marks: [Mark]) -> List<Era> {
 
     for edit account in accounts {
       account.cost += mark_cost(account.schedule, mark, earlier_today)
-      if at > 0 {
-        account.cost += step_cost(account.schedule, marks[at - 1], mark)
-      }
+      if at > 0 { account.step(marks[at - 1], mark) }
     }
 
     best_through.push(accounts.min_by(it => it.cost) else panic("there are candidates"))
@@ -57,17 +60,24 @@ fn Account.consider_change(edit self, at: Size, best: Account) {
   if cost < @cost { self = Account { schedule: @schedule, start: at, cost } }
 }
 
-// More numbers a day would excuse any extra, so they have a cost here and at each mark.
+// Several numbers a day would excuse any extra, so they have a cost here and at each mark.
 fn opening_cost(schedule: Schedule) -> Int { (schedule.per_day - 1) * max_surprise }
 
 fn mark_cost(schedule: Schedule, mark: Mark, earlier_today: Int) -> Int {
   is_extra = not schedule.is_due(mark.day) or earlier_today >= schedule.per_day
-  schedule.per_day - 1 + if is_extra { extra_cost } else { 0 }
+  min(schedule.per_day - 1, 1) + if is_extra { extra_cost } else { 0 }
 }
 
-// A misprint costs every schedule the same, and so favors none.
-fn step_cost(schedule: Schedule, before: Mark, after: Mark) -> Int {
-  if schedule.can_lead(before, after) { schedule.surprise(before, after) } else { max_surprise }
+// The place is carried on, or each step could count on the same spare numbers of a day, and two a
+// day would explain a numbering that rises by three.
+fn Account.step(edit self, before: Mark, after: Mark) {
+  if @schedule.can_lead(before, after) {
+    @cost += @schedule.surprise(before, after, @place)
+    @place = @schedule.next_place(before, after, @place)
+  } else {
+    @cost += max_surprise  // A misprint costs every schedule the same, and so favors none.
+    @place = Place {}
+  }
 }
 
 fn trace_back(marks: [Mark], best_through: [Account]) -> List<Era> {

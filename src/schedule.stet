@@ -89,20 +89,33 @@ pub const extra_cost = 4
 pub const max_holiday_cost = 3 * holiday_cost
 pub const max_surprise = 2 * extra_cost
 
+// How many of its own day's numbers are known to come before a mark, and how many after it.
+pub data Place { earlier: Int = 0, later: Int = 0 }
+
+// Returns what the place of `before` shows of the place of `after`. After a holiday or an extra,
+// that's nothing.
+pub fn Schedule.next_place(self, before: Mark, after: Mark, place: Place) -> Place {
+  days_on = @count_due(before.day + 1, after.day - 1) + if before.day < after.day { 1 } else { 0 }
+  shift = after.number - before.number - @per_day * days_on
+  next = Place { earlier: max(place.earlier + shift, 0), later: max(place.later - shift, 0) }
+  if next.earlier + next.later < @per_day { next } else { Place {} }
+}
+
 // The cost of the holidays or extras that it takes for `before` to lead to `after`. One a month is
-// no surprise.
-pub fn Schedule.surprise(self, before: Mark, after: Mark) -> Int {
+// no surprise. The place is that of `before`.
+pub fn Schedule.surprise(self, before: Mark, after: Mark, place: Place = Place {}) -> Int {
   claim 0 <= result <= max_surprise
-  claim if numbers_between(before, after) <= 1 { result <= max_holiday_cost }
+  claim if numbers_between(before, after) + place.earlier <= 1 { result <= max_holiday_cost }
 
   due = @count_due(before.day + 1, after.day - 1)
   numbers = numbers_between(before, after)
   usual = days_between(before, after) / 30
 
   // With several numbers a day, the marks' own days may have some left over.
-  extras = numbers - @per_day * due - 2 * (@per_day - 1)
+  extras = numbers + place.earlier - @per_day * due - 2 * (@per_day - 1)
   if extras > usual { return min((extras - usual) * extra_cost, max_surprise) }
-  holidays = due - numbers / @per_day
+  if before.day == after.day { return 0 }
+  holidays = due - (numbers - place.later).floor_div(@per_day)
   if holidays > usual {
     return min((holidays - usual) * holiday_cost, max_holiday_cost)
   }
