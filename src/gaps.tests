@@ -147,3 +147,14 @@ test "an unscanned year is no jump, for ending in an era that uses fewer numbers
   expect paper.scanned().list(:mistakes) == []
   expect paper.scanned().list(:hunt).map(line => samples.field(line, "count")) == ["688"]
 }
+
+test "with two numbers a day, a Sunday extra that repeats a number hides no lost edition" {
+  var paper = Paper()
+  paper.publish("112233445566", 20)
+  paper.marks.retain(mark => mark.number != 220)
+
+  var scanned = paper.scanned()
+  scanned.add("1901-05-12 219 extra")
+  expect scanned.list(:hunt).has("extras after=1901-05-11 numbers=220 count=1")
+  expect scanned.list(:mistakes) == []
+}
