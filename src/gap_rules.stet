@@ -77,6 +77,18 @@ pub spec fn Gap.places_misfits(self, misfits: [Mark]) -> Bool {
   }
 }
 
+// Nothing is struck off the hunt for an extra that repeats a neighbor's number on a day off.
+pub spec fn Gap.ignores_repeating_extras(self) -> Bool {
+  every mark in @misprinted {
+    if mark.number == @before.number or mark.number == @after.number {
+      mark.day == @before.day
+        or mark.day == @after.day
+        or @schedule.is_due(mark.day)
+        or @earlier.is_due(mark.day)
+    }
+  }
+}
+
 // The suspects lie inside the gap, from the first of them to the last.
 pub spec fn Gap.has_suspects_in_order(self) -> Bool {
   every span in @suspects {
@@ -102,6 +114,7 @@ spec fn is_either(schedule: Schedule, a: Schedule, b: Schedule) -> Bool {
 pub spec fn Gap.is_sound(self, marks: [Mark], misfits: [Mark]) -> Bool {
   @counts_numbers(misfits)
     and @places_misfits(misfits)
+    and @ignores_repeating_extras()
     and @suspects_due_days(marks)
     and @has_true_holidays(marks)
     and @has_suspects_in_order()

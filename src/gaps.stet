@@ -116,6 +116,7 @@ fn examine(
   claim every span in result.suspects { spares_skipped_dates(marks, span) }
   claim result.counts_numbers(misfits)
   claim result.places_misfits(misfits)
+  claim result.ignores_repeating_extras()
   claim result.suspects_due_days(marks)
   claim result.has_true_holidays(marks)
   claim result.has_suspects_in_order()
