@@ -22,7 +22,7 @@
 - Nothing is hunted before the first scanned issue or after the last. The first and last days have a neighbor on only one side, so a misprint in any of their editions may show as a jump, or look like lost issues if the dates allow.
 - Numbers that rise faster than the paper could print by appearing every day, with two extras and one more every ten days, are a jump and not lost issues.
 - What's lost in a gap between two eras is hunted on the weekdays of both, and may use the numbers of the busier. If nothing is lost, its holidays are dated by the later one's weekdays.
-- An issue on a day off, with a number that doesn't fit there, is taken for a misprint only if the due days around it leave a number over.
+- An issue on a day off, with a number that doesn't fit there, is taken for a misprint only if the due days around it leave a number over, and never if it repeats a neighbor's.
 - Up to three misprints in a row that agree with each other are misprints, and a longer run is two jumps. But where they'd also fill a strike's dates, they're taken for lost issues and one jump.
 - A number that's repeated, however often, is no jump if the numbering then runs on.
 - An era needs weeks of evidence, so a holiday week, a strike or a month of Sunday extras isn't one. It runs from its first scanned issue to its last, and uses up to three numbers a day. Where few days have two of their numbers scanned, the others are put down to more weekdays, if the week has room.

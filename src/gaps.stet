@@ -186,6 +186,7 @@ fn Gap.misfits_with_numbers(self, misfits: [Mark]) -> List<Mark> {
   proved require numbers_between(@before, @after) >= 0
   claim result.size <= numbers_between(@before, @after) and result.size <= misfits.size
   claim every mark in result { result.count_of(mark) <= misfits.count_of(mark) }
+  claim every mark in result { not @is_repeating_extra(mark) }
   claim result.size == numbers_between(@before, @after) or every mark in misfits {
     if @has_own_day(mark) {
       any taker in result { taker.day == mark.day }
@@ -200,7 +201,7 @@ fn Gap.misfits_with_numbers(self, misfits: [Mark]) -> List<Mark> {
   var chosen = List<Mark>(), others = List<Mark>()
   for at, mark in misfits {
     // This step isn't needed, but makes the proof quick.
-    invariant chosen.size + others.size == at and chosen.size <= numbers
+    invariant chosen.size + others.size <= at and chosen.size <= numbers
     invariant chosen.size == numbers or every it in misfits[..at] {
       if @has_own_day(it) {
         any taker in chosen { taker.day == it.day }
@@ -208,9 +209,10 @@ fn Gap.misfits_with_numbers(self, misfits: [Mark]) -> List<Mark> {
     }
 
     invariant every it: Mark {
-      chosen.count_of(it) + others.count_of(it) == misfits[..at].count_of(it)
+      chosen.count_of(it) + others.count_of(it) <= misfits[..at].count_of(it)
     }
 
+    if @is_repeating_extra(mark) { continue }
     has_first_call = @has_own_day(mark) and chosen.last()?.day != mark.day
     if has_first_call and chosen.size < numbers { chosen.push(mark) } else { others.push(mark) }
   }
@@ -222,13 +224,20 @@ fn Gap.misfits_with_numbers(self, misfits: [Mark]) -> List<Mark> {
   chosen.sorted_by(mark => mark.day)
 }
 
-// A day off counts only if the number fits. Any other may be an extra that repeats a number or has
-// none, or a misdated page.
+// An extra on a day off often bears a neighbor's number, and needs none of its own.
+fn Gap.is_repeating_extra(self, mark: Mark) -> Bool {
+  is_repeat = mark.number == @before.number or mark.number == @after.number
+  is_repeat and @before.day < mark.day < @after.day and not @is_due(mark.day)
+}
+
+// A day off counts only if the number fits. Any other may be an extra that has no number, or a
+// misdated page.
 fn Gap.has_own_day(self, mark: Mark) -> Bool {
   fits = @before.number < mark.number < @after.number
-  is_due = @schedule.is_due(mark.day) or @earlier.is_due(mark.day)
-  @before.day < mark.day < @after.day and (is_due or fits)
+  @before.day < mark.day < @after.day and (@is_due(mark.day) or fits)
 }
+
+fn Gap.is_due(self, day: Day) -> Bool { @schedule.is_due(day) or @earlier.is_due(day) }
 
 // Whether the numbering runs straight on from this mark's day to the next mark's. Any edition of
 // either day may show that it does.
