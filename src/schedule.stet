@@ -95,6 +95,7 @@ pub data Place { earlier: Int = 0, later: Int = 0 }
 // Returns what the place of `before` shows of the place of `after`. After a holiday or an extra,
 // that's nothing.
 pub fn Schedule.next_place(self, before: Mark, after: Mark, place: Place) -> Place {
+  if @per_day == 1 { return Place {} }
   days_on = @count_due(before.day + 1, after.day - 1) + if before.day < after.day { 1 } else { 0 }
   shift = after.number - before.number - @per_day * days_on
   next = Place { earlier: max(place.earlier + shift, 0), later: max(place.later - shift, 0) }
@@ -114,11 +115,7 @@ pub fn Schedule.surprise(self, before: Mark, after: Mark, place: Place = Place {
   // With several numbers a day, the marks' own days may have some left over.
   extras = numbers + place.earlier - @per_day * due - 2 * (@per_day - 1)
   if extras > usual { return min((extras - usual) * extra_cost, max_surprise) }
-  if before.day == after.day { return 0 }
-  holidays = due - (numbers - place.later).floor_div(@per_day)
-  if holidays > usual {
-    return min((holidays - usual) * holiday_cost, max_holiday_cost)
-  }
-
-  0
+  shortfall = @per_day * (due - usual) - (numbers - place.later)
+  if shortfall <= 0 or before.day == after.day { return 0 }
+  min(shortfall.ceil_div(@per_day) * holiday_cost, max_holiday_cost)
 }

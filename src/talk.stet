@@ -1,6 +1,7 @@
 // Handles one connection. A page gets its reply only once it's on disk.
 import cores
 import net
+import tasks
 import server/listener
 import server/rules
 import server/saved_state
@@ -18,6 +19,7 @@ const max_lists_at_once = 2
 const max_wait_for_turn = 30s
 
 pub const options: listener.Options = listener.Options {
+  limits: tasks.Limits { cpu: :per_slice(60s) },  // At the quotas, a list nears the usual 10 s.
   idle_timeout: 30m,  // A station is silent while its operator changes reels.
   request_read_timeout: 30s,
   shutdown_timeout: 4s,
