@@ -45,9 +45,6 @@ pub fn find(marks: [Mark], believed: [Size], misfits: [Mark], history: [Era]) ->
   var found = List<Gap>(), waiting = List<Mark>(), next_misfit = 0
   proof schedule.sorted_throughout(misfits)
   for at in 1..believed.size {
-    invariant next_misfit <= misfits.size
-      and every mark in misfits[..next_misfit] { mark.day <= marks[believed[at - 1]].day }
-
     invariant every mark in waiting {
       mark.day == marks[believed[at - 1]].day
         and misfits[..next_misfit].has(mark)

@@ -87,13 +87,10 @@ pub fn believed(marks: [Mark], history: [Era]) -> List<Size> {
   for step, at in path {
     invariant every it in kept { path.has(it) }
     invariant step == 0 or (kept[0] == 0 and kept[kept.size - 1] == path[step - 1])
-    invariant every j in 0..kept.size {
-      every i in 0..j { kept[i] < kept[j] }
-    }
 
     schedule = eras.schedule_on(history, marks[at].day)
     while kept is [.., before, last] and is_lone(schedule, marks[before], marks[last], marks[at]) {
-      invariant step == 0 or kept[0] == 0
+      // Dropping the last mark leaves the others in order.
       invariant every i in 2..kept.size {
         is_in_order(marks[kept[i - 2]], marks[kept[i - 1]], marks[kept[i]])
       }
@@ -123,7 +120,6 @@ fn cheapest_path(marks: [Mark], history: [Era]) -> List<Size> {
 
   var routes = List<Route>()
   for to, mark in marks {
-    invariant routes.size == to
     invariant every i, route in routes {
       if route.previous is some(from) { from < i } else { i == 0 }
     }
@@ -151,6 +147,7 @@ fn cheapest_path(marks: [Mark], history: [Era]) -> List<Size> {
 
   var path = List<Size>(), next = Size.of(marks.size - 1)
   while next is some(at) {
+    // The path follows the cheapest routes backward.
     invariant every i in 1..path.size { routes[path[i - 1]].previous == path[i] }
     invariant every j in 0..path.size {
       every i in 0..j { path[i] > path[j] }

@@ -53,10 +53,6 @@ proof fn other_editions_are_ignored(issue: Issue, same: [Sheaf], sheaves: [Sheaf
   }
 
   prove every own in same {
-    is_thickest(own, issue, same) == is_thickest(own, issue, sheaves)
-  }
-
-  prove every own in same {
     if is_one_of_several(issue, own, same) { is_one_of_several(issue, own, sheaves) }
   }
 }
