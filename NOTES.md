@@ -1,10 +1,11 @@
 # Notes
 
 ## Open questions
-- **Is there one numbering?** The program assumes so, though it may jump or restart. A Sunday edition with a series of its own would be reported as misprinted every week, and could be taken for a lost Saturday or Monday issue.
+- **Is there one numbering?** The program assumes so, though it may jump or restart. A Sunday edition with a series of its own would be listed as a mistake every week, and its lost issues wouldn't be hunted. A numbering that restarts each year can make an unscanned year look like a holiday.
 - **Is one issue a run?** The program assumes not. Where the same reports could come from a misprint, or from an extra beside one lost issue, it hunts that issue, since rule 4 would otherwise be at risk.
 - **Who may connect?** The brief has no accounts, so anyone who can reach the port can report and read.
 - **Can a report be taken back?** The brief has no way, so a station's typing error stays, and looks like a printer's.
+- **Are the likeliest stories good enough?** REVIEWS.md lists the cases in which they're known to mislead.
 
 ## Rules that must always hold
 1. A skipped date between consecutively numbered issues is never listed as missing.
@@ -24,6 +25,7 @@
 - What's lost in a gap between two eras is hunted on the weekdays of both, and may use the numbers of the busier. If nothing is lost, its holidays are dated by the later one's weekdays.
 - An issue on a day off, with a number that doesn't fit there, is taken for a misprint only if the due days around it leave a number over, and never if it repeats a neighbor's.
 - Up to three misprints in a row that agree with each other are misprints, and a longer run is two jumps. But where they'd also fill a strike's dates, they're taken for lost issues and one jump.
+- Where two editions that usually have their own numbers bear the same one, and their day is a number short, both are listed as misprints. Other editions may share a number freely.
 - A number that's repeated, however often, is no jump if the numbering then runs on.
 - An era needs weeks of evidence, so a holiday week, a strike or a month of Sunday extras isn't one. It runs from its first scanned issue to its last, and uses up to three numbers a day. Where few days have two of their numbers scanned, the others are put down to more weekdays, if the week has room.
 - A day's peers are the six nearest scanned days on the same weekday, each way. An edition is regular if a third of them have it, and is missed on a due day if most on each side do. It's left to the numbering if the peers show that none of that day's numbers could be its own.
