@@ -86,3 +86,18 @@ pub fn established(issues: [Str]) -> Collection {
   for issue in issues { result.add(issue) }
   result
 }
+
+// Twenty weeks of a Monday-to-Saturday paper, in which each edition has its own number and four
+// pages. All is scanned but the lost numbers.
+pub fn twenty_weeks(editions: [Str], lost: [Int], holidays: [Str] = []) -> Collection {
+  var result = Collection {}, number = 100
+  for on in day("1901-03-04")..=day("1901-07-20") {
+    if days.weekday(on) == 6 or holidays.any(it => day(it) == on) { continue }
+    for edition in editions {
+      if not lost.has(number) { result.add_pages(on, number, edition, [1, 2, 3, 4]) }
+      number += 1
+    }
+  }
+
+  result
+}
