@@ -1,4 +1,8 @@
-import ./samples { Collection, twenty_weeks }
+import random
+import ./days { Day, date }
+import ./report { Topic }
+import ./samples { Collection, day, number_in, twenty_weeks }
+import ./scan { Scan }
 
 // Twenty weeks of one edition, in which these issues stand in for the lost numbers. 04-02 is 125,
 // 05-01 is 150, 05-13 is 160 and 06-13 is 187.
@@ -48,4 +52,91 @@ test "a lone page that fits its date stays there, though a misprint bears its nu
   paper = paper_with([160, 187], ["1901-05-13 160 main 3", "1901-06-13 160"])
   expect paper.list(:hunt) == ["pages 1901-05-13 160 main lost=1..2 likely=4"]
   expect paper.list(:mistakes) == ["misprint 1901-06-13 160 main probably=187"]
+}
+
+// The rest of this file is a slow model of the rule, which works from the reports and from ISSUES.
+data Listed { day: Day, number: Int, edition: Text, is_lone: Bool }
+
+fn listed_issues(collection: Collection) -> List<Listed> {
+  collection.list(:issues).map(line => {
+    ["issue", on, number, edition, pages] = line.words().list() else panic("not an issue: {line}")
+    Listed { day: day(on), number: number_in(number), edition, is_lone: pages == "pages=1" }
+  })
+}
+
+fn model_fits(lone: Listed, fuller: [Listed], scans: [Scan]) -> Bool {
+  scanned_days = scans.map(it => it.date.day_number())
+  previous = scanned_days.filter(it => it < lone.day).max()
+  next = scanned_days.filter(it => it > lone.day).min()
+  before = fuller.map(it => it.day).filter(it => it < lone.day).max()
+  after = fuller.map(it => it.day).filter(it => it > lone.day).min()
+
+  scans.any(it => previous == it.date.day_number() and lone.number == it.number + 1)
+    or scans.any(it => next == it.date.day_number() and lone.number == it.number - 1)
+    or (fuller.any(it => before == it.day and lone.number > it.number)
+      and fuller.any(it => after == it.day and lone.number < it.number))
+}
+
+// Returns the lines that MISTAKES has for misdated pages, and the reports of every other page.
+fn model(scans: [Scan]) -> (List<Text>, List<Scan>) {
+  issues = listed_issues(collect(scans))
+  fuller = issues.filter(it => not it.is_lone)
+
+  var lines = List<Text>(), rest = copy scans
+  for lone in issues {
+    if not lone.is_lone or model_fits(lone, fuller, scans) { continue }
+    alike = fuller.filter(it => it.number == lone.number and it.edition == lone.edition)
+    home = alike.min_by(it => ((it.day - lone.day).abs(), it.day)) else continue
+    Listed { number, edition, .. } = lone
+    on = date(lone.day)
+    page = scans.first_where(it => it.date == on and it.edition == edition)?.page
+      else panic("an issue has a report")
+    lines.push("misdated {on} {number} {edition} page={page} probably={date(home.day)}")
+    rest.retain(it => it.date != on or it.edition != edition)
+  }
+
+  (lines, rest)
+}
+
+fn collect(scans: [Scan]) -> Collection {
+  var result = Collection()
+  for it in scans {
+    result.add_pages(it.date.day_number(), it.number, it.edition, [it.page])
+  }
+
+  result
+}
+
+// Up to three weeks with many lone pages. Half of the numbers follow the dates, and some reports
+// are rescans under another number, or have the wrong year.
+fn muddled_scans(edit rng: random.Rng) -> List<Scan> {
+  length = 3 + rng.below(19)
+
+  var scans = List<Scan>()
+  for _ in 0..rng.below(2 * length) {
+    offset = rng.below(length)
+    on = date(
+      day("1901-03-04") + offset + if rng.below(10) == 0 { 365 * rng.below(3) - 365 } else { 0 }
+    )
+    number = if rng.below(2) == 0 { offset } else { rng.below(length) }
+    edition = if rng.below(4) == 0 { "extra" } else { "main" }
+    for page in 1 + rng.below(2)..=2 { scans.push(Scan { date: on, number, edition, page }) }
+  }
+
+  scans
+}
+
+test "just the misdated pages are listed as such, and no other line shows them" {
+  var rng = random.new(each(0..400))
+  scans = muddled_scans(edit rng)
+  (lines, rest) = model(scans)
+  (whole, without) = (collect(scans), collect(rest))
+  expect whole.list(:mistakes).filter(it => it.starts_with("misdated ")) == lines
+
+  // Every report counts towards a fit, so taking some away may leave another page misdated.
+  if not model(rest).0.is_empty() { return }
+  expect whole.list(:mistakes).filter(it => not lines.has(it)) == without.list(:mistakes)
+  for topic in [Topic.hunt, :eras, :holidays, :extras] {
+    expect whole.list(topic) == without.list(topic)
+  }
 }
