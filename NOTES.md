@@ -8,17 +8,21 @@
 - **Are the likeliest stories good enough?** REVIEWS.md lists the cases in which they're known to mislead.
 
 ## Rules that must always hold
+In these, a misdated page is no issue of its reported date.
 1. A skipped date between consecutively numbered issues is never listed as missing.
 2. One misprinted number between consistent neighbors doesn't create a run of lost issues.
 3. Rescanning a page never raises its issue's page count.
 4. An issue or a page that the numbering shows to be lost is on the list to hunt for.
 5. The lists don't depend on who scanned what, or in which order.
 6. A page that the server has confirmed is never forgotten, even if the power fails.
+7. A misdated page is always listed in MISTAKES and ISSUES, and changes no other line.
 
 ## Other rules
 - An issue is one edition of one date. Its number is the one that most of its pages bear, and in a tie the front page's, or else the lowest.
 - A date and edition has several issues only if several numbers each have a front page and another, and those are then their numbers. A page with any other number goes to the thickest, and counts only if none of them has that page, since it may be a misread rescan.
-- Pages are filed by their printed date. So a misdated inner page is a mistake in one issue, and is still hunted in its own, and so is a misdated issue that's a stray.
+- Pages are filed by their printed date. So a page or an issue with the wrong date is still hunted where it belongs. A page that lands on another issue of its edition is a `page` mistake there.
+- A misdated page's `probably=` is the nearest fuller issue with its number and edition, and the earlier in a tie.
+- In judging whether a lone page runs on from a neighboring date, every report counts: lone pages, misdated or not, and numbers that their issue outvotes.
 - A period in a request only selects lines. Issues outside it still count as evidence, and a line isn't cut to fit it.
 - Nothing is hunted before the first scanned issue or after the last. The first and last days have a neighbor on only one side, so a misprint in any of their editions may show as a jump, or look like lost issues if the dates allow.
 - Numbers that rise faster than the paper could print by appearing every day, with two extras and one more every ten days, are a jump and not lost issues.

@@ -4,11 +4,13 @@ part proofs/history
 import ./eras { Era }
 import ./gaps { Gap }
 import ./issues { Issue, Sheaf }
+import ./misdated { Misdated }
 import ./numbering
 import ./schedule { Mark }
 
 pub data History {
-  issues: List<Issue>,
+  misdated: List<Misdated>,
+  issues: List<Issue>,  // all the others, from which the rest is worked out
   believed: Set<Mark>,
   misfits: List<Mark>,
   eras: List<Era>,
@@ -42,7 +44,7 @@ spec fn loses_little(gap: Gap, misprint: Mark) -> Bool {
 }
 
 pub fn History.of(sheaves: [Sheaf]) -> History {
-  claim result.issues == issues.assemble(sheaves)
+  claim misdated.divides(issues.assemble(sheaves), result.issues, result.misdated)
 
   // A skipped date between consecutively numbered issues is never a suspect.
   claim every gap in result.gaps {
@@ -81,16 +83,17 @@ pub fn History.of(sheaves: [Sheaf]) -> History {
     }
   }
 
-  assembled = issues.assemble(sheaves)
-  marks = issues.marks_of(assembled)
+  (kept, set_aside) = misdated.set_aside(issues.assemble(sheaves), sheaves)
+  marks = issues.marks_of(kept)
 
   // It takes the eras to spot a misprint, and they're inferred better once the misprints are out.
   believed = numbering.believed(marks, eras.infer(marks))
   believed_marks = believed.map(at => marks[at])
   inferred = eras.infer(believed_marks)
-  misfits = numbering.misfits(assembled, believed_marks, inferred)
+  misfits = numbering.misfits(kept, believed_marks, inferred)
   history = History {
-    issues: assembled,
+    misdated: set_aside,
+    issues: kept,
     believed: Set.of(believed_marks),
     misfits,
     eras: inferred,

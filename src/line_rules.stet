@@ -14,6 +14,14 @@ spec fn counts_each_issue(lines: [Text], found: [Issue], period: Span) -> Bool {
     }
 }
 
+spec fn names_each_misdated(lines: [Text], found: [Misdated], period: Span) -> Bool {
+  every it in found {
+    if period.first <= it.issue.day <= period.last {
+      any text in lines { names_misdated(text, it) }
+    }
+  }
+}
+
 spec fn has_only_holidays(lines: [Text], found: [Gap]) -> Bool {
   every text in lines {
     any gap in found {
@@ -70,6 +78,11 @@ spec fn begins(text: [u8], words: [u8]) -> Bool {
 
 spec fn gives_count(text: [u8], issue: Issue) -> Bool {
   text == "issue " + spelled_issue(issue) + " pages={issue.pages.numbers.size}"
+}
+
+spec fn names_misdated(text: [u8], it: Misdated) -> Bool {
+  page = it.issue.pages.numbers.last() else 0
+  text == "misdated " + spelled_issue(it.issue) + " page={page} probably={date(it.probably)}"
 }
 
 spec fn gives_holiday(text: [u8], span: Span) -> Bool {

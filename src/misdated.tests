@@ -54,6 +54,25 @@ test "a lone page that fits its date stays there, though a misprint bears its nu
   expect paper.list(:mistakes) == ["misprint 1901-06-13 160 main probably=187"]
 }
 
+test "a misdated page's date may be a holiday" {
+  var paper = twenty_weeks(["main"], [], holidays: ["1901-05-14"])
+  paper.add("1901-05-14 125 main 3")
+  expect paper.list(:holidays) == ["holiday 1901-05-14 days=1"]
+  expect paper.list(:hunt) == []
+}
+
+test "of two fuller issues that are equally near, a misdated page is given the earlier" {
+  paper = samples.collection(["1901-03-04 7", "1901-03-06 7 main 2", "1901-03-08 7"])
+  expect paper.list(:mistakes).has("misdated 1901-03-06 7 main page=2 probably=1901-03-04")
+}
+
+test "a lone page fits beside any report of the next number, even an outvoted one" {
+  var paper = samples.collection(["1901-03-04 7 main 2", "1901-03-05 20", "1901-03-08 7"])
+  expect paper.list(:mistakes).any(it => it.starts_with("misdated "))
+  paper.add("1901-03-05 8 main 3")
+  expect not paper.list(:mistakes).any(it => it.starts_with("misdated "))
+}
+
 // The rest of this file is a slow model of the rule, which works from the reports and from ISSUES.
 data Listed { day: Day, number: Int, edition: Text, is_lone: Bool }
 

@@ -3,6 +3,7 @@ import ./editions
 import ./gaps { Gap }
 import ./history { History }
 import ./issues { Issue, Sheaf }
+import ./misdated { Misdated }
 import ./schedule { Mark, numbers_between }
 
 pub type Mistake =
@@ -11,12 +12,15 @@ pub type Mistake =
   | stray(issue: Issue, home: Gap?)              // It doesn't fit here. Its number is lost at home.
   | twin(issue: Issue, other: Int)               // Another issue has the same date and edition.
   | page(issue: Issue, sheaf: Sheaf)             // These pages disagree with the rest.
+  | misdated(Misdated)                           // This lone page is no issue of its date.
   | jump(before: Mark, after: Mark)              // The numbering breaks, and carries on from there.
 
 // In a longer gap, it's likely to be chance that a stray has one of the lost numbers.
 const max_numbers_in_home = 7
 
 pub fn find(history: History) -> List<Mistake> {
+  claim every it in history.misdated { result.has(:misdated(it)) }
+
   extras = Set.of(editions.extras(history.issues, history.eras).map(it => (it.mark(), it.edition)))
 
   // An extra may well bear the number of an issue beside it, so these are the marks that mustn't.
@@ -29,7 +33,7 @@ pub fn find(history: History) -> List<Mistake> {
     for sheaf in issue.outvoted { found.push(:page(issue, sheaf)) }
   }
 
-  found
+  found + history.misdated.map(it => Mistake.misdated(it))
 }
 
 fn numbering_mistakes(history: History, ordinary: Set<Mark>) -> List<Mistake> {

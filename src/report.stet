@@ -8,6 +8,7 @@ import ./gaps { Gap }
 import ./history { History }
 import ./issues { Issue, Sheaf }
 import ./lost_pages { LostPages }
+import ./misdated { Misdated }
 import ./mistakes { Mistake }
 import ./pages { Page, Run }
 
@@ -20,30 +21,29 @@ data Line { span: Span, text: Text }
 // issues outside it still count as evidence.
 pub fn list(sheaves: [Sheaf], topic: Topic, period: Span) -> List<Text> {
   spec history = History.of(sheaves)
-  claim if topic is :issues { counts_each_issue(result, history.issues, period) }
+  claim if topic is :issues { counts_each_issue(result, issues.assemble(sheaves), period) }
+  claim if topic is :mistakes { names_each_misdated(result, history.misdated, period) }
   claim if topic is :holidays { has_only_holidays(result, history.gaps) }
   claim if topic is :hunt { hunts_all_that_is_lost(result, history, period) }
   claim if topic is :hunt { hunts_nothing_else(result, history) }
 
   // So a hunted date is either scanned or a suspect, and no suspect is skipped between
   // consecutively numbered issues.
-  claim every gap in history.gaps {
-    every span in gap.suspects {
-      gaps.spares_skipped_dates(issues.marks_of(history.issues), span)
+  claim if topic is :hunt {
+    every gap in history.gaps {
+      every span in gap.suspects {
+        gaps.spares_skipped_dates(issues.marks_of(history.issues), span)
+      }
     }
   }
 
-  found = History.of(sheaves)
   match topic {
-    :issues => issue_counts(found.issues, period)
-    :eras => lines_in(period, found.eras.map(era => era_line(era)))
-    :holidays => holidays(found.gaps, period)
-    :extras => lines_in(
-      period,
-      editions.extras(found.issues, found.eras).map(issue => about("extra", issue)),
-    )
-    :hunt => hunt(found, period)
-    :mistakes => lines_in(period, mistakes.find(found).map(mistake => mistake_line(mistake)))
+    :issues => issue_counts(issues.assemble(sheaves), period)
+    :eras => lines_in(period, History.of(sheaves).eras.map(era => era_line(era)))
+    :holidays => holidays(History.of(sheaves).gaps, period)
+    :extras => extras(History.of(sheaves), period)
+    :hunt => hunt(History.of(sheaves), period)
+    :mistakes => mistakes_in(History.of(sheaves), period)
   }
 }
 
@@ -59,6 +59,10 @@ fn holidays(found: [Gap], period: Span) -> List<Text> {
   lines_in(period, found.flat_map(gap => holiday_lines(gap)))
 }
 
+fn extras(history: History, period: Span) -> List<Text> {
+  lines_in(period, editions.extras(history.issues, history.eras).map(it => about("extra", it)))
+}
+
 fn hunt(history: History, period: Span) -> List<Text> {
   proved require every gap in history.gaps {
     gap.has_suspects_in_order() and (gap.lost else 0) >= 0
@@ -72,6 +76,12 @@ fn hunt(history: History, period: Span) -> List<Text> {
   for_pages = lost_pages.find(history.issues).map(lost => lost_pages_line(lost))
   proof lines_make_a_hunt(for_gaps, for_editions, for_pages, history, period)
   lines_in(period, for_gaps + for_editions + for_pages)
+}
+
+fn mistakes_in(history: History, period: Span) -> List<Text> {
+  claim names_each_misdated(result, history.misdated, period)
+
+  lines_in(period, mistakes.find(history).map(mistake => mistake_line(mistake)))
 }
 
 fn lines_in(period: Span, take lines: List<Line>) -> List<Text> {
@@ -157,6 +167,10 @@ fn lost_pages_line(lost: LostPages) -> Line {
 }
 
 fn mistake_line(mistake: Mistake) -> Line {
+  claim if mistake is :misdated(it) {
+    names_misdated(result.text, it) and result.span == Span.of_day(it.issue.day)
+  }
+
   match mistake {
     :misprint(issue, low, high) => about("misprint", issue, " probably={range_text(low, high)}")
     :repeat(issue) => about("repeat", issue)
@@ -168,6 +182,8 @@ fn mistake_line(mistake: Mistake) -> Line {
       issue,
       " pages={sheaf.pages.numbers.map(page => "{page}").join(",")} printed={sheaf.number}",
     )
+    :misdated(it) =>
+      about("misdated", it.issue, " page={it.issue.pages.last()} probably={date(it.probably)}")
     :jump(before, after) => {
       span = Span { first: before.day, last: after.day }
       Line { span, text: "jump {span.text()} from={before.number} to={after.number}" }
