@@ -1,4 +1,4 @@
-import ./samples { Collection, Paper, collection, day, established, mon_to_sat }
+import ./samples { Collection, Paper, collection, day, established, mon_to_sat, twenty_weeks }
 
 test "an extra is found whether or not it has a number or a day of its own" {
   (extra, next) = each(
@@ -78,4 +78,41 @@ test "the regular editions aren't missed on a holiday that has an extra or a mis
   for mark in paper.marks { scanned.add_pages(mark.day, mark.number, "evening", [1, 2]) }
   scanned.add("1901-05-13 {each("159 extra", "160 extra", "135 main")}")
   expect scanned.list(:hunt) == []
+}
+
+// Mornings and evenings have their own numbers, which are 220 and 221 on Monday 05-13.
+fn twice_daily(lost: [Int], holidays: [Str] = []) -> Collection {
+  twenty_weeks(["morning", "evening"], lost, holidays)
+}
+
+const lost_evening = "edition 1901-05-13 evening number=221"
+
+test "an evening that's lost before a holiday is hunted on its own date" {
+  paper = twice_daily([221], holidays: ["1901-05-14"])
+  expect paper.list(:hunt) == [lost_evening]
+  expect paper.list_on(:hunt, day("1901-05-13")) == [lost_evening]
+  expect paper.list_on(:hunt, day("1901-05-14")) == []
+  expect paper.list(:holidays) == ["holiday 1901-05-14 days=1"]
+}
+
+test "editions that are lost on both sides of a holiday leave it a holiday" {
+  paper = twice_daily([221, 222], holidays: ["1901-05-14"])
+  expect paper.list(:hunt) == [lost_evening, "edition 1901-05-15 morning number=222"]
+  expect paper.list(:holidays) == ["holiday 1901-05-14 days=1"]
+}
+
+test "a gap's line counts only the numbers that no edition's line has" {
+  paper = twice_daily([221, 222, 223])
+  expect paper.list(:hunt) == [lost_evening, "issues 1901-05-14 numbers=222..223 count=2"]
+  expect paper.list(:holidays) == []
+}
+
+test "an edition is hunted by name though its number is in another gap than the lost day's" {
+  paper = twice_daily([220, 222, 223, 225])
+  expect paper.list(:hunt) == [
+    "edition 1901-05-13 morning number=220",
+    "issues 1901-05-14 numbers=222..223 count=2",
+    "edition 1901-05-15 evening number=225",
+  ]
+  expect paper.list(:holidays) == []
 }

@@ -44,6 +44,10 @@ pub fn Collection.list(self, topic: Topic) -> List<Text> {
   report.list(@state.all_sheaves(), topic, days.all_time)
 }
 
+pub fn Collection.list_on(self, topic: Topic, on: Day) -> List<Text> {
+  report.list(@state.all_sheaves(), topic, days.Span.of_day(on))
+}
+
 pub const mon_to_sat = "123456"
 pub const daily = "1234567"
 
