@@ -103,11 +103,18 @@ test "amid holidays, one misprint leaves a complete run complete" {
 
 // Returns the lines of HUNT that come from the numbering.
 fn gap_lines(collection: Collection) -> List<Text> {
-  collection.list(:hunt).filter(line => line.cut(' ').0 is "issues" | "extras" | "unsure")
+  collection.list(:hunt).filter(line => {
+    line.cut(' ').0 is "issues" | "extras" | "unsure" or is_numbered_edition(line)
+  })
 }
 
+fn is_numbered_edition(line: Str) -> Bool { samples.field(line, "number") is not none }
+
 fn count_lost(collection: Collection) -> Int {
-  gap_lines(collection).sum(line => samples.field(line, "count").map(samples.number_in) else 0)
+  gap_lines(collection).sum(line => {
+    if is_numbered_edition(line) { return 1 }
+    samples.field(line, "count").map(samples.number_in) else 0
+  })
 }
 
 const papers_per_seed = 8
@@ -165,10 +172,13 @@ test "one misprint loses no issue where a second edition begins or ends, unless 
 // Returns the numbers that HUNT names.
 fn hunted_numbers(collection: Collection) -> List<Int> {
   gap_lines(collection).flat_map(line => {
-    numbers = samples.field(line, "numbers") else panic("the line has no numbers: {line}")
-    (first, last) = numbers.cut_text("..")
-    (from, to) = (samples.number_in(first), samples.number_in(last else first))
-    List.filled_by(to - from + 1, at => from + at)
+    name = if is_numbered_edition(line) { "number" } else { "numbers" }
+    numbers = samples.field(line, name) else panic("the line has no numbers: {line}")
+    numbers.split(',').list().flat_map(run => {
+      (first, last) = run.cut_text("..")
+      (from, to) = (samples.number_in(first), samples.number_in(last else first))
+      List.filled_by(to - from + 1, at => from + at)
+    })
   })
 }
 
@@ -193,6 +203,25 @@ test "whatever is lost of a paper, its number is hunted, and the count is exact"
 test "whichever editions share a number, every lost number is hunted" {
   var rng = random.new(each(0..40))
   expect_losses_are_hunted(with_editions(each(1..4), edit rng), edit rng)
+}
+
+test "whatever is lost of several editions, each number is hunted once, and on its own date" {
+  var rng = random.new(each(0..60))
+  run = with_editions(each(2, 3), edit rng).filter(it => papers.numbered_editions.has(it.edition))
+  lost = run[1..run.size - 1].filter(_ => rng.below(6) == 0)
+  rest = run.filter(it => not lost.has(it))
+  collection = scanned(rest)
+  expect hunted_numbers(collection).sorted() == lost.map(it => Int(it.number))
+  expect count_lost(collection) == lost.size
+
+  // An edition is named if its day has another.
+  named = lost
+    .filter(it => rest.any(other => other.day == it.day))
+    .map(it => "edition {days.date(it.day)} {it.edition} number={it.number}")
+  expect collection.list(:hunt).filter(it => it.starts_with("edition ")).sorted() == named.sorted()
+
+  hunted = hunted_days(collection)
+  for it in lost { expect hunted.has(it.day) }
 }
 
 test "whatever number turns up on a day off, every lost issue's date is still hunted" {
