@@ -16,6 +16,7 @@ In these, a misdated page is no issue of its reported date.
 5. The lists don't depend on who scanned what, or in which order.
 6. A page that the server has confirmed is never forgotten, even if the power fails.
 7. A misdated page is always listed in MISTAKES and ISSUES, and changes no other line.
+8. Each number that's lost is counted in just one line of HUNT.
 
 ## Other rules
 - An issue is one edition of one date. Its number is the one that most of its pages bear, and in a tie the front page's, or else the lowest.
@@ -26,13 +27,17 @@ In these, a misdated page is no issue of its reported date.
 - A period in a request only selects lines. Issues outside it still count as evidence, and a line isn't cut to fit it.
 - Nothing is hunted before the first scanned issue or after the last. The first and last days have a neighbor on only one side, so a misprint in any of their editions may show as a jump, or look like lost issues if the dates allow.
 - Numbers that rise faster than the paper could print by appearing every day, with two extras and one more every ten days, are a jump and not lost issues.
-- What's lost in a gap between two eras is hunted on the weekdays of both, and may use the numbers of the busier. If nothing is lost, its holidays are dated by the later one's weekdays.
+- What's lost in a gap between two eras is hunted on the weekdays of both, and may use the numbers of the busier. If nothing is lost but editions that are named by number, its holidays are dated by the later one's weekdays.
 - An issue on a day off, with a number that doesn't fit there, is taken for a misprint only if the due days around it leave a number over, and never if it repeats a neighbor's.
 - Up to three misprints in a row that agree with each other are misprints, and a longer run is two jumps. But where they'd also fill a strike's dates, they're taken for lost issues and one jump.
 - Where two editions that usually have their own numbers bear the same one, and their day is a number short, both are listed as misprints. Other editions may share a number freely.
 - A number that's repeated, however often, is no jump if the numbering then runs on.
 - An era needs weeks of evidence, so a holiday week, a strike or a month of Sunday extras isn't one. It runs from its first scanned issue to its last, and uses up to three numbers a day. Where few days have two of their numbers scanned, the others are put down to more weekdays, if the week has room.
 - A day's peers are the six nearest scanned days on the same weekday, each way. An edition is regular if a third of them have it, and is missed on a due day if most on each side do. It's left to the numbering if the peers show that none of that day's numbers could be its own.
+- The peers show an absent edition's number if a third of them have both it and a believed edition of that day, and over two thirds of those put it the same distance from that one. If several of the day's editions show a number, they have to agree.
+- An edition isn't named by a number that another absent edition would bear too, or that a misprint is known to stand for. If a gap's misprints leave fewer lost numbers than its absent editions would bear, none is named.
+- Nor is it named if its day already has all of its era's numbers, unless most peers have it, on each side that has any. It may have ended, or come only now and then, and would make a holiday of a lost issue beside it.
+- If a gap's lost numbers are all named, its unscanned due days are holidays.
 - No edition is missed on a day that has only strays, or extras that repeat a neighboring day's number and are given none of their own. An extra with its own number may be sharing a lost edition's, so that one is missed, even on a holiday.
 - Pages after the last are likely if over two thirds of the peers with that edition end on one later page. An odd last page is taken to have a back, unless it's where they end.
 - A station that's silent for 30 minutes is disconnected.

@@ -19,7 +19,7 @@ pub fn extras(issues: [Issue], history: [Era]) -> List<Issue> {
 fn is_day_off(history: [Era], day: Day) -> Bool { not eras.schedule_on(history, day).is_due(day) }
 
 // A third is enough, since the scanning of the peers may be patchy.
-fn is_regular(edition: Edition, others: Peers) -> Bool {
+pub fn is_regular(edition: Edition, others: Peers) -> Bool {
   count = others.count_with(edition)
   count > 0 and 3 * count >= others.earlier.size + others.later.size
 }
@@ -27,7 +27,8 @@ fn is_regular(edition: Edition, others: Peers) -> Bool {
 pub data LostEdition { day: Day, edition: Edition }
 
 // An edition leaves no gap in the numbering when it's lost, if another of that day bears its
-// number. So it's missed only because most days before and most days after have it.
+// number. So it's missed only because most days before and most days after have it. This
+// leaves out those that a gap hunts by number.
 pub fn lost(history: History) -> List<LostEdition> {
   // It's only missed on a day that has been scanned, and so never on a skipped date.
   claim every lost in result {
@@ -35,10 +36,13 @@ pub fn lost(history: History) -> List<LostEdition> {
   }
 
   misprinted = Set.of(history.gaps.flat_map(gap => gap.misprinted))
+  named = Set.of(history.gaps.flat_map(gap => gap.named.map(it => (it.day, it.edition))))
   peers.flat_map_days(history.issues, (today, others) => {
     has_appeared = today.any(it => misprinted.has(it.mark()) or shows_a_paper(it, others, history))
     if is_day_off(history.eras, today[0].day) or not has_appeared { return [] }
-    missed_on(today, others).map(edition => LostEdition { day: today[0].day, edition })
+    missed_on(today, others)
+      .map(edition => LostEdition { day: today[0].day, edition })
+      .filter(it => not named.has((it.day, it.edition)))
   })
 }
 
@@ -52,9 +56,10 @@ fn shows_a_paper(issue: Issue, others: Peers, history: History) -> Bool {
   }
 }
 
-fn missed_on(today: [Issue], others: Peers) -> List<Edition> {
+// Returns the editions that these other days have and today lacks, in order.
+pub fn absent_from(today: [Issue], others: [[Issue]]) -> List<Edition> {
   var absent = List<Edition>()
-  for day in others.earlier {
+  for day in others {
     for issue in day {
       if find_edition(today, issue.edition) is none { absent.push(issue.edition) }
     }
@@ -62,6 +67,11 @@ fn missed_on(today: [Issue], others: Peers) -> List<Edition> {
 
   absent.sort()
   absent.dedup()
+  absent
+}
+
+fn missed_on(today: [Issue], others: Peers) -> List<Edition> {
+  var absent = absent_from(today, others.earlier)
   absent.retain(it => most_have(others.earlier, it) and most_have(others.later, it))
   if absent.is_empty() { return absent }
 
@@ -79,6 +89,6 @@ fn missed_on(today: [Issue], others: Peers) -> List<Edition> {
 
 // Whether several of these days, and most, have this edition.
 fn most_have(side: [[Issue]], edition: Edition) -> Bool {
-  count = side.count(day => find_edition(day, edition) is not none)
+  count = peers.count_having(side, edition)
   count >= 2 and 2 * count > side.size
 }

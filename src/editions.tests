@@ -54,7 +54,7 @@ test "an edition with its own number is hunted once, by that number" {
   paper.publish("112233445566", 12)
   paper.marks.retain(mark => mark.number != 161)
   expect paper.scanned().list(:extras) == []
-  expect paper.scanned().list(:hunt) == ["extras after=1901-04-08 numbers=161 count=1"]
+  expect paper.scanned().list(:hunt) == ["edition 1901-04-08 second number=161"]
 }
 
 test "the main edition is missed when only an extra bears its day's number" {
@@ -115,4 +115,84 @@ test "an edition is hunted by name though its number is in another gap than the 
     "edition 1901-05-15 evening number=225",
   ]
   expect paper.list(:holidays) == []
+}
+
+test "an edition is named in the first and last weeks, whose peers are all on one side" {
+  expect twice_daily([101, 338]).list(:hunt)
+    == ["edition 1901-03-04 evening number=101", "edition 1901-07-20 morning number=338"]
+}
+
+test "an edition is named beside a misprint, or though one of its peers is one" {
+  (number, misprint) = each((222, "1901-05-14 900 morning"), (209, "1901-05-06 900 evening"))
+  var paper = twice_daily([221, number])
+  paper.add(misprint)
+  expect paper.list(:hunt) == [lost_evening]
+}
+
+test "an edition isn't given a number that a misprint has taken" {
+  var paper = twice_daily([221, 222, 223])
+  paper.add("1901-05-13 900 extra")
+  expect paper.list(:mistakes) == ["misprint 1901-05-13 900 extra probably=221"]
+  expect paper.list(:hunt)
+    == ["edition 1901-05-13 evening", "issues 1901-05-14 numbers=221..223 count=2"]
+}
+
+test "editions that share a lost number are left to the gap's line" {
+  var paper = twice_daily([221])
+  for n in 0..120 {
+    if n != 60 {
+      paper.add_pages(day("1901-03-04") + n + n / 6, 101 + 2 * n, "late", [1, 2])
+    }
+  }
+
+  expect paper.list(:hunt) == ["extras after=1901-05-13 numbers=221 count=1"]
+}
+
+test "editions that take turns to come first are left to the gap's line" {
+  var paper = Collection()
+  for n in 0..240 {
+    edition = if (n + n / 12) % 2 == 0 { "morning" } else { "evening" }
+    if n != 121 {
+      paper.add_pages(day("1901-03-04") + n / 2 + n / 12, 100 + n, edition, [1, 2])
+    }
+  }
+
+  expect paper.list(:hunt) == ["extras after=1901-05-13 numbers=221 count=1"]
+}
+
+test "a gap's numbers may lie on both sides of a named edition's" {
+  // The noon edition is seldom scanned, so nothing shows that 281 is its number.
+  noons = List.filled_by(120, n => 101 + 3 * n).filter(number => number % 5 != 0)
+  paper = twenty_weeks(["morning", "noon", "evening"], noons + [282, 283, 285])
+  expect paper.list_on(:hunt, day("1901-05-13")) == ["edition 1901-05-13 evening number=282"]
+  expect paper.list_on(:hunt, day("1901-05-14"))
+    == ["issues 1901-05-14 numbers=281,283..285 count=4 extras=1"]
+}
+
+test "an edition that has ended, or hasn't begun, doesn't make a holiday of a lost issue" {
+  twice = "112233445566"
+  (first, then, lost) = each((twice, mon_to_sat, 1), (mon_to_sat, twice, -2))
+  var paper = Paper()
+  paper.publish(first, 12)
+  change = paper.marks.size
+  paper.publish(then, 12)
+
+  mark = paper.marks.remove(change + lost)
+  expect paper.scanned().list(:hunt)
+    == ["issues {days.date(mark.day)} numbers={mark.number} count=1"]
+  expect paper.scanned().list(:holidays) == []
+}
+
+test "a weekly second edition is named, but a fortnightly one takes no lost issue's number" {
+  (other_weeks, lost, line) = each(
+    ("1123456", 171, "edition 1901-05-13 second number=171"),
+    (mon_to_sat, 173, "issues 1901-05-21 numbers=173 count=1"),
+  )
+  var paper = Paper()
+  for week in 0..20 {
+    paper.publish(if week % 2 == 0 { "1123456" } else { other_weeks }, 1)
+  }
+
+  paper.marks.retain(mark => mark.number != lost)
+  expect paper.scanned().list(:hunt) == [line]
 }

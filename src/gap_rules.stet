@@ -45,9 +45,37 @@ pub spec fn Gap.counts_numbers(self, misfits: [Mark]) -> Bool {
   }
 }
 
+// Whether each of these is on the day of one of the gap's ends, and has a skipped number to itself.
+pub spec fn Gap.could_name(self, editions: [Absence]) -> Bool {
+  (every it in editions {
+    (it.day == @before.day or it.day == @after.day) and @before.number < it.number < @after.number
+  })
+    and every j in 0..editions.size {
+      every i in 0..j { editions[i].number < editions[j].number }
+    }
+}
+
+// The named editions are among the issues that are lost.
+pub spec fn Gap.names_lost_numbers(self) -> Bool {
+  @could_name(@named) and @named.size <= (@lost else 0)
+}
+
+// Whether every issue that's lost is a named edition, as it is if none is lost.
+pub spec fn Gap.is_all_named(self) -> Bool { @lost is some(lost) and lost == @named.size }
+
+// Whether these runs have each skipped number once, except those of the named editions.
+pub spec fn Gap.leaves_just(self, runs: [Run]) -> Bool {
+  (every run in runs { run.first <= run.last })
+    and (every i in 1..runs.size { runs[i - 1].last + 1 < runs[i].first })
+    and every number: Int {
+      (any run in runs { run.first <= number <= run.last })
+        == (@before.number < number < @after.number and every it in @named { it.number != number })
+    }
+}
+
 // Each due day with no issue is a suspect, unless the numbering leaves no issue for it.
 pub spec fn Gap.suspects_due_days(self, marks: [Mark]) -> Bool {
-  @lost == 0 or every day: Day {
+  @is_all_named() or every day: Day {
     if @before.day < day < @after.day and @schedule.is_due(day) {
       (any mark in marks { mark.day == day })
         or is_skipped(marks, day, day)
@@ -62,7 +90,7 @@ pub spec fn Gap.has_true_holidays(self, marks: [Mark]) -> Bool {
     @before.day < span.first
       and span.last < @after.day
       and (every mark in marks { not span.first <= mark.day <= span.last })
-      and (@lost == 0 or is_skipped(marks, span.first, span.last))
+      and (@is_all_named() or is_skipped(marks, span.first, span.last))
   }
 }
 
@@ -99,11 +127,11 @@ pub spec fn Gap.has_suspects_in_order(self) -> Bool {
   }
 }
 
-// If anything in a gap may be lost, it's due whenever the era at either of its ends is, since
-// nothing shows when one gave way to the other.
+// If anything but named editions may be lost, a gap is due whenever the era at either of its ends
+// is, since nothing shows when one gave way to the other.
 pub spec fn Gap.allows_for_eras(self, history: [Era]) -> Bool {
   (earlier, later) = (eras.schedule_on(history, @before.day), eras.schedule_on(history, @after.day))
-  (@lost == 0 and @schedule == later) or is_either(@schedule, earlier, later)
+  (@is_all_named() and @schedule == later) or is_either(@schedule, earlier, later)
 }
 
 spec fn is_either(schedule: Schedule, a: Schedule, b: Schedule) -> Bool {
@@ -113,6 +141,7 @@ spec fn is_either(schedule: Schedule, a: Schedule, b: Schedule) -> Bool {
 
 pub spec fn Gap.is_sound(self, marks: [Mark], misfits: [Mark]) -> Bool {
   @counts_numbers(misfits)
+    and @names_lost_numbers()
     and @places_misfits(misfits)
     and @ignores_repeating_extras()
     and @suspects_due_days(marks)

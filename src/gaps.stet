@@ -1,9 +1,11 @@
 // Compares each gap in the dates with the gap in the numbering.
 part gap_rules
 
+import ./absences { Absence }
 import ./days { Day, Span }
 import ./eras { Era }
 import ./numbering
+import ./pages { Run }
 import ./schedule { Mark, Schedule, numbers_between }
 
 // What lies between one issue whose number is believed and the next.
@@ -14,7 +16,8 @@ pub data Gap {
   earlier: Schedule,       // the schedule at `before`, which differs if an era ends in this gap
   misprinted: List<Mark>,  // the misfits that stand for some of the numbers between, by day
   lost: Int?,              // how many issues, or none if the numbering breaks and so can't say
-  suspects: List<Span>,    // where to look for them
+  named: List<Absence>,    // those of them that are editions of either end's day, by number
+  suspects: List<Span>,    // where to look for the rest
   holidays: List<Span>,    // where the paper was due, and the numbering shows that it didn't appear
 }
 
@@ -22,8 +25,14 @@ spec fn is_by_day(marks: [Mark]) -> Bool {
   every i in 1..marks.size { marks[i - 1].day <= marks[i].day }
 }
 
-// `believed` has positions in the marks.
-pub fn find(marks: [Mark], believed: [Size], misfits: [Mark], history: [Era]) -> List<Gap> {
+// `believed` has positions in the marks. The absences have to be sorted by day.
+pub fn find(
+  marks: [Mark],
+  believed: [Size],
+  misfits: [Mark],
+  absent: [Absence],
+  history: [Era],
+) -> List<Gap> {
   require every i in 1..marks.size { marks[i - 1].day <= marks[i].day }
   require every i in 1..misfits.size { misfits[i - 1].is_before(misfits[i]) }
   proved require numbering.is_path(believed, marks)
@@ -76,9 +85,10 @@ pub fn find(marks: [Mark], believed: [Size], misfits: [Mark], history: [Era]) ->
     later = eras.schedule_on(history, last_day)
 
     // What's lost between two eras may be of either.
-    is_plain = earlier == later or examine(marks, from, to, waiting, later, earlier).lost == 0
+    is_plain =
+      earlier == later or examine(marks, from, to, waiting, absent, later, earlier).unnamed() == 0
     widest = if is_plain { later } else { earlier.joined_with(later) }
-    var gap = examine(marks, from, to, waiting, widest, earlier)
+    var gap = examine(marks, from, to, waiting, absent, widest, earlier)
 
     prove gap.counts_numbers(misfits)
 
@@ -100,6 +110,7 @@ fn examine(
   from: Size,
   to: Size,
   misfits: [Mark],
+  absent: [Absence],
   schedule: Schedule,
   earlier: Schedule,
 ) -> Gap {
@@ -112,6 +123,7 @@ fn examine(
   claim result.before == marks[from] and result.after == marks[to] and result.schedule == schedule
   claim every span in result.suspects { spares_skipped_dates(marks, span) }
   claim result.counts_numbers(misfits)
+  claim result.names_lost_numbers()
   claim result.places_misfits(misfits)
   claim result.ignores_repeating_extras()
   claim result.suspects_due_days(marks)
@@ -144,6 +156,7 @@ fn examine(
     earlier,
     misprinted: [],
     lost: none,
+    named: [],
     suspects: [],
     holidays: [],
   }
@@ -171,9 +184,82 @@ fn examine(
 
   if not schedule.can_lead(gap.before, gap.after) { return gap }
   gap.misprinted = gap.misfits_with_numbers(misfits)
-  gap.lost = numbers_between(gap.before, gap.after) - gap.misprinted.size
-  if gap.lost == 0 { gap.holidays.append(replace(edit gap.suspects, [])) }
+  lost = numbers_between(gap.before, gap.after) - gap.misprinted.size
+  gap.lost = lost
+  if lost > 0 { gap.named = gap.lost_editions(absent, lost) }
+  if gap.unnamed() == 0 { gap.holidays.append(replace(edit gap.suspects, [])) }
   gap
+}
+
+// Returns the absent editions whose numbers this gap has lost, by number.
+fn Gap.lost_editions(self, absent: [Absence], lost: Size) -> List<Absence> {
+  claim result.size <= lost and @could_name(result)
+
+  from = absent.partition_point(it => it.day < @before.day)
+  to = absent.partition_point(it => it.day <= @after.day)
+  claimants = absent[from..to]
+    .filter(
+      it => (it.day == @before.day or it.day == @after.day)
+        and @before.number < it.number < @after.number
+    )
+    .sorted_by(it => it.number)
+
+  readings = @true_numbers()
+  var named = List<Absence>()
+  for at, it in claimants {
+    is_shared =
+      claimants.get(at - 1)?.number == it.number or claimants.get(at + 1)?.number == it.number
+    is_misprinted = readings.has((it.number, it.number))
+    if not (is_shared or is_misprinted) { named.push(it) }
+  }
+
+  // If there are too many, a misprint has one of their numbers, and nothing says which.
+  if named.size <= lost { named } else { [] }
+}
+
+// Returns how many issues are lost besides the named editions.
+pub fn Gap.unnamed(self) -> Int? { (try @lost) - @named.size }
+
+// Returns the numbers that are skipped, other than the named editions'.
+pub fn Gap.unnamed_numbers(self) -> List<Run> {
+  proved require @could_name(@named)
+  claim @leaves_just(result)
+
+  var runs = List<Run>(), next: Int = @before.number + 1
+  for at, it in @named {
+    invariant next == 1 + if at == 0 { @before.number } else { @named[at - 1].number }
+    invariant every run in runs { run.first <= run.last and run.last + 1 < next }
+    invariant every number: Int {
+      (any run in runs { run.first <= number <= run.last })
+        == (@before.number < number < next and every i in 0..at { @named[i].number != number })
+    }
+
+    if next < it.number { runs.push(Run { first: next, last: it.number - 1 }) }
+    next = it.number + 1
+  }
+
+  if next < @after.number { runs.push(Run { first: next, last: @after.number - 1 }) }
+  runs
+}
+
+// Returns the range of numbers that each misprinted mark may stand for. Counting due days from one
+// end of the gap and from the other gives the same answer, unless it hides a holiday or an extra.
+pub fn Gap.true_numbers(self) -> List<(Int, Int)> {
+  Gap { before, after, schedule, .. } = self
+
+  var readings = List<(Int, Int)>()
+  for at, mark in @misprinted {
+    // The gap's other misprints need numbers too.
+    (least, most) = (before.number + 1 + at, after.number - @misprinted.size + at)
+    counting_up =
+      before.number + 1 + schedule.per_day * schedule.count_due(before.day + 1, mark.day - 1)
+    counting_down =
+      after.number - 1 - schedule.per_day * schedule.count_due(mark.day + 1, after.day - 1)
+    (a, b) = (counting_up.clamp(least, most), counting_down.clamp(least, most))
+    readings.push((min(a, b), max(a, b)))
+  }
+
+  readings
 }
 
 // Returns the misfits that take up one of this gap's numbers. One with a day of its own has first

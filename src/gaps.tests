@@ -118,7 +118,7 @@ test "an edition that shares another's number doesn't stand in for a lost one" {
     }
   }
 
-  expect scanned.list(:hunt).has("extras after=1901-05-11 numbers=220 count=1")
+  expect scanned.list(:hunt) == ["edition 1901-05-13 main number=220"]
   expect scanned.list(:mistakes) == []
 }
 

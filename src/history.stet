@@ -1,6 +1,7 @@
 // Reconstructs a paper's publishing history from its scanned pages.
 part proofs/history
 
+import ./absences
 import ./eras { Era }
 import ./gaps { Gap }
 import ./issues { Issue, Sheaf }
@@ -91,13 +92,14 @@ pub fn History.of(sheaves: [Sheaf]) -> History {
   believed_marks = believed.map(at => marks[at])
   inferred = eras.infer(believed_marks)
   misfits = numbering.misfits(kept, believed_marks, inferred)
+  absent = absences.find(kept, believed_marks, inferred)
   history = History {
     misdated: set_aside,
     issues: kept,
     believed: Set.of(believed_marks),
     misfits,
     eras: inferred,
-    gaps: gaps.find(marks, believed, misfits, inferred),
+    gaps: gaps.find(marks, believed, misfits, absent, inferred),
   }
 
   proof schedule.sorted_throughout(marks)

@@ -205,6 +205,17 @@ test "whichever editions share a number, every lost number is hunted" {
   expect_losses_are_hunted(with_editions(each(1..4), edit rng), edit rng)
 }
 
+// Whether a third of its day's peers have both this edition and one that its day has.
+fn is_shown_by_peers(lost: Printed, rest: [Printed]) -> Bool {
+  alike = rest.filter(it => (it.day - lost.day) % 7 == 0).group_by(it => it.day).values()
+  peers = alike.filter(it => it[0].day < lost.day).last_items(6)
+    + alike.filter(it => it[0].day > lost.day).first_items(6)
+  rest.filter(it => it.day == lost.day).any(guide => {
+    both = peers.count(peer => [guide, lost].all(one => peer.any(it => it.edition == one.edition)))
+    3 * both >= peers.size
+  })
+}
+
 test "whatever is lost of several editions, each number is hunted once, and on its own date" {
   var rng = random.new(each(0..60))
   run = with_editions(each(2, 3), edit rng).filter(it => papers.numbered_editions.has(it.edition))
@@ -214,14 +225,15 @@ test "whatever is lost of several editions, each number is hunted once, and on i
   expect hunted_numbers(collection).sorted() == lost.map(it => Int(it.number))
   expect count_lost(collection) == lost.size
 
-  // An edition is named if its day has another.
   named = lost
-    .filter(it => rest.any(other => other.day == it.day))
+    .filter(it => is_shown_by_peers(it, rest))
     .map(it => "edition {days.date(it.day)} {it.edition} number={it.number}")
   expect collection.list(:hunt).filter(it => it.starts_with("edition ")).sorted() == named.sorted()
 
   hunted = hunted_days(collection)
-  for it in lost { expect hunted.has(it.day) }
+  for it in lost {
+    expect hunted.has(it.day) or rest.any(other => other.day == it.day)
+  }
 }
 
 test "whatever number turns up on a day off, every lost issue's date is still hunted" {

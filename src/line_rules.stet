@@ -37,6 +37,13 @@ spec fn hunts_all_that_is_lost(lines: [Text], history: History, period: Span) ->
       any text in lines { hunts_gap(text, gap) }
     }
   })
+    and (every gap in history.gaps {
+      every lost in gap.named {
+        if period.first <= lost.day <= period.last {
+          any text in lines { hunts_named(text, lost) }
+        }
+      }
+    })
     and every issue in history.issues {
       if has_hole(issue) and period.first <= issue.day <= period.last {
         any text in lines { hunts_pages(text, issue) }
@@ -46,8 +53,9 @@ spec fn hunts_all_that_is_lost(lines: [Text], history: History, period: Span) ->
 
 spec fn hunts_nothing_else(lines: [Text], history: History) -> Bool {
   every text in lines {
-    (any gap in history.gaps { hunts_gap(text, gap) })
-      or any issue in history.issues { hunts_edition(text, issue.day) or hunts_pages(text, issue) }
+    (any gap in history.gaps {
+      hunts_gap(text, gap) or any lost in gap.named { hunts_named(text, lost) }
+    }) or any issue in history.issues { hunts_edition(text, issue.day) or hunts_pages(text, issue) }
   }
 }
 
@@ -89,17 +97,28 @@ spec fn gives_holiday(text: [u8], span: Span) -> Bool {
   begins(text, "holiday " + spelled_span(span))
 }
 
-// Whether the line names just this gap's suspects, its numbers and how many of them are lost.
+// Whether the line names just this gap's suspects, its numbers and how many of them are lost. It
+// leaves out the named editions.
 spec fn hunts_gap(text: [u8], gap: Gap) -> Bool {
   lost = gap.lost
     else return gap.suspects.size > 0 and begins(text, "unsure " + spelled_spans(gap.suspects))
-  numbers =
-    " numbers=" + spelled_range(gap.before.number + 1, gap.after.number - 1) + " count={lost}"
+  count = lost - gap.named.size
+  count > 0 and any runs: List<Run> {
+    gap.leaves_just(runs) and names_numbers(text, gap, runs, count)
+  }
+}
+
+spec fn names_numbers(text: [u8], gap: Gap, runs: [Run], count: Int) -> Bool {
+  numbers = " numbers=" + spelled_runs(runs) + " count={count}"
   if gap.suspects.size == 0 {
-    return lost > 0 and text == "extras after={date(gap.before.day)}" + numbers
+    return text == "extras after={date(gap.before.day)}" + numbers
   }
 
-  lost > 0 and begins(text, "issues " + spelled_spans(gap.suspects) + numbers)
+  begins(text, "issues " + spelled_spans(gap.suspects) + numbers)
+}
+
+spec fn hunts_named(text: [u8], lost: Absence) -> Bool {
+  text == "edition {date(lost.day)} {lost.edition} number={lost.number}"
 }
 
 // Whether the line names just this issue's holes as its lost pages.
@@ -122,7 +141,7 @@ spec fn has_hole(issue: Issue) -> Bool {
 }
 
 spec fn has_quarry(gap: Gap) -> Bool {
-  if gap.lost is some(lost) { lost > 0 } else { gap.suspects.size > 0 }
+  if gap.lost is some(lost) { lost > gap.named.size } else { gap.suspects.size > 0 }
 }
 
 // Whether a period has any of the days on which to look for a gap's issues.

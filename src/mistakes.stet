@@ -60,23 +60,11 @@ fn numbering_mistakes(history: History, ordinary: Set<Mark>) -> List<Mistake> {
   found
 }
 
-// Returns the range of numbers that each misprinted mark may stand for. Counting due days from one
-// end of its gap and from the other gives the same answer, unless the gap hides a holiday or an
-// extra.
+// Returns the range of numbers that each misprinted mark may stand for.
 fn true_numbers(gaps: [Gap]) -> Map<Mark, (Int, Int)> {
   var readings = Map<Mark, (Int, Int)>()
   for gap in gaps {
-    Gap { before, after, schedule, .. } = gap
-    for at, mark in gap.misprinted {
-      // The gap's other misprints need numbers too.
-      (least, most) = (before.number + 1 + at, after.number - gap.misprinted.size + at)
-      counting_up =
-        before.number + 1 + schedule.per_day * schedule.count_due(before.day + 1, mark.day - 1)
-      counting_down =
-        after.number - 1 - schedule.per_day * schedule.count_due(mark.day + 1, after.day - 1)
-      (a, b) = (counting_up.clamp(least, most), counting_down.clamp(least, most))
-      readings[mark] = (min(a, b), max(a, b))
-    }
+    for at, reading in gap.true_numbers() { readings[gap.misprinted[at]] = reading }
   }
 
   readings

@@ -40,6 +40,10 @@ pub fn find_edition(day: [Issue], edition: Str) -> read Issue? {
   if issue.edition == edition { issue } else { none }
 }
 
+pub fn count_having(side: [[Issue]], edition: Str) -> Int {
+  side.count(day => find_edition(day, edition) is not none)
+}
+
 // Returns the last page of this edition, for each peer that has it.
 pub fn Peers.last_pages(self, edition: Str) -> List<Int> {
   var found = List<Int>()
@@ -79,4 +83,16 @@ pub fn Series.is_apart_from(self, other: Series) -> Bool {
   }
 
   both > 0 and 3 * both >= @numbers.size
+}
+
+// Returns how far this edition's number is above another's, if a third of the peers have both, and
+// over two thirds of those agree. The series have to be from the same peers.
+pub fn Series.lead_over(self, other: Series) -> Int? {
+  var leads = List<Int>()
+  for at, number in @numbers {
+    if number is some(own) and other.numbers[at] is some(theirs) { leads.push(own - theirs) }
+  }
+
+  if 3 * leads.size < @numbers.size { return none }
+  leads.first_where(lead => 3 * leads.count(it => it == lead) > 2 * leads.size)
 }

@@ -1,6 +1,7 @@
 // The lists that archivists read. README.md explains each kind of line.
 part line_rules, proofs/report
 
+import ./absences { Absence }
 import ./days { Day, Span, date }
 import ./editions { LostEdition }
 import ./eras { Era }
@@ -65,17 +66,18 @@ fn extras(history: History, period: Span) -> List<Text> {
 
 fn hunt(history: History, period: Span) -> List<Text> {
   proved require every gap in history.gaps {
-    gap.has_suspects_in_order() and (gap.lost else 0) >= 0
+    gap.has_suspects_in_order() and gap.names_lost_numbers()
   }
 
   claim hunts_all_that_is_lost(result, history, period)
   claim hunts_nothing_else(result, history)
 
   for_gaps = history.gaps.filter_map(gap => lost_issues_line(gap))
+  for_named = history.gaps.flat_map(gap => gap.named.map(it => named_edition_line(it)))
   for_editions = editions.lost(history).map(lost => lost_edition_line(lost))
   for_pages = lost_pages.find(history.issues).map(lost => lost_pages_line(lost))
-  proof lines_make_a_hunt(for_gaps, for_editions, for_pages, history, period)
-  lines_in(period, for_gaps + for_editions + for_pages)
+  proof lines_make_a_hunt(for_gaps, for_named, for_editions, for_pages, history, period)
+  lines_in(period, for_gaps + for_named + for_editions + for_pages)
 }
 
 fn mistakes_in(history: History, period: Span) -> List<Text> {
@@ -118,7 +120,7 @@ fn holiday_lines(gap: Gap) -> List<Line> {
 }
 
 fn lost_issues_line(gap: Gap) -> Line? {
-  proved require gap.has_suspects_in_order() and (gap.lost else 0) >= 0
+  proved require gap.has_suspects_in_order() and gap.names_lost_numbers()
   claim (result is not none) == has_quarry(gap)
   claim if result is some(line) { hunts_gap(line.text, gap) }
   claim if result is some(line) {
@@ -127,18 +129,18 @@ fn lost_issues_line(gap: Gap) -> Line? {
     }
   }
 
-  if gap.lost == 0 { return none }
-  numbers = "numbers={range_text(gap.before.number + 1, gap.after.number - 1)}"
+  if gap.unnamed() == 0 { return none }
+  numbers = "numbers={runs_text(gap.unnamed_numbers())}"
   if gap.suspects.is_empty() {
     return Line {
       span: Span { first: gap.before.day, last: gap.after.day },
-      text: "extras after={date(gap.before.day)} {numbers} count={try gap.lost}",
+      text: "extras after={date(gap.before.day)} {numbers} count={try gap.unnamed()}",
     }
   }
 
   span = Span { first: gap.suspects[0].first, last: gap.suspects[gap.suspects.size - 1].last }
   dates = dates_text(gap.suspects)
-  lost = gap.lost else return Line { span, text: "unsure {dates} days={gap.suspect_days()}" }
+  lost = gap.unnamed() else return Line { span, text: "unsure {dates} days={gap.suspect_days()}" }
 
   var text = "issues {dates} {numbers} count={lost}"
   extras = lost - gap.suspect_days() * gap.schedule.per_day
@@ -146,6 +148,15 @@ fn lost_issues_line(gap: Gap) -> Line? {
   if extras > 0 { text.add(" extras={extras}") }
   if holidays > 0 { text.add(" holidays={holidays}") }
   Line { span, text }
+}
+
+fn named_edition_line(lost: Absence) -> Line {
+  claim hunts_named(result.text, lost) and result.span == Span.of_day(lost.day)
+
+  Line {
+    span: Span.of_day(lost.day),
+    text: "edition {date(lost.day)} {lost.edition} number={lost.number}",
+  }
 }
 
 fn lost_edition_line(lost: LostEdition) -> Line {

@@ -2,6 +2,7 @@ part of report
 
 proof fn lines_make_a_hunt(
   for_gaps: [Line],
+  for_named: [Line],
   for_editions: [Line],
   for_pages: [Line],
   history: History,
@@ -9,6 +10,12 @@ proof fn lines_make_a_hunt(
 ) {
   require every line in for_gaps {
     any gap in history.gaps { hunts_gap(line.text, gap) }
+  }
+
+  require every line in for_named {
+    any gap in history.gaps {
+      any lost in gap.named { hunts_named(line.text, lost) }
+    }
   }
 
   require every line in for_editions {
@@ -25,13 +32,21 @@ proof fn lines_make_a_hunt(
     }
   }
 
+  require every gap in history.gaps {
+    every lost in gap.named {
+      any line in for_named {
+        hunts_named(line.text, lost) and line.span == Span.of_day(lost.day)
+      }
+    }
+  }
+
   require every issue in history.issues {
     not has_hole(issue) or any line in for_pages {
       hunts_pages(line.text, issue) and line.span == Span.of_day(issue.day)
     }
   }
 
-  spec lines = for_gaps + for_editions + for_pages
+  spec lines = for_gaps + for_named + for_editions + for_pages
   claim every texts: List<Text> {
     if selects(texts, lines, period) {
       hunts_all_that_is_lost(texts, history, period) and hunts_nothing_else(texts, history)

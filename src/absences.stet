@@ -1,0 +1,59 @@
+// Works out which number an edition would bear, on a scanned day that lacks it.
+import ./days { Day }
+import ./editions
+import ./eras { Era }
+import ./issues { Issue }
+import ./peers { Peers }
+import ./scan { Edition }
+import ./schedule { Mark, numbers_between }
+
+// A regular edition that's absent from a due day. It's only lost if a gap has lost its number.
+pub data Absence { day: Day, edition: Edition, number: Int }
+
+// The believed marks have to be sorted, and the result is sorted by day.
+pub fn find(issues: [Issue], believed: [Mark], history: [Era]) -> List<Absence> {
+  var beside_skips = Set<Day>()
+  for at in 1..believed.size {
+    (before, after) = (believed[at - 1], believed[at])
+    if numbers_between(before, after) > 0 { beside_skips.extend([before.day, after.day]) }
+  }
+
+  is_believed = Set.of(believed)
+  peers.flat_map_days(issues, (today, others) => {
+    day = today[0].day
+    schedule = eras.schedule_on(history, day)
+    if not (beside_skips.has(day) and schedule.is_due(day)) { return [] }
+    absent_on(today, others, is_believed, schedule.per_day)
+  })
+}
+
+fn absent_on(today: [Issue], others: Peers, believed: Set<Mark>, per_day: Int) -> List<Absence> {
+  var absent = editions.absent_from(today, others.earlier + others.later)
+  if absent.is_empty() { return [] }
+  guides = today.filter(issue => believed.has(issue.mark()))
+
+  // An edition that has ended, or only comes now and then, mustn't be given the number of the next
+  // day's lost issue. So the day has to have room for it, or the peers to have it as a rule.
+  has_room = issues.marks_of(guides).size < per_day
+  absent.retain(it => editions.is_regular(it, others) and (has_room or is_usual(it, others)))
+  if absent.is_empty() { return [] }
+
+  present = guides.map(issue => (issue.number, others.series(issue.edition)))
+  absent.filter_map(edition => {
+    series = others.series(edition)
+    shown = present.filter_map(((number, other)) => number + try series.lead_over(other))
+    number = try shown.first()
+    if shown.all(it => it == number) {
+      Absence { day: today[0].day, edition, number }
+    } else {
+      none
+    }
+  })
+}
+
+// Whether most of the peers have this edition, on each side that has any.
+fn is_usual(edition: Edition, others: Peers) -> Bool {
+  [others.earlier, others.later].all(side => {
+    side.is_empty() or 2 * peers.count_having(side, edition) > side.size
+  })
+}
