@@ -1,4 +1,4 @@
-import ./samples { established }
+import ./samples { established, twenty_weeks }
 
 test "holidays, lost issues and extras aren't mistakes" {
   issues = each(
@@ -74,4 +74,24 @@ test "pages that disagree with their issue are named" {
   paper = established(["1901-05-13 160 main 1,4,5,6", "1901-05-13 159 main 2,3"])
   expect paper.list(:mistakes) == ["page 1901-05-13 160 main pages=2,3 printed=159"]
   expect paper.list(:hunt) == []
+}
+
+test "an issue that's misdated onto a lost issue's day points to where it belongs" {
+  var paper = twenty_weeks(["main"], [160, 187])
+  paper.add("1901-05-13 187")
+  expect paper.list(:hunt) == ["issues 1901-06-13 numbers=187 count=1"]
+  expect paper.list(:mistakes) == ["misprint 1901-05-13 187 main probably=160 lost-on=1901-06-13"]
+}
+
+test "a misprint or a stray points to the date of the edition that has lost its number" {
+  // The evening of 06-13 is 275. The next day is scanned, a holiday, or the first of a lost week.
+  (holiday, lost_after) = each(("1901-07-04", 0), ("1901-06-14", 0), ("1901-07-04", 12))
+  lost = [221] + List.filled_by(1 + lost_after, at => 275 + at)
+  (on, line) = each(
+    ("1901-05-13", "misprint 1901-05-13 275 evening probably=221"),
+    ("1901-04-14", "stray 1901-04-14 275 evening"),
+  )
+  var paper = twenty_weeks(["morning", "evening"], lost, [holiday])
+  paper.add("{on} 275 evening")
+  expect paper.list(:mistakes) == ["{line} lost-on=1901-06-13"]
 }
