@@ -1,3 +1,6 @@
+import random
+import ./days { date }
+import ./papers { Printed }
 import ./samples { established, twenty_weeks }
 
 test "holidays, lost issues and extras aren't mistakes" {
@@ -94,4 +97,28 @@ test "a misprint or a stray points to the date of the edition that has lost its 
   var paper = twenty_weeks(["morning", "evening"], lost, [holiday])
   paper.add("{on} 275 evening")
   expect paper.list(:mistakes) == ["{line} lost-on=1901-06-13"]
+}
+
+test "wherever a whole issue is misdated to, its mistake gives the date on which it's hunted" {
+  var rng = random.new(each(0..40))
+  run = papers.with_editions(each(1..4), edit rng)
+    .filter(it => papers.numbered_editions.has(it.edition))
+
+  // It lands weeks away and inside the run, where its edition is either lost or scanned.
+  inner = run.filter(it => run[0].day + 14 < it.day < run[run.size - 1].day - 14)
+  moved = inner[rng.below(inner.size)]
+  far = inner.filter(it => it.edition == moved.edition and (it.day - moved.day).abs() > 21)
+  host = far[rng.below(far.size)]
+  is_host_lost = each(true, false)
+  rest = run.filter(it => it != moved and not (is_host_lost and it == host))
+  paper = papers.scanned(rest + [Printed { ..moved, day: host.day }])
+
+  [line] = paper.list(:mistakes) else panic("there isn't just one mistake")
+  expect line.words().list()[1..4].join(" ") == "{date(host.day)} {moved.number} {moved.edition}"
+
+  // A holiday beside its own day may be hunted with it.
+  (first, last) = (samples.field(line, "lost-on") else panic("no date: {line}")).cut_text("..")
+  expect samples.day(first) <= moved.day <= samples.day(last else first)
+  expect paper.list_on(:hunt, moved.day)
+    .any(it => it.words().get(1) == samples.field(line, "lost-on"))
 }
