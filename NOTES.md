@@ -29,6 +29,7 @@ In these, a misdated page is no issue of its reported date.
 - Numbers that rise faster than the paper could print by appearing every day, with two extras and one more every ten days, are a jump and not lost issues.
 - What's lost in a gap between two eras is hunted on the weekdays of both, and may use the numbers of the busier. If nothing is lost but editions that are named by number, its holidays are dated by the later one's weekdays.
 - An issue on a day off, with a number that doesn't fit there, is taken for a misprint only if the due days around it leave a number over, and never if it repeats a neighbor's.
+- A misprint or a stray gets `lost-on=` if just one `edition` line has its number. If none does, it gets it if just one `issues` line does, of those whose gap skips up to seven numbers.
 - Up to three misprints in a row that agree with each other are misprints, and a longer run is two jumps. But where they'd also fill a strike's dates, they're taken for lost issues and one jump.
 - Where two editions that usually have their own numbers bear the same one, and their day is a number short, both are listed as misprints. Other editions may share a number freely.
 - A number that's repeated, however often, is no jump if the numbering then runs on.

@@ -1,4 +1,5 @@
 // Says what the printer probably got wrong.
+import ./days { Day, Span }
 import ./editions
 import ./gaps { Gap }
 import ./history { History }
@@ -6,16 +7,19 @@ import ./issues { Issue, Sheaf }
 import ./misdated { Misdated }
 import ./schedule { Mark, numbers_between }
 
+// `lost_on` is where the number that it bears is lost, if anywhere, so its date may be what's
+// wrong.
 pub type Mistake =
-  | misprint(issue: Issue, low: Int, high: Int)  // Its true number is probably in this range.
-  | repeat(issue: Issue)                         // It bears a neighboring day's number.
-  | stray(issue: Issue, home: Gap?)              // It doesn't fit here. Its number is lost at home.
-  | twin(issue: Issue, other: Int)               // Another issue has the same date and edition.
-  | page(issue: Issue, sheaf: Sheaf)             // These pages disagree with the rest.
-  | misdated(Misdated)                           // This lone page is no issue of its date.
-  | jump(before: Mark, after: Mark)              // The numbering breaks, and carries on from there.
+  // Its true number is probably in this range.
+  | misprint(issue: Issue, low: Int, high: Int, lost_on: List<Span>)
+  | repeat(issue: Issue)                      // It bears a neighboring day's number.
+  | stray(issue: Issue, lost_on: List<Span>)  // It doesn't fit here.
+  | twin(issue: Issue, other: Int)            // Another issue has the same date and edition.
+  | page(issue: Issue, sheaf: Sheaf)          // These pages disagree with the rest.
+  | misdated(Misdated)                        // This lone page is no issue of its date.
+  | jump(before: Mark, after: Mark)           // The numbering breaks, and carries on from there.
 
-// In a longer gap, it's likely to be chance that a stray has one of the lost numbers.
+// In a longer gap, it's likely to be chance that a misfit has one of the lost numbers.
 const max_numbers_in_home = 7
 
 pub fn find(history: History) -> List<Mistake> {
@@ -38,12 +42,12 @@ pub fn find(history: History) -> List<Mistake> {
 
 fn numbering_mistakes(history: History, ordinary: Set<Mark>) -> List<Mistake> {
   readings = true_numbers(history.gaps)
-  homes = homes_by_number(history.gaps)
+  homes = Homes.of(history.gaps)
 
   var found = List<Mistake>()
   for issue in history.issues {
     if readings.get(issue.mark()) is some((low, high)) {
-      found.push(:misprint(issue, low, high))
+      found.push(:misprint(issue, low, high, homes.dates_of(issue.number)))
       continue
     }
 
@@ -52,8 +56,7 @@ fn numbering_mistakes(history: History, ordinary: Set<Mark>) -> List<Mistake> {
       some(other) => if ordinary.has(issue.mark()) and ordinary.has(other) {
         found.push(:repeat(issue))
       }
-      none =>
-        found.push(:stray(issue, only(homes.get(issue.number) else []).map(it => history.gaps[it])))
+      none => found.push(:stray(issue, homes.dates_of(issue.number)))
     }
   }
 
@@ -70,22 +73,31 @@ fn true_numbers(gaps: [Gap]) -> Map<Mark, (Int, Int)> {
   readings
 }
 
-// Returns the positions of the short gaps that may have lost each number.
-fn homes_by_number(gaps: [Gap]) -> Map<Int, List<Size>> {
-  var homes = Map<Int, List<Size>>()
-  for at, gap in gaps {
+// The dates of each line of HUNT that may have lost a number: an edition's, or a short gap's.
+type Homes { in_editions: Map<Int, List<Day>> = Map(), in_gaps: Map<Int, List<[Span]>> = Map() }
+
+fn Homes.of(gaps: [Gap]) -> Homes {
+  var homes = Homes {}
+  for gap in gaps {
+    for it in gap.named { homes.in_editions.get_or_insert(it.number, []).push(it.day) }
+
     is_short = numbers_between(gap.before, gap.after) <= max_numbers_in_home
     if gap.lost is none or gap.suspects.is_empty() or not is_short { continue }
     for number in gap.before.number + 1..gap.after.number {
-      homes.get_or_insert(number, []).push(at)
+      homes.in_gaps.get_or_insert(number, []).push(gap.suspects[..])
     }
   }
 
   homes
 }
 
-fn only(positions: [Size]) -> Size? {
-  if positions.size == 1 { positions[0] } else { none }
+// Returns no dates if the number has several homes, as it may after the numbering restarts.
+fn Homes.dates_of(self, number: Int) -> List<Span> {
+  if @in_editions.get(number) is some(days) {
+    return if days is [day] { [Span.of_day(day)] } else { [] }
+  }
+
+  if @in_gaps.get(number) is some([dates]) { copy dates } else { [] }
 }
 
 // When both numbers fit, one of the two issues probably has the wrong date.

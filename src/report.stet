@@ -183,10 +183,10 @@ fn mistake_line(mistake: Mistake) -> Line {
   }
 
   match mistake {
-    :misprint(issue, low, high) => about("misprint", issue, " probably={range_text(low, high)}")
+    :misprint(issue, low, high, lost_on) =>
+      about("misprint", issue, " probably={range_text(low, high)}{lost_on_text(lost_on)}")
     :repeat(issue) => about("repeat", issue)
-    :stray(issue, none) => about("stray", issue)
-    :stray(issue, some(home)) => about("stray", issue, " lost-on={dates_text(home.suspects)}")
+    :stray(issue, lost_on) => about("stray", issue, lost_on_text(lost_on))
     :twin(issue, other) => about("twin", issue, " of={other}")
     :page(issue, sheaf) => about(
       "page",
@@ -200,6 +200,10 @@ fn mistake_line(mistake: Mistake) -> Line {
       Line { span, text: "jump {span.text()} from={before.number} to={after.number}" }
     }
   }
+}
+
+fn lost_on_text(spans: [Span]) -> Text {
+  if spans.is_empty() { "" } else { " lost-on={dates_text(spans)}" }
 }
 
 fn dates_text(spans: [Span]) -> Text {
