@@ -22,7 +22,7 @@ def fill(name, lines):
     print(name)
     with running_server(name):
         assert scan(lines) == {"OK new": len(lines)}
-        if len(lines) == QUOTA:
+        if len(lines) >= QUOTA:
             assert scan(["PAGE 9999-12-31 1 main 1"]) == {"ERR full": 1}
         for topic in TOPICS:
             read(topic)
@@ -37,6 +37,18 @@ def main():
     fill("crowded", [
         f"PAGE {date(n // QUOTA_PER_DATE)} {n + rng.randrange(300)} e{n % QUOTA_PER_DATE}-{rng.randrange(2)} 2"
         for n in range(QUOTA)
+    ])
+    # Half of the rows are fuller issues, and half are lone pages with one of their few numbers.
+    fill("misdated", [
+        f"PAGE {date(n)} {n // 2 % 10 * 5} main {page}"
+        for n in range(QUOTA) for page in range(1, 2 + n % 2)
+    ])
+
+    # Each day has two thirds of the editions, and each edition keeps its place in the numbering.
+    editions = QUOTA_PER_DATE * 3 // 2
+    fill("editions", [
+        f"PAGE {date(n)} {editions * n + at} e{at} 1"
+        for n in range(QUOTA // QUOTA_PER_DATE) for at in rng.sample(range(editions), QUOTA_PER_DATE)
     ])
     fill("thick", [f"PAGE {date(0)} 1 main {page}" for page in range(9_999, 0, -1)])
 

@@ -15,6 +15,7 @@ def publish():
     """Returns the stations' lines, and the lines that each list should have."""
     rng = random.Random(1)
     lines, truth = [], {"HOLIDAYS": [], "EXTRAS": [], "HUNT": [], "MISTAKES": []}
+    misdated = []
     day, number = datetime.date(1850, 1, 1), 0
     for end, weekdays, size in ERAS:
         while day.year < end:
@@ -44,8 +45,15 @@ def publish():
             elif event == 4 and rng.randrange(8) == 0:
                 lines += [f"PAGE {day} {number} extra {page}" for page in (1, 2)]
                 truth["EXTRAS"].append(f"extra {day} {number} extra")
+            elif event == 5:
+                pages.remove(3)
+                wrong_day = day.replace(year=day.year + 1000)
+                lines.append(f"PAGE {wrong_day} {number} main 3")
+                truth["HUNT"].append(f"pages {day} {number} main lost=3")
+                misdated.append(f"misdated {wrong_day} {number} main page=3 probably={day}")
             lines += [f"PAGE {day} {printed} main {page}" for page in pages]
 
+    truth["MISTAKES"] += misdated
     rng.shuffle(lines)
     return lines, truth
 
