@@ -1,11 +1,10 @@
 # Notes
 
 ## Open questions
-- **Is there one numbering?** The program assumes so, though it may jump or restart. A Sunday edition with a series of its own would be listed as a mistake every week, and its lost issues wouldn't be hunted. A numbering that restarts each year can make an unscanned year look like a holiday.
-- **Is one issue a run?** The program assumes not. Where the same reports could come from a misprint, or from an extra beside one lost issue, it hunts that issue, since rule 4 would otherwise be at risk.
-- **Who may connect?** The brief has no accounts, so anyone who can reach the port can report and read.
-- **Can a report be taken back?** The brief has no way, so a station's typing error stays, and looks like a printer's.
-- **Are the likeliest stories good enough?** REVIEWS.md lists the cases in which they're known to mislead.
+- **Should one misdated page be able to make another misdated?** Every report counts in judging whether a lone page fits. So a misdated page can come between a lone page and the neighbor that it would have fitted, and get that one set aside too. The program follows the rule as it's given, though this is an exception to rule 7.
+- **Should an edition be named on a day when it may not have been printed?** A third of the peers still have one that has just ended, or is fortnightly. The program doesn't name it there, since the next day's lost issue would become a holiday, against rule 4.
+- **Is there one numbering?** The program assumes so, though it may jump or restart. Volumes and a Sunday series are left for later.
+- **Can a report be taken back?** That's left for later too, so a station's typing error stays, and looks like a printer's.
 
 ## Rules that must always hold
 In these, a misdated page is no issue of its reported date.
@@ -16,9 +15,10 @@ In these, a misdated page is no issue of its reported date.
 5. The lists don't depend on who scanned what, or in which order.
 6. A page that the server has confirmed is never forgotten, even if the power fails.
 7. A misdated page is always listed in MISTAKES and ISSUES, and changes no other line.
-8. Each number that's lost is counted in just one line of HUNT.
+8. Each number that's lost is counted in just one line of HUNT. One that comes round again after a jump is another issue's.
 
 ## Other rules
+- One issue isn't a run. Where the same reports could come from a misprint, or from an extra beside one lost issue, that issue is hunted.
 - An issue is one edition of one date. Its number is the one that most of its pages bear, and in a tie the front page's, or else the lowest.
 - A date and edition has several issues only if several numbers each have a front page and another, and those are then their numbers. A page with any other number goes to the thickest, and counts only if none of them has that page, since it may be a misread rescan.
 - Pages are filed by their printed date. So a page or an issue with the wrong date is still hunted where it belongs. A page that lands on another issue of its edition is a `page` mistake there.
