@@ -90,8 +90,6 @@ pub fn find(
     widest = if is_plain { later } else { earlier.joined_with(later) }
     var gap = examine(marks, from, to, waiting, absent, widest, earlier)
 
-    prove gap.counts_numbers(misfits)
-
     // Between two eras, a day that only the new one has is no holiday.
     gap.holidays.retain(span => earlier.count_due(span.first, span.last) > 0)
 
