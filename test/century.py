@@ -15,7 +15,7 @@ def publish():
     """Returns the stations' lines, and the lines that each list should have."""
     rng = random.Random(1)
     lines, truth = [], {"HOLIDAYS": [], "EXTRAS": [], "HUNT": [], "MISTAKES": []}
-    misdated = []
+    misprints, misdated, lost_on, last_to_bear = [], [], {}, {}
     day, number = datetime.date(1850, 1, 1), 0
     for end, weekdays, size in ERAS:
         while day.year < end:
@@ -32,11 +32,12 @@ def publish():
             printed, pages = number, list(range(1, size + 1))
             if event == 0:
                 pages = []
+                lost_on[number] = day
                 truth["HUNT"].append(f"issues {day} numbers={number} count=1")
             elif event == 1:
                 printed = abs(number + rng.choice([-100, -10, -1, 1, 2, 3, 90, 50_000]))
                 if printed != number:
-                    truth["MISTAKES"].append(f"misprint {day} {printed} main probably={number}")
+                    misprints.append((day, printed, number))
             elif event == 2:
                 pages.remove(2)
                 truth["HUNT"].append(f"pages {day} {number} main lost=2")
@@ -50,10 +51,19 @@ def publish():
                 wrong_day = day.replace(year=day.year + 1000)
                 lines.append(f"PAGE {wrong_day} {number} main 3")
                 truth["HUNT"].append(f"pages {day} {number} main lost=3")
-                misdated.append(f"misdated {wrong_day} {number} main page=3 probably={day}")
+                misdated.append((wrong_day, number))
+            if pages:
+                last_to_bear[printed] = day
             lines += [f"PAGE {day} {printed} main {page}" for page in pages]
 
-    truth["MISTAKES"] += misdated
+    for day, printed, number in misprints:
+        hint = f" lost-on={lost_on[printed]}" if printed in lost_on else ""
+        truth["MISTAKES"].append(f"misprint {day} {printed} main probably={number}{hint}")
+
+    # A later misprint may bear a misdated page's number, and is then the nearest issue that does.
+    for day, number in misdated:
+        truth["MISTAKES"].append(f"misdated {day} {number} main page=3 probably={last_to_bear[number]}")
+
     rng.shuffle(lines)
     return lines, truth
 
