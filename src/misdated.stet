@@ -60,11 +60,8 @@ fn nearest_alike(issue: Issue, others: [Issue]) -> Day? {
 
   at = others.partition_point(it => by_number(it) < by_number(issue))
   others[max(at - 1, 0)..min(at + 1, others.size)]
-    .filter_map(it => if it.number == issue.number and it.edition == issue.edition {
-      it.day
-    } else {
-      none
-    })
+    .filter(it => it.number == issue.number and it.edition == issue.edition)
+    .map(it => it.day)
     .min_by(day => (day - issue.day).abs())
 }
 
