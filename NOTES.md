@@ -1,35 +1,39 @@
 # Notes
 
 ## Open questions
-- **Should one misdated page be able to make another misdated?** Every report counts in judging whether a lone page fits. So a misdated page can come between a lone page and the neighbor that it would have fitted, and get that one set aside too. The program follows the rule as it's given, though this is an exception to rule 7.
-- **Should an edition be named on a day when it may not have been printed?** A third of the peers still have one that has just ended, or is fortnightly. The program doesn't name it there, since the next day's lost issue would become a holiday, against rule 4.
-- **Is there one numbering?** The program assumes so, though it may jump or restart. Volumes and a Sunday series are left for later.
+- **Does a volume's number 0 help a lone page to fit?** The program takes it that it doesn't, since 0 isn't scanned. Otherwise a page of any number 1 with the wrong year could fit a volume far beyond the collection. The price is that a true lone page of number 1 is called misdated while nothing later is scanned.
+- **Which days are due around a volume's start, if the era changes there too?** Nothing shows which came first. So the program takes the weekdays of both eras, for the old volume's `unsure` line and for the new one's lost issues.
 - **Can a report be taken back?** That's left for later too, so a station's typing error stays, and looks like a printer's.
 
 ## Rules that must always hold
-In these, a misdated page is no issue of its reported date.
+The first eight hold within each series and volume. In all of them, a misdated page is no issue of its reported date.
 1. A skipped date between consecutively numbered issues is never listed as missing.
 2. One misprinted number between consistent neighbors doesn't create a run of lost issues.
 3. Rescanning a page never raises its issue's page count.
 4. An issue or a page that the numbering shows to be lost is on the list to hunt for.
-5. The lists don't depend on who scanned what, or in which order.
-6. A page that the server has confirmed is never forgotten, even if the power fails.
-7. A misdated page is always listed in MISTAKES and ISSUES, and changes no other line.
+5. The lists depend only on the pages and on the declarations that stand, and not on who sent what, or in which order.
+6. A page that the server has confirmed is never forgotten, even if the power fails. Nor is a declaration, until it's changed.
+7. A misdated page is always listed in MISTAKES and ISSUES, and changes no other line. The one exception is that it counts in judging whether another lone page fits.
 8. Each number that's lost is counted in just one line of HUNT. One that comes round again after a jump is another issue's.
+9. A page or a volume of one series never changes a line of another.
+10. Every due day between a volume's last scanned date and the next volume is in HUNT, if the series is scanned later.
+11. Issues of different volumes are never consecutive, a repeat or a jump.
 
 ## Other rules
 - One issue isn't a run. Where the same reports could come from a misprint, or from an extra beside one lost issue, that issue is hunted.
 - An issue is one edition of one date. Its number is the one that most of its pages bear, and in a tie the front page's, or else the lowest.
 - A date and edition has several issues only if several numbers each have a front page and another, and those are then their numbers. A page with any other number goes to the thickest, and counts only if none of them has that page, since it may be a misread rescan.
 - Pages are filed by their printed date. So a page or an issue with the wrong date is still hunted where it belongs. A page that lands on another issue of its edition is a `page` mistake there.
-- A misdated page's `probably=` is the nearest fuller issue with its number and edition, and the earlier in a tie.
+- A misdated page's `probably=` is the nearest fuller issue with its number and edition, and the earlier in a tie. If several volumes have one, it's the nearest of them all that lacks that page, if any does.
 - In judging whether a lone page runs on from a neighboring date, every report counts: lone pages, misdated or not, and numbers that their issue outvotes.
 - A period in a request only selects lines. Issues outside it still count as evidence, and a line isn't cut to fit it.
-- Nothing is hunted before the first scanned issue or after the last. The first and last days have a neighbor on only one side, so a misprint in any of their editions may show as a jump, or look like lost issues if the dates allow.
+- Nothing is hunted before a series' first scanned issue or after its last. Those days, and each volume's last scanned day, have a neighbor on only one side. So a misprint in any of their editions may show as a jump, or look like lost issues if the dates allow.
+- A volume's number 0 has no weekday or edition, and is no peer. But the count from it to the first scanned issue is evidence of the era. A printed 0 just after it is a repeat.
+- A volume's last believed number is the highest on its last scanned date.
 - Numbers that rise faster than the paper could print by appearing every day, with two extras and one more every ten days, are a jump and not lost issues.
 - What's lost in a gap between two eras is hunted on the weekdays of both, and may use the numbers of the busier. If nothing is lost but editions that are named by number, its holidays are dated by the later one's weekdays.
 - An issue on a day off, with a number that doesn't fit there, is taken for a misprint only if the due days around it leave a number over, and never if it repeats a neighbor's.
-- A misprint or a stray gets `lost-on=` if just one `edition` line has its number. If none does, it gets it if just one `issues` line does, of those whose gap skips up to seven numbers.
+- A misprint or a stray gets `lost-on=` if just one `edition` line of its volume has its number. If none does, it gets it if just one `issues` line does, of those whose gap skips up to seven numbers.
 - Up to three misprints in a row that agree with each other are misprints, and a longer run is two jumps. But where they'd also fill a strike's dates, they're taken for lost issues and one jump.
 - Where two editions that usually have their own numbers bear the same one, and their day is a number short, both are listed as misprints. Other editions may share a number freely.
 - A number that's repeated, however often, is no jump if the numbering then runs on.
@@ -38,7 +42,9 @@ In these, a misdated page is no issue of its reported date.
 - The peers show an absent edition's number if a third of them have both it and a believed edition of that day, and over two thirds of those put it the same distance from that one. If several of the day's editions show a number, they have to agree.
 - An edition isn't named by a number that another absent edition would bear too, or that a misprint is known to stand for. If a gap's misprints leave fewer lost numbers than its absent editions would bear, none is named.
 - Nor is it named if its day already has all of its era's numbers, unless most peers have it, on each side that has any. It may have ended, or come only now and then, and would make a holiday of a lost issue beside it.
+- The same goes for an edition that would bear a number past its volume's last believed one: the peers have to show that number, and its day has to be due, and have room unless most peers have it.
 - If a gap's lost numbers are all named, its unscanned due days are holidays.
 - No edition is missed on a day that has only strays, or extras that repeat a neighboring day's number and are given none of their own. An extra with its own number may be sharing a lost edition's, so that one is missed, even on a holiday.
 - Pages after the last are likely if over two thirds of the peers with that edition end on one later page. An odd last page is taken to have a back, unless it's where they end.
+- At a quota, a declaration that adds nothing is still taken, such as moving an edition that's already outside `main`.
 - A station that's silent for 30 minutes is disconnected.
