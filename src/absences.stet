@@ -38,10 +38,10 @@ fn absent_on(today: [Issue], others: Peers, believed: Set<Mark>, per_day: Int) -
   absent.retain(it => editions.is_regular(it, others) and (has_room or is_usual(it, others)))
   if absent.is_empty() { return [] }
 
-  present = guides.map(issue => (issue.number, others.series(issue.edition)))
+  present = guides.map(issue => (issue.number, others.numbers_of(issue.edition)))
   absent.filter_map(edition => {
-    series = others.series(edition)
-    shown = present.filter_map(((number, other)) => number + try series.lead_over(other))
+    own = others.numbers_of(edition)
+    shown = present.filter_map(((number, other)) => number + try own.lead_over(other))
     number = try shown.first()
     if shown.all(it => it == number) {
       Absence { day: today[0].day, edition, number }

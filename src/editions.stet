@@ -76,11 +76,11 @@ fn missed_on(today: [Issue], others: Peers) -> List<Edition> {
   if absent.is_empty() { return absent }
 
   // If each of today's numbers is known not to be an edition's, the numbering tells if it's lost.
-  present = today.map(issue => (issue.number, others.series(issue.edition)))
+  present = today.map(issue => (issue.number, others.numbers_of(issue.edition)))
   absent.filter(edition => {
-    series = others.series(edition)
+    own = others.numbers_of(edition)
     not_its_own = Set.of(present.filter_map(((number, other)) => {
-      if series.is_apart_from(other) { number } else { none }
+      if own.is_apart_from(other) { number } else { none }
     }))
 
     today.any(issue => not not_its_own.has(issue.number))

@@ -242,6 +242,7 @@ fn misfits_on(today: [Issue], others: Peers, believed: Set<Mark>, history: [Era]
 // Whether two editions bear this mark, though each usually has a number of its own. Editions that
 // may rightly share one mustn't be doubted, or they'd be given the number of another that's lost.
 fn is_clash(mark: Mark, today: [Issue], others: Peers) -> Bool {
-  sharing = today.filter(it => it.mark() == mark).map(it => (it.edition, others.series(it.edition)))
+  sharing =
+    today.filter(it => it.mark() == mark).map(it => (it.edition, others.numbers_of(it.edition)))
   sharing.any(a => sharing.any(b => a.0 != b.0 and a.1.is_apart_from(b.1)))
 }

@@ -59,9 +59,9 @@ pub fn Peers.last_pages(self, edition: Str) -> List<Int> {
 pub fn Peers.count_with(self, edition: Str) -> Int { @last_pages(edition).size }
 
 // An edition's number on each of a day's peers, or none where it's absent.
-pub type Series { numbers: List<Int?> }
+pub type PeerNumbers { numbers: List<Int?> }
 
-pub fn Peers.series(self, edition: Str) -> Series {
+pub fn Peers.numbers_of(self, edition: Str) -> PeerNumbers {
   var numbers = List<Int?>()
   for side in [@earlier, @later] {
     for day in side {
@@ -69,12 +69,12 @@ pub fn Peers.series(self, edition: Str) -> Series {
     }
   }
 
-  Series { numbers }
+  PeerNumbers { numbers }
 }
 
 // Whether two editions each have a number of their own: a third of the peers have both, and on
-// none do they share one. The series have to be from the same peers.
-pub fn Series.is_apart_from(self, other: Series) -> Bool {
+// none do they share one. Both have to be from the same peers.
+pub fn PeerNumbers.is_apart_from(self, other: PeerNumbers) -> Bool {
   var both = 0
   for at, number in @numbers {
     if number is none or other.numbers[at] is none { continue }
@@ -86,8 +86,8 @@ pub fn Series.is_apart_from(self, other: Series) -> Bool {
 }
 
 // Returns how far this edition's number is above another's, if a third of the peers have both, and
-// over two thirds of those agree. The series have to be from the same peers.
-pub fn Series.lead_over(self, other: Series) -> Int? {
+// over two thirds of those agree. Both have to be from the same peers.
+pub fn PeerNumbers.lead_over(self, other: PeerNumbers) -> Int? {
   var leads = List<Int>()
   for at, number in @numbers {
     if number is some(own) and other.numbers[at] is some(theirs) { leads.push(own - theirs) }
