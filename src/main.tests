@@ -1,6 +1,8 @@
 // These tests run the real main on a simulated network, disk and clock.
 import tasks
-import server/scenarios { checkpoint, power_loss, send_sigterm, set_disk_fault, start, write_bytes }
+import server/scenarios {
+  checkpoint, kill, power_loss, send_sigterm, set_disk_fault, start, write_bytes,
+}
 
 with scenarios
 
@@ -79,6 +81,16 @@ test "a bad request is told which part is wrong, and the client can carry on" {
       ("ISSUES 1901-03-04", "arguments"),
       ("ISSUES 1901-03-04 1901-13-01", "date"),
       ("ISSUES 1901-03-04 1901-03-03", "order"),
+      ("SERIES sunday", "arguments"),
+      ("SERIES a_b c_d", "edition"),
+      ("SERIES sunday {"s".repeat(33)}", "series"),
+      ("VOLUME main", "arguments"),
+      ("VOLUME c_d 1902-02-30", "series"),
+      ("VOLUME main 1902-02-30", "date"),
+      ("NOVOLUME main 1902-01-01 1903-01-01", "arguments"),
+      ("NOVOLUME c_d 1902-02-30", "series"),
+      ("NOVOLUME main 1902-02-30", "date"),
+      ("NUMBERINGS main", "arguments"),
     ] {
       expect send("a", line) == "ERR {reason}"
     }
@@ -143,6 +155,55 @@ test "whatever fails, a confirmed page is kept" {
     expect send("b", "PAGE 1901-03-04 100 main 1") == "OK rescan"
     again = send("b", "PAGE 1901-03-04 100 main 2")
     expect again == "OK rescan" or (again == "OK new" and reply != "OK new")
+  })
+}
+
+test "declarations need no pages, and outlast the server" {
+  with_server(() => {
+    for line in ["VOLUME Sun 1902-01-05", "VOLUME main 1902-01-01", "SERIES sunday sun"] {
+      expect send("a", line) == "OK changed"
+    }
+
+    for line in ["VOLUME sun 1902-01-05", "NOVOLUME sun 1903-01-04", "SERIES evening main"] {
+      expect send("a", line) == "OK same"
+    }
+
+    kill()
+    start([])
+    expect send("b", "NUMBERINGS").lines()
+      == ["OK 3", "series sunday sun", "volume main 1902-01-01", "volume sun 1902-01-05"]
+    expect send("b", "HUNT") == "OK 0"
+  })
+}
+
+test "when archivists declare the same thing at once, only one changes it" {
+  with_server(() => {
+    for line in ["SERIES sunday sun", "VOLUME sun 1902-01-05", "NOVOLUME sun 1902-01-05"] {
+      replies = simulate(only: [], () => tasks.map_index(3, i => send("archivist-{i}", line)))
+      expect replies.sorted() == ["OK changed", "OK same", "OK same"]
+    }
+  })
+}
+
+test "a declaration that can't be saved isn't confirmed" {
+  with_server(() => {
+    set_disk_fault(:full)
+    expect send("a", "VOLUME main 1902-01-01") == "ERR down"
+    set_disk_fault(:ok)
+    expect send("a", "VOLUME main 1902-01-01") == "OK changed"
+  })
+}
+
+test "whatever fails, a confirmed declaration is kept" {
+  with_server(() => {
+    expect send("a", "VOLUME main 1902-01-01") == "OK changed"
+    line = each("SERIES sunday sun", "VOLUME sun 1902-01-05", "NOVOLUME main 1902-01-01")
+    reply = simulate(() => send("a", line))
+
+    power_loss()
+    start([])
+    again = send("b", line)
+    expect again == "OK same" or (again == "OK changed" and reply != "OK changed")
   })
 }
 

@@ -4,11 +4,12 @@ import ./days { Span }
 import ./pages { Page }
 import ./report { Topic }
 import ./scan { Edition, Number, Scan }
+import ./series { Declaration, SeriesName }
 
-pub type Request = page(Scan) | list(topic: Topic, period: Span)
+pub type Request = page(Scan) | list(topic: Topic, period: Span) | declare(Declaration) | numberings
 
 // Why a line was refused. The client gets "ERR" and the case's name.
-pub type BadLine = command | arguments | date | order | number | edition | page
+pub type BadLine = command | arguments | date | order | number | edition | page | series
 
 pub fn parse(line: [u8]) -> Request {
   text = line.utf8_lossy()
@@ -17,10 +18,14 @@ pub fn parse(line: [u8]) -> Request {
     ["PAGE", date, number, edition, page] => :page(Scan {
       date: parse_date(date),
       number: parse_number(number) else fail BadLine.number,
-      edition: Edition.of(edition.lower_ascii()) else fail BadLine.edition,
+      edition: parse_edition(edition),
       page: parse_page(page) else fail BadLine.page,
     })
-    ["PAGE", ..] => fail BadLine.arguments
+    ["SERIES", edition, name] => :declare(:series(parse_edition(edition), parse_series(name)))
+    ["VOLUME", name, date] => :declare(:volume(parse_series(name), parse_date(date)))
+    ["NOVOLUME", name, date] => :declare(:no_volume(parse_series(name), parse_date(date)))
+    ["NUMBERINGS"] => :numberings
+    ["PAGE" | "SERIES" | "VOLUME" | "NOVOLUME" | "NUMBERINGS", ..] => fail BadLine.arguments
     [word, ..] if parse_topic(word) is some(topic) => :list(topic, parse_period(words[1..]))
     else => fail BadLine.command
   }
@@ -36,6 +41,12 @@ fn parse_period(words: [Str]) -> Span {
   (first, last) = (parse_date(from).day_number(), parse_date(to).day_number())
   if first > last { fail BadLine.order }
   Span { first, last }
+}
+
+fn parse_edition(word: Str) -> Edition { Edition.of(word.lower_ascii()) else fail BadLine.edition }
+
+fn parse_series(word: Str) -> SeriesName {
+  SeriesName.of(word.lower_ascii()) else fail BadLine.series
 }
 
 fn parse_date(word: Str) -> time.Date { time.Date.read(word) else fail BadLine.date }

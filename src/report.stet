@@ -12,6 +12,7 @@ import ./lost_pages { LostPages }
 import ./misdated { Misdated }
 import ./mistakes { Mistake }
 import ./pages { Page, Run }
+import ./series { Numberings }
 
 pub type Topic = issues | eras | holidays | extras | hunt | mistakes
 
@@ -46,6 +47,12 @@ pub fn list(sheaves: [Sheaf], topic: Topic, period: Span) -> List<Text> {
     :hunt => hunt(History.of(sheaves), period)
     :mistakes => mistakes_in(History.of(sheaves), period)
   }
+}
+
+// Returns the lines of NUMBERINGS.
+pub fn declared(numberings: Numberings) -> List<Text> {
+  numberings.series.map((edition, name) => "series {edition} {name}")
+    + numberings.volumes.map(((name, day)) => "volume {name} {date(day)}")
 }
 
 fn issue_counts(found: [Issue], period: Span) -> List<Text> {

@@ -7,6 +7,6 @@ pub type Edition = Text where is_edition(it)
 
 pub data Scan { date: time.Date, number: Number, edition: Edition, page: Page }
 
-fn is_edition(text: Str) -> Bool {
+pub fn is_edition(text: Str) -> Bool {
   1 <= text.size <= 32 and text.bytes.all(c => c is 'a'..='z' | '0'..='9' | '-')
 }

@@ -1,19 +1,28 @@
-// The saved data. It's only what the stations reported, so the order of their reports leaves no
-// trace, and every conclusion is worked out afresh when an archivist asks.
+// The saved data. It's only what the stations reported and the declarations that stand, so their
+// order leaves no trace, and every conclusion is worked out afresh when an archivist asks.
 import time
 import server/saved_state
 import server/store
 import ./issues { Sheaf }
 import ./pages { Pages }
 import ./scan { Edition, Number, Scan }
+import ./series { Declaration, Numberings, SeriesName, main_series }
 
 // These quotas allow for a century with over ten editions a day.
 const max_sheaves = 500_000
 const max_sheaves_per_date = 200
 
-type SheafKey = (time.Date, Edition, Number)
+const max_moved_editions = 100
+const max_volumes = 2_000
 
-pub type State { sheaves: store.Table<SheafKey, Pages> = store.Table(max_rows: max_sheaves) }
+type SheafKey = (time.Date, Edition, Number)
+type VolumeKey = (SeriesName, time.Date)
+
+pub type State {
+  sheaves: store.Table<SheafKey, Pages> = store.Table(max_rows: max_sheaves),
+  series: store.Table<Edition, SeriesName> = store.Table(max_rows: max_moved_editions),
+  volumes: store.Table<VolumeKey, ()> = store.Table(max_rows: max_volumes),
+}
 
 pub State is store.Tables
 
@@ -47,6 +56,7 @@ pub fn State.record(edit self, scan: Scan) -> Receipt {
 
   // No other page comes or goes.
   claim every other: Scan { other == scan or @has(other) == (old self).has(other) }
+  claim identical(self, State { ..old self, sheaves: @sheaves })
 
   // A page is only refused at a quota.
   claim if result is :full {
@@ -79,4 +89,78 @@ pub fn State.all_sheaves(self) -> List<Sheaf> {
 fn sheaf_of(take key: SheafKey, take pages: Pages) -> Sheaf {
   (date, edition, number) = take key
   Sheaf { day: date.day_number(), edition, number, pages }
+}
+
+pub type Outcome = changed | same | full
+
+spec fn State.stands(self, declaration: Declaration) -> Bool {
+  match declaration {
+    :series(edition, name) => (@series.get(edition) else main_series) == name
+    :volume(name, date) => @volumes.has((name, date))
+    :no_volume(name, date) => not @volumes.has((name, date))
+  }
+}
+
+// Whether only one of the two can stand.
+spec fn clashes(a: Declaration, b: Declaration) -> Bool {
+  match a {
+    :series(edition, name) => b is :series(same, other) and same == edition and other != name
+    :volume(name, date) => b == :no_volume(name, date)
+    :no_volume(name, date) => b == :volume(name, date)
+  }
+}
+
+pub fn State.declare(edit self, declaration: Declaration) -> Outcome {
+  claim (result is :same) == (old self).stands(declaration)
+  claim if result is not :changed { identical(self, old self) }
+  claim if result is not :full { @stands(declaration) }
+
+  // It undoes only what it contradicts, and touches no page.
+  claim every other: Declaration {
+    if (old self).stands(other) and not clashes(declaration, other) { @stands(other) }
+  }
+
+  claim identical(@sheaves, old @sheaves)
+
+  // It's only refused at a quota, and only if it needs more room.
+  claim if result is :full {
+    match declaration {
+      :series(edition, _) => @series.size() >= 100 and not @series.has(edition)
+      :volume(_, _) => @volumes.size() >= 2_000
+      :no_volume(_, _) => false
+    }
+  }
+
+  match declaration {
+    :series(edition, name) => @move_edition(edition, name)
+    :volume(name, date) => @add_volume((name, date))
+    :no_volume(name, date) => @remove_volume((name, date))
+  }
+}
+
+fn State.move_edition(edit self, edition: Edition, name: SeriesName) -> Outcome {
+  if (@series.get(edition) else main_series) == name { return :same }
+  if not @series.has(edition) and @series.size() >= max_moved_editions { return :full }
+  if name == main_series { @series.remove(edition) } else { @series.put(edition, name) }
+  :changed
+}
+
+fn State.add_volume(edit self, key: VolumeKey) -> Outcome {
+  if @volumes.has(key) { return :same }
+  if @volumes.size() >= max_volumes { return :full }
+  @volumes.insert(key, ())
+  :changed
+}
+
+fn State.remove_volume(edit self, key: VolumeKey) -> Outcome {
+  if not @volumes.has(key) { return :same }
+  @volumes.remove(key)
+  :changed
+}
+
+pub fn State.numberings(self) -> Numberings {
+  Numberings {
+    series: @series.all().to_map(),
+    volumes: @volumes.all().keys().map(((name, date)) => (name, date.day_number())),
+  }
 }

@@ -1,4 +1,5 @@
 import ./pages { Page }
+import ./report
 
 const monday = time.Date { year: 1901, month: 3, day: 4 }
 
@@ -30,4 +31,59 @@ test "a change that forgets a page is refused" {
   expect is_allowed(state => { _ = state.record(scan_of(100, 2)) })
   expect not is_allowed(state => state.sheaves.remove((monday, "main", 100)))
   expect not is_allowed(state => state.sheaves.put((monday, "main", 100), Pages()))
+}
+
+test "when 100 editions are outside main, they can still move, and one that returns makes room" {
+  var state = State {}
+  for n in 0..100 { expect state.declare(:series("e{n}", "other")) == :changed }
+
+  expect state.declare(:series("late", "other")) == :full
+  expect state.declare(:series("late", "main")) == :same
+  expect state.declare(:series("e0", "other")) == :same
+  expect state.declare(:series("e0", "third")) == :changed
+  expect state.declare(:series("e0", "main")) == :changed
+  expect state.declare(:series("late", "other")) == :changed
+}
+
+test "all the series share the room for 2,000 volumes, and one that's withdrawn makes room" {
+  var state = State {}
+  for n in 0..2_000 { expect state.declare(:volume("s{n}", monday)) == :changed }
+
+  expect state.declare(:volume("main", monday)) == :full
+  expect state.declare(:volume("s0", monday)) == :same
+  expect state.declare(:no_volume("s0", monday)) == :changed
+  expect state.declare(:volume("main", monday)) == :changed
+}
+
+// Some are the start of another, and some dates are before 1970, since either could upset a sort.
+const names: List<Text> = ["a", "a-b", "a0", "main"]
+const years: List<Int> = [0, 1901, 1999, 9999]
+
+type Pick = Int where 0 <= it <= 3
+type Command = move(Pick, Pick) | add(Pick, Pick) | withdraw(Pick, Pick)
+
+test "NUMBERINGS has just what stands, in order" (commands: List<Command>) {
+  var state = State {}, moves = List<Text>(), volumes = List<Text>()
+  for command in commands {
+    before = (moves + volumes).sorted()
+    outcome = match command {
+      :move(edition, name) => {
+        moves.retain(it => not it.starts_with("series {names[edition]} "))
+        if names[name] != "main" { moves.push("series {names[edition]} {names[name]}") }
+        state.declare(:series(names[edition], names[name]))
+      }
+      :add(name, year) => {
+        volumes.push_unique("volume {names[name]} {years[year].zero_pad(4)}-03-04")
+        state.declare(:volume(names[name], time.Date { ..monday, year: years[year] }))
+      }
+      :withdraw(name, year) => {
+        volumes.retain(it => it != "volume {names[name]} {years[year].zero_pad(4)}-03-04")
+        state.declare(:no_volume(names[name], time.Date { ..monday, year: years[year] }))
+      }
+    }
+
+    after = (moves + volumes).sorted()
+    expect report.declared(state.numberings()) == after
+    expect outcome == if after == before { Outcome.same } else { :changed }
+  }
 }

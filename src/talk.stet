@@ -1,4 +1,4 @@
-// Handles one connection. A page gets its reply only once it's on disk.
+// Handles one connection. A page or a declaration gets its reply only once it's on disk.
 import cores
 import net
 import tasks
@@ -10,7 +10,8 @@ import ./days { Span }
 import ./protocol
 import ./report { Topic }
 import ./scan { Scan }
-import ./state { Receipt, State, database }
+import ./series { Declaration }
+import ./state { Outcome, Receipt, State, database }
 
 const max_line_size = 256
 
@@ -39,6 +40,8 @@ pub fn handle_connection(edit connection: listener.Connection) {
     match request {
       :page(scan) => connection.send("{save(scan)}\n")
       :list(topic, period) => connection.send(listing(topic, period) else "ERR busy\n")
+      :declare(declaration) => connection.send("{declare(declaration)}\n")
+      :numberings => connection.send(framed(report.declared(database.state().numberings())))
     }
   }
 }
@@ -62,18 +65,38 @@ fn save(scan: Scan) -> Str {
   }
 }
 
+// Returns the reply.
+fn declare(declaration: Declaration) -> Str {
+  // A declaration is only confirmed after the store has saved it.
+  claim if result.starts_with("OK") {
+    any saved_state.Database<State>.change<Outcome>(_, _) returned outcome { outcome is not :full }
+  }
+
+  outcome = database.change(rules.no_caller(), (state, _) => state.declare(declaration)) catch e {
+    Log.line("can't save a declaration: {e}")
+    return "ERR down"
+  }
+
+  match outcome {
+    :changed => "OK changed"
+    :same => "OK same"
+    :full => "ERR full"
+  }
+}
+
 // Returns the reply, or none if the server is too busy. It shows the collection at one moment, and
 // stations are served while it's worked out.
 fn listing(topic: Topic, period: Span) -> Text? {
   try slots.run_when_free("lists", () => max_lists_at_once, max_wait_for_turn, () => {
     sheaves = database.state().all_sheaves()
-    cores.compute(() => {
-      lines = report.list(sheaves, topic, period)
-      var reply = "OK {lines.size}\n"
-      for line in lines { reply.add("{line}\n") }
-      reply
-    })
+    cores.compute(() => framed(report.list(sheaves, topic, period)))
   })
+}
+
+fn framed(lines: [Text]) -> Text {
+  var reply = "OK {lines.size}\n"
+  for line in lines { reply.add("{line}\n") }
+  reply
 }
 
 pub fn send_goodbye(socket: net.Conn, reason: listener.EndReason) {
