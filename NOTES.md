@@ -1,6 +1,7 @@
 # Notes
 
 ## Open questions
+- **Is a Sunday paper that's left in `main` a stray on its last day too?** The ticket's first case expects "19 strays, as today". But those 19 lines have always been 18 strays and a `jump`, since the last Sunday ends the collection. The program keeps them, as the lists mustn't change where nothing is declared.
 - **Does a volume's number 0 help a lone page to fit?** The program takes it that it doesn't, since 0 isn't scanned. Otherwise a page of any number 1 with the wrong year could fit a volume far beyond the collection. The price is that a true lone page of number 1 is called misdated while nothing later is scanned.
 - **Which days are due around a volume's start, if the era changes there too?** Nothing shows which came first. So the program takes the weekdays of both eras, for the old volume's `unsure` line and for the new one's lost issues.
 - **Can a report be taken back?** That's left for later too, so a station's typing error stays, and looks like a printer's.

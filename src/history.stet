@@ -4,10 +4,11 @@ part proofs/history
 import ./absences
 import ./eras { Era }
 import ./gaps { Gap }
-import ./issues { Issue, Sheaf }
+import ./issues { Issue }
 import ./misdated { Misdated }
 import ./numbering
 import ./schedule { Mark }
+import ./series { Series }
 
 pub data History {
   misdated: List<Misdated>,
@@ -44,8 +45,8 @@ spec fn loses_little(gap: Gap, misprint: Mark) -> Bool {
   }
 }
 
-pub fn History.of(sheaves: [Sheaf]) -> History {
-  claim misdated.divides(issues.assemble(sheaves), result.issues, result.misdated)
+pub fn History.of(paper: Series) -> History {
+  claim misdated.divides(issues.assemble(paper.sheaves), result.issues, result.misdated)
 
   // A skipped date between consecutively numbered issues is never a suspect.
   claim every gap in result.gaps {
@@ -84,7 +85,7 @@ pub fn History.of(sheaves: [Sheaf]) -> History {
     }
   }
 
-  (kept, set_aside) = misdated.set_aside(issues.assemble(sheaves), sheaves)
+  (kept, set_aside) = misdated.set_aside(issues.assemble(paper.sheaves), paper.sheaves)
   marks = issues.marks_of(kept)
 
   // It takes the eras to spot a misprint, and they're inferred better once the misprints are out.

@@ -2,60 +2,67 @@
 // that a slip in the code that writes a date or a number isn't also in the claims.
 part of report
 
+spec fn is_labeled(text: [u8], line: Line, name: SeriesName) -> Bool {
+  if name == "main" { text == line.text } else { text == "{line.text} series={name}" }
+}
+
 // There's a line for each issue of the period, with its count, and no line is for anything else.
-spec fn counts_each_issue(lines: [Text], found: [Issue], period: Span) -> Bool {
-  (every text in lines {
-    any issue in found { gives_count(text, issue) }
+spec fn counts_each_issue(lines: [Line], found: [Issue], period: Span) -> Bool {
+  (every line in lines {
+    any issue in found { gives_count(line.text, issue) }
   })
     and every issue in found {
       if period.first <= issue.day <= period.last {
-        any text in lines { gives_count(text, issue) }
+        any line in lines { gives_count(line.text, issue) }
       }
     }
 }
 
-spec fn names_each_misdated(lines: [Text], found: [Misdated], period: Span) -> Bool {
+spec fn names_each_misdated(lines: [Line], found: [Misdated], period: Span) -> Bool {
   every it in found {
     if period.first <= it.issue.day <= period.last {
-      any text in lines { names_misdated(text, it) }
+      any line in lines { names_misdated(line.text, it) }
     }
   }
 }
 
-spec fn has_only_holidays(lines: [Text], found: [Gap]) -> Bool {
-  every text in lines {
+spec fn has_only_holidays(lines: [Line], found: [Gap]) -> Bool {
+  every line in lines {
     any gap in found {
-      any span in gap.holidays { gives_holiday(text, span) }
+      any span in gap.holidays { gives_holiday(line.text, span) }
     }
   }
 }
 
 // Every lost issue of the period is hunted, and so is every hole in an issue.
-spec fn hunts_all_that_is_lost(lines: [Text], history: History, period: Span) -> Bool {
+spec fn hunts_all_that_is_lost(lines: [Line], history: History, period: Span) -> Bool {
   (every gap in history.gaps {
     if has_quarry(gap) and is_asked_for(gap, period) {
-      any text in lines { hunts_gap(text, gap) }
+      any line in lines { hunts_gap(line.text, gap) }
     }
   })
     and (every gap in history.gaps {
       every lost in gap.named {
         if period.first <= lost.day <= period.last {
-          any text in lines { hunts_named(text, lost) }
+          any line in lines { hunts_named(line.text, lost) }
         }
       }
     })
     and every issue in history.issues {
       if has_hole(issue) and period.first <= issue.day <= period.last {
-        any text in lines { hunts_pages(text, issue) }
+        any line in lines { hunts_pages(line.text, issue) }
       }
     }
 }
 
-spec fn hunts_nothing_else(lines: [Text], history: History) -> Bool {
-  every text in lines {
+spec fn hunts_nothing_else(lines: [Line], history: History) -> Bool {
+  every line in lines {
     (any gap in history.gaps {
-      hunts_gap(text, gap) or any lost in gap.named { hunts_named(text, lost) }
-    }) or any issue in history.issues { hunts_edition(text, issue.day) or hunts_pages(text, issue) }
+      hunts_gap(line.text, gap) or any lost in gap.named { hunts_named(line.text, lost) }
+    })
+      or any issue in history.issues {
+        hunts_edition(line.text, issue.day) or hunts_pages(line.text, issue)
+      }
   }
 }
 
@@ -153,13 +160,10 @@ spec fn is_asked_for(gap: Gap, period: Span) -> Bool {
   any span in gap.suspects { touches(span, period) }
 }
 
-spec fn selects(texts: [Text], lines: [Line], period: Span) -> Bool {
+spec fn selects(chosen: [Line], lines: [Line], period: Span) -> Bool {
   (every line in lines {
-    if touches(line.span, period) { texts.has(line.text) }
-  })
-    and every text in texts {
-      any line in lines { line.text == text and touches(line.span, period) }
-    }
+    if touches(line.span, period) { chosen.has(line) }
+  }) and every line in chosen { lines.has(line) and touches(line.span, period) }
 }
 
 spec fn touches(span: Span, period: Span) -> Bool {

@@ -12,7 +12,7 @@ import ./lost_pages { LostPages }
 import ./misdated { Misdated }
 import ./mistakes { Mistake }
 import ./pages { Page, Run }
-import ./series { Numberings }
+import ./series { Numberings, Series, SeriesName, main_series }
 
 pub type Topic = issues | eras | holidays | extras | hunt | mistakes
 
@@ -21,9 +21,41 @@ data Line { span: Span, text: Text }
 
 // Returns the lines that touch a period, in order of date. The period only selects lines, so the
 // issues outside it still count as evidence.
-pub fn list(sheaves: [Sheaf], topic: Topic, period: Span) -> List<Text> {
-  spec history = History.of(sheaves)
-  claim if topic is :issues { counts_each_issue(result, issues.assemble(sheaves), period) }
+pub fn list(sheaves: [Sheaf], numberings: Numberings, topic: Topic, period: Span) -> List<Text> {
+  // It has just the lines that each series gives alone.
+  spec all = series.split(sheaves, numberings)
+  claim every it in all {
+    every line in lines_of(it, topic, period) {
+      any text in result { is_labeled(text, line, it.name) }
+    }
+  }
+
+  claim every text in result {
+    any it in all {
+      any line in lines_of(it, topic, period) { is_labeled(text, line, it.name) }
+    }
+  }
+
+  var lines = series.split(sheaves, numberings).flat_map(it => {
+    lines_of(it, topic, period).map(line => labeled(line, it.name))
+  })
+
+  lines.sort_by(line => line.span.first)
+  lines.map(line => line.text)
+}
+
+fn labeled(line: Line, name: SeriesName) -> Line {
+  claim is_labeled(result.text, line, name)
+
+  if name == main_series { line } else { Line { ..line, text: "{line.text} series={name}" } }
+}
+
+fn lines_of(paper: Series, topic: Topic, period: Span) -> List<Line> {
+  spec history = History.of(paper)
+  claim if topic is :issues {
+    counts_each_issue(result, issues.assemble(paper.sheaves), period)
+  }
+
   claim if topic is :mistakes { names_each_misdated(result, history.misdated, period) }
   claim if topic is :holidays { has_only_holidays(result, history.gaps) }
   claim if topic is :hunt { hunts_all_that_is_lost(result, history, period) }
@@ -40,12 +72,12 @@ pub fn list(sheaves: [Sheaf], topic: Topic, period: Span) -> List<Text> {
   }
 
   match topic {
-    :issues => issue_counts(issues.assemble(sheaves), period)
-    :eras => lines_in(period, History.of(sheaves).eras.map(era => era_line(era)))
-    :holidays => holidays(History.of(sheaves).gaps, period)
-    :extras => extras(History.of(sheaves), period)
-    :hunt => hunt(History.of(sheaves), period)
-    :mistakes => mistakes_in(History.of(sheaves), period)
+    :issues => issue_counts(issues.assemble(paper.sheaves), period)
+    :eras => lines_in(period, History.of(paper).eras.map(era => era_line(era)))
+    :holidays => holidays(History.of(paper).gaps, period)
+    :extras => extras(History.of(paper), period)
+    :hunt => hunt(History.of(paper), period)
+    :mistakes => mistakes_in(History.of(paper), period)
   }
 }
 
@@ -55,23 +87,23 @@ pub fn declared(numberings: Numberings) -> List<Text> {
     + numberings.volumes.map(((name, day)) => "volume {name} {date(day)}")
 }
 
-fn issue_counts(found: [Issue], period: Span) -> List<Text> {
+fn issue_counts(found: [Issue], period: Span) -> List<Line> {
   claim counts_each_issue(result, found, period)
 
   lines_in(period, found.map(issue => issue_line(issue)))
 }
 
-fn holidays(found: [Gap], period: Span) -> List<Text> {
+fn holidays(found: [Gap], period: Span) -> List<Line> {
   claim has_only_holidays(result, found)
 
   lines_in(period, found.flat_map(gap => holiday_lines(gap)))
 }
 
-fn extras(history: History, period: Span) -> List<Text> {
+fn extras(history: History, period: Span) -> List<Line> {
   lines_in(period, editions.extras(history.issues, history.eras).map(it => about("extra", it)))
 }
 
-fn hunt(history: History, period: Span) -> List<Text> {
+fn hunt(history: History, period: Span) -> List<Line> {
   proved require every gap in history.gaps {
     gap.has_suspects_in_order() and gap.names_lost_numbers()
   }
@@ -87,18 +119,17 @@ fn hunt(history: History, period: Span) -> List<Text> {
   lines_in(period, for_gaps + for_named + for_editions + for_pages)
 }
 
-fn mistakes_in(history: History, period: Span) -> List<Text> {
+fn mistakes_in(history: History, period: Span) -> List<Line> {
   claim names_each_misdated(result, history.misdated, period)
 
   lines_in(period, mistakes.find(history).map(mistake => mistake_line(mistake)))
 }
 
-fn lines_in(period: Span, take lines: List<Line>) -> List<Text> {
+fn lines_in(period: Span, take lines: List<Line>) -> List<Line> {
   claim selects(result, old lines, period)
 
   lines.retain(line => line.span.overlaps(period))
-  lines.sort_by(line => line.span.first)
-  lines.map(line => line.text)
+  lines
 }
 
 fn issue_line(issue: Issue) -> Line {

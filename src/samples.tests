@@ -5,6 +5,7 @@ import ./pages { Page }
 import ./report { Topic }
 import ./scan { Edition, Number, Scan }
 import ./schedule { Mark }
+import ./series { SeriesName }
 import ./state { State }
 
 pub type Collection { state: State = State.new() }
@@ -40,12 +41,16 @@ pub fn Collection.add_pages(edit self, on: Day, number: Number, edition: Edition
   }
 }
 
+pub fn Collection.move_edition(edit self, edition: Edition, name: SeriesName) {
+  expect @state.declare(:series(edition, name)) != :full
+}
+
 pub fn Collection.list(self, topic: Topic) -> List<Text> {
-  report.list(@state.all_sheaves(), topic, days.all_time)
+  report.list(@state.all_sheaves(), @state.numberings(), topic, days.all_time)
 }
 
 pub fn Collection.list_on(self, topic: Topic, on: Day) -> List<Text> {
-  report.list(@state.all_sheaves(), topic, days.Span.of_day(on))
+  report.list(@state.all_sheaves(), @state.numberings(), topic, days.Span.of_day(on))
 }
 
 pub const mon_to_sat = "123456"

@@ -2,6 +2,7 @@
 // when each such series restarts.
 import time
 import ./days { Day }
+import ./issues { Sheaf }
 import ./scan { Edition }
 
 pub type SeriesName = Text where scan.is_edition(it)
@@ -18,4 +19,30 @@ pub type Declaration =
 pub data Numberings {
   series: Map<Edition, SeriesName>,  // for each edition outside the main series, by edition
   volumes: List<(SeriesName, Day)>,  // by name and then first day
+}
+
+pub fn Numberings.series_of(self, edition: Edition) -> SeriesName {
+  @series.get(edition) else main_series
+}
+
+// A paper of its own. Its lines are worked out from this and nothing else.
+pub data Series { name: SeriesName, sheaves: List<Sheaf> }
+
+// Returns each series that has any pages: the main one, and then the others by name.
+pub fn split(sheaves: [Sheaf], numberings: Numberings) -> List<Series> {
+  claim every sheaf in sheaves {
+    any it in result { it.name == numberings.series_of(sheaf.edition) }
+  }
+
+  claim every it in result {
+    it.sheaves == sheaves.filter(sheaf => numberings.series_of(sheaf.edition) == it.name)
+  }
+
+  var all = List<Series>()
+  for (name, own) in take sheaves.group_by(it => numberings.series_of(it.edition)).into_list() {
+    all.push(Series { name, sheaves: own })
+  }
+
+  all.sort_by(it => (it.name != main_series, it.name[..]))
+  all
 }

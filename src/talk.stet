@@ -88,8 +88,9 @@ fn declare(declaration: Declaration) -> Str {
 // stations are served while it's worked out.
 fn listing(topic: Topic, period: Span) -> Text? {
   try slots.run_when_free("lists", () => max_lists_at_once, max_wait_for_turn, () => {
-    sheaves = database.state().all_sheaves()
-    cores.compute(() => framed(report.list(sheaves, topic, period)))
+    saved = database.state()
+    (sheaves, numberings) = (saved.all_sheaves(), saved.numberings())
+    cores.compute(() => framed(report.list(sheaves, numberings, topic, period)))
   })
 }
 

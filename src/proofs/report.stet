@@ -47,9 +47,9 @@ proof fn lines_make_a_hunt(
   }
 
   spec lines = for_gaps + for_named + for_editions + for_pages
-  claim every texts: List<Text> {
-    if selects(texts, lines, period) {
-      hunts_all_that_is_lost(texts, history, period) and hunts_nothing_else(texts, history)
+  claim every chosen: List<Line> {
+    if selects(chosen, lines, period) {
+      hunts_all_that_is_lost(chosen, history, period) and hunts_nothing_else(chosen, history)
     }
   }
 }
