@@ -6,16 +6,20 @@ import ./issues { Issue }
 import ./peers { Peers }
 import ./scan { Edition }
 import ./schedule { Mark, numbers_between }
+import ./volumes
 
 // A regular edition that's absent from a due day. It's only lost if a gap has lost its number.
 pub data Absence { day: Day, edition: Edition, number: Int }
 
 // The believed marks have to be sorted, and the result is sorted by day.
-pub fn find(issues: [Issue], believed: [Mark], history: [Era]) -> List<Absence> {
+pub fn find(issues: [Issue], believed: [Mark], history: [Era], starts: [Day]) -> List<Absence> {
   var beside_skips = Set<Day>()
   for at in 1..believed.size {
     (before, after) = (believed[at - 1], believed[at])
-    if numbers_between(before, after) > 0 { beside_skips.extend([before.day, after.day]) }
+    is_restart = volumes.zero_between(starts, before, after) is not none
+    if is_restart or numbers_between(before, after) > 0 {
+      beside_skips.extend([before.day, after.day])
+    }
   }
 
   is_believed = Set.of(believed)

@@ -17,6 +17,14 @@ pub fn Span.of_day(day: Day) -> Span { Span { first: day, last: day } }
 
 pub fn Span.overlaps(self, other: Span) -> Bool { @first <= other.last and other.first <= @last }
 
+pub fn Span.has(self, day: Day) -> Bool { @first <= day <= @last }
+
+// Returns the items of these days. They have to be sorted by day.
+pub inline fn Span.select<T>(self, items: [T], day_of: fn(T) -> Day) -> [T] {
+  from = items.partition_point(it => day_of(it) < @first)
+  items[from..items.partition_point(it => day_of(it) <= @last)]
+}
+
 pub fn Span.text(self) -> Text {
   if @first == @last { "{date(@first)}" } else { "{date(@first)}..{date(@last)}" }
 }

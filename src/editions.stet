@@ -35,8 +35,9 @@ pub fn lost(history: History) -> List<LostEdition> {
     any issue in history.issues { issue.day == lost.day }
   }
 
-  misprinted = Set.of(history.gaps.flat_map(gap => gap.misprinted))
-  named = Set.of(history.gaps.flat_map(gap => gap.named.map(it => (it.day, it.edition))))
+  gaps = history.gaps()
+  misprinted = Set.of(gaps.flat_map(gap => gap.misprinted))
+  named = Set.of(gaps.flat_map(gap => gap.named.map(it => (it.day, it.edition))))
   peers.flat_map_days(history.issues, (today, others) => {
     has_appeared = today.any(it => misprinted.has(it.mark()) or shows_a_paper(it, others, history))
     if is_day_off(history.eras, today[0].day) or not has_appeared { return [] }
@@ -49,8 +50,9 @@ pub fn lost(history: History) -> List<LostEdition> {
 // Whether an issue shows that the paper came out on its date. A holiday may have a stray, or an
 // extra that borrows a neighboring day's number.
 fn shows_a_paper(issue: Issue, others: Peers, history: History) -> Bool {
-  if issues.same_number_nearby(issue, history.issues) is none {
-    history.believed.has(issue.mark())
+  tally = history.tally_on(issue.day)
+  if tally.volume.same_number_nearby(issue, history.issues) is none {
+    tally.believed.has(issue.mark())
   } else {
     is_regular(issue.edition, others)
   }

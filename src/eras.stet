@@ -5,6 +5,7 @@
 // have been scanned. The Viterbi algorithm finds the sequence of schedules that costs least.
 import ./days { Day, Span }
 import ./schedule { Mark, Place, Schedule, extra_cost, max_surprise }
+import ./volumes
 
 // The span runs from the era's first scanned issue to its last.
 pub data Era { span: Span, schedule: Schedule }
@@ -33,7 +34,7 @@ data Account {
 }
 
 // The marks have to be sorted. Each one is in exactly one era.
-pub fn infer(marks: [Mark]) -> List<Era> {
+pub fn infer(marks: [Mark], starts: [Day]) -> List<Era> {
   var accounts = candidates.map(it => Account { schedule: it, start: 0, cost: opening_cost(it) })
   var best_through = List<Account>(), earlier_today = 0
   for at, mark in marks {
@@ -42,9 +43,16 @@ pub fn infer(marks: [Mark]) -> List<Era> {
       for edit account in accounts { account.consider_change(at, best) }
     }
 
+    // A volume's zero is no issue, so only the step from it is evidence.
+    zero = if at > 0 { volumes.zero_between(starts, marks[at - 1], mark) } else { none }
+    if zero is not none {
+      for edit account in accounts { account.place = Place {} }
+    }
+
+    previous = zero else marks.get(at - 1)
     for edit account in accounts {
       account.cost += mark_cost(account.schedule, mark, earlier_today)
-      if at > 0 { account.step(marks[at - 1], mark) }
+      if previous is some(before) { account.step(before, mark) }
     }
 
     best_through.push(accounts.min_by(it => it.cost) else panic("there are candidates"))
@@ -95,4 +103,9 @@ fn trace_back(marks: [Mark], best_through: [Account]) -> List<Era> {
 // The day mustn't be after the last era. One that's between two eras belongs to the later.
 pub fn schedule_on(eras: [Era], day: Day) -> Schedule {
   eras[eras.partition_point(era => era.span.last < day)].schedule
+}
+
+// The day mustn't be before the first era. One that's between two eras belongs to the earlier.
+pub fn schedule_since(eras: [Era], day: Day) -> Schedule {
+  eras[eras.partition_point(era => era.span.first <= day) - 1].schedule
 }

@@ -130,7 +130,8 @@ pub spec fn Gap.has_suspects_in_order(self) -> Bool {
 // If anything but named editions may be lost, a gap is due whenever the era at either of its ends
 // is, since nothing shows when one gave way to the other.
 pub spec fn Gap.allows_for_eras(self, history: [Era]) -> Bool {
-  (earlier, later) = (eras.schedule_on(history, @before.day), eras.schedule_on(history, @after.day))
+  earlier = eras.schedule_since(history, @before.day)
+  later = eras.schedule_on(history, @after.day)
   (@is_all_named() and @schedule == later) or is_either(@schedule, earlier, later)
 }
 

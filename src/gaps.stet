@@ -81,7 +81,7 @@ pub fn find(
       next_misfit += 1
     }
 
-    earlier = eras.schedule_on(history, marks[from].day)
+    earlier = eras.schedule_since(history, marks[from].day)
     later = eras.schedule_on(history, last_day)
 
     // What's lost between two eras may be of either.

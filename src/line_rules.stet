@@ -36,12 +36,12 @@ spec fn has_only_holidays(lines: [Line], found: [Gap]) -> Bool {
 
 // Every lost issue of the period is hunted, and so is every hole in an issue.
 spec fn hunts_all_that_is_lost(lines: [Line], history: History, period: Span) -> Bool {
-  (every gap in history.gaps {
+  (every gap in history.gaps() {
     if has_quarry(gap) and is_asked_for(gap, period) {
       any line in lines { hunts_gap(line.text, gap) }
     }
   })
-    and (every gap in history.gaps {
+    and (every gap in history.gaps() {
       every lost in gap.named {
         if period.first <= lost.day <= period.last {
           any line in lines { hunts_named(line.text, lost) }
@@ -57,7 +57,7 @@ spec fn hunts_all_that_is_lost(lines: [Line], history: History, period: Span) ->
 
 spec fn hunts_nothing_else(lines: [Line], history: History) -> Bool {
   every line in lines {
-    (any gap in history.gaps {
+    (any gap in history.gaps() {
       hunts_gap(line.text, gap) or any lost in gap.named { hunts_named(line.text, lost) }
     })
       or any issue in history.issues {

@@ -2,9 +2,10 @@
 import ./days { Day, Span }
 import ./editions
 import ./gaps { Gap }
-import ./history { History }
+import ./history { History, Tally }
 import ./issues { Issue, Sheaf }
 import ./misdated { Misdated }
+import ./scan { Edition }
 import ./schedule { Mark, numbers_between }
 
 // `lost_on` is where the number that it bears is lost, if anywhere, so its date may be what's
@@ -27,12 +28,7 @@ pub fn find(history: History) -> List<Mistake> {
 
   extras = Set.of(editions.extras(history.issues, history.eras).map(it => (it.mark(), it.edition)))
 
-  // An extra may well bear the number of an issue beside it, so these are the marks that mustn't.
-  ordinary = Set.of(
-    history.issues.filter(it => not extras.has((it.mark(), it.edition))).map(it => it.mark())
-  )
-
-  var found = numbering_mistakes(history, ordinary) + twins(history) + jumps(history.gaps, ordinary)
+  var found = history.tallies.flat_map(tally => in_volume(tally, history.issues, extras))
   for issue in history.issues {
     for sheaf in issue.outvoted { found.push(:page(issue, sheaf)) }
   }
@@ -40,19 +36,30 @@ pub fn find(history: History) -> List<Mistake> {
   found + history.misdated.map(it => Mistake.misdated(it))
 }
 
-fn numbering_mistakes(history: History, ordinary: Set<Mark>) -> List<Mistake> {
-  readings = true_numbers(history.gaps)
-  homes = Homes.of(history.gaps)
+fn in_volume(tally: Tally, all: [Issue], extras: Set<(Mark, Edition)>) -> List<Mistake> {
+  own = tally.volume.days.select(all, it => it.day)
+
+  // An extra may well bear the number of an issue beside it, so these are the marks that mustn't.
+  var ordinary =
+    Set.of(own.filter(it => not extras.has((it.mark(), it.edition))).map(it => it.mark()))
+  if tally.volume.zero is some(zero) { ordinary.add(zero) }
+
+  numbering_mistakes(tally, own, ordinary) + twins(tally, own) + jumps(tally.gaps, ordinary)
+}
+
+fn numbering_mistakes(tally: Tally, own: [Issue], ordinary: Set<Mark>) -> List<Mistake> {
+  readings = true_numbers(tally.gaps)
+  homes = Homes.of(tally.gaps)
 
   var found = List<Mistake>()
-  for issue in history.issues {
+  for issue in own {
     if readings.get(issue.mark()) is some((low, high)) {
       found.push(:misprint(issue, low, high, homes.dates_of(issue.number)))
       continue
     }
 
-    if history.believed.has(issue.mark()) { continue }
-    match issues.same_number_nearby(issue, history.issues) {
+    if tally.believed.has(issue.mark()) { continue }
+    match tally.volume.same_number_nearby(issue, own) {
       some(other) => if ordinary.has(issue.mark()) and ordinary.has(other) {
         found.push(:repeat(issue))
       }
@@ -91,7 +98,7 @@ fn Homes.of(gaps: [Gap]) -> Homes {
   homes
 }
 
-// Returns no dates if the number has several homes, as it may after the numbering restarts.
+// Returns no dates if the number has several homes, as it may after a jump.
 fn Homes.dates_of(self, number: Int) -> List<Span> {
   if @in_editions.get(number) is some(days) {
     return if days is [day] { [Span.of_day(day)] } else { [] }
@@ -101,8 +108,8 @@ fn Homes.dates_of(self, number: Int) -> List<Span> {
 }
 
 // When both numbers fit, one of the two issues probably has the wrong date.
-fn twins(history: History) -> List<Mistake> {
-  believed = history.issues.filter(issue => history.believed.has(issue.mark()))
+fn twins(tally: Tally, own: [Issue]) -> List<Mistake> {
+  believed = own.filter(issue => tally.believed.has(issue.mark()))
   believed
     .chunks_by(issue => (issue.day, issue.edition[..]))
     .flat_map(same => same[1..].map(issue => Mistake.twin(issue, same[0].number)))

@@ -57,16 +57,16 @@ fn lines_of(paper: Series, topic: Topic, period: Span) -> List<Line> {
   }
 
   claim if topic is :mistakes { names_each_misdated(result, history.misdated, period) }
-  claim if topic is :holidays { has_only_holidays(result, history.gaps) }
+  claim if topic is :holidays { has_only_holidays(result, history.gaps()) }
   claim if topic is :hunt { hunts_all_that_is_lost(result, history, period) }
   claim if topic is :hunt { hunts_nothing_else(result, history) }
 
   // So a hunted date is either scanned or a suspect, and no suspect is skipped between
-  // consecutively numbered issues.
+  // consecutively numbered issues of its volume.
   claim if topic is :hunt {
-    every gap in history.gaps {
-      every span in gap.suspects {
-        gaps.spares_skipped_dates(issues.marks_of(history.issues), span)
+    every tally in history.tallies {
+      every gap in tally.gaps {
+        every span in gap.suspects { gaps.spares_skipped_dates(tally.volume.marks, span) }
       }
     }
   }
@@ -74,7 +74,7 @@ fn lines_of(paper: Series, topic: Topic, period: Span) -> List<Line> {
   match topic {
     :issues => issue_counts(issues.assemble(paper.sheaves), period)
     :eras => lines_in(period, History.of(paper).eras.map(era => era_line(era)))
-    :holidays => holidays(History.of(paper).gaps, period)
+    :holidays => holidays(History.of(paper).gaps(), period)
     :extras => extras(History.of(paper), period)
     :hunt => hunt(History.of(paper), period)
     :mistakes => mistakes_in(History.of(paper), period)
@@ -104,15 +104,16 @@ fn extras(history: History, period: Span) -> List<Line> {
 }
 
 fn hunt(history: History, period: Span) -> List<Line> {
-  proved require every gap in history.gaps {
+  proved require every gap in history.gaps() {
     gap.has_suspects_in_order() and gap.names_lost_numbers()
   }
 
   claim hunts_all_that_is_lost(result, history, period)
   claim hunts_nothing_else(result, history)
 
-  for_gaps = history.gaps.filter_map(gap => lost_issues_line(gap))
-  for_named = history.gaps.flat_map(gap => gap.named.map(it => named_edition_line(it)))
+  all_gaps = history.gaps()
+  for_gaps = all_gaps.filter_map(gap => lost_issues_line(gap))
+  for_named = all_gaps.flat_map(gap => gap.named.map(it => named_edition_line(it)))
   for_editions = editions.lost(history).map(lost => lost_edition_line(lost))
   for_pages = lost_pages.find(history.issues).map(lost => lost_pages_line(lost))
   proof lines_make_a_hunt(for_gaps, for_named, for_editions, for_pages, history, period)

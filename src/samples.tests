@@ -45,6 +45,14 @@ pub fn Collection.move_edition(edit self, edition: Edition, name: SeriesName) {
   expect @state.declare(:series(edition, name)) != :full
 }
 
+pub fn Collection.add_volume(edit self, on: Day, name: SeriesName = "main") {
+  expect @state.declare(:volume(name, days.date(on))) != :full
+}
+
+pub fn Collection.remove_volume(edit self, on: Day) {
+  expect @state.declare(:no_volume("main", days.date(on))) == :changed
+}
+
 pub fn Collection.list(self, topic: Topic) -> List<Text> {
   report.list(@state.all_sheaves(), @state.numberings(), topic, days.all_time)
 }
@@ -109,4 +117,33 @@ pub fn twenty_weeks(editions: [Str], lost: [Int], holidays: [Str] = []) -> Colle
   }
 
   result
+}
+
+// The same weeks, numbered from 1, with a declared volume from Monday 05-13. Each of the lost is a
+// month and day, or a range of them, and may have an edition, as in "05-11 evening".
+pub fn two_volumes(editions: [Str], lost: [Str], holidays: [Str] = []) -> Collection {
+  var result = Collection {}, number = 1
+  for on in day("1901-03-04")..=day("1901-07-20") {
+    if on == day("1901-05-13") {
+      result.add_volume(on)
+      number = 1
+    }
+
+    if days.weekday(on) == 6 or holidays.any(it => day("1901-{it}") == on) { continue }
+    for edition in editions {
+      if not lost.any(it => covers(it, on, edition)) {
+        result.add_pages(on, number, edition, [1, 2, 3, 4])
+      }
+
+      number += 1
+    }
+  }
+
+  result
+}
+
+fn covers(lost: Str, on: Day, edition: Str) -> Bool {
+  (dates, only) = lost.cut(' ')
+  (first, last) = dates.cut_text("..")
+  day("1901-{first}") <= on <= day("1901-{last else first}") and (only else edition) == edition
 }

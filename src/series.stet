@@ -25,8 +25,16 @@ pub fn Numberings.series_of(self, edition: Edition) -> SeriesName {
   @series.get(edition) else main_series
 }
 
+pub fn Numberings.starts_of(self, name: SeriesName) -> List<Day> {
+  @volumes.filter(it => it.0 == name).map(it => it.1)
+}
+
 // A paper of its own. Its lines are worked out from this and nothing else.
-pub data Series { name: SeriesName, sheaves: List<Sheaf> }
+pub data Series {
+  name: SeriesName,
+  sheaves: List<Sheaf>,
+  starts: List<Day>,  // the first day of each volume that's declared, in order
+}
 
 // Returns each series that has any pages: the main one, and then the others by name.
 pub fn split(sheaves: [Sheaf], numberings: Numberings) -> List<Series> {
@@ -36,11 +44,12 @@ pub fn split(sheaves: [Sheaf], numberings: Numberings) -> List<Series> {
 
   claim every it in result {
     it.sheaves == sheaves.filter(sheaf => numberings.series_of(sheaf.edition) == it.name)
+      and it.starts == numberings.starts_of(it.name)
   }
 
   var all = List<Series>()
   for (name, own) in take sheaves.group_by(it => numberings.series_of(it.edition)).into_list() {
-    all.push(Series { name, sheaves: own })
+    all.push(Series { name, sheaves: own, starts: numberings.starts_of(name) })
   }
 
   all.sort_by(it => (it.name != main_series, it.name[..]))

@@ -1,7 +1,7 @@
 // Shows that one misprint in a complete run loses one issue at most.
 part of history
 
-spec fn History.follows(self, marks: [Mark], path: [Size]) -> Bool {
+spec fn Tally.follows(self, marks: [Mark], path: [Size]) -> Bool {
   numbering.is_path(path, marks)
     and (every at in path { at < marks.size })
     and numbering.doubts_misprints(path, marks)
@@ -78,38 +78,38 @@ proof fn gap_loses_little(
 }
 
 proof fn misprint_is_survived(
-  history: History,
+  tally: Tally,
   marks: [Mark],
   path: [Size],
   first: Int,
   wrong: Int,
   last: Int,
 ) {
-  require history.follows(marks, path)
-  claim history.survives_a_misprint(marks, first, wrong, last)
+  require tally.follows(marks, path)
+  claim tally.survives_a_misprint(marks, first, wrong, last)
 
   if not numbering.is_complete_but_for(marks, first, wrong, last) { return }
-  if not (history.believed.has(marks[first]) and history.believed.has(marks[last])) { return }
+  if not (tally.believed.has(marks[first]) and tally.believed.has(marks[last])) { return }
   prove every at in path {
     at != wrong or -1 <= numbering.error_at(marks, first, wrong) <= 1
   }
 
-  prove every i, gap in history.gaps {
+  prove every i, gap in tally.gaps {
     if marks[first..=last].has(gap.before) and marks[first..=last].has(gap.after) {
       loses_little(gap, marks[wrong])
     }
   } by {
-    gap_loses_little(gap, marks, history.misfits, first, wrong, last, path[i], path[i + 1])
+    gap_loses_little(gap, marks, tally.misfits, first, wrong, last, path[i], path[i + 1])
   }
 }
 
-proof fn misprints_are_survived(history: History, marks: [Mark], path: [Size]) {
-  require history.follows(marks, path)
+proof fn misprints_are_survived(tally: Tally, marks: [Mark], path: [Size]) {
+  require tally.follows(marks, path)
   claim every first in 0..marks.size {
     every wrong in 0..marks.size {
-      every last in 0..marks.size { history.survives_a_misprint(marks, first, wrong, last) }
+      every last in 0..marks.size { tally.survives_a_misprint(marks, first, wrong, last) }
     }
   } by {
-    misprint_is_survived(history, marks, path, first, wrong, last)
+    misprint_is_survived(tally, marks, path, first, wrong, last)
   }
 }

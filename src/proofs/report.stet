@@ -9,11 +9,11 @@ proof fn lines_make_a_hunt(
   period: Span,
 ) {
   require every line in for_gaps {
-    any gap in history.gaps { hunts_gap(line.text, gap) }
+    any gap in history.gaps() { hunts_gap(line.text, gap) }
   }
 
   require every line in for_named {
-    any gap in history.gaps {
+    any gap in history.gaps() {
       any lost in gap.named { hunts_named(line.text, lost) }
     }
   }
@@ -26,13 +26,13 @@ proof fn lines_make_a_hunt(
     any issue in history.issues { hunts_pages(line.text, issue) }
   }
 
-  require every gap in history.gaps {
+  require every gap in history.gaps() {
     if has_quarry(gap) and is_asked_for(gap, period) {
       any line in for_gaps { hunts_gap(line.text, gap) and touches(line.span, period) }
     }
   }
 
-  require every gap in history.gaps {
+  require every gap in history.gaps() {
     every lost in gap.named {
       any line in for_named {
         hunts_named(line.text, lost) and line.span == Span.of_day(lost.day)
