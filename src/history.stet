@@ -3,6 +3,7 @@ part proofs/history
 
 import ./absences { Absence }
 import ./days { Day }
+import ./endings { Ending }
 import ./eras { Era }
 import ./gaps { Gap }
 import ./issues { Issue }
@@ -20,7 +21,13 @@ pub data History {
 }
 
 // What one volume's numbers show.
-pub data Tally { volume: Volume, believed: Set<Mark>, misfits: List<Mark>, gaps: List<Gap> }
+pub data Tally {
+  volume: Volume,
+  believed: Set<Mark>,
+  misfits: List<Mark>,
+  gaps: List<Gap>,
+  ending: Ending?,
+}
 
 spec fn Tally.is_sound(self, history: [Era]) -> Bool {
   marks = @volume.marks
@@ -82,6 +89,10 @@ pub fn History.of(paper: Series) -> History {
     == volumes.divide(issues.marks_of(result.issues), paper.starts)
   claim every tally in result.tallies { tally.is_sound(result.eras) }
   claim every tally in result.tallies {
+    endings.is_ending_of(tally.ending, tally.volume, result.eras)
+  }
+
+  claim every tally in result.tallies {
     every mark in tally.misfits {
       numbering.is_doubtful(mark, result.issues, tally.believed.keys())
     }
@@ -123,6 +134,7 @@ fn Tally.of(
   history: [Era],
 ) -> Tally {
   claim result.is_sound(history)
+  claim endings.is_ending_of(result.ending, volume, history)
 
   misfits = volume.days.select(all_misfits, it => it.day)
   absent = volume.days.select(all_absent, it => it.day)
@@ -131,6 +143,7 @@ fn Tally.of(
     believed: Set.of(path.map(at => volume.marks[at])),
     misfits,
     gaps: gaps.find(volume.marks, path, misfits, absent, history),
+    ending: endings.find(volume, history),
   }
 
   proof schedule.sorted_throughout(volume.marks)
@@ -144,3 +157,5 @@ pub fn History.tally_on(self, day: Day) -> read Tally {
 }
 
 pub fn History.gaps(self) -> List<Gap> { @tallies.flat_map(tally => tally.gaps) }
+
+pub fn History.endings(self) -> List<Ending> { @tallies.filter_map(tally => tally.ending) }

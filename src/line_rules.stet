@@ -34,7 +34,8 @@ spec fn has_only_holidays(lines: [Line], found: [Gap]) -> Bool {
   }
 }
 
-// Every lost issue of the period is hunted, and so is every hole in an issue.
+// Every lost issue of the period is hunted, and so is every volume's ending, and every hole in an
+// issue.
 spec fn hunts_all_that_is_lost(lines: [Line], history: History, period: Span) -> Bool {
   (every gap in history.gaps() {
     if has_quarry(gap) and is_asked_for(gap, period) {
@@ -46,6 +47,11 @@ spec fn hunts_all_that_is_lost(lines: [Line], history: History, period: Span) ->
         if period.first <= lost.day <= period.last {
           any line in lines { hunts_named(line.text, lost) }
         }
+      }
+    })
+    and (every ending in history.endings() {
+      if touches(ending.suspects, period) {
+        any line in lines { hunts_ending(line.text, ending) }
       }
     })
     and every issue in history.issues {
@@ -60,6 +66,7 @@ spec fn hunts_nothing_else(lines: [Line], history: History) -> Bool {
     (any gap in history.gaps() {
       hunts_gap(line.text, gap) or any lost in gap.named { hunts_named(line.text, lost) }
     })
+      or (any ending in history.endings() { hunts_ending(line.text, ending) })
       or any issue in history.issues {
         hunts_edition(line.text, issue.day) or hunts_pages(line.text, issue)
       }
@@ -122,6 +129,11 @@ spec fn names_numbers(text: [u8], gap: Gap, runs: [Run], count: Int) -> Bool {
   }
 
   begins(text, "issues " + spelled_spans(gap.suspects) + numbers)
+}
+
+spec fn hunts_ending(text: [u8], ending: Ending) -> Bool {
+  details = " days={ending.due_days} from={ending.next_number}"
+  text == "unsure " + spelled_span(ending.suspects) + details
 }
 
 spec fn hunts_named(text: [u8], lost: Absence) -> Bool {

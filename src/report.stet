@@ -4,6 +4,7 @@ part line_rules, proofs/report
 import ./absences { Absence }
 import ./days { Day, Span, date }
 import ./editions { LostEdition }
+import ./endings { Ending }
 import ./eras { Era }
 import ./gaps { Gap }
 import ./history { History }
@@ -112,12 +113,15 @@ fn hunt(history: History, period: Span) -> List<Line> {
   claim hunts_nothing_else(result, history)
 
   all_gaps = history.gaps()
+  for_endings = history.endings().map(ending => ending_line(ending))
   for_gaps = all_gaps.filter_map(gap => lost_issues_line(gap))
   for_named = all_gaps.flat_map(gap => gap.named.map(it => named_edition_line(it)))
   for_editions = editions.lost(history).map(lost => lost_edition_line(lost))
   for_pages = lost_pages.find(history.issues).map(lost => lost_pages_line(lost))
-  proof lines_make_a_hunt(for_gaps, for_named, for_editions, for_pages, history, period)
-  lines_in(period, for_gaps + for_named + for_editions + for_pages)
+  proof lines_make_a_hunt(
+    for_endings, for_gaps, for_named, for_editions, for_pages, history, period,
+  )
+  lines_in(period, for_endings + for_gaps + for_named + for_editions + for_pages)
 }
 
 fn mistakes_in(history: History, period: Span) -> List<Line> {
@@ -187,6 +191,15 @@ fn lost_issues_line(gap: Gap) -> Line? {
   if extras > 0 { text.add(" extras={extras}") }
   if holidays > 0 { text.add(" holidays={holidays}") }
   Line { span, text }
+}
+
+fn ending_line(ending: Ending) -> Line {
+  claim hunts_ending(result.text, ending) and result.span == ending.suspects
+
+  Line {
+    span: ending.suspects,
+    text: "unsure {ending.suspects.text()} days={ending.due_days} from={ending.next_number}",
+  }
 }
 
 fn named_edition_line(lost: Absence) -> Line {

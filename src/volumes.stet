@@ -8,6 +8,7 @@ pub data Volume {
   days: Span,         // These stop at the series' first and last scanned dates.
   zero: Mark?,        // what it counts from, unless it has the series' first scanned date
   marks: List<Mark>,  // the zero, and then those of its issues
+  is_closed: Bool,    // whether the series is scanned after it
 }
 
 // The marks have to be sorted.
@@ -21,15 +22,21 @@ pub fn divide(marks: [Mark], starts: [Day]) -> List<Volume> {
       last: if at == restarts.size { last } else { restarts[at] - 1 },
     }
 
-    Volume.of(days, if at == 0 { none } else { zero_before(days.first) }, marks)
+    zero: Mark? = if at == 0 { none } else { zero_before(days.first) }
+    Volume { days, zero, marks: marks_in(days, zero, marks), is_closed: at < restarts.size }
   })
 }
 
-fn Volume.of(days: Span, zero: Mark?, all: [Mark]) -> Volume {
+fn marks_in(days: Span, zero: Mark?, all: [Mark]) -> List<Mark> {
   var marks = List<Mark>()
   if zero is some(mark) { marks.push(mark) }
   marks.extend(days.select(all, mark => mark.day))
-  Volume { days, zero, marks }
+  marks
+}
+
+// This is always believed, since nothing follows to judge it by.
+pub fn Volume.last_mark(self) -> Mark {
+  @marks.last() else panic("a volume has a zero or an issue")
 }
 
 fn zero_before(start: Day) -> Mark { Mark { day: start - 1, number: 0 } }

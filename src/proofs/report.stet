@@ -1,6 +1,7 @@
 part of report
 
 proof fn lines_make_a_hunt(
+  for_endings: [Line],
   for_gaps: [Line],
   for_named: [Line],
   for_editions: [Line],
@@ -8,6 +9,10 @@ proof fn lines_make_a_hunt(
   history: History,
   period: Span,
 ) {
+  require every line in for_endings {
+    any ending in history.endings() { hunts_ending(line.text, ending) }
+  }
+
   require every line in for_gaps {
     any gap in history.gaps() { hunts_gap(line.text, gap) }
   }
@@ -24,6 +29,12 @@ proof fn lines_make_a_hunt(
 
   require every line in for_pages {
     any issue in history.issues { hunts_pages(line.text, issue) }
+  }
+
+  require every ending in history.endings() {
+    any line in for_endings {
+      hunts_ending(line.text, ending) and line.span == ending.suspects
+    }
   }
 
   require every gap in history.gaps() {
@@ -46,7 +57,7 @@ proof fn lines_make_a_hunt(
     }
   }
 
-  spec lines = for_gaps + for_named + for_editions + for_pages
+  spec lines = for_endings + for_gaps + for_named + for_editions + for_pages
   claim every chosen: List<Line> {
     if selects(chosen, lines, period) {
       hunts_all_that_is_lost(chosen, history, period) and hunts_nothing_else(chosen, history)

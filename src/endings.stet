@@ -1,0 +1,52 @@
+// Nobody knows a volume's last number, so what follows its last scanned issue can't be counted.
+import ./days { Day, Span }
+import ./eras { Era }
+import ./volumes { Volume }
+
+// The due days that a volume has left after its last scanned date.
+pub data Ending {
+  suspects: Span,  // from the first of them to the last
+  due_days: Int,
+  next_number: Int,
+}
+
+// Whether a volume may still have appeared on this day, after its last mark and before the next
+// volume. Nothing shows when one era gave way to another, so a day that either has is due.
+pub spec fn is_left_over(day: Day, volume: Volume, history: [Era]) -> Bool {
+  last = volume.marks.last() else return false
+  volume.is_closed
+    and last.day < day <= volume.days.last
+    and (eras.schedule_since(history, last.day).is_due(day)
+      or eras.schedule_on(history, volume.days.last).is_due(day))
+}
+
+// Whether it has each day that's left over, and no day that's scanned or of another volume.
+pub spec fn is_ending_of(ending: Ending?, volume: Volume, history: [Era]) -> Bool {
+  (every day: Day {
+    if is_left_over(day, volume, history) { ending is some(it) and it.suspects.has(day) }
+  })
+    and if ending is some(it) {
+      volume.is_closed
+        and volume.marks.last() is some(last)
+        and last.day < it.suspects.first
+        and it.suspects.last <= volume.days.last
+        and it.next_number == last.number + 1
+    } else {
+      true
+    }
+}
+
+pub fn find(volume: Volume, history: [Era]) -> Ending? {
+  claim is_ending_of(result, volume, history)
+
+  if not volume.is_closed { return none }
+  last = volume.last_mark()
+  earlier = eras.schedule_since(history, last.day)
+  schedule = earlier.joined_with(eras.schedule_on(history, volume.days.last))
+  suspects = try schedule.due_between(last.day, volume.days.last + 1)
+  Ending {
+    suspects,
+    due_days: schedule.count_due(suspects.first, suspects.last),
+    next_number: last.number + 1,
+  }
+}
