@@ -8,7 +8,8 @@ import ./scan { Edition }
 import ./schedule { Mark, numbers_between }
 import ./volumes
 
-// A regular edition that's absent from a due day. It's only lost if a gap has lost its number.
+// A regular edition that's absent from a due day. It's only lost if a gap has lost its number, or
+// if that comes after its volume's last.
 pub data Absence { day: Day, edition: Edition, number: Int }
 
 // The believed marks have to be sorted, and the result is sorted by day.

@@ -27,8 +27,8 @@ pub fn is_regular(edition: Edition, others: Peers) -> Bool {
 pub data LostEdition { day: Day, edition: Edition }
 
 // An edition leaves no gap in the numbering when it's lost, if another of that day bears its
-// number. So it's missed only because most days before and most days after have it. This
-// leaves out those that a gap hunts by number.
+// number. So it's missed only because most days before and most days after have it. One that
+// would end its volume leaves no gap either. This leaves out those that a gap hunts by number.
 pub fn lost(history: History) -> List<LostEdition> {
   // It's only missed on a day that has been scanned, and so never on a skipped date.
   claim every lost in result {
@@ -41,7 +41,14 @@ pub fn lost(history: History) -> List<LostEdition> {
   peers.flat_map_days(history.issues, (today, others) => {
     has_appeared = today.any(it => misprinted.has(it.mark()) or shows_a_paper(it, others, history))
     if is_day_off(history.eras, today[0].day) or not has_appeared { return [] }
-    missed_on(today, others)
+    var missed = missed_on(today, others)
+    tally = history.tally_on(today[0].day)
+    if today[0].day == tally.volume.last_mark().day {
+      for edition in tally.late_editions { missed.push_unique(edition) }
+      missed.sort()
+    }
+
+    missed
       .map(edition => LostEdition { day: today[0].day, edition })
       .filter(it => not named.has((it.day, it.edition)))
   })

@@ -1,6 +1,8 @@
 // Nobody knows a volume's last number, so what follows its last scanned issue can't be counted.
+import ./absences { Absence }
 import ./days { Day, Span }
 import ./eras { Era }
+import ./scan { Edition }
 import ./volumes { Volume }
 
 // The due days that a volume has left after its last scanned date.
@@ -49,4 +51,12 @@ pub fn find(volume: Volume, history: [Era]) -> Ending? {
     due_days: schedule.count_due(suspects.first, suspects.last),
     next_number: last.number + 1,
   }
+}
+
+// Returns the editions that are absent from a volume's last scanned date, and would bear a number
+// after its last. No gap can show that they're lost.
+pub fn late_editions(volume: Volume, absent: [Absence]) -> List<Edition> {
+  if not volume.is_closed { return [] }
+  last = volume.last_mark()
+  absent.filter(it => it.day == last.day and it.number > last.number).map(it => it.edition)
 }

@@ -1,4 +1,4 @@
-import ./samples { Paper, day, two_volumes }
+import ./samples { Collection, Paper, day, two_volumes }
 
 test "the days before a new volume are unsure, and those after it are counted" {
   paper = two_volumes(["main"], ["05-10..05-14"])
@@ -49,13 +49,51 @@ test "a misprint on a volume's last scanned day is believed" {
 
 test "a volume's last days are hunted on the weekdays of both eras around them" {
   var paper = Paper()
-  for weekdays in [samples.mon_to_sat, "7"] { paper.publish(weekdays, 20) }
-  paper.marks.retain(mark => not 215 <= mark.number <= 219)
-  for edit mark in paper.marks {
-    if mark.number >= 220 { mark.number -= 219 }
-  }
+  paper.publish(samples.mon_to_sat, 20)
+  paper.restart()
+  paper.publish("7", 20)
+  paper.marks.retain(mark => mark.number < 215)
 
   var scanned = paper.scanned()
   scanned.add_volume(day("1901-07-22"))
   expect scanned.list(:hunt) == ["unsure 1901-07-16..1901-07-21 days=6 from=215"]
+}
+
+fn twice_daily(lost: [Str]) -> Collection { two_volumes(["morning", "evening"], lost) }
+
+test "an edition that would end its volume is hunted without a number" {
+  paper = twice_daily(["05-11 evening", "05-13 morning"])
+  expect paper.list(:hunt) == ["edition 1901-05-11 evening", "edition 1901-05-13 morning number=1"]
+  expect paper.list(:mistakes) == []
+}
+
+test "an edition of a volume's last scanned date is hunted by number if a later one shows it" {
+  expect twice_daily(["05-11 morning"]).list(:hunt) == ["edition 1901-05-11 morning number=119"]
+}
+
+test "a volume's last scanned date may lack an edition, and have unsure days after it" {
+  expect twice_daily(["05-10 evening", "05-11"]).list(:hunt)
+    == ["edition 1901-05-10 evening", "unsure 1901-05-11 days=1 from=118"]
+}
+
+test "an edition isn't hunted after the last volume's last number" {
+  expect twice_daily(["07-20 evening"]).list(:hunt) == []
+}
+
+test "an edition that would end its volume is hunted once, though an extra may bear its number" {
+  var paper = twice_daily(["05-11 evening"])
+  paper.add("1901-05-11 5 extra")
+  expect paper.list(:hunt) == ["edition 1901-05-11 evening"]
+}
+
+test "an edition that ended a week earlier isn't hunted at the end of its volume" {
+  var paper = Paper()
+  paper.publish("112233445566", 9)
+  paper.publish(samples.mon_to_sat, 1)
+  paper.restart()
+  paper.publish(samples.mon_to_sat, 10)
+
+  var scanned = paper.scanned()
+  scanned.add_volume(day("1901-05-13"))
+  expect scanned.list(:hunt) == []
 }

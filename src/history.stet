@@ -9,6 +9,7 @@ import ./gaps { Gap }
 import ./issues { Issue }
 import ./misdated { Misdated }
 import ./numbering
+import ./scan { Edition }
 import ./schedule { Mark }
 import ./series { Series }
 import ./volumes { Volume }
@@ -27,6 +28,7 @@ pub data Tally {
   misfits: List<Mark>,
   gaps: List<Gap>,
   ending: Ending?,
+  late_editions: List<Edition>,  // those absent from its last scanned date, past its last number
 }
 
 spec fn Tally.is_sound(self, history: [Era]) -> Bool {
@@ -144,6 +146,7 @@ fn Tally.of(
     misfits,
     gaps: gaps.find(volume.marks, path, misfits, absent, history),
     ending: endings.find(volume, history),
+    late_editions: endings.late_editions(volume, absent),
   }
 
   proof schedule.sorted_throughout(volume.marks)

@@ -81,6 +81,8 @@ pub fn Paper.publish(edit self, weekdays: Str, weeks: Int) {
   }
 }
 
+pub fn Paper.restart(edit self) { @number = 1 }
+
 // Scans four pages of each issue. A day's later issues are editions of their own.
 pub fn Paper.scanned(self) -> Collection {
   var result = Collection {}

@@ -68,14 +68,13 @@ test "a volume changes nothing if it begins by the first scanned date, or after 
 
 test "a volume's first issues are hunted on the weekdays of the era before too" {
   var paper = samples.Paper()
-  paper.publish(samples.mon_to_sat, 11)
+  paper.publish(samples.mon_to_sat, 10)
+  paper.restart()
+  paper.publish(samples.mon_to_sat, 1)
   paper.publish("7", 20)
 
   // The six issues from 05-13 are lost, and the first Sunday's is of 05-26.
-  paper.marks.retain(mark => not 160 <= mark.number < 166)
-  for edit mark in paper.marks {
-    if mark.number >= 160 { mark.number -= 159 }
-  }
+  paper.marks.retain(mark => mark.number > 6)
 
   var scanned = paper.scanned()
   scanned.add_volume(day("1901-05-13"))
