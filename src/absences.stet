@@ -17,7 +17,7 @@ pub fn find(issues: [Issue], believed: [Mark], history: [Era], starts: [Day]) ->
   var beside_skips = Set<Day>()
   for at in 1..believed.size {
     (before, after) = (believed[at - 1], believed[at])
-    is_restart = volumes.zero_between(starts, before, after) is not none
+    is_restart = volumes.are_apart(starts, before.day, after.day)
     if is_restart or numbers_between(before, after) > 0 {
       beside_skips.extend([before.day, after.day])
     }

@@ -100,7 +100,8 @@ pub fn History.of(paper: Series) -> History {
     }
   }
 
-  (kept, set_aside) = misdated.set_aside(issues.assemble(paper.sheaves), paper.sheaves)
+  (kept, set_aside) =
+    misdated.set_aside(issues.assemble(paper.sheaves), paper.sheaves, paper.starts)
   marks = issues.marks_of(kept)
   divided = volumes.divide(marks, paper.starts)
 

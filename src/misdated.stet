@@ -1,7 +1,9 @@
 // Sets aside the lone pages that bear the wrong date, before anything is concluded from dates.
 import ./days { Day }
 import ./issues { Issue, Sheaf }
+import ./pages { Page, Run }
 import ./schedule { Mark }
+import ./volumes
 
 // A lone page, and the date of the issue that it probably belongs to.
 pub data Misdated { issue: Issue, probably: Day }
@@ -25,52 +27,115 @@ pub spec fn divides(all: [Issue], kept: [Issue], misdated: [Misdated]) -> Bool {
     and every it in misdated { all.has(it.issue) and it.has_home(all) }
 }
 
+// What a lone page is judged by.
+type Evidence {
+  starts: [Day],
+  reported: List<Mark>,           // every report's, by day
+  fuller_marks: List<Mark>,       // by day
+  fuller: List<Issue>,            // by `by_number`
+  holders: Map<Page, List<Run>>,  // the positions in `fuller` of those that have each page
+}
+
 // Returns the issues that keep their dates, and the misdated pages. The issues have to be those
 // that are assembled from the sheaves.
-pub fn set_aside(all: [Issue], sheaves: [Sheaf]) -> (List<Issue>, List<Misdated>) {
+pub fn set_aside(all: [Issue], sheaves: [Sheaf], starts: [Day]) -> (List<Issue>, List<Misdated>) {
   claim divides(all, result.0, result.1)
 
   reported = sheaves.map(sheaf => Mark { day: sheaf.day, number: sheaf.number })
   var fuller = all.filter(issue => issue.pages.count() > 1)
   fuller_marks = fuller.map(issue => issue.mark())
   fuller.sort_by(issue => by_number(issue))
+  holders = if starts.is_empty() { Map<Page, List<Run>>() } else { holders_in(fuller) }
+  evidence = Evidence { starts, reported, fuller_marks, fuller, holders }
 
   (
-    all.filter(issue => as_misdated(issue, fuller, fuller_marks, reported) is none),
-    all.filter_map(issue => as_misdated(issue, fuller, fuller_marks, reported)),
+    all.filter(issue => evidence.as_misdated(issue) is none),
+    all.filter_map(issue => evidence.as_misdated(issue)),
   )
-}
-
-fn as_misdated(issue: Issue, fuller: [Issue], fuller_marks: [Mark], reported: [Mark]) -> Misdated? {
-  if issue.pages.count() != 1 { return none }
-  probably = try nearest_alike(issue, fuller)
-  if fits(issue.mark(), reported, fuller_marks) { none } else { Misdated { issue, probably } }
 }
 
 fn by_number(issue: Issue) -> (Int, Str, Day) { (issue.number, issue.edition[..], issue.day) }
 
-// Returns the nearest day on which one of the others has this issue's number and edition, and the
-// earlier in a tie. They have to be sorted by `by_number`.
-fn nearest_alike(issue: Issue, others: [Issue]) -> Day? {
+// Thousands of issues may bear one number, so a search has to pass over them a run at a time.
+fn holders_in(fuller: [Issue]) -> Map<Page, List<Run>> {
+  var holders = Map<Page, List<Run>>()
+  for at, issue in fuller {
+    for page in issue.pages.numbers {
+      edit runs = holders.get_or_insert(page, [])
+      if runs.last()?.last == at - 1 {
+        runs[runs.size - 1].last = at
+      } else {
+        runs.push(Run { first: at, last: at })
+      }
+    }
+  }
+
+  holders
+}
+
+fn Evidence.as_misdated(self, issue: Issue) -> Misdated? {
+  if issue.pages.count() != 1 { return none }
+  at = @fuller.partition_point(it => by_number(it) < by_number(issue))
+  nearest = try nearer_alike(issue, @fuller, at - 1, at)
+  if @fits(issue.mark()) { return none }
+  lacking = if @is_in_several_volumes(issue) { @nearest_lacking(issue, at) } else { none }
+  Misdated { issue, probably: lacking else nearest }
+}
+
+// Of the others at two positions, returns the day of the nearer that has this issue's number and
+// edition, and the first in a tie.
+fn nearer_alike(issue: Issue, others: [Issue], first: Int, second: Int) -> Day? {
   claim if result is some(day) {
     any it in others {
       it.day == day and it.number == issue.number and it.edition == issue.edition
     }
   }
 
-  at = others.partition_point(it => by_number(it) < by_number(issue))
-  others[max(at - 1, 0)..min(at + 1, others.size)]
-    .filter(it => it.number == issue.number and it.edition == issue.edition)
-    .map(it => it.day)
+  [first, second]
+    .filter_map(at => {
+      it = try others.get(at)
+      if it.number == issue.number and it.edition == issue.edition { it.day } else { none }
+    })
     .min_by(day => (day - issue.day).abs())
 }
 
+// Whether several volumes have a fuller issue with this one's number and edition. One has to.
+fn Evidence.is_in_several_volumes(self, issue: Issue) -> Bool {
+  key = (issue.number, issue.edition[..])
+  from = @fuller.partition_point(it => (it.number, it.edition[..]) < key)
+  to = @fuller.partition_point(it => (it.number, it.edition[..]) <= key)
+  volumes.are_apart(@starts, @fuller[from].day, @fuller[to - 1].day)
+}
+
+// Returns the nearest day whose fuller issue has a lone page's number and edition, but not the
+// page. `at` is where it would be among the fuller issues.
+fn Evidence.nearest_lacking(self, lone: Issue, at: Int) -> Day? {
+  runs = @holders.get(lone.pages.last()) else return nearer_alike(lone, @fuller, at - 1, at)
+  earlier = if run_around(runs, at - 1) is some(run) { run.first - 1 } else { at - 1 }
+  later = if run_around(runs, at) is some(run) { run.last + 1 } else { at }
+  nearer_alike(lone, @fuller, earlier, later)
+}
+
+fn run_around(runs: [Run], at: Int) -> Run? {
+  run = try runs.get(runs.partition_point(it => it.last < at))
+  if run.first <= at { run } else { none }
+}
+
 // Whether a number runs on from a neighboring date's, or lies between those of fuller issues.
-fn fits(mark: Mark, reported: [Mark], fuller: [Mark]) -> Bool {
-  day_before(reported, mark.day).any(it => it.number + 1 == mark.number)
-    or day_after(reported, mark.day).any(it => it.number - 1 == mark.number)
-    or (day_before(fuller, mark.day).any(it => it.number < mark.number)
-      and day_after(fuller, mark.day).any(it => it.number > mark.number))
+fn Evidence.fits(self, mark: Mark) -> Bool {
+  day_before(@reported, mark.day).any(it => is_one_above(mark, it, @starts))
+    or day_after(@reported, mark.day).any(it => is_one_above(it, mark, @starts))
+    or (day_before(@fuller_marks, mark.day).any(it => is_above(mark, it, @starts))
+      and day_after(@fuller_marks, mark.day).any(it => is_above(it, mark, @starts)))
+}
+
+// Any number of a later volume is above any of an earlier one, but never one above.
+fn is_above(later: Mark, earlier: Mark, starts: [Day]) -> Bool {
+  later.number > earlier.number or volumes.are_apart(starts, earlier.day, later.day)
+}
+
+fn is_one_above(later: Mark, earlier: Mark, starts: [Day]) -> Bool {
+  later.number == earlier.number + 1 and not volumes.are_apart(starts, earlier.day, later.day)
 }
 
 // These return the marks of the nearest other day that has any. The marks have to be sorted by day.

@@ -41,8 +41,12 @@ pub fn Volume.last_mark(self) -> Mark {
 
 fn zero_before(start: Day) -> Mark { Mark { day: start - 1, number: 0 } }
 
-// Returns how many volumes have begun by this day, which tells its volume from the others.
-pub fn begun_by(starts: [Day], day: Day) -> Size { starts.partition_point(start => start <= day) }
+fn begun_by(starts: [Day], day: Day) -> Size { starts.partition_point(start => start <= day) }
+
+// Whether two days are of different volumes.
+pub fn are_apart(starts: [Day], a: Day, b: Day) -> Bool {
+  begun_by(starts, a) != begun_by(starts, b)
+}
 
 // Returns the zero that a mark counts from, if an earlier mark is of another volume.
 pub fn zero_between(starts: [Day], before: Mark, after: Mark) -> Mark? {
