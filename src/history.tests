@@ -1,10 +1,11 @@
 // These tests read the lists as text, so they cover the whole way from a scan to an archivist.
 import random
+import time
 import ./papers { Habit, Printed, any_habits, made_up, scanned, with_editions }
 import ./report { Topic }
 import ./scan
 import ./samples { Collection, Paper, day, daily, mon_to_sat }
-import ./days
+import ./days { Day }
 
 // The ranges are small, so that reports often collide.
 type Offset = Int where 0 <= it <= 20
@@ -170,8 +171,10 @@ test "one misprint loses no issue where a second edition begins or ends, unless 
 }
 
 // Returns the numbers that HUNT names.
-fn hunted_numbers(collection: Collection) -> List<Int> {
-  gap_lines(collection).flat_map(line => {
+fn hunted_numbers(collection: Collection) -> List<Int> { numbers_in(gap_lines(collection)) }
+
+fn numbers_in(lines: [Text]) -> List<Int> {
+  lines.flat_map(line => {
     name = if is_numbered_edition(line) { "number" } else { "numbers" }
     numbers = samples.field(line, name) else panic("the line has no numbers: {line}")
     numbers.split(',').list().flat_map(run => {
@@ -291,4 +294,169 @@ test "no holiday is hunted for an extra or a misdated page that bears its date" 
 
   hunted = hunted_days(scanned(run))
   for on in holidays { expect not hunted.has(on) }
+}
+
+// The rest of this file is about papers with volumes.
+fn collect_in_volumes(reports: [Report], starts: [Offset]) -> Collection {
+  var result = collect(reports)
+  for offset in starts { result.add_volume(day("1901-03-04") + offset) }
+  result
+}
+
+test "no list depends on the order of declarations, or on those withdrawn" (
+  reports: List<Report>,
+  starts: List<Offset>,
+  mistaken: Offset,
+) {
+  plain = collect_in_volumes(reports, starts)
+  var mended = collect_in_volumes(reports.reversed(), [mistaken] + starts.reversed())
+  if not starts.has(mistaken) { mended.remove_volume(day("1901-03-04") + mistaken) }
+  for name in ["other", "main"] { mended.move_edition("extra", name) }
+  for topic in Topic.all { expect plain.list(topic) == mended.list(topic) }
+}
+
+test "any dates may begin volumes" (scans: List<scan.Scan>, dates: List<time.Date>) {
+  var paper = Collection()
+  for it in scans {
+    paper.add_pages(it.date.day_number(), it.number, it.edition, [it.page])
+  }
+
+  issues = paper.list(:issues)
+  for it in dates + scans.map(it => it.date) { paper.add_volume(it.day_number()) }
+
+  // Each scanned day is its volume's first, so no issue is skipped and no day is a holiday.
+  expect paper.list(:issues) == issues
+  expect not paper.list(:hunt).any(line => line.starts_with("issues "))
+  expect paper.list(:holidays) == []
+}
+
+// Whether a day is due by ERAS. Between two eras, it is if either has its weekday.
+fn is_due(on: Day, era_lines: [Text]) -> Bool {
+  listed = era_lines.map(line => {
+    words = line.words().list()
+    (first, last) = words[1].cut_text("..")
+    (day(first), day(last else first), words[2])
+  })
+
+  weekday = ["Mon", "Tue", "Wed", "Thu", "Fri", "Sat", "Sun"][days.weekday(on)]
+  (listed.last_where(it => it.0 <= on) is some(it) and it.2.contains(weekday))
+    or (listed.first_where(it => on <= it.1) is some(it) and it.2.contains(weekday))
+}
+
+test "whatever is reported, a volume's last due days are hunted, and its holidays aren't" (
+  reports: List<Report>,
+  starts: List<Offset>,
+) {
+  collection = collect_in_volumes(reports, starts)
+  (hunted, era_lines, mistakes) =
+    (hunted_days(collection), collection.list(:eras), collection.list(:mistakes))
+  runs = collection.list(:issues)
+    .map(line => line.words().list()[1..4].join(" "))
+    .filter(issue => not mistakes.any(line => line.starts_with("misdated {issue} ")))
+    .map(issue => (day(issue.cut(' ').0), samples.number_in(issue.words().list()[1])))
+    .group_by(it => it.0)
+    .values()
+
+  for at in 1..runs.size {
+    (before, after) = (runs[at - 1][0].0, runs[at][0].0)
+    restart = starts.map(it => day("1901-03-04") + it).filter(it => before < it <= after).max()
+    if restart is some(start) {
+      for on in before + 1..start { expect hunted.has(on) or not is_due(on, era_lines) }
+    } else if runs[at - 1].any(a => runs[at].any(b => b.1 == a.1 + 1)) {
+      for on in before + 1..after { expect not hunted.has(on) }
+    }
+  }
+}
+
+test "whatever a paper's habits, a complete run in volumes has no number hunted, and no jump" (
+  seed: u32,
+) {
+  var rng = random.new(seed)
+  for habit in [Habit.one_edition, :shared_number, :two_numbers, :numbered_extras] {
+    var run = made_up([habit, habit], edit rng)
+    starts = papers.restart(edit run, edit rng)
+    collection = scanned(run, starts)
+    expect gap_lines(collection).all(line => samples.field(line, "from") is not none)
+    expect collection.list(:mistakes) == []
+  }
+}
+
+fn volume_on(on: Day, starts: [Day]) -> Int { starts.count(start => start <= on) }
+
+test "whatever is lost of a volume, each number before its last scanned one is hunted once" (
+  seed: u32,
+) {
+  var rng = random.new(seed)
+  for habit in [Habit.one_edition, :two_numbers] {
+    var run = made_up([habit, habit], edit rng)
+    starts = papers.restart(edit run, edit rng)
+    lost = run[1..run.size - 1].filter(_ => rng.below(5) == 0)
+    rest = run.filter(it => not lost.has(it))
+    shown = lost.filter(it => {
+      rest.any(later => {
+        later.number > it.number and volume_on(later.day, starts) == volume_on(it.day, starts)
+      })
+    })
+
+    lines = gap_lines(scanned(rest, starts)).filter(line => samples.field(line, "from") is none)
+    expect numbers_in(lines).sorted() == shown.map(it => Int(it.number)).sorted()
+  }
+}
+
+test "whatever is lost of a paper with volumes, every lost issue's date is hunted" {
+  var rng = random.new(each(0..80))
+  var run = with_editions(each(1, 2), edit rng).filter(it => it.edition is "main" | "second")
+  starts = papers.restart(edit run, edit rng)
+
+  // Losses are heavy around each restart.
+  lost = run[1..run.size - 1].filter(it => {
+    rng.below(if starts.any(start => (it.day - start).abs() <= 3) { 2 } else { 12 }) == 0
+  })
+
+  rest = run.filter(it => not lost.has(it))
+  hunted = hunted_days(scanned(rest, starts))
+  for it in lost {
+    is_unshown_edition = rest.any(other => other.day == it.day) and not is_shown_by_peers(it, rest)
+    expect hunted.has(it.day) or is_unshown_edition
+  }
+}
+
+test "one misprint makes no run of lost issues, even as a volume's first" (seed: u32) {
+  var rng = random.new(seed)
+  for _ in 0..papers_per_seed {
+    var run = with_editions(1 + rng.below(2), edit rng)
+    starts = papers.restart(edit run, edit rng)
+    at = run.count(it => it.day < starts[0]) + rng.below(2)
+
+    // A volume's last day has no neighbor on one side.
+    wrong = run.get(at) else continue
+    next = run.first_where(it => it.day > wrong.day) else continue
+    if volume_on(next.day, starts) != volume_on(wrong.day, starts) { continue }
+    run[at].number = (wrong.number + errors[rng.below(errors.size)]).abs()
+    expect count_lost(scanned(run, starts)) <= 1
+  }
+}
+
+test "a volume's lines are those of a paper that begins with a number 0 on the day before" {
+  var rng = random.new(each(0..100)), earlier = Paper(), run = List<Printed>()
+  earlier.publish(daily, 4)
+  start = day("1901-04-01")
+  for on in start..start + 42 {
+    is_early = on < start + 5
+    if not (is_early and rng.below(5) == 0) {
+      run.push(Printed { day: on, number: run.size + 1, edition: "main" })
+    }
+  }
+
+  run.retain(it => it.day > start + 5 or rng.below(3) != 0)
+  for edit it in run[..3] {
+    if rng.below(3) == 0 { it.number = rng.below(40) }
+  }
+
+  with_zero = scanned([Printed { day: start - 1, number: 0, edition: "main" }] + run)
+  before = earlier.marks.map(it => Printed { day: it.day, number: it.number, edition: "main" })
+  declared = scanned(before + run, [start])
+  for topic in [Topic.hunt, :holidays, :mistakes, :extras] {
+    expect declared.list(topic) == with_zero.list(topic)
+  }
 }

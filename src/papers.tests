@@ -78,8 +78,26 @@ pub fn with_editions(numbers_per_day: Int, edit rng: random.Rng) -> List<Printed
   run
 }
 
-pub fn scanned(run: [Printed]) -> Collection {
+// Cuts a run into up to five volumes, which may be empty, and numbers each but the first from 1.
+// Returns their first days.
+pub fn restart(edit run: List<Printed>, edit rng: random.Rng) -> List<Day> {
+  (first, last) = (run[0].day, run[run.size - 1].day)
+  var starts = List<Day>()
+  for _ in 0..1 + rng.below(4) { starts.push_unique(first + 1 + rng.below(last - first)) }
+  starts.sort()
+  for start in starts {
+    used = run.first_where(it => it.day >= start)?.number else panic("the last day has an issue")
+    for edit it in run {
+      if it.day >= start { it.number -= used - 1 }
+    }
+  }
+
+  starts
+}
+
+pub fn scanned(run: [Printed], starts: [Day] = []) -> Collection {
   var result = Collection()
+  for start in starts { result.add_volume(start) }
   for it in run { result.add_pages(it.day, it.number, it.edition, [1, 2]) }
   result
 }

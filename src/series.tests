@@ -60,7 +60,7 @@ fn first_date(line: Str) -> Text {
 }
 
 test "a list has just the lines that each series gives alone, merged by first date" {
-  var rng = random.new(each(0..40)), whole = Collection(), parts = List<(Text, Collection)>()
+  var rng = random.new(each(0..80)), whole = Collection(), parts = List<(Text, Collection)>()
   for name in ["main", "early", "weekly"] {
     run = flawed(name, edit rng)
     for it in run {
@@ -68,7 +68,9 @@ test "a list has just the lines that each series gives alone, merged by first da
       whole.move_edition(it.edition, name)
     }
 
-    parts.push((if name == "main" { "" } else { " series={name}" }, scanned(run)))
+    starts: List<days.Day> = List.filled_by(rng.below(3), _ => day("1901-03-04") + rng.below(60))
+    for start in starts { whole.add_volume(start, name) }
+    parts.push((if name == "main" { "" } else { " series={name}" }, scanned(run, starts)))
   }
 
   for topic in Topic.all {
