@@ -11,19 +11,33 @@ from client import read, running_server, scan
 
 QUOTA = 500_000
 QUOTA_PER_DATE = 200
-TOPICS = ["ISSUES", "ERAS", "HOLIDAYS", "EXTRAS", "HUNT", "MISTAKES"]
+MOVED_EDITIONS = 100
+VOLUMES = 2_000
+TOPICS = ["ISSUES", "ERAS", "HOLIDAYS", "EXTRAS", "HUNT", "MISTAKES", "NUMBERINGS"]
 
 
 def date(n):
     return datetime.date.fromordinal(1 + n)
 
 
-def fill(name, lines):
+def volumes(days):
+    return [f"VOLUME main {date(n * days // VOLUMES)}" for n in range(VOLUMES)]
+
+
+def fill(name, lines, declarations=()):
     print(name)
     with running_server(name):
         assert scan(lines) == {"OK new": len(lines)}
         if len(lines) >= QUOTA:
             assert scan(["PAGE 9999-12-31 1 main 1"]) == {"ERR full": 1}
+        for topic in TOPICS:
+            read(topic)
+        if not declarations:
+            return
+
+        print(f"{name}, with declarations")
+        assert scan(declarations) == {"OK changed": len(declarations)}
+        assert scan(["VOLUME late 9999-12-31"]) == {"ERR full": 1}
         for topic in TOPICS:
             read(topic)
 
@@ -33,23 +47,25 @@ def main():
     fill("scattered", [
         f"PAGE {date(7 * n + rng.randrange(7))} {3 * n + rng.randrange(20)} main {rng.randint(1, 9)}"
         for n in range(QUOTA)
-    ])
+    ], volumes(7 * QUOTA))
     fill("crowded", [
         f"PAGE {date(n // QUOTA_PER_DATE)} {n + rng.randrange(300)} e{n % QUOTA_PER_DATE}-{rng.randrange(2)} 2"
         for n in range(QUOTA)
+    ], [f"SERIES e{n}-0 s{n}" for n in range(MOVED_EDITIONS)] + [
+        f"VOLUME s{n % MOVED_EDITIONS} {date(n)}" for n in range(VOLUMES)
     ])
     # Half of the rows are fuller issues, and half are lone pages with one of their few numbers.
     fill("misdated", [
         f"PAGE {date(n)} {n // 2 % 10 * 5} main {page}"
         for n in range(QUOTA) for page in range(1, 2 + n % 2)
-    ])
+    ], volumes(QUOTA))
 
     # Each day has two thirds of the editions, and each edition keeps its place in the numbering.
     editions = QUOTA_PER_DATE * 3 // 2
     fill("editions", [
         f"PAGE {date(n)} {editions * n + at} e{at} 1"
         for n in range(QUOTA // QUOTA_PER_DATE) for at in rng.sample(range(editions), QUOTA_PER_DATE)
-    ])
+    ], volumes(QUOTA // QUOTA_PER_DATE))
     fill("thick", [f"PAGE {date(0)} 1 main {page}" for page in range(9_999, 0, -1)])
 
 
