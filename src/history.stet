@@ -87,8 +87,11 @@ spec fn loses_little(gap: Gap, misprint: Mark) -> Bool {
 
 pub fn History.of(paper: Series) -> History {
   claim misdated.divides(issues.assemble(paper.sheaves), result.issues, result.misdated)
-  claim result.tallies.map(it => it.volume)
-    == volumes.divide(issues.marks_of(result.issues), paper.starts)
+  claim volumes.divides(
+    issues.marks_of(result.issues),
+    paper.starts,
+    result.tallies.map(tally => tally.volume),
+  )
   claim every tally in result.tallies { tally.is_sound(result.eras) }
   claim every tally in result.tallies {
     endings.is_ending_of(tally.ending, tally.volume, result.eras)
@@ -107,38 +110,65 @@ pub fn History.of(paper: Series) -> History {
 
   // It takes the eras to spot a misprint, and they're inferred better once the misprints are out.
   rough = eras.infer(marks, paper.starts)
-  paths = divided.map(volume => numbering.believed(volume.marks, rough))
-  believed = believed_issues(divided, paths)
+  readings = divided.map(volume => Reading.of(volume, rough))
+  believed = believed_issues(readings)
   inferred = eras.infer(believed, paper.starts)
   misfits = numbering.misfits(kept, believed, inferred)
   absent = absences.find(kept, believed, inferred, paper.starts)
-  tallies =
-    List.filled_by(divided.size, at => Tally.of(divided[at], paths[at], misfits, absent, inferred))
-
+  proof misfits_suit_readings(readings, marks, believed, misfits)
+  tallies = tallies_of(readings, misfits, absent, inferred)
+  proof misfits_stay_doubtful(tallies, readings, kept, believed, misfits, inferred)
   History { misdated: set_aside, issues: kept, eras: inferred, tallies }
 }
 
-// Returns the marks on each volume's path, other than its zero.
-fn believed_issues(divided: [Volume], paths: [List<Size>]) -> List<Mark> {
-  var believed = List<Mark>()
-  for at, volume in divided {
-    believed.append(paths[at].map(it => volume.marks[it]).filter(it => volume.days.has(it.day)))
-  }
+// A volume, and the positions of the marks to believe in it.
+data Reading { volume: Volume, path: List<Size> }
 
-  believed
+fn Reading.of(volume: Volume, history: [Era]) -> Reading {
+  claim result.volume == volume and result.is_sound()
+
+  Reading { volume, path: numbering.believed(volume.marks, history) }
 }
 
-// The path has the positions of the marks to believe. The rest is the whole series', by day.
-fn Tally.of(
-  volume: Volume,
-  path: [Size],
-  all_misfits: [Mark],
-  all_absent: [Absence],
-  history: [Era],
-) -> Tally {
-  claim result.is_sound(history)
-  claim endings.is_ending_of(result.ending, volume, history)
+fn believed_issues(readings: [Reading]) -> List<Mark> {
+  claim every mark: Mark {
+    result.has(mark) == any it in readings { it.believes(mark) and it.volume.days.has(mark.day) }
+  }
 
+  readings.flat_map(reading => reading.believed_issues())
+}
+
+// This leaves out the zero.
+fn Reading.believed_issues(self) -> List<Mark> {
+  claim every mark: Mark {
+    result.has(mark) == (@believes(mark) and @volume.days.has(mark.day))
+  }
+
+  @path.map(at => @volume.marks[at]).filter(mark => @volume.days.has(mark.day))
+}
+
+// The absences have to be sorted by day.
+fn tallies_of(
+  readings: [Reading],
+  misfits: [Mark],
+  absent: [Absence],
+  history: [Era],
+) -> List<Tally> {
+  require every i in 1..misfits.size { misfits[i - 1].is_before(misfits[i]) }
+  proved require every reading in readings { reading.is_sound() and reading.suits(misfits) }
+  claim result.size == readings.size
+  claim every i, tally in result { tally.is_of(readings[i], misfits, history) }
+
+  readings.map(reading => Tally.of(reading, misfits, absent, history))
+}
+
+fn Tally.of(reading: Reading, all_misfits: [Mark], all_absent: [Absence], history: [Era]) -> Tally {
+  proved require every i in 1..all_misfits.size { all_misfits[i - 1].is_before(all_misfits[i]) }
+  proved require reading.is_sound() and reading.suits(all_misfits)
+  claim result.is_of(reading, all_misfits, history)
+
+  Reading { volume, path } = reading
+  proof schedule.sorted_throughout(all_misfits)
   misfits = volume.days.select(all_misfits, it => it.day)
   absent = volume.days.select(all_absent, it => it.day)
   tally = Tally {
@@ -160,6 +190,14 @@ pub fn History.tally_on(self, day: Day) -> read Tally {
   @tallies[@tallies.partition_point(it => it.volume.days.last < day)]
 }
 
-pub fn History.gaps(self) -> List<Gap> { @tallies.flat_map(tally => tally.gaps) }
+pub fn History.gaps(self) -> List<Gap> {
+  claim every gap in result {
+    any tally in @tallies { tally.gaps.has(gap) }
+  }
 
-pub fn History.endings(self) -> List<Ending> { @tallies.filter_map(tally => tally.ending) }
+  claim every tally in @tallies {
+    every gap in tally.gaps { result.has(gap) }
+  }
+
+  @tallies.flat_map(tally => tally.gaps)
+}

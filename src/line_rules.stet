@@ -37,20 +37,24 @@ spec fn has_only_holidays(lines: [Line], found: [Gap]) -> Bool {
 // Every lost issue of the period is hunted, and so is every volume's ending, and every hole in an
 // issue.
 spec fn hunts_all_that_is_lost(lines: [Line], history: History, period: Span) -> Bool {
-  (every gap in history.gaps() {
-    if has_quarry(gap) and is_asked_for(gap, period) {
-      any line in lines { hunts_gap(line.text, gap) }
+  (every tally in history.tallies {
+    every gap in tally.gaps {
+      if has_quarry(gap) and is_asked_for(gap, period) {
+        any line in lines { hunts_gap(line.text, gap) }
+      }
     }
   })
-    and (every gap in history.gaps() {
-      every lost in gap.named {
-        if period.first <= lost.day <= period.last {
-          any line in lines { hunts_named(line.text, lost) }
+    and (every tally in history.tallies {
+      every gap in tally.gaps {
+        every lost in gap.named {
+          if period.first <= lost.day <= period.last {
+            any line in lines { hunts_named(line.text, lost) }
+          }
         }
       }
     })
-    and (every ending in history.endings() {
-      if touches(ending.suspects, period) {
+    and (every tally in history.tallies {
+      if tally.ending is some(ending) and touches(ending.suspects, period) {
         any line in lines { hunts_ending(line.text, ending) }
       }
     })
@@ -63,13 +67,16 @@ spec fn hunts_all_that_is_lost(lines: [Line], history: History, period: Span) ->
 
 spec fn hunts_nothing_else(lines: [Line], history: History) -> Bool {
   every line in lines {
-    (any gap in history.gaps() {
-      hunts_gap(line.text, gap) or any lost in gap.named { hunts_named(line.text, lost) }
-    })
-      or (any ending in history.endings() { hunts_ending(line.text, ending) })
+    (any tally in history.tallies { hunts_in_volume(line.text, tally) })
       or any issue in history.issues {
         hunts_edition(line.text, issue.day) or hunts_pages(line.text, issue)
       }
+  }
+}
+
+spec fn hunts_in_volume(text: [u8], tally: Tally) -> Bool {
+  (tally.ending is some(ending) and hunts_ending(text, ending)) or any gap in tally.gaps {
+    hunts_gap(text, gap) or any lost in gap.named { hunts_named(text, lost) }
   }
 }
 

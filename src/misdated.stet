@@ -41,17 +41,22 @@ type Evidence {
 pub fn set_aside(all: [Issue], sheaves: [Sheaf], starts: [Day]) -> (List<Issue>, List<Misdated>) {
   claim divides(all, result.0, result.1)
 
+  evidence = Evidence.of(all, sheaves, starts)
+  (
+    all.filter(issue => not evidence.is_misdated(issue)),
+    all.filter(issue => evidence.is_misdated(issue)).map(issue => evidence.place(issue)),
+  )
+}
+
+fn Evidence.of(all: [Issue], sheaves: [Sheaf], starts: [Day]) -> Evidence {
+  claim every it in result.fuller { all.has(it) and it.pages.numbers.size > 1 }
+
   reported = sheaves.map(sheaf => Mark { day: sheaf.day, number: sheaf.number })
   var fuller = all.filter(issue => issue.pages.count() > 1)
   fuller_marks = fuller.map(issue => issue.mark())
   fuller.sort_by(issue => by_number(issue))
   holders = if starts.is_empty() { Map<Page, List<Run>>() } else { holders_in(fuller) }
-  evidence = Evidence { starts, reported, fuller_marks, fuller, holders }
-
-  (
-    all.filter(issue => evidence.as_misdated(issue) is none),
-    all.filter_map(issue => evidence.as_misdated(issue)),
-  )
+  Evidence { starts, reported, fuller_marks, fuller, holders }
 }
 
 fn by_number(issue: Issue) -> (Int, Str, Day) { (issue.number, issue.edition[..], issue.day) }
@@ -73,11 +78,25 @@ fn holders_in(fuller: [Issue]) -> Map<Page, List<Run>> {
   holders
 }
 
-fn Evidence.as_misdated(self, issue: Issue) -> Misdated? {
-  if issue.pages.count() != 1 { return none }
-  at = @fuller.partition_point(it => by_number(it) < by_number(issue))
-  nearest = try nearer_alike(issue, @fuller, at - 1, at)
-  if @fits(issue.mark()) { return none }
+fn Evidence.is_misdated(self, issue: Issue) -> Bool {
+  if issue.pages.count() != 1 { return false }
+  at = @position_of(issue)
+  nearer_alike(issue, @fuller, at - 1, at) is not none and not @fits(issue.mark())
+}
+
+// Returns where an issue would be among the fuller ones.
+fn Evidence.position_of(self, issue: Issue) -> Size {
+  @fuller.partition_point(it => by_number(it) < by_number(issue))
+}
+
+fn Evidence.place(self, issue: Issue) -> Misdated {
+  claim result.issue == issue
+  claim any it in @fuller {
+    it.day == result.probably and it.number == issue.number and it.edition == issue.edition
+  }
+
+  at = @position_of(issue)
+  nearest = nearer_alike(issue, @fuller, at - 1, at) else panic("a misdated page has a home")
   lacking = if @is_in_several_volumes(issue) { @nearest_lacking(issue, at) } else { none }
   Misdated { issue, probably: lacking else nearest }
 }
@@ -108,7 +127,7 @@ fn Evidence.is_in_several_volumes(self, issue: Issue) -> Bool {
 }
 
 // Returns the nearest day whose fuller issue has a lone page's number and edition, but not the
-// page. `at` is where it would be among the fuller issues.
+// page. `at` is the lone page's position.
 fn Evidence.nearest_lacking(self, lone: Issue, at: Int) -> Day? {
   runs = @holders.get(lone.pages.last()) else return nearer_alike(lone, @fuller, at - 1, at)
   earlier = if run_around(runs, at - 1) is some(run) { run.first - 1 } else { at - 1 }

@@ -7,7 +7,7 @@ import ./editions { LostEdition }
 import ./endings { Ending }
 import ./eras { Era }
 import ./gaps { Gap }
-import ./history { History }
+import ./history { History, Tally }
 import ./issues { Issue, Sheaf }
 import ./lost_pages { LostPages }
 import ./misdated { Misdated }
@@ -105,17 +105,17 @@ fn extras(history: History, period: Span) -> List<Line> {
 }
 
 fn hunt(history: History, period: Span) -> List<Line> {
-  proved require every gap in history.gaps() {
-    gap.has_suspects_in_order() and gap.names_lost_numbers()
+  proved require every tally in history.tallies {
+    every gap in tally.gaps { gap.has_suspects_in_order() and gap.names_lost_numbers() }
   }
 
   claim hunts_all_that_is_lost(result, history, period)
   claim hunts_nothing_else(result, history)
 
   all_gaps = history.gaps()
-  for_endings = history.endings().map(ending => ending_line(ending))
+  for_endings = history.tallies.filter_map(tally => ending_line(try tally.ending))
   for_gaps = all_gaps.filter_map(gap => lost_issues_line(gap))
-  for_named = all_gaps.flat_map(gap => gap.named.map(it => named_edition_line(it)))
+  for_named = named_edition_lines(all_gaps)
   for_editions = editions.lost(history).map(lost => lost_edition_line(lost))
   for_pages = lost_pages.find(history.issues).map(lost => lost_pages_line(lost))
   proof lines_make_a_hunt(
@@ -200,6 +200,24 @@ fn ending_line(ending: Ending) -> Line {
     span: ending.suspects,
     text: "unsure {ending.suspects.text()} days={ending.due_days} from={ending.next_number}",
   }
+}
+
+fn named_edition_lines(found: [Gap]) -> List<Line> {
+  claim every line in result {
+    any gap in found {
+      any lost in gap.named { hunts_named(line.text, lost) }
+    }
+  }
+
+  claim every gap in found {
+    every lost in gap.named {
+      any line in result {
+        hunts_named(line.text, lost) and line.span == Span.of_day(lost.day)
+      }
+    }
+  }
+
+  found.flat_map(gap => gap.named.map(it => named_edition_line(it)))
 }
 
 fn named_edition_line(lost: Absence) -> Line {

@@ -1,5 +1,82 @@
-// Shows that one misprint in a complete run loses one issue at most.
+// Shows that each volume gets its own misfits, and that one misprint in a complete run loses one
+// issue at most.
 part of history
+
+spec fn Reading.believes(self, mark: Mark) -> Bool {
+  any at in @path { @volume.marks.get(at) == mark }
+}
+
+spec fn Reading.is_sound(self) -> Bool {
+  marks = @volume.marks
+  numbering.is_path(@path, marks)
+    and (every at in @path { at < marks.size })
+    and numbering.doubts_misprints(@path, marks)
+    and every i in 2..@path.size {
+      numbering.is_in_order(marks[@path[i - 2]], marks[@path[i - 1]], marks[@path[i]])
+    }
+}
+
+// Whether the misfits of its days are among its marks, and include all that it doesn't believe.
+spec fn Reading.suits(self, misfits: [Mark]) -> Bool {
+  marks = @volume.marks
+  (every i in 1..marks.size { marks[i - 1].is_before(marks[i]) })
+    and (every mark in misfits {
+      if @volume.days.has(mark.day) { marks.has(mark) }
+    })
+    and every mark in marks {
+      @believes(mark) or (misfits.has(mark) and @volume.days.has(mark.day))
+    }
+}
+
+spec fn Tally.is_of(self, reading: Reading, misfits: [Mark], history: [Era]) -> Bool {
+  @volume == reading.volume
+    and @is_sound(history)
+    and endings.is_ending_of(@ending, @volume, history)
+    and (every mark in @misfits { misfits.has(mark) and @volume.days.has(mark.day) })
+    and every mark: Mark { @believed.has(mark) == reading.believes(mark) }
+}
+
+proof fn misfits_suit_readings(
+  readings: [Reading],
+  marks: [Mark],
+  believed: [Mark],
+  misfits: [Mark],
+) {
+  require every it in readings { it.is_sound() and it.volume.has_its_marks(marks) }
+  require every j in 0..readings.size {
+    every i in 0..j { readings[i].volume.days.last < readings[j].volume.days.first }
+  }
+
+  require every mark in believed {
+    any it in readings { it.believes(mark) and it.volume.days.has(mark.day) }
+  }
+
+  require every mark in misfits { marks.has(mark) }
+  require every mark in marks { believed.has(mark) or misfits.has(mark) }
+  claim every it in readings { it.suits(misfits) }
+}
+
+proof fn misfits_stay_doubtful(
+  tallies: [Tally],
+  readings: [Reading],
+  kept: [Issue],
+  believed: [Mark],
+  misfits: [Mark],
+  history: [Era],
+) {
+  require tallies.size == readings.size
+  require every i, tally in tallies { tally.is_of(readings[i], misfits, history) }
+  require every mark in misfits { numbering.is_doubtful(mark, kept, believed) }
+  require every it in readings {
+    every mark in misfits {
+      if it.believes(mark) and it.volume.days.has(mark.day) { believed.has(mark) }
+    }
+  }
+
+  claim every tally in tallies {
+    every mark in tally.misfits { numbering.is_doubtful(mark, kept, tally.believed.keys()) }
+  }
+}
 
 spec fn Tally.follows(self, marks: [Mark], path: [Size]) -> Bool {
   numbering.is_path(path, marks)

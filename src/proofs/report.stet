@@ -9,18 +9,8 @@ proof fn lines_make_a_hunt(
   history: History,
   period: Span,
 ) {
-  require every line in for_endings {
-    any ending in history.endings() { hunts_ending(line.text, ending) }
-  }
-
-  require every line in for_gaps {
-    any gap in history.gaps() { hunts_gap(line.text, gap) }
-  }
-
-  require every line in for_named {
-    any gap in history.gaps() {
-      any lost in gap.named { hunts_named(line.text, lost) }
-    }
+  require every line in for_endings + for_gaps + for_named {
+    any tally in history.tallies { hunts_in_volume(line.text, tally) }
   }
 
   require every line in for_editions {
@@ -31,22 +21,28 @@ proof fn lines_make_a_hunt(
     any issue in history.issues { hunts_pages(line.text, issue) }
   }
 
-  require every ending in history.endings() {
-    any line in for_endings {
-      hunts_ending(line.text, ending) and line.span == ending.suspects
+  require every tally in history.tallies {
+    if tally.ending is some(ending) {
+      any line in for_endings {
+        hunts_ending(line.text, ending) and line.span == ending.suspects
+      }
     }
   }
 
-  require every gap in history.gaps() {
-    if has_quarry(gap) and is_asked_for(gap, period) {
-      any line in for_gaps { hunts_gap(line.text, gap) and touches(line.span, period) }
+  require every tally in history.tallies {
+    every gap in tally.gaps {
+      if has_quarry(gap) and is_asked_for(gap, period) {
+        any line in for_gaps { hunts_gap(line.text, gap) and touches(line.span, period) }
+      }
     }
   }
 
-  require every gap in history.gaps() {
-    every lost in gap.named {
-      any line in for_named {
-        hunts_named(line.text, lost) and line.span == Span.of_day(lost.day)
+  require every tally in history.tallies {
+    every gap in tally.gaps {
+      every lost in gap.named {
+        any line in for_named {
+          hunts_named(line.text, lost) and line.span == Span.of_day(lost.day)
+        }
       }
     }
   }
