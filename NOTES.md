@@ -1,10 +1,7 @@
 # Notes
 
 ## Open questions
-- **Is a Sunday paper that's left in `main` a stray on its last day too?** The ticket's first case expects "19 strays, as today". But those 19 lines have always been 18 strays and a `jump`, since the last Sunday ends the collection. The program keeps them, as the lists mustn't change where nothing is declared.
-- **Does a volume's number 0 help a lone page to fit?** The program takes it that it doesn't, since 0 isn't scanned. Otherwise a page of any number 1 with the wrong year could fit a volume far beyond the collection. The price is that a true lone page of number 1 is called misdated while nothing later is scanned.
-- **Which days are due around a volume's start, if the era changes there too?** Nothing shows which came first. So the program takes the weekdays of both eras, for the old volume's `unsure` line and for the new one's lost issues.
-- **Can a report be taken back?** That's left for later too, so a station's typing error stays, and looks like a printer's.
+- **Should a length stop the hunt for holes past it?** Say that pages 1, 2, 5 and 6 are scanned, and the length is 2. By the ticket on lengths, `lost=` has the unscanned pages from 1 to 2, so there's no line. But page 5 shows that 3 and 4 are lost, and rule 4 outranks the ticket, so the program gives `lost=3..4`. A mistyped length then can't hide a hole. The price is that no length quiets a misread page number, such as 44 for 4.
 
 ## Rules that must always hold
 The first eight hold within each series and volume. In all of them, a misdated page is no issue of its reported date.
@@ -19,6 +16,8 @@ The first eight hold within each series and volume. In all of them, a misdated p
 9. A page or a volume of one series never changes a line of another.
 10. Every due day between a volume's last scanned date and the next volume is in HUNT, if the series is scanned later.
 11. Issues of different volumes are never consecutive, a repeat or a jump.
+12. Once an issue has a page that isn't misdated, every page that it lacks up to its length is in HUNT.
+13. A length changes no line but its own in NUMBERINGS and the `pages` lines of its date and edition.
 
 ## Other rules
 - One issue isn't a run. Where the same reports could come from a misprint, or from an extra beside one lost issue, that issue is hunted.
@@ -28,8 +27,9 @@ The first eight hold within each series and volume. In all of them, a misdated p
 - A misdated page's `probably=` is the nearest fuller issue with its number and edition, and the earlier in a tie. If several volumes have one, it's the nearest of them all that lacks that page, if any does.
 - In judging whether a lone page runs on from a neighboring date, every report counts: lone pages, misdated or not, and numbers that their issue outvotes.
 - A period in a request only selects lines. Issues outside it still count as evidence, and a line isn't cut to fit it.
-- Nothing is hunted before a series' first scanned issue or after its last. Those days, and each volume's last scanned day, have a neighbor on only one side. So a misprint in any of their editions may show as a jump, or look like lost issues if the dates allow.
-- A volume's number 0 has no weekday or edition, and is no peer. But the count from it to the first scanned issue is evidence of the era. A printed 0 just after it is a repeat.
+- Nothing is hunted before a series' first scanned issue or after its last. Those days, and each volume's last scanned day, have a neighbor on only one side. So a misprint or a stray in any of their editions may show as a jump, or look like lost issues if the dates allow.
+- A volume's number 0 has no weekday or edition, is no peer, and doesn't help a lone page to fit. But the count from it to the first scanned issue is evidence of the era. A printed 0 just after it is a repeat.
+- If the era changes around a volume's start, the weekdays of both eras are due, for the old volume's `unsure` line and for the new one's lost issues.
 - A volume's last believed number is the highest on its last scanned date.
 - Numbers that rise faster than the paper could print by appearing every day, with two extras and one more every ten days, are a jump and not lost issues.
 - What's lost in a gap between two eras is hunted on the weekdays of both, and may use the numbers of the busier. If nothing is lost but editions that are named by number, its holidays are dated by the later one's weekdays.
@@ -46,6 +46,7 @@ The first eight hold within each series and volume. In all of them, a misdated p
 - The same goes for an edition that would bear a number past its volume's last believed one: the peers have to show that number, and its day has to be due, and have room unless most peers have it.
 - If a gap's lost numbers are all named, its unscanned due days are holidays.
 - No edition is missed on a day that has only strays, or extras that repeat a neighboring day's number and are given none of their own. An extra with its own number may be sharing a lost edition's, so that one is missed, even on a holiday.
-- Pages after the last are likely if over two thirds of the peers with that edition end on one later page. An odd last page is taken to have a back, unless it's where they end.
-- At a quota, a declaration that adds nothing is still taken, such as moving an edition that's already outside `main`.
+- Pages after the last are likely if over two thirds of the peers with that edition end on one later page. An odd last page is taken to have a back, unless it's where they end. A peer ends on its last scanned page, whatever its length.
+- A page that's scanned past its issue's length still counts, and is no mistake.
+- At a quota, a declaration that adds nothing is still taken, such as moving an edition that's already outside `main`, or replacing a length.
 - A station that's silent for 30 minutes is disconnected.
