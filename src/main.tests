@@ -90,6 +90,14 @@ test "a bad request is told which part is wrong, and the client can carry on" {
       ("NOVOLUME main 1902-01-01 1903-01-01", "arguments"),
       ("NOVOLUME c_d 1902-02-30", "series"),
       ("NOVOLUME main 1902-02-30", "date"),
+      ("LENGTH 1901-04-01 main", "arguments"),
+      ("LENGTH 1901-02-30 a_b 0", "date"),
+      ("LENGTH 1901-04-01 a_b 0", "edition"),
+      ("LENGTH 1901-04-01 main 0", "page"),
+      ("LENGTH 1901-04-01 main 10000", "page"),
+      ("NOLENGTH 1901-04-01 main 4", "arguments"),
+      ("NOLENGTH 1901-02-30 a_b", "date"),
+      ("NOLENGTH 1901-04-01 a_b", "edition"),
       ("NUMBERINGS main", "arguments"),
     ] {
       expect send("a", line) == "ERR {reason}"
@@ -176,9 +184,41 @@ test "declarations need no pages, and outlast the server" {
   })
 }
 
+test "lengths need no pages, outlast the server, and come last in NUMBERINGS" {
+  with_server(() => {
+    for line in [
+      "LENGTH 1901-04-02 evening 8",
+      "LENGTH 1901-04-01 main 6",
+      "VOLUME main 1902-01-01",
+    ] {
+      expect send("a", line) == "OK changed"
+    }
+
+    for line in ["LENGTH 1901-04-01 MAIN 6", "NOLENGTH 1901-04-03 main"] {
+      expect send("a", line) == "OK same"
+    }
+
+    kill()
+    start([])
+    expect send("b", "NUMBERINGS").lines() == [
+      "OK 3",
+      "volume main 1902-01-01",
+      "length 1901-04-01 main 6",
+      "length 1901-04-02 evening 8",
+    ]
+    expect send("b", "HUNT") == "OK 0"
+  })
+}
+
 test "when archivists declare the same thing at once, only one changes it" {
   with_server(() => {
-    for line in ["SERIES sunday sun", "VOLUME sun 1902-01-05", "NOVOLUME sun 1902-01-05"] {
+    for line in [
+      "SERIES sunday sun",
+      "VOLUME sun 1902-01-05",
+      "NOVOLUME sun 1902-01-05",
+      "LENGTH 1901-04-01 main 9999",
+      "NOLENGTH 1901-04-01 main",
+    ] {
       replies = simulate(only: [], () => tasks.map_index(3, i => send("archivist-{i}", line)))
       expect replies.sorted() == ["OK changed", "OK same", "OK same"]
     }
@@ -197,7 +237,14 @@ test "a declaration that can't be saved isn't confirmed" {
 test "whatever fails, a confirmed declaration is kept" {
   with_server(() => {
     expect send("a", "VOLUME main 1902-01-01") == "OK changed"
-    line = each("SERIES sunday sun", "VOLUME sun 1902-01-05", "NOVOLUME main 1902-01-01")
+    expect send("a", "LENGTH 1901-04-01 main 4") == "OK changed"
+    line = each(
+      "SERIES sunday sun",
+      "VOLUME sun 1902-01-05",
+      "NOVOLUME main 1902-01-01",
+      "LENGTH 1901-04-01 main 6",
+      "NOLENGTH 1901-04-01 main",
+    )
     reply = simulate(() => send("a", line))
 
     power_loss()

@@ -24,8 +24,13 @@ pub fn parse(line: [u8]) -> Request {
     ["SERIES", edition, name] => :declare(:series(parse_edition(edition), parse_series(name)))
     ["VOLUME", name, date] => :declare(:volume(parse_series(name), parse_date(date)))
     ["NOVOLUME", name, date] => :declare(:no_volume(parse_series(name), parse_date(date)))
+    ["LENGTH", date, edition, length] => :declare(
+      :length(parse_date(date), parse_edition(edition), parse_page(length) else fail BadLine.page)
+    )
+    ["NOLENGTH", date, edition] => :declare(:no_length(parse_date(date), parse_edition(edition)))
     ["NUMBERINGS"] => :numberings
-    ["PAGE" | "SERIES" | "VOLUME" | "NOVOLUME" | "NUMBERINGS", ..] => fail BadLine.arguments
+    ["PAGE" | "SERIES" | "VOLUME" | "NOVOLUME" | "LENGTH" | "NOLENGTH" | "NUMBERINGS", ..] =>
+      fail BadLine.arguments
     [word, ..] if parse_topic(word) is some(topic) => :list(topic, parse_period(words[1..]))
     else => fail BadLine.command
   }

@@ -86,6 +86,7 @@ fn lines_of(paper: Series, topic: Topic, period: Span) -> List<Line> {
 pub fn declared(numberings: Numberings) -> List<Text> {
   numberings.series.map((edition, name) => "series {edition} {name}")
     + numberings.volumes.map(((name, day)) => "volume {name} {date(day)}")
+    + numberings.lengths.map(((day, edition), length) => "length {date(day)} {edition} {length}")
 }
 
 fn issue_counts(found: [Issue], period: Span) -> List<Line> {

@@ -1,8 +1,9 @@
-// What archivists declare about the numbering: which editions are numbered apart from the rest, and
-// when each such series restarts.
+// What archivists declare about the numbering: which editions are numbered apart from the rest,
+// when each such series restarts, and how many pages an issue has.
 import time
 import ./days { Day }
 import ./issues { Sheaf }
+import ./pages { Page }
 import ./scan { Edition }
 
 pub type SeriesName = Text where scan.is_edition(it)
@@ -14,11 +15,17 @@ pub type Declaration =
   | series(edition: Edition, name: SeriesName)
   | volume(name: SeriesName, date: time.Date)
   | no_volume(name: SeriesName, date: time.Date)
+  | length(date: time.Date, edition: Edition, length: Page)
+  | no_length(date: time.Date, edition: Edition)
+
+// How many pages each issue of a day and edition is said to have.
+pub type Lengths = Map<(Day, Edition), Page>
 
 // The declarations that stand.
 pub data Numberings {
   series: Map<Edition, SeriesName>,  // for each edition outside the main series, by edition
   volumes: List<(SeriesName, Day)>,  // by name and then first day
+  lengths: Lengths,                  // by day and then edition
 }
 
 pub fn Numberings.series_of(self, edition: Edition) -> SeriesName {

@@ -4,7 +4,7 @@ import time
 import server/saved_state
 import server/store
 import ./issues { Sheaf }
-import ./pages { Pages }
+import ./pages { Page, Pages }
 import ./scan { Edition, Number, Scan }
 import ./series { Declaration, Numberings, SeriesName, main_series }
 
@@ -14,14 +14,17 @@ const max_sheaves_per_date = 200
 
 const max_moved_editions = 100
 const max_volumes = 2_000
+const max_lengths = 50_000
 
 type SheafKey = (time.Date, Edition, Number)
 type VolumeKey = (SeriesName, time.Date)
+type LengthKey = (time.Date, Edition)
 
 pub type State {
   sheaves: store.Table<SheafKey, Pages> = store.Table(max_rows: max_sheaves),
   series: store.Table<Edition, SeriesName> = store.Table(max_rows: max_moved_editions),
   volumes: store.Table<VolumeKey, ()> = store.Table(max_rows: max_volumes),
+  lengths: store.Table<LengthKey, Page> = store.Table(max_rows: max_lengths),
 }
 
 pub State is store.Tables
@@ -98,6 +101,8 @@ spec fn State.stands(self, declaration: Declaration) -> Bool {
     :series(edition, name) => (@series.get(edition) else main_series) == name
     :volume(name, date) => @volumes.has((name, date))
     :no_volume(name, date) => not @volumes.has((name, date))
+    :length(date, edition, length) => @lengths.get((date, edition)) == length
+    :no_length(date, edition) => not @lengths.has((date, edition))
   }
 }
 
@@ -107,7 +112,14 @@ spec fn clashes(a: Declaration, b: Declaration) -> Bool {
     :series(edition, name) => b is :series(same, other) and same == edition and other != name
     :volume(name, date) => b == :no_volume(name, date)
     :no_volume(name, date) => b == :volume(name, date)
+    :length(date, edition, _) =>
+      b == :no_length(date, edition) or (is_length_of(b, (date, edition)) and b != a)
+    :no_length(date, edition) => is_length_of(b, (date, edition))
   }
+}
+
+spec fn is_length_of(declaration: Declaration, key: LengthKey) -> Bool {
+  declaration is :length(date, edition, _) and (date, edition) == key
 }
 
 pub fn State.declare(edit self, declaration: Declaration) -> Outcome {
@@ -127,7 +139,8 @@ pub fn State.declare(edit self, declaration: Declaration) -> Outcome {
     match declaration {
       :series(edition, _) => @series.size() >= 100 and not @series.has(edition)
       :volume(_, _) => @volumes.size() >= 2_000
-      :no_volume(_, _) => false
+      :length(date, edition, _) => @lengths.size() >= 50_000 and not @lengths.has((date, edition))
+      :no_volume(_, _) | :no_length(_, _) => false
     }
   }
 
@@ -135,6 +148,8 @@ pub fn State.declare(edit self, declaration: Declaration) -> Outcome {
     :series(edition, name) => @move_edition(edition, name)
     :volume(name, date) => @add_volume((name, date))
     :no_volume(name, date) => @remove_volume((name, date))
+    :length(date, edition, length) => @set_length((date, edition), length)
+    :no_length(date, edition) => @remove_length((date, edition))
   }
 }
 
@@ -158,9 +173,25 @@ fn State.remove_volume(edit self, key: VolumeKey) -> Outcome {
   :changed
 }
 
+fn State.set_length(edit self, key: LengthKey, length: Page) -> Outcome {
+  if @lengths.get(key) == length { return :same }
+  if not @lengths.has(key) and @lengths.size() >= max_lengths { return :full }
+  @lengths.put(key, length)
+  :changed
+}
+
+fn State.remove_length(edit self, key: LengthKey) -> Outcome {
+  if not @lengths.has(key) { return :same }
+  @lengths.remove(key)
+  :changed
+}
+
 pub fn State.numberings(self) -> Numberings {
   Numberings {
     series: @series.all().to_map(),
     volumes: @volumes.all().keys().map(((name, date)) => (name, date.day_number())),
+    lengths: Map.of(@lengths.all().to_list(), (((date, edition), length)) => {
+      ((date.day_number(), edition), length)
+    }),
   }
 }

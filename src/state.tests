@@ -55,17 +55,35 @@ test "all the series share the room for 2,000 volumes, and one that's withdrawn 
   expect state.declare(:volume("main", monday)) == :changed
 }
 
+test "when there are 50,000 lengths, one can still be replaced, and one that's withdrawn makes room" {
+  var state = State {}
+  for n in 0..50_000 { expect state.declare(:length(monday, "e{n}", 4)) == :changed }
+
+  expect state.declare(:length(monday, "main", 4)) == :full
+  expect state.declare(:no_length(monday, "main")) == :same
+  expect state.declare(:length(monday, "e0", 4)) == :same
+  expect state.declare(:length(monday, "e0", 6)) == :changed
+  expect state.declare(:no_length(monday, "e0")) == :changed
+  expect state.declare(:length(monday, "main", 4)) == :changed
+}
+
 // Some are the start of another, and some dates are before 1970, since either could upset a sort.
 const names: List<Text> = ["a", "a-b", "a0", "main"]
 const years: List<Int> = [0, 1901, 1999, 9999]
 
 type Pick = Int where 0 <= it <= 3
-type Command = move(Pick, Pick) | add(Pick, Pick) | withdraw(Pick, Pick)
+
+type Command =
+  | move(Pick, Pick)
+  | add(Pick, Pick)
+  | withdraw(Pick, Pick)
+  | measure(Pick, Pick, Pick)
+  | unmeasure(Pick, Pick)
 
 test "NUMBERINGS has just what stands, in order" (commands: List<Command>) {
-  var state = State {}, moves = List<Text>(), volumes = List<Text>()
+  var state = State {}, moves = List<Text>(), volumes = List<Text>(), lengths = List<Text>()
   for command in commands {
-    before = (moves + volumes).sorted()
+    before = (moves + volumes).sorted() + lengths.sorted()
     outcome = match command {
       :move(edition, name) => {
         moves.retain(it => not it.starts_with("series {names[edition]} "))
@@ -80,9 +98,20 @@ test "NUMBERINGS has just what stands, in order" (commands: List<Command>) {
         volumes.retain(it => it != "volume {names[name]} {years[year].zero_pad(4)}-03-04")
         state.declare(:no_volume(names[name], time.Date { ..monday, year: years[year] }))
       }
+      :measure(year, edition, size) => {
+        words = "length {years[year].zero_pad(4)}-03-04 {names[edition]} "
+        lengths.retain(it => not it.starts_with(words))
+        lengths.push("{words}{size + 1}")
+        state.declare(:length(time.Date { ..monday, year: years[year] }, names[edition], size + 1))
+      }
+      :unmeasure(year, edition) => {
+        words = "length {years[year].zero_pad(4)}-03-04 {names[edition]} "
+        lengths.retain(it => not it.starts_with(words))
+        state.declare(:no_length(time.Date { ..monday, year: years[year] }, names[edition]))
+      }
     }
 
-    after = (moves + volumes).sorted()
+    after = (moves + volumes).sorted() + lengths.sorted()
     expect report.declared(state.numberings()) == after
     expect outcome == if after == before { Outcome.same } else { :changed }
   }
