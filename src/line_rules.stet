@@ -34,9 +34,14 @@ spec fn has_only_holidays(lines: [Line], found: [Gap]) -> Bool {
   }
 }
 
-// Every lost issue of the period is hunted, and so is every volume's ending, and every hole in an
-// issue.
-spec fn hunts_all_that_is_lost(lines: [Line], history: History, period: Span) -> Bool {
+// Every lost issue of the period is hunted, and so is every volume's ending, and every page that an
+// issue lacks.
+spec fn hunts_all_that_is_lost(
+  lines: [Line],
+  history: History,
+  lengths: Lengths,
+  period: Span,
+) -> Bool {
   (every tally in history.tallies {
     every gap in tally.gaps {
       if has_quarry(gap) and is_asked_for(gap, period) {
@@ -59,17 +64,17 @@ spec fn hunts_all_that_is_lost(lines: [Line], history: History, period: Span) ->
       }
     })
     and every issue in history.issues {
-      if has_hole(issue) and period.first <= issue.day <= period.last {
-        any line in lines { hunts_pages(line.text, issue) }
+      if has_hole(issue, lengths) and period.first <= issue.day <= period.last {
+        any line in lines { hunts_pages(line.text, issue, lengths) }
       }
     }
 }
 
-spec fn hunts_nothing_else(lines: [Line], history: History) -> Bool {
+spec fn hunts_nothing_else(lines: [Line], history: History, lengths: Lengths) -> Bool {
   every line in lines {
     (any tally in history.tallies { hunts_in_volume(line.text, tally) })
       or any issue in history.issues {
-        hunts_edition(line.text, issue.day) or hunts_pages(line.text, issue)
+        hunts_edition(line.text, issue.day) or hunts_pages(line.text, issue, lengths)
       }
   }
 }
@@ -147,23 +152,29 @@ spec fn hunts_named(text: [u8], lost: Absence) -> Bool {
   text == "edition {date(lost.day)} {lost.edition} number={lost.number}"
 }
 
-// Whether the line names just this issue's holes as its lost pages.
-spec fn hunts_pages(text: [u8], issue: Issue) -> Bool {
+// Whether the line names just this issue's holes as its lost pages. If it has a length, there have
+// to be some, and the line guesses at no others.
+spec fn hunts_pages(text: [u8], issue: Issue, lengths: Lengths) -> Bool {
+  length = lost_pages.length_of(issue, lengths)
   any holes: List<Run> {
-    issue.pages.lacks_just(holes) and names_holes(text, issue, holes)
+    issue.pages.lacks_just(holes, length)
+      and (length is none or holes.size > 0)
+      and names_holes(text, issue, holes, may_guess: length is none)
   }
 }
 
-spec fn names_holes(text: [u8], issue: Issue, holes: [Run]) -> Bool {
+spec fn names_holes(text: [u8], issue: Issue, holes: [Run], may_guess: Bool) -> Bool {
   lost: [u8] = if holes.size == 0 { "" } else { " lost=" + spelled_runs(holes) }
   words = "pages " + spelled_issue(issue) + lost
-  text == words or (words + " likely=").is_prefix_of(text)
+  text == words or (may_guess and (words + " likely=").is_prefix_of(text))
 }
 
 spec fn hunts_edition(text: [u8], day: Day) -> Bool { begins(text, "edition {date(day)}") }
 
-spec fn has_hole(issue: Issue) -> Bool {
-  any page: Page { issue.pages.lacks(page) }
+spec fn has_hole(issue: Issue, lengths: Lengths) -> Bool {
+  any page: Page {
+    issue.pages.lacks(page, lost_pages.length_of(issue, lengths))
+  }
 }
 
 spec fn has_quarry(gap: Gap) -> Bool {

@@ -1,4 +1,4 @@
-import ./samples { Collection, Paper, collection, day, established }
+import ./samples { Collection, Paper, collection, day, established, twenty_weeks }
 
 test "holes before the last page are lost until someone scans them" {
   var paper = collection(["1901-03-04 100 main 2,5,6,8"])
@@ -45,4 +45,78 @@ test "thick Sundays, a paper that grows and one whose size varies lose no pages"
   expect daily_of(n => if n % 7 == 6 { 16 } else { 4 }).list(:hunt) == []
   expect daily_of(n => if n < 70 { 4 } else { 8 }).list(:hunt) == []
   expect daily_of(n => 4 + 2 * (n % 3)).list(:hunt) == []
+}
+
+// Twenty weeks that are all scanned, except that 04-01 has only these pages.
+fn with_april_first(scanned: Str) -> Collection {
+  var paper = twenty_weeks(["main"], [124])
+  paper.add("1901-04-01 124 main {scanned}")
+  paper
+}
+
+test "a length settles that a thin issue is whole, until it's withdrawn" {
+  var paper = with_april_first("1,2")
+  paper.set_length(day("1901-04-01"), "main", 2)
+  expect paper.list(:hunt) == []
+  paper.remove_length(day("1901-04-01"), "main")
+  expect paper.list(:hunt) == ["pages 1901-04-01 124 main likely=3..4"]
+}
+
+test "pages up to the length are lost until someone scans them" {
+  var paper = with_april_first("1,3,4")
+  paper.set_length(day("1901-04-01"), "main", 6)
+  expect paper.list(:hunt) == ["pages 1901-04-01 124 main lost=2,5..6"]
+  expect paper.list_on(:issues, day("1901-04-01")) == ["issue 1901-04-01 124 main pages=3"]
+  paper.add("1901-04-01 124 main 2,5,6")
+  expect paper.list(:hunt) == []
+}
+
+test "an odd length has no back, and a later length replaces it" {
+  var paper = with_april_first("1,2,3")
+  paper.set_length(day("1901-04-01"), "main", 3)
+  expect paper.list(:hunt) == []
+  paper.set_length(day("1901-04-01"), "main", 4)
+  expect paper.list(:hunt) == ["pages 1901-04-01 124 main lost=4"]
+}
+
+test "a lost issue's length does nothing until a page is scanned" {
+  var paper = twenty_weeks(["main"], [160])
+  paper.set_length(day("1901-05-13"), "main", 8)
+  expect paper.list(:hunt) == ["issues 1901-05-13 numbers=160 count=1"]
+  paper.add("1901-05-13 160 main 3")
+  expect paper.list(:hunt) == ["pages 1901-05-13 160 main lost=1..2,4..8"]
+}
+
+test "a length does nothing for a misdated page" {
+  var paper = with_april_first("1,3,4")
+  paper.add("1991-04-01 124 main 2")
+  paper.set_length(day("1991-04-01"), "main", 4)
+  expect paper.list(:hunt) == ["pages 1901-04-01 124 main lost=2"]
+}
+
+test "a length is for its own edition, in whatever series" {
+  var paper = twenty_weeks(["main"], [])
+  for number in 1..=20 {
+    paper.add_pages(day("1901-03-03") + 7 * number, number, "sunday", [1, 2, 3, 4])
+  }
+
+  paper.move_edition("sunday", "sun")
+  paper.set_length(day("1901-05-12"), "sunday", 6)
+  paper.set_length(day("1901-05-13"), "sunday", 6)
+  expect paper.list(:hunt) == ["pages 1901-05-12 10 sunday lost=5..6 series=sun"]
+}
+
+test "a length applies to each issue of its date and edition" {
+  var paper = collection(["1901-03-04 100", "1901-03-04 101 main 1,2"])
+  paper.set_length(day("1901-03-04"), "main", 9_999)
+  expect paper.list(:hunt)
+    == ["pages 1901-03-04 100 main lost=5..9999", "pages 1901-03-04 101 main lost=3..9999"]
+}
+
+test "a length that's too short hides no hole before a scanned page" {
+  var paper = with_april_first("1,4,7")
+  paper.set_length(day("1901-04-01"), "main", each(1, 2, 4, 7))
+  expect paper.list(:hunt) == ["pages 1901-04-01 124 main lost=2..3,5..6"]
+  paper.add("1901-04-01 124 main 2,3,5,6")
+  expect paper.list(:hunt) == []
 }

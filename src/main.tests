@@ -210,6 +210,16 @@ test "lengths need no pages, outlast the server, and come last in NUMBERINGS" {
   })
 }
 
+test "a length changes what another archivist hunts, until it's withdrawn" {
+  with_server(() => {
+    expect send("a", "PAGE 1901-04-01 124 main 1") == "OK new"
+    expect send("a", "LENGTH 1901-04-01 Main 4") == "OK changed"
+    expect send("b", "HUNT") == "OK 1\npages 1901-04-01 124 main lost=2..4"
+    expect send("a", "NOLENGTH 1901-04-01 MAIN") == "OK changed"
+    expect send("b", "HUNT") == "OK 1\npages 1901-04-01 124 main likely=2"
+  })
+}
+
 test "when archivists declare the same thing at once, only one changes it" {
   with_server(() => {
     for line in [

@@ -56,20 +56,21 @@ pub fn Pages.last(self) -> Int { @numbers.last() else 0 }
 // Consecutive pages, including both ends.
 pub data Run { first: Int, last: Int }
 
-// Whether this page is absent, though a later one is there.
-pub spec fn Pages.lacks(self, page: Page) -> Bool {
-  not @numbers.has(page) and any later in @numbers { page < later }
+// Whether this page is absent, though it's within the length, or a later one is there.
+pub spec fn Pages.lacks(self, page: Page, length: Page?) -> Bool {
+  not @numbers.has(page)
+    and ((length is some(end) and page <= end) or any later in @numbers { page < later })
 }
 
-pub spec fn Pages.lacks_just(self, runs: [Run]) -> Bool {
+pub spec fn Pages.lacks_just(self, runs: [Run], length: Page?) -> Bool {
   (every run in runs { 1 <= run.first <= run.last <= 9_999 }) and every page: Page {
-    (any run in runs { run.first <= page <= run.last }) == @lacks(page)
+    (any run in runs { run.first <= page <= run.last }) == @lacks(page, length)
   }
 }
 
-// Returns the pages before the last that are absent.
-pub fn Pages.holes(self) -> List<Run> {
-  claim @lacks_just(result)
+// Returns the pages that are absent, up to the last or the length, whichever is later.
+pub fn Pages.holes(self, length: Page?) -> List<Run> {
+  claim @lacks_just(result, length)
 
   var holes = List<Run>(), previous = 0
   for at, page in @numbers {
@@ -79,5 +80,6 @@ pub fn Pages.holes(self) -> List<Run> {
     previous = page
   }
 
+  if length is some(end) and end > previous { holes.push(Run { first: previous + 1, last: end }) }
   holes
 }

@@ -13,7 +13,7 @@ import ./lost_pages { LostPages }
 import ./misdated { Misdated }
 import ./mistakes { Mistake }
 import ./pages { Page, Run }
-import ./series { Numberings, Series, SeriesName, main_series }
+import ./series { Lengths, Numberings, Series, SeriesName, main_series }
 
 pub type Topic = issues | eras | holidays | extras | hunt | mistakes
 
@@ -26,19 +26,21 @@ pub fn list(sheaves: [Sheaf], numberings: Numberings, topic: Topic, period: Span
   // It has just the lines that each series gives alone.
   spec all = series.split(sheaves, numberings)
   claim every it in all {
-    every line in lines_of(it, topic, period) {
+    every line in lines_of(it, numberings.lengths, topic, period) {
       any text in result { is_labeled(text, line, it.name) }
     }
   }
 
   claim every text in result {
     any it in all {
-      any line in lines_of(it, topic, period) { is_labeled(text, line, it.name) }
+      any line in lines_of(it, numberings.lengths, topic, period) {
+        is_labeled(text, line, it.name)
+      }
     }
   }
 
   var lines = series.split(sheaves, numberings).flat_map(it => {
-    lines_of(it, topic, period).map(line => labeled(line, it.name))
+    lines_of(it, numberings.lengths, topic, period).map(line => labeled(line, it.name))
   })
 
   lines.sort_by(line => line.span.first)
@@ -51,7 +53,7 @@ fn labeled(line: Line, name: SeriesName) -> Line {
   if name == main_series { line } else { Line { ..line, text: "{line.text} series={name}" } }
 }
 
-fn lines_of(paper: Series, topic: Topic, period: Span) -> List<Line> {
+fn lines_of(paper: Series, lengths: Lengths, topic: Topic, period: Span) -> List<Line> {
   spec history = History.of(paper)
   claim if topic is :issues {
     counts_each_issue(result, issues.assemble(paper.sheaves), period)
@@ -59,8 +61,8 @@ fn lines_of(paper: Series, topic: Topic, period: Span) -> List<Line> {
 
   claim if topic is :mistakes { names_each_misdated(result, history.misdated, period) }
   claim if topic is :holidays { has_only_holidays(result, history.gaps()) }
-  claim if topic is :hunt { hunts_all_that_is_lost(result, history, period) }
-  claim if topic is :hunt { hunts_nothing_else(result, history) }
+  claim if topic is :hunt { hunts_all_that_is_lost(result, history, lengths, period) }
+  claim if topic is :hunt { hunts_nothing_else(result, history, lengths) }
 
   // So a hunted date is either scanned or a suspect, and no suspect is skipped between
   // consecutively numbered issues of its volume.
@@ -77,7 +79,7 @@ fn lines_of(paper: Series, topic: Topic, period: Span) -> List<Line> {
     :eras => lines_in(period, History.of(paper).eras.map(era => era_line(era)))
     :holidays => holidays(History.of(paper).gaps(), period)
     :extras => extras(History.of(paper), period)
-    :hunt => hunt(History.of(paper), period)
+    :hunt => hunt(History.of(paper), lengths, period)
     :mistakes => mistakes_in(History.of(paper), period)
   }
 }
@@ -105,22 +107,22 @@ fn extras(history: History, period: Span) -> List<Line> {
   lines_in(period, editions.extras(history.issues, history.eras).map(it => about("extra", it)))
 }
 
-fn hunt(history: History, period: Span) -> List<Line> {
+fn hunt(history: History, lengths: Lengths, period: Span) -> List<Line> {
   proved require every tally in history.tallies {
     every gap in tally.gaps { gap.has_suspects_in_order() and gap.names_lost_numbers() }
   }
 
-  claim hunts_all_that_is_lost(result, history, period)
-  claim hunts_nothing_else(result, history)
+  claim hunts_all_that_is_lost(result, history, lengths, period)
+  claim hunts_nothing_else(result, history, lengths)
 
   all_gaps = history.gaps()
   for_endings = history.tallies.filter_map(tally => ending_line(try tally.ending))
   for_gaps = all_gaps.filter_map(gap => lost_issues_line(gap))
   for_named = named_edition_lines(all_gaps)
   for_editions = editions.lost(history).map(lost => lost_edition_line(lost))
-  for_pages = lost_pages.find(history.issues).map(lost => lost_pages_line(lost))
+  for_pages = lost_pages.find(history.issues, lengths).map(lost => lost_pages_line(lost))
   proof lines_make_a_hunt(
-    for_endings, for_gaps, for_named, for_editions, for_pages, history, period,
+    for_endings, for_gaps, for_named, for_editions, for_pages, history, lengths, period,
   )
   lines_in(period, for_endings + for_gaps + for_named + for_editions + for_pages)
 }
@@ -237,15 +239,13 @@ fn lost_edition_line(lost: LostEdition) -> Line {
 }
 
 fn lost_pages_line(lost: LostPages) -> Line {
-  proved require lost.issue.pages.lacks_just(lost.holes)
-  claim hunts_pages(result.text, lost.issue) and result.span == Span.of_day(lost.issue.day)
+  claim names_holes(result.text, lost.issue, lost.holes, may_guess: lost.tail is not none)
+  claim result.span == Span.of_day(lost.issue.day)
 
   var details = ""
   if not lost.holes.is_empty() { details.add(" lost={runs_text(lost.holes)}") }
   if lost.tail is some(run) { details.add(" likely={range_text(run.first, run.last)}") }
-  line = about("pages", lost.issue, details)
-  prove names_holes(line.text, lost.issue, lost.holes)
-  line
+  about("pages", lost.issue, details)
 }
 
 fn mistake_line(mistake: Mistake) -> Line {

@@ -53,6 +53,14 @@ pub fn Collection.remove_volume(edit self, on: Day) {
   expect @state.declare(:no_volume("main", days.date(on))) == :changed
 }
 
+pub fn Collection.set_length(edit self, on: Day, edition: Edition, length: Page) {
+  expect @state.declare(:length(days.date(on), edition, length)) == :changed
+}
+
+pub fn Collection.remove_length(edit self, on: Day, edition: Edition) {
+  expect @state.declare(:no_length(days.date(on), edition)) == :changed
+}
+
 pub fn Collection.list(self, topic: Topic) -> List<Text> {
   report.list(@state.all_sheaves(), @state.numberings(), topic, days.all_time)
 }

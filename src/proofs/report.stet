@@ -7,6 +7,7 @@ proof fn lines_make_a_hunt(
   for_editions: [Line],
   for_pages: [Line],
   history: History,
+  lengths: Lengths,
   period: Span,
 ) {
   require every line in for_endings + for_gaps + for_named {
@@ -18,7 +19,7 @@ proof fn lines_make_a_hunt(
   }
 
   require every line in for_pages {
-    any issue in history.issues { hunts_pages(line.text, issue) }
+    any issue in history.issues { hunts_pages(line.text, issue, lengths) }
   }
 
   require every tally in history.tallies {
@@ -48,15 +49,16 @@ proof fn lines_make_a_hunt(
   }
 
   require every issue in history.issues {
-    not has_hole(issue) or any line in for_pages {
-      hunts_pages(line.text, issue) and line.span == Span.of_day(issue.day)
+    not has_hole(issue, lengths) or any line in for_pages {
+      hunts_pages(line.text, issue, lengths) and line.span == Span.of_day(issue.day)
     }
   }
 
   spec lines = for_endings + for_gaps + for_named + for_editions + for_pages
   claim every chosen: List<Line> {
     if selects(chosen, lines, period) {
-      hunts_all_that_is_lost(chosen, history, period) and hunts_nothing_else(chosen, history)
+      hunts_all_that_is_lost(chosen, history, lengths, period)
+        and hunts_nothing_else(chosen, history, lengths)
     }
   }
 }
