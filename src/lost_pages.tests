@@ -1,3 +1,7 @@
+import random
+import ./days
+import ./papers { any_habits, made_up, restart }
+import ./report { Topic }
 import ./samples { Collection, Paper, collection, day, established, twenty_weeks }
 
 test "holes before the last page are lost until someone scans them" {
@@ -119,4 +123,57 @@ test "a length that's too short hides no hole before a scanned page" {
   expect paper.list(:hunt) == ["pages 1901-04-01 124 main lost=2..3,5..6"]
   paper.add("1901-04-01 124 main 2,3,5,6")
   expect paper.list(:hunt) == []
+}
+
+// Works out an issue's line a page at a time. A scanned page shows that all before it were printed.
+fn model_line(issue: Str, scanned: [Page], length: Page, label: Str) -> Text? {
+  var lost = List<List<Int>>()
+  for page in 1..=max(length, scanned.max() else length) {
+    if scanned.has(page) { continue }
+    if lost.last()?.last() == page - 1 { lost[lost.size - 1].push(page) } else { lost.push([page]) }
+  }
+
+  ranges = lost.map(it => if it.size == 1 { "{it[0]}" } else { "{it[0]}..{it[it.size - 1]}" })
+  if lost.is_empty() { none } else { "pages {issue} lost={ranges.join(",")}{label}" }
+}
+
+test "lengths give their issues just the pages that they lack, and change no other line" {
+  var rng = random.new(each(0..150)), paper = Collection()
+  var run = made_up(any_habits(edit rng), edit rng)
+  for start in restart(edit run, edit rng) { paper.add_volume(start) }
+  is_apart = rng.below(2) == 0
+  if is_apart { paper.move_edition("second", "late") }
+
+  // Some issues are lost, and some have a page that's dated a lifetime later.
+  var sent = List<(papers.Printed, List<Page>)>()
+  for it in run {
+    size = [0, 1, 6, 4, 4, 4, 4, 4][rng.below(8)]
+    sent.push((it, List.filled_by(size, i => Page(i + 1)).filter(_ => rng.below(8) != 0)))
+    if rng.below(15) == 0 {
+      sent.push((papers.Printed { ..it, day: it.day + 30_000 }, [2]))
+    }
+  }
+
+  for (it, scanned) in sent { paper.add_pages(it.day, it.number, it.edition, scanned) }
+
+  mistakes = paper.list(:mistakes)
+  var measured = copy paper, untouched = paper.list(:hunt), expected = List<Text>()
+  for (it, scanned) in sent.filter(_ => rng.below(2) == 0) {
+    (issue, length) = ("{days.date(it.day)} {it.number} {it.edition}", Page(1 + rng.below(8)))
+    measured.set_length(it.day, it.edition, length)
+    if scanned.is_empty() or mistakes.any(line => line.starts_with("misdated {issue} ")) {
+      continue
+    }
+
+    untouched.retain(line => not line.starts_with("pages {issue} "))
+    label = if is_apart and it.edition == "second" { " series=late" } else { "" }
+    if model_line(issue, scanned, length, label) is some(line) { expected.push(line) }
+  }
+
+  hunt = measured.list(:hunt)
+  expect hunt.filter(line => expected.has(line)).sorted() == expected.sorted()
+  expect hunt.filter(line => not expected.has(line)) == untouched
+  for topic in Topic.all.filter(it => it is not :hunt) {
+    expect measured.list(topic) == paper.list(topic)
+  }
 }
