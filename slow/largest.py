@@ -13,6 +13,7 @@ QUOTA = 500_000
 QUOTA_PER_DATE = 200
 MOVED_EDITIONS = 100
 VOLUMES = 2_000
+LENGTHS = 50_000
 TOPICS = ["ISSUES", "ERAS", "HOLIDAYS", "EXTRAS", "HUNT", "MISTAKES", "NUMBERINGS"]
 
 
@@ -22,6 +23,11 @@ def date(n):
 
 def volumes(days):
     return [f"VOLUME main {date(n * days // VOLUMES)}" for n in range(VOLUMES)]
+
+
+def lengths(lines):
+    issues = sorted({(day, edition) for _, day, _, edition, _ in map(str.split, lines)})
+    return [f"LENGTH {day} {edition} 9999" for day, edition in random.Random(1).sample(issues, LENGTHS)]
 
 
 def fill(name, lines, declarations=()):
@@ -37,7 +43,8 @@ def fill(name, lines, declarations=()):
 
         print(f"{name}, with declarations")
         assert scan(declarations) == {"OK changed": len(declarations)}
-        assert scan(["VOLUME late 9999-12-31"]) == {"ERR full": 1}
+        assert scan(lengths(lines)) == {"OK changed": LENGTHS}
+        assert scan(["VOLUME late 9999-12-31", "LENGTH 9999-12-31 late 4"]) == {"ERR full": 2}
         for topic in TOPICS:
             read(topic)
 
