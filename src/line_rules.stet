@@ -199,3 +199,14 @@ spec fn selects(chosen: [Line], lines: [Line], period: Span) -> Bool {
 spec fn touches(span: Span, period: Span) -> Bool {
   max(span.first, period.first) <= min(span.last, period.last)
 }
+
+pub proof fn lengths_change_only_the_hunt(
+  paper: Series,
+  a: Lengths,
+  b: Lengths,
+  topic: Topic,
+  period: Span,
+) {
+  require topic is not :hunt
+  claim lines_of(paper, a, topic, period) == lines_of(paper, b, topic, period)
+}

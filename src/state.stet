@@ -187,6 +187,10 @@ fn State.remove_length(edit self, key: LengthKey) -> Outcome {
 }
 
 pub fn State.numberings(self) -> Numberings {
+  claim every key: LengthKey {
+    result.lengths.get((key.0.day_number(), key.1)) == @lengths.get(key)
+  }
+
   Numberings {
     series: @series.all().to_map(),
     volumes: @volumes.all().keys().map(((name, date)) => (name, date.day_number())),
