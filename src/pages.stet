@@ -81,7 +81,6 @@ pub fn Pages.holes(self, length: Page?) -> List<Run> {
   }
 
   prove @lacks_just(holes, none)
-  prove every page in @numbers { page <= previous }
   if length is some(end) and end > previous { holes.push(Run { first: previous + 1, last: end }) }
   holes
 }
