@@ -28,3 +28,29 @@ Each was tried and is unchanged, since the same dates and numbers could come fro
 - **A lost evening edition just before a holiday** is hunted by the right number, but on the holiday's date.
 - **Four or more numbers a day** make an unscanned month a `jump`, whose days are `unsure`.
 - **A rescan whose issue number is misread on its front page and another** is a second issue, whose other pages are hunted. One that's misread as another issue of the same date and edition can fill a hole in that.
+
+## 2027-01-07, after volumes, series and lengths
+Tried, through the built server: the gaps that README.md and NOTES.md name for volumes and lengths; 2,000 random collections, for panics, order, restarts and what a length changes; 9,500 made-up papers with losses, holidays and misprints, mostly around a volume's start, against what really happened; misprints of up to 7 either way in each edition; odd and cut-off lines; eight archivists declaring at once, past the quotas of volumes and series; 15 kills while busy; a second server on the same data, and data that's linked, cut short or damaged; and a century of 2.3 million pages with 200 volumes and 50,000 lengths, where HUNT took 0.6 s. Lengths, parsing, saving and speed showed no fault.
+
+Each paper below begins on Monday 1901-03-04, runs for 20 weeks from Monday to Saturday, has pages 1 to 4, and is complete except as stated.
+
+### Bugs
+These are numbered from 100, and nothing is declared. In the first two, `morning` and `evening` have their own numbers, so 05-13 has 220 and 221.
+
+1. **An extra with an odd number hides a lost edition.** Leave out `morning` 220 of Monday 05-13, and add `1901-05-12 0 extra`. HUNT should have `edition 1901-05-13 morning number=220`, as it does without the extra. NOTES.md says that an issue lost beside an extra is hunted, and that a day off's odd number is a misprint only if the due days leave a number over. HUNT is empty, and MISTAKES has `misprint 1901-05-12 0 extra probably=220`. HUNT is also empty if Saturday's evening is the lost one, or if the extra is on Saturday. With one edition, the answer is right.
+2. **A wild misprint gets a scanned edition hunted in place of a lost one.** Leave out `evening` 221 of 05-13, and print 723 for `evening` 223 of 05-14. HUNT should have 221 on 05-13 (rule 4), and the misprint should be `probably=223`, since that morning is 222 and every peer's evening is one above its morning. HUNT has only `extras after=1901-05-14 numbers=223 count=1`, `HUNT 1901-05-13 1901-05-13` is empty, and MISTAKES has `misprint 1901-05-14 723 evening probably=221`. README.md's limit covers only a misprint that's still in order.
+3. **With three editions, one misprint is blamed on a correct issue.** `morning`, `noon` and `evening` have their own numbers. Print 283 for `morning` 280 of 05-13. Nothing is lost and every edition is there, so HUNT should be empty, and MISTAKES should have `misprint 1901-05-13 283 morning probably=280`. HUNT has `extras after=1901-05-11 numbers=280 count=1`, and MISTAKES has only `repeat 1901-05-14 283 morning`.
+4. **Trivial: a page that can't be reported is hunted.** `PAGE 1901-03-04 100 main 9999` alone gives `likely=10000`. Pages end at 9,999, so there should be no `likely=`.
+
+### For the owner to decide
+Each follows the tickets or a stated limit, but could cost an archivist something. Where a paper *restarts*, it's numbered from 1 and again from 05-13, and `VOLUME main 1901-05-13` is sent.
+
+- **A Sunday extra at a volume's end hides a lost last edition.** A paper with `morning` and `evening` restarts, and the evening of 05-11 is lost. Add `1901-05-12 119 extra`, which repeats the morning's number, and `edition 1901-05-11 evening` leaves HUNT, with nothing in MISTAKES. Should the volume's last *due* day be checked too?
+- **So do patchy scans.** In that paper, leave out the evenings from 04-01 to 06-30. Those of 05-10 and 05-13 are hunted by number, but that of 05-11 is in no line. Should a volume's last day be `unsure` if it's short of its era's numbers?
+- **Yearly volumes defeat the check for a wrong year.** With 1903 unscanned, page 2 of 1902-10-01 is dated 1903-10-01. It's taken for that day's issue, whose page 2 is then not hunted, and MISTAKES is empty. Without restarts, it's `misdated`. Likewise, in a paper that restarts and has lost 05-10 and 05-11, page 2 of 07-19 (number 59) dated 05-12 makes both days a holiday. Should a lone page be listed whenever another volume's issue with its number lacks that page?
+- **A misprint on a volume's last scanned day may give no warning.** A Saturday weekly restarts, and prints 18 for 10 on 05-11. Eight extras are hunted. In a daily that has lost 05-10, 59 for 60 on 05-11 makes 05-10 a holiday. MISTAKES is empty for both. This can now happen once a volume.
+- **A lost issue is a holiday if its number turns up on the day beside it.** Leave out 160 of 05-13, and add `1901-05-12 160 extra`. Rule 1 makes 05-13 a holiday, and HUNT and MISTAKES are empty, though README.md's limits say that a misprint is listed. Only EXTRAS shows it. Should such a pair be flagged?
+- **A misdated page can fill a hole, even with a length.** Page 2 of 04-01 (124) is lost, its length is 4, and page 2 of 150 is dated 04-01. HUNT has no line for 04-01, despite rule 12. MISTAKES has `page 1901-04-01 124 main pages=2 printed=150`. Should that page still be hunted?
+- **A true lone page that's called misdated loses its length.** A paper restarts, and only page 2 of 05-13 is scanned after 05-08. HUNT is empty, even after `LENGTH 1901-05-13 main 4`, and the page is sent to 03-04, which already has a page 2. Should a length vouch for its date?
+- **A mistaken length gives no warning.** With pages 1 to 3 of 4 scanned, a length of 2 empties HUNT, and MISTAKES is empty though page 3 contradicts it. A length for a misspelled edition does nothing, and no list but NUMBERINGS shows it. Should MISTAKES list those?
+- **No length quiets a misread page number.** Page 44 with a length of 4 gives `lost=5..43` for good. This departs from the ticket, and is the open question in NOTES.md.
