@@ -54,3 +54,28 @@ Each follows the tickets or a stated limit, but could cost an archivist somethin
 - **A true lone page that's called misdated loses its length.** A paper restarts, and only page 2 of 05-13 is scanned after 05-08. HUNT is empty, even after `LENGTH 1901-05-13 main 4`, and the page is sent to 03-04, which already has a page 2. Should a length vouch for its date?
 - **A mistaken length gives no warning.** With pages 1 to 3 of 4 scanned, a length of 2 empties HUNT, and MISTAKES is empty though page 3 contradicts it. A length for a misspelled edition does nothing, and no list but NUMBERINGS shows it. Should MISTAKES list those?
 - **No length quiets a misread page number.** Page 44 with a length of 4 gives `lost=5..43` for good. This departs from the ticket, and is the open question in NOTES.md.
+
+## 2027-01-07, on eras, jumps and long losses
+Tried, through the built server, what the review above didn't: 8,000 made-up papers against what really happened, most with a change of weekdays or editions, and with lost reels, patchy scans, a misprint or a new volume beside it; numberings that slip for good; weeklies, fortnightlies, monthlies, and papers with more editions on some weekdays; renamed and misread editions; the years 0 and 9999; stalled readers, half-closed connections and 600 callers at once; a stop while busy; a data file that can't grow; and a data folder that's moved, deleted or replaced while in use. Connections and saving showed no fault. The four bugs above are still open.
+
+Each paper below begins on Monday 1901-03-04 at number 100, runs for 20 weeks from Monday to Saturday, has pages 1 to 4, and is complete except as stated. Where it *changes*, it goes on in the new way for 20 more weeks from Monday 07-22. `morning` and `evening` have their own numbers.
+
+### Bugs
+1. **A daily's last weeks aren't hunted if its next volume appears less often.** The paper changes to a Saturday weekly, numbered from 1 on 07-27, and `VOLUME main 1901-07-22` is sent. Leave out the 42 issues from 06-03 to 07-20. HUNT should have `unsure 1901-06-03..1901-07-20 days=42 from=178`, by rule 10 and NOTES.md's "the weekdays of both eras are due". It has `unsure 1901-06-08..1901-07-20 days=7 from=178`, so 35 issues are uncounted, and `HUNT 1901-06-03 1901-06-07` is empty. MISTAKES is empty too, and ERAS has the weekly begin on 06-01, in the old volume. The answer is right if the loss begins on 06-01 or 06-04.
+   - If the new volume runs from Monday to Friday instead, and only Saturday 07-20 is left out, HUNT should have `unsure 1901-07-20 days=1 from=219`. It's empty.
+   - It also happens without volumes. The paper changes to Monday to Friday, and its numbers run on. Leave out 07-20 to 08-02. The line should begin on 07-20. It's `issues 1901-07-22..1901-08-02 numbers=219..229 count=11 extras=1`, and `HUNT 1901-07-20 1901-07-20` is empty.
+2. **One lost edition before a long gap gives a false jump, and no number is hunted.** A paper with `morning` and `evening` changes to `morning` alone. Leave out June and July, and HUNT rightly has `numbers=254..348 count=95`. Now leave out `evening` 253 of 05-31 too. HUNT should have all 96 numbers, by rule 4 and NOTES.md's "may use the numbers of the busier". It has only `unsure 1901-06-01..1901-07-31 days=52`, with nothing for 05-31, and MISTAKES has `jump 1901-05-31..1901-08-01 from=252 to=349`.
+3. **An edition that's lost beside a jump is in no list.** A paper with `morning` and `evening` is numbered 1,000 higher from 05-14. Leave out `evening` 221 of 05-13. HUNT should have a line for that date, since it's due and all its peers have an evening. NOTES.md leaves such an edition to the numbering, but that can't say here. HUNT is empty, and MISTAKES has only the jump. HUNT is also empty if the morning of 05-14 is the lost one, or if the jump is an undeclared restart. It does have a line if the whole day is lost, or if the editions share a number.
+4. **A correct issue is called a misprint of its own number.** In the paper of bug 2, leave out just `evening` 305 of 07-01, and 07-02 to 08-31. Nothing is misprinted, so MISTAKES should be empty, and HUNT should have 305 to 375, with the evening on 07-01. MISTAKES has `misprint 1901-07-01 304 morning probably=304`, and HUNT has `issues 1901-07-02..1901-08-31 numbers=304..375 count=71 holidays=17`.
+5. **A printer's lasting slip gets ten extras hunted.** A Saturday weekly has 109 on 05-11, and then 120 on 05-18, 121 on 05-25 and so on. That's faster than a daily with two extras, so by NOTES.md it's a `jump`, and nothing is lost. HUNT has `extras after=1901-05-11 numbers=110..120 count=10`, and MISTAKES has `misprint 1901-05-18 120 main probably=110..120`. Likewise, a daily that goes from 160 on 05-13 to 164 on 05-14 gives `misprint 1901-05-13 160 main probably=160..163`, and three extras. The same slip a day later is a `jump`.
+
+### For the owner to decide
+Each follows NOTES.md, or could come from another story, but could cost an archivist something. README.md's limits give none of them. In the first and third, `late` bears `main`'s number.
+
+- **The more of an edition is lost, the less is hunted.** Leave out `late` for three weeks from 05-06, and all 18 are hunted. For all of May, 9 of 27 are. For six weeks from 04-22, none is, and no list warns. Should an edition that stops and comes back be `unsure`?
+- **A reel of front pages passes as whole.** With only page 1 scanned from 04-15 to 06-29, 42 of those 66 issues have no line, and the rest have just `likely=2`. A length mends one issue at a time. Should an issue of one page always be hunted?
+- **One edition's misprint can make a lost day a holiday.** Leave out 161 of 05-14, and print 161 for `late` 160 of 05-13. HOLIDAYS has 05-14, by rule 1, and HUNT and MISTAKES are empty, though the two editions disagree on no other day. Should that be listed?
+- **So can a count that slips back.** Leave out 160 of 05-13, and number one lower from 05-15. HUNT is empty, 05-13 is a holiday, and MISTAKES has `misprint 1901-05-14 161 main probably=160`.
+- **One further edition a week can make a false jump.** A seven-day paper has a second numbered edition on Saturdays, and May to July are unscanned. That's a `jump` and 92 `unsure` days, and none of the 105 numbers is hunted.
+- **Peers may be decades away.** Only 1905, 1935 and a fortnight of May 1920 are scanned, and only 1905 and 1935 have a `late` edition. It's hunted on all 12 days of 1920. Should peers have to be near?
+- **A paper that goes by the date, not the weekday,** such as a monthly, is given an era of all seven days, and every day between its issues is a holiday. Its lost issues are still hunted.
