@@ -1,3 +1,4 @@
+import ./papers { Printed }
 import ./samples { Collection, Paper, collection, day, established, mon_to_sat, twenty_weeks }
 
 test "an extra is found whether or not it has a number or a day of its own" {
@@ -195,4 +196,37 @@ test "a weekly second edition is named, but a fortnightly one takes no lost issu
 
   paper.marks.retain(mark => mark.number != lost)
   expect paper.scanned().list(:hunt) == [line]
+}
+
+// Scans all but the late editions of these dates.
+fn without_late(run: [Printed], first: Str, last: Str) -> Collection {
+  papers.scanned(run.filter(it => it.edition != "late" or not day(first) <= it.day <= day(last)))
+}
+
+fn late_lines(run: [Printed], first: Str, last: Str) -> List<Text> {
+  run
+    .filter(it => it.edition == "late" and day(first) <= it.day <= day(last))
+    .map(it => "edition {days.date(it.day)} late")
+}
+
+test "a lost reel of an edition that shares a number is hunted, for up to 52 weeks" {
+  (weeks, last, count) = each((20, "1901-06-01", 36), (80, "1902-04-12", 306))
+  run = papers.steady(["main", "late"], weeks)
+  hunt = without_late(run, "1901-04-22", last).list(:hunt)
+  expect hunt.size == count
+  expect hunt == late_lines(run, "1901-04-22", last)
+}
+
+test "an edition isn't a lost reel if it never comes back, or only after 53 weeks" {
+  (weeks, last) = each((20, "1901-07-20"), (80, "1902-04-19"))
+  expect without_late(papers.steady(["main", "late"], weeks), "1901-04-22", last).list(:hunt) == []
+}
+
+test "a lost reel isn't hunted on a holiday or a day off, even for a stray or a repeating extra" {
+  run = papers.steady(["main", "late"], holidays: [day("1901-05-13")])
+  var paper = without_late(run, "1901-04-22", "1901-06-01")
+  expect paper.list(:hunt).size == 35
+
+  paper.add(each("1901-05-13 159 extra", "1901-05-13 900 main", "1901-05-12 159 extra"))
+  expect paper.list(:hunt) == late_lines(run, "1901-04-22", "1901-06-01")
 }

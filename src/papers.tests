@@ -78,6 +78,27 @@ pub fn with_editions(numbers_per_day: Int, edit rng: random.Rng) -> List<Printed
   run
 }
 
+// A paper that starts on Monday 1901-03-04, at number 100. Each edition has its own number, except
+// that `late` bears that of the one before it.
+pub fn steady(
+  editions: [Str],
+  weeks: Int = 20,
+  weekdays: Str = samples.mon_to_sat,
+  holidays: [Day] = [],
+) -> List<Printed> {
+  var run = List<Printed>(), number = 99
+  first_day = samples.day("1901-03-04")
+  for day in first_day..first_day + 7 * weeks {
+    if not weekdays.contains("{days.date(day).weekday()}") or holidays.has(day) { continue }
+    for edition in editions {
+      if edition != "late" { number += 1 }
+      run.push(Printed { day, number, edition })
+    }
+  }
+
+  run
+}
+
 // Cuts a run into up to five volumes, which may be empty, and numbers each but the first from 1.
 // Returns their first days.
 pub fn restart(edit run: List<Printed>, edit rng: random.Rng) -> List<Day> {
