@@ -1,3 +1,4 @@
+import random
 import ./papers { Printed }
 import ./samples { Collection, Paper, collection, day, established, mon_to_sat, twenty_weeks }
 
@@ -229,4 +230,53 @@ test "a lost reel isn't hunted on a holiday or a day off, even for a stray or a 
 
   paper.add(each("1901-05-13 159 extra", "1901-05-13 900 main", "1901-05-12 159 extra"))
   expect paper.list(:hunt) == late_lines(run, "1901-04-22", "1901-06-01")
+}
+
+// What was scanned of a paper with two editions, on one day.
+type Scanned = sharing | apart | one_edition
+
+// Whether the other edition is missed on this one of a weekday's scanned days.
+fn is_missed(weeks: [Scanned], at: Size) -> Bool {
+  if weeks[at] is not :one_edition { return false }
+  is_usual = [weeks[..at].last_items(6), weeks[at + 1..].first_items(6)].all(side => {
+    both = side.count(it => it is not :one_edition)
+    both >= 2 and 2 * both > side.size
+  })
+
+  var before = Int(at), after = Int(at)
+  while weeks.get(before) == Scanned.one_edition { before -= 1 }
+  while weeks.get(after) == Scanned.one_edition { after += 1 }
+  is_usual
+    or [0, 1, 2].all(n => [before - n, after + n].all(it => weeks.get(it) == Scanned.sharing))
+}
+
+test "whichever runs of a weekday lack an edition, just the short ones and the reels are hunted" {
+  var rng = random.new(each(0..40)), by_weekday = List<List<Scanned>>()
+  (kept, lost) = each(("main", "late"), ("late", "main"))
+  for _ in 0..3 {
+    var weeks = List<Scanned>()
+    while weeks.size < 50 {
+      for _ in 0..1 + rng.below(7) {
+        weeks.push(if rng.below(12) == 0 { :apart } else { :sharing })
+      }
+
+      weeks.grow_by(1 + rng.below(12), :one_edition)
+    }
+
+    by_weekday.push(copy weeks[..50])
+  }
+
+  var run = List<Printed>(), number = 100, missed = List<Text>()
+  for week in 0..50 {
+    for weekday, weeks in by_weekday {
+      on = day("1901-03-04") + 7 * week + 2 * weekday
+      run.push(Printed { day: on, number, edition: kept })
+      if weeks[week] is :apart { number += 1 }
+      if weeks[week] is not :one_edition { run.push(Printed { day: on, number, edition: lost }) }
+      if is_missed(weeks, week) { missed.push("edition {days.date(on)} {lost}") }
+      number += 1
+    }
+  }
+
+  expect papers.scanned(run).list(:hunt) == missed
 }
