@@ -1,7 +1,7 @@
 # Notes
 
 ## Open questions
-- **Should a length stop the hunt for holes past it?** Say that pages 1, 2, 5 and 6 are scanned, and the length is 2. By the ticket on lengths, `lost=` has the unscanned pages from 1 to 2, so there's no line. But page 5 shows that 3 and 4 are lost, and rule 4 outranks the ticket, so the program gives `lost=3..4`. A mistyped length then can't hide a hole. The price is that no length quiets a misread page number, such as 44 for 4.
+- **Should editions that are lost together with their number be hunted by name too?** Say that `late` bears `evening`'s number, and both are lost on a day whose `morning` is scanned. The rule for lost reels would give each an `edition` line. But the gap's line already hunts them, as `extras after=1901-05-13 numbers=221 count=1`, and no lost edition may be in two lines (rule 8). So the program gives only the gap's line, which doesn't say which editions to look for.
 
 ## Rules that must always hold
 The first eight hold within each series and volume. In all of them, a misdated page is no issue of its reported date.
@@ -12,11 +12,11 @@ The first eight hold within each series and volume. In all of them, a misdated p
 5. The lists depend only on the pages and on the declarations that stand, and not on who sent what, or in which order.
 6. A page that the server has confirmed is never forgotten, even if the power fails. Nor is a declaration, until it's changed.
 7. A misdated page is always listed in MISTAKES and ISSUES, and changes no other line. The one exception is that it counts in judging whether another lone page fits.
-8. Each number that's lost is counted in just one line of HUNT. One that comes round again after a jump is another issue's.
+8. No lost edition or number is in two lines of HUNT. A number that comes round again after a jump is another issue's.
 9. A page or a volume of one series never changes a line of another.
 10. Every due day between a volume's last scanned date and the next volume is in HUNT, if the series is scanned later.
 11. Issues of different volumes are never consecutive, a repeat or a jump.
-12. Once an issue has a page that isn't misdated, every page that it lacks up to its length is in HUNT.
+12. Once an issue has a page that isn't misdated, every page that it lacks up to its length is in HUNT. So is a hole before a scanned page, whatever the length.
 13. A length changes no line but its own in NUMBERINGS and the `pages` lines of its date and edition.
 
 ## Other rules
@@ -46,6 +46,7 @@ The first eight hold within each series and volume. In all of them, a misdated p
 - The same goes for an edition that would bear a number past its volume's last believed one: the peers have to show that number, and its day has to be due, and have room unless most peers have it.
 - If a gap's lost numbers are all named, its unscanned due days are holidays.
 - No edition is missed on a day that has only strays, or extras that repeat a neighboring day's number and are given none of their own. An extra with its own number may be sharing a lost edition's, so that one is missed, even on a holiday.
+- A day of a lost reel is left to the numbering only if it has none of the editions that shared the number just before the reel, and a gap beside it counts more issues than its unscanned due days have room for.
 - Pages after the last are likely if over two thirds of the peers with that edition end on one later page. An odd last page is taken to have a back, unless it's where they end. A peer ends on its last scanned page, whatever its length.
 - A page that's scanned past its issue's length still counts, and is no mistake.
 - At a quota, a declaration that adds nothing is still taken, such as moving an edition that's already outside `main`, or replacing a length.

@@ -4,6 +4,7 @@ import ./eras { Era }
 import ./history { History }
 import ./issues { Issue }
 import ./peers { Peers, find_edition }
+import ./reels
 import ./scan { Edition }
 
 // An extra appears on a day off, or beside another edition without being a regular one itself.
@@ -27,8 +28,8 @@ pub fn is_regular(edition: Edition, others: Peers) -> Bool {
 pub data LostEdition { day: Day, edition: Edition }
 
 // An edition leaves no gap in the numbering when it's lost, if another of that day bears its
-// number. So it's missed only because most days before and most days after have it. One that
-// would end its volume leaves no gap either. This leaves out those that a gap hunts by number.
+// number. So it's missed only because the days before and after have it. One that would end its
+// volume leaves no gap either. This leaves out those that a gap hunts by number.
 pub fn lost(history: History) -> List<LostEdition> {
   // It's only missed on a day that has been scanned, and so never on a skipped date.
   claim every lost in result {
@@ -38,16 +39,23 @@ pub fn lost(history: History) -> List<LostEdition> {
   gaps = history.gaps()
   misprinted = Set.of(gaps.flat_map(gap => gap.misprinted))
   named = Set.of(gaps.flat_map(gap => gap.named.map(it => (it.day, it.edition))))
+  in_reels = reels.find(history.issues)
   peers.flat_map_days(history.issues, (today, others) => {
     has_appeared = today.any(it => misprinted.has(it.mark()) or shows_a_paper(it, others, history))
     if is_day_off(history.eras, today[0].day) or not has_appeared { return [] }
-    var missed = missed_on(today, others)
     tally = history.tally_on(today[0].day)
-    if today[0].day == tally.volume.last_mark().day {
-      for edition in tally.late_editions { missed.push_unique(edition) }
-      missed.sort()
+    is_counted = tally.gaps_beside(today[0].day).any(gap => gap.has_numbers_over())
+    var missed = missed_on(today, others)
+    if in_reels.get(today[0].day) is some(in_reel) {
+      // Editions that are lost together with their number mustn't be in a gap's line as well.
+      for it in in_reel {
+        if it.has_partner or not is_counted { missed.push(it.edition) }
+      }
     }
 
+    if today[0].day == tally.volume.last_mark().day { missed.extend(tally.late_editions) }
+    missed.sort()
+    missed.dedup()
     missed
       .map(edition => LostEdition { day: today[0].day, edition })
       .filter(it => not named.has((it.day, it.edition)))

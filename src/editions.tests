@@ -232,6 +232,17 @@ test "a lost reel isn't hunted on a holiday or a day off, even for a stray or a 
   expect paper.list(:hunt) == late_lines(run, "1901-04-22", "1901-06-01")
 }
 
+test "a reel is hunted by name beside lost numbers, unless a gap's line has its own number" {
+  (partner, by_name) = each(("morning", 72), ("evening", 0))
+  hunt = papers.scanned(papers.steady(["morning", "evening", "late"]).filter(it => {
+    not (day("1901-04-01") <= it.day <= day("1901-06-22") and [partner, "late"].has(it.edition))
+  })).list(:hunt)
+
+  expect hunt.count(line => line.contains(" number")) == 72
+  expect hunt.count(line => line.ends_with(" late")) == by_name
+  expect hunt.size == 72 + by_name
+}
+
 // What was scanned of a paper with two editions, on one day.
 type Scanned = sharing | apart | one_edition
 

@@ -218,6 +218,11 @@ fn Gap.lost_editions(self, absent: [Absence], lost: Size) -> List<Absence> {
 // Returns how many issues are lost besides the named editions.
 pub fn Gap.unnamed(self) -> Int? { (try @lost) - @named.size }
 
+// Whether its line counts more issues than its suspect days have room for.
+pub fn Gap.has_numbers_over(self) -> Bool {
+  @unnamed() is some(lost) and lost > @suspect_days() * @schedule.per_day
+}
+
 // Returns the numbers that are skipped, other than the named editions'.
 pub fn Gap.unnamed_numbers(self) -> List<Run> {
   proved require @could_name(@named)

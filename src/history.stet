@@ -190,6 +190,12 @@ pub fn History.tally_on(self, day: Day) -> read Tally {
   @tallies[@tallies.partition_point(it => it.volume.days.last < day)]
 }
 
+// Returns the gaps that begin on a day, end on it or run over it.
+pub fn Tally.gaps_beside(self, day: Day) -> [Gap] {
+  from = @gaps.partition_point(gap => gap.after.day < day)
+  @gaps[from..@gaps.partition_point(gap => gap.before.day <= day)]
+}
+
 pub fn History.gaps(self) -> List<Gap> {
   claim every gap in result {
     any tally in @tallies { tally.gaps.has(gap) }

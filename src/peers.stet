@@ -15,15 +15,17 @@ pub inline fn flat_map_days<T: Copy + Owned>(
   f: fn([Issue], Peers) -> List<T>,
 ) -> List<T> {
   all_days = by_day(issues)
-  by_weekday =
-    List.filled_by(7, weekday => all_days.filter(it => days.weekday(it[0].day) == weekday))
-
-  all_days.flat_map(today => f(today, peers_of(today[0].day, all_days, by_weekday)))
+  weekdays = by_weekday(all_days)
+  all_days.flat_map(today => f(today, peers_of(today[0].day, all_days, weekdays)))
 }
 
-fn peers_of(day: Int, all_days: [[Issue]], by_weekday: [List<[Issue]>]) -> Peers {
+pub fn by_weekday(all_days: [[Issue]]) -> List<List<[Issue]>> {
+  List.filled_by(7, weekday => all_days.filter(it => days.weekday(it[0].day) == weekday))
+}
+
+fn peers_of(day: Int, all_days: [[Issue]], weekdays: [List<[Issue]>]) -> Peers {
   // In a collection this small, any neighbor is better than none.
-  alike = by_weekday[days.weekday(day)]
+  alike = weekdays[days.weekday(day)]
   around(if alike.size > 1 { alike[..] } else { all_days[..] }, day)
 }
 
