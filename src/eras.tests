@@ -1,5 +1,6 @@
 import random
-import ./samples { Paper, collection, daily, mon_to_sat }
+import ./report { Topic }
+import ./samples { Collection, Paper, collection, daily, day, mon_to_sat }
 
 test "with nothing scanned there's no era, and one issue makes one" {
   expect collection([]).list(:eras) == []
@@ -74,4 +75,33 @@ test "whatever the weekdays and numbers a day, they show when much is unscanned"
   found = weekdays_by_era(paper)
   if (weekdays, per_day, percent_scanned) == ("4", 2, 30) and found == ["Mon,Thu"] { return }
   expect found == [if per_day == 1 { names } else { "{names} numbers-per-day={per_day}" }]
+}
+
+// Scans all but the issues of these dates, of a Monday-to-Saturday paper that has other weekdays
+// from 07-22.
+fn changing_to(weekdays: Str, first: Str, last: Str, has_volume: Bool) -> Collection {
+  var paper = Paper()
+  paper.publish(mon_to_sat, 20)
+  if has_volume { paper.restart() }
+  paper.publish(weekdays, 20)
+  paper.marks.retain(mark => not day("1901-{first}") <= mark.day <= day("1901-{last}"))
+
+  var scanned = paper.scanned()
+  if has_volume { scanned.add_volume(day("1901-07-22")) }
+  scanned
+}
+
+test "a volume's last days are hunted, though its last scanned ones fit the next one's weekdays" {
+  expect changing_to("6", "06-03", "07-20", has_volume: true).list(:hunt)
+    == ["unsure 1901-06-03..1901-07-20 days=42 from=178"]
+  expect changing_to("12345", "07-20", "07-20", has_volume: true).list(:hunt)
+    == ["unsure 1901-07-20 days=1 from=219"]
+}
+
+test "a paper's last Saturday is among the dates of a loss, and is only hunted if there's one" {
+  expect changing_to("12345", "07-20", "08-02", has_volume: false).list(:hunt)
+    == ["issues 1901-07-20..1901-08-03 numbers=219..229 count=11 holidays=2"]
+  for topic in [Topic.hunt, :holidays] {
+    expect changing_to("12345", "07-21", "07-21", has_volume: each(true, false)).list(topic) == []
+  }
 }
