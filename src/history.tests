@@ -421,6 +421,37 @@ test "whatever is lost of a paper with volumes, every lost issue's date is hunte
   }
 }
 
+// Returns how many days a line of HUNT sends an archivist to, in a paper with one number a day.
+fn days_in(line: Str) -> Int {
+  [("days", 1), ("count", 1), ("holidays", 1), ("extras", -1)].sum(
+    ((name, sign)) => sign * (samples.field(line, name).map(samples.number_in) else 0)
+  )
+}
+
+test "whatever run is lost around a change of weekdays, each of its days is hunted" (seed: u32) {
+  var rng = random.new(seed)
+  weekdays = ["6", "4", "25", "135", "12345", "23456", "123457", mon_to_sat, daily]
+  change = day("1901-08-19")
+  for _ in 0..papers_per_seed {
+    var paper = Paper()
+    has_volume = rng.below(2) == 0
+    paper.publish(weekdays[rng.below(weekdays.size)], 24)
+    if has_volume { paper.restart() }
+    paper.publish(weekdays[rng.below(weekdays.size)], 24)
+
+    reach = [7, 21, 49][rng.below(3)]
+    (a, b) = (change - reach + rng.below(2 * reach), change - reach + rng.below(2 * reach))
+    lost = paper.marks.filter(mark => min(a, b) <= mark.day <= max(a, b))
+    paper.marks.retain(mark => not lost.has(mark))
+
+    var collection = paper.scanned()
+    if has_volume { collection.add_volume(change) }
+    hunted = hunted_days(collection)
+    expect lost.filter(mark => not hunted.has(mark.day)) == []
+    expect collection.list(:hunt).sum(line => days_in(line)) >= lost.size
+  }
+}
+
 test "one misprint makes no run of lost issues, even as a volume's first" (seed: u32) {
   var rng = random.new(seed)
   for _ in 0..papers_per_seed {
