@@ -33,6 +33,7 @@ The first eight hold within each series and volume. In all of them, a misdated p
 - A volume's last believed number is the highest on its last scanned date.
 - Numbers that rise faster than the paper could print by appearing every day, with two extras and one more every ten days, are a jump and not lost issues.
 - What's lost in a gap between two eras is hunted on the weekdays of both, and may use the numbers of the busier. If nothing is lost but editions that are named by number, its holidays are dated by the later one's weekdays.
+- The weekdays of both are also due for a loss inside an era, or at a volume's end, if the scanned days from the change up to the loss fit the other era's weekdays as well: they need no more holidays or extras. One holiday at the change itself is allowed for, at a volume's end or where the era doesn't explain the gap's numbers. This adds only dates, and ERAS doesn't show it.
 - An issue on a day off, with a number that doesn't fit there, is taken for a misprint only if the due days around it leave a number over, and never if it repeats a neighbor's.
 - A misprint or a stray gets `lost-on=` if just one `edition` line of its volume has its number. If none does, it gets it if just one `issues` line does, of those whose gap skips up to seven numbers.
 - Up to three misprints in a row that agree with each other are misprints, and a longer run is two jumps. But where they'd also fill a strike's dates, they're taken for lost issues and one jump.

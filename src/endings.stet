@@ -13,13 +13,12 @@ pub data Ending {
 }
 
 // Whether a volume may still have appeared on this day, after its last mark and before the next
-// volume. Nothing shows when one era gave way to another, so a day that either has is due.
+// volume.
 pub spec fn is_left_over(day: Day, volume: Volume, history: [Era]) -> Bool {
   last = volume.marks.last() else return false
   volume.is_closed
     and last.day < day <= volume.days.last
-    and (eras.schedule_since(history, last.day).is_due(day)
-      or eras.schedule_on(history, volume.days.last).is_due(day))
+    and eras.may_be_due(history, last.day, volume.days.last, day)
 }
 
 // Whether it has each day that's left over, and no day that's scanned or of another volume.
@@ -43,8 +42,7 @@ pub fn find(volume: Volume, history: [Era]) -> Ending? {
 
   if not volume.is_closed { return none }
   last = volume.last_mark()
-  earlier = eras.schedule_since(history, last.day)
-  schedule = earlier.joined_with(eras.schedule_on(history, volume.days.last))
+  schedule = eras.schedule_between(history, last.day, volume.days.last)
   suspects = try schedule.due_between(last.day, volume.days.last + 1)
   Ending {
     suspects,

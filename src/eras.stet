@@ -4,11 +4,14 @@
 // numbers, of the days that it passes over. So a daily shows as one even where only its Sundays
 // have been scanned. The Viterbi algorithm finds the sequence of schedules that costs least.
 import ./days { Day, Span }
-import ./schedule { Mark, Place, Schedule, extra_cost, max_surprise }
+import ./schedule { Mark, Place, Schedule, Weekdays, extra_cost, holiday_cost, max_surprise }
 import ./volumes
 
-// The span runs from the era's first scanned issue to its last.
-pub data Era { span: Span, schedule: Schedule }
+pub data Era {
+  span: Span,  // from its first scanned issue to its last
+  schedule: Schedule,
+  reach: Span,  // It may have lasted this long, since the scanned days fit its weekdays as well.
+}
 
 // This is high enough that a holiday week, a strike or a month of Sunday extras isn't an era.
 const change_cost = 20
@@ -58,7 +61,17 @@ pub fn infer(marks: [Mark], starts: [Day]) -> List<Era> {
     best_through.push(accounts.min_by(it => it.cost) else panic("there are candidates"))
   }
 
-  trace_back(marks, best_through)
+  var found = trace_back(marks, best_through)
+  for at in 1..found.size {
+    (earlier, later) = (found[at - 1], found[at])
+    change = marks.partition_point(mark => mark.day < later.span.first)
+    latest = furthest_change(marks, starts, change, 1, later, earlier.schedule.weekdays)
+    earliest = furthest_change(marks, starts, change, -1, earlier, later.schedule.weekdays)
+    found[at - 1].reach.last = marks[latest].day - 1
+    found[at].reach.first = marks[earliest - 1].day + 1
+  }
+
+  found
 }
 
 // Starts this schedule afresh at a mark, after the best account of the earlier ones, if that's
@@ -93,11 +106,55 @@ fn trace_back(marks: [Mark], best_through: [Account]) -> List<Era> {
   while end > 0 {
     account = best_through[end - 1]
     span = Span { first: marks[account.start].day, last: marks[end - 1].day }
-    eras.push(Era { span, schedule: account.schedule })
+    eras.push(Era { span, schedule: account.schedule, reach: span })
     end = account.start
   }
 
   eras.reversed()
+}
+
+// The weekdays change in the step to the mark at `change`. Returns how far into an era, forward (1)
+// or back (-1), that could be moved, over marks that fit the other era's weekdays as well.
+fn furthest_change(
+  marks: [Mark],
+  starts: [Day],
+  change: Size,
+  direction: Int,
+  era: Era,
+  weekdays: Weekdays,
+) -> Size {
+  (own, other) = (era.schedule, Schedule { ..era.schedule, weekdays })
+
+  var at = change, furthest = change, needs_holiday = false
+  while 1 <= at + direction < marks.size {
+    passed = marks[min(at, at + direction)].day
+    if not era.span.has(passed) or (own.is_due(passed) and not other.is_due(passed)) { break }
+
+    // One holiday may be all that put the change where it is. That's allowed for, but only to
+    // reach a step that the era doesn't explain.
+    step = Step.to(marks, starts, at)
+    excess = step.cost(other) - step.cost(own)
+    if excess > (if at == change { holiday_cost } else { 0 }) { break }
+    if excess > 0 { needs_holiday = true }
+
+    at += direction
+    next = Step.to(marks, starts, at)
+    if not needs_holiday or next.is_restart or next.cost(own) > 0 { furthest = at }
+  }
+
+  furthest
+}
+
+// A step begins at the previous mark, or at the zero of a volume that has begun since.
+data Step { before: Mark, after: Mark, is_restart: Bool }
+
+fn Step.to(marks: [Mark], starts: [Day], at: Size) -> Step {
+  zero = volumes.zero_between(starts, marks[at - 1], marks[at])
+  Step { before: zero else marks[at - 1], after: marks[at], is_restart: zero is not none }
+}
+
+fn Step.cost(self, schedule: Schedule) -> Int {
+  if schedule.can_lead(@before, @after) { schedule.surprise(@before, @after) } else { max_surprise }
 }
 
 // The day mustn't be after the last era. One that's between two eras belongs to the later.
@@ -108,4 +165,37 @@ pub fn schedule_on(eras: [Era], day: Day) -> Schedule {
 // The day mustn't be before the first era. One that's between two eras belongs to the earlier.
 pub fn schedule_since(eras: [Era], day: Day) -> Schedule {
   eras[eras.partition_point(era => era.span.first <= day) - 1].schedule
+}
+
+// Whether something that's lost between two scanned days may be of this day. Nothing shows just
+// when one era gave way to another, so it may if either end's era is due, or a rival is.
+pub spec fn may_be_due(eras: [Era], before: Day, after: Day, day: Day) -> Bool {
+  schedule_since(eras, before).is_due(day)
+    or schedule_on(eras, after).is_due(day)
+    or (earlier_rival(eras, before) is some(rival) and rival.is_due(day))
+    or (later_rival(eras, after) is some(rival) and rival.is_due(day))
+}
+
+// Returns the schedule by which to hunt for what's lost between two days.
+pub fn schedule_between(eras: [Era], before: Day, after: Day) -> Schedule {
+  claim result.per_day
+    == max(schedule_since(eras, before).per_day, schedule_on(eras, after).per_day)
+  claim every day: Day { result.is_due(day) == may_be_due(eras, before, after, day) }
+
+  var joined = schedule_since(eras, before).joined_with(schedule_on(eras, after))
+  if earlier_rival(eras, before) is some(rival) { joined = joined.joined_with(rival) }
+  if later_rival(eras, after) is some(rival) { joined = joined.joined_with(rival) }
+  joined
+}
+
+// Returns the weekdays of the era before this day's, if they may have lasted past it.
+fn earlier_rival(eras: [Era], day: Day) -> Schedule? {
+  rival = try eras.get(eras.partition_point(era => era.span.first <= day) - 2)
+  if rival.reach.has(day) { Schedule { weekdays: rival.schedule.weekdays } } else { none }
+}
+
+// Returns the weekdays of the era after this day's, if they may have begun before it.
+fn later_rival(eras: [Era], day: Day) -> Schedule? {
+  rival = try eras.get(eras.partition_point(era => era.span.last < day) + 1)
+  if rival.reach.has(day) { Schedule { weekdays: rival.schedule.weekdays } } else { none }
 }

@@ -105,3 +105,30 @@ test "a paper's last Saturday is among the dates of a loss, and is only hunted i
     expect changing_to("12345", "07-21", "07-21", has_volume: each(true, false)).list(topic) == []
   }
 }
+
+test "the old weekdays aren't due once a day that's skipped shows the change" {
+  expect changing_to("12345", "08-02", "08-02", has_volume: false).list(:hunt)
+    == ["issues 1901-08-02 numbers=229 count=1"]
+  expect changing_to("25", "07-26", "07-26", has_volume: false).list(:hunt)
+    == ["issues 1901-07-26 numbers=221 count=1"]
+}
+
+test "an extra on one of the old weekdays takes no lost issue's number" {
+  var paper = changing_to("12345", "07-29", "07-29", has_volume: false)
+  paper.add("1901-07-27 0 extra")
+  expect paper.list(:hunt) == ["issues 1901-07-29 numbers=225 count=1"]
+}
+
+test "a holiday before a daily's last scanned Saturday doesn't pass for the change to a weekly" {
+  var paper = Paper()
+  for (weekdays, weeks) in [(mon_to_sat, 12), ("12346", 1), ("", 7)] {
+    paper.publish(weekdays, weeks)
+  }
+
+  paper.restart()
+  paper.publish("6", 20)
+
+  var scanned = paper.scanned()
+  scanned.add_volume(day("1901-07-22"))
+  expect scanned.list(:hunt) == ["unsure 1901-06-03..1901-07-20 days=42 from=177"]
+}

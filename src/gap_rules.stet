@@ -75,7 +75,11 @@ pub spec fn Gap.leaves_just(self, runs: [Run]) -> Bool {
 
 // Each due day with no issue is a suspect, unless the numbering leaves no issue for it.
 pub spec fn Gap.suspects_due_days(self, marks: [Mark]) -> Bool {
-  @is_all_named() or every day: Day {
+  @is_all_named() or @has_due_days(marks)
+}
+
+spec fn Gap.has_due_days(self, marks: [Mark]) -> Bool {
+  every day: Day {
     if @before.day < day < @after.day and @schedule.is_due(day) {
       (any mark in marks { mark.day == day })
         or is_skipped(marks, day, day)
@@ -87,11 +91,14 @@ pub spec fn Gap.suspects_due_days(self, marks: [Mark]) -> Bool {
 // A holiday has no scanned issue, and the numbering leaves none for it.
 pub spec fn Gap.has_true_holidays(self, marks: [Mark]) -> Bool {
   every span in @holidays {
-    @before.day < span.first
-      and span.last < @after.day
-      and (every mark in marks { not span.first <= mark.day <= span.last })
-      and (@is_all_named() or is_skipped(marks, span.first, span.last))
+    @is_unscanned(span, marks) and (@is_all_named() or is_skipped(marks, span.first, span.last))
   }
+}
+
+spec fn Gap.is_unscanned(self, span: Span, marks: [Mark]) -> Bool {
+  @before.day < span.first
+    and span.last < @after.day
+    and every mark in marks { not span.first <= mark.day <= span.last }
 }
 
 // While any number is lost, each due day that has a misfit takes one, whatever it bears. So does a
@@ -99,7 +106,7 @@ pub spec fn Gap.has_true_holidays(self, marks: [Mark]) -> Bool {
 pub spec fn Gap.places_misfits(self, misfits: [Mark]) -> Bool {
   (@lost else 0) == 0 or every mark in misfits {
     fits = @before.number < mark.number < @after.number
-    if @before.day < mark.day < @after.day and (@schedule.is_due(mark.day) or fits) {
+    if @before.day < mark.day < @after.day and (@by_eras.is_due(mark.day) or fits) {
       any taker in @misprinted { taker.day == mark.day }
     }
   }
@@ -109,10 +116,7 @@ pub spec fn Gap.places_misfits(self, misfits: [Mark]) -> Bool {
 pub spec fn Gap.ignores_repeating_extras(self) -> Bool {
   every mark in @misprinted {
     if mark.number == @before.number or mark.number == @after.number {
-      mark.day == @before.day
-        or mark.day == @after.day
-        or @schedule.is_due(mark.day)
-        or @earlier.is_due(mark.day)
+      mark.day == @before.day or mark.day == @after.day or @by_eras.is_due(mark.day)
     }
   }
 }
@@ -128,11 +132,16 @@ pub spec fn Gap.has_suspects_in_order(self) -> Bool {
 }
 
 // If anything but named editions may be lost, a gap is due whenever the era at either of its ends
-// is, since nothing shows when one gave way to the other.
+// is, or one that may have reached it, since nothing shows when one gave way to another.
 pub spec fn Gap.allows_for_eras(self, history: [Era]) -> Bool {
   earlier = eras.schedule_since(history, @before.day)
   later = eras.schedule_on(history, @after.day)
-  (@is_all_named() and @schedule == later) or is_either(@schedule, earlier, later)
+  is_widest = @schedule.per_day == @by_eras.per_day and every day: Day {
+    @schedule.is_due(day) == eras.may_be_due(history, @before.day, @after.day, day)
+  }
+
+  is_either(@by_eras, earlier, later)
+    and (is_widest or (@is_all_named() and (@schedule == later or @schedule == @by_eras)))
 }
 
 spec fn is_either(schedule: Schedule, a: Schedule, b: Schedule) -> Bool {

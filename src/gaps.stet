@@ -12,8 +12,8 @@ import ./schedule { Mark, Schedule, numbers_between }
 pub data Gap {
   before: Mark,
   after: Mark,
-  schedule: Schedule,
-  earlier: Schedule,       // the schedule at `before`, which differs if an era ends in this gap
+  schedule: Schedule,      // that of its suspects and holidays
+  by_eras: Schedule,       // that of the eras at both ends, by which its misfits are judged
   misprinted: List<Mark>,  // the misfits that stand for some of the numbers between, by day
   lost: Int?,              // how many issues, or none if the numbering breaks and so can't say
   named: List<Absence>,    // those of them that are editions of either end's day, by number
@@ -85,10 +85,19 @@ pub fn find(
     later = eras.schedule_on(history, last_day)
 
     // What's lost between two eras may be of either.
+    either = earlier.joined_with(later)
     is_plain =
-      earlier == later or examine(marks, from, to, waiting, absent, later, earlier).unnamed() == 0
-    widest = if is_plain { later } else { earlier.joined_with(later) }
-    var gap = examine(marks, from, to, waiting, absent, widest, earlier)
+      earlier == later or examine(marks, from, to, waiting, absent, later, either).unnamed() == 0
+    var gap =
+      examine(marks, from, to, waiting, absent, if is_plain { later } else { either }, either)
+
+    // Or it may be of an era that could have reached this far. That adds only dates, since an extra
+    // on one of them mustn't be given a lost issue's number.
+    widest = eras.schedule_between(history, marks[from].day, last_day)
+    if gap.unnamed() != 0 and widest != gap.schedule {
+      gap.schedule = widest
+      gap.sort_due_days(marks, from, to)
+    }
 
     // Between two eras, a day that only the new one has is no holiday.
     gap.holidays.retain(span => earlier.count_due(span.first, span.last) > 0)
@@ -110,7 +119,7 @@ fn examine(
   misfits: [Mark],
   absent: [Absence],
   schedule: Schedule,
-  earlier: Schedule,
+  by_eras: Schedule,
 ) -> Gap {
   proved require is_by_day(marks)
   proved require from < to < marks.size
@@ -118,7 +127,8 @@ fn examine(
     marks[from].day <= mark.day <= marks[to].day and misfits.count_of(mark) == 1
   }
 
-  claim result.before == marks[from] and result.after == marks[to] and result.schedule == schedule
+  claim result.before == marks[from] and result.after == marks[to]
+  claim result.schedule == schedule and result.by_eras == by_eras
   claim every span in result.suspects { spares_skipped_dates(marks, span) }
   claim result.counts_numbers(misfits)
   claim result.names_lost_numbers()
@@ -142,7 +152,7 @@ fn examine(
 
   // A misprint on a due day between neighbors that are two apart leaves nothing to hunt for.
   claim if skipped_numbers == 1 and any mark in misfits {
-    marks[from].day < mark.day < marks[to].day and schedule.is_due(mark.day)
+    marks[from].day < mark.day < marks[to].day and by_eras.is_due(mark.day)
   } {
     result.lost == 0 and result.suspects.is_empty()
   }
@@ -151,7 +161,7 @@ fn examine(
     before: marks[from],
     after: marks[to],
     schedule,
-    earlier,
+    by_eras,
     misprinted: [],
     lost: none,
     named: [],
@@ -159,27 +169,7 @@ fn examine(
     holidays: [],
   }
 
-  proof days_rise(marks)
-  for at in from..to {
-    invariant gap.has_true_holidays(marks)
-    invariant every span in gap.suspects {
-      marks[from].day < span.first
-        and span.last < marks[at].day
-        and every mark in marks { not span.first <= mark.day <= span.last }
-    }
-
-    invariant every day: Day {
-      if marks[from].day < day < marks[at].day and schedule.is_due(day) {
-        (any mark in marks { mark.day == day })
-          or is_skipped(marks, day, day)
-          or any span in gap.suspects { span.first <= day <= span.last }
-      }
-    }
-
-    skipped = schedule.due_between(marks[at].day, marks[at + 1].day) else continue
-    if is_bridged(marks, at) { gap.holidays.push(skipped) } else { gap.suspects.push(skipped) }
-  }
-
+  gap.sort_due_days(marks, from, to)
   if not schedule.can_lead(gap.before, gap.after) { return gap }
   gap.misprinted = gap.misfits_with_numbers(misfits)
   lost = numbers_between(gap.before, gap.after) - gap.misprinted.size
@@ -187,6 +177,38 @@ fn examine(
   if lost > 0 { gap.named = gap.lost_editions(absent, lost) }
   if gap.unnamed() == 0 { gap.holidays.append(replace(edit gap.suspects, [])) }
   gap
+}
+
+// Makes each unscanned due day a suspect, or a holiday if it's between consecutive numbers.
+fn Gap.sort_due_days(edit self, marks: [Mark], from: Size, to: Size) {
+  proved require is_by_day(marks)
+  proved require from < to < marks.size and @before == marks[from] and @after == marks[to]
+  claim identical(self, Gap { ..old self, suspects: @suspects, holidays: @holidays })
+  claim every span in @suspects { spares_skipped_dates(marks, span) }
+  claim @has_due_days(marks) and @has_suspects_in_order()
+  claim every span in @suspects + @holidays { @is_unscanned(span, marks) }
+  claim every span in @holidays { is_skipped(marks, span.first, span.last) }
+
+  @suspects.clear()
+  @holidays.clear()
+  proof days_rise(marks)
+  for at in from..to {
+    invariant every span in @holidays {
+      @is_unscanned(span, marks) and is_skipped(marks, span.first, span.last)
+    }
+
+    invariant every span in @suspects { @is_unscanned(span, marks) and span.last < marks[at].day }
+    invariant every day: Day {
+      if marks[from].day < day < marks[at].day and @schedule.is_due(day) {
+        (any mark in marks { mark.day == day })
+          or is_skipped(marks, day, day)
+          or any span in @suspects { span.first <= day <= span.last }
+      }
+    }
+
+    skipped = @schedule.due_between(marks[at].day, marks[at + 1].day) else continue
+    if is_bridged(marks, at) { @holidays.push(skipped) } else { @suspects.push(skipped) }
+  }
 }
 
 // Returns the absent editions whose numbers this gap has lost, by number.
@@ -313,17 +335,15 @@ fn Gap.misfits_with_numbers(self, misfits: [Mark]) -> List<Mark> {
 // An extra on a day off often bears a neighbor's number, and needs none of its own.
 fn Gap.is_repeating_extra(self, mark: Mark) -> Bool {
   is_repeat = mark.number == @before.number or mark.number == @after.number
-  is_repeat and @before.day < mark.day < @after.day and not @is_due(mark.day)
+  is_repeat and @before.day < mark.day < @after.day and not @by_eras.is_due(mark.day)
 }
 
 // A day off counts only if the number fits. Any other may be an extra that has no number, or a
 // misdated page.
 fn Gap.has_own_day(self, mark: Mark) -> Bool {
   fits = @before.number < mark.number < @after.number
-  @before.day < mark.day < @after.day and (@is_due(mark.day) or fits)
+  @before.day < mark.day < @after.day and (@by_eras.is_due(mark.day) or fits)
 }
-
-fn Gap.is_due(self, day: Day) -> Bool { @schedule.is_due(day) or @earlier.is_due(day) }
 
 // Whether the numbering runs straight on from this mark's day to the next mark's. Any edition of
 // either day may show that it does.
