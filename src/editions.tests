@@ -291,3 +291,20 @@ test "whichever runs of a weekday lack an edition, just the short ones and the r
 
   expect papers.scanned(run).list(:hunt) == missed
 }
+
+test "an edition that's lost beside a jump or an undeclared restart is hunted without a number" {
+  shift = each(1_000, -221)
+  (lost, hunt, from, to) = each(
+    (221, "edition 1901-05-13 evening", 220, 222),
+    (222, "edition 1901-05-14 morning", 221, 223),
+    (0, "", 221, 222),
+  )
+  var run = papers.steady(["morning", "evening"]).filter(it => it.number != lost)
+  for edit it in run {
+    if it.day >= day("1901-05-14") { it.number += shift }
+  }
+
+  expect papers.scanned(run).list(:hunt).join("\n") == hunt
+  expect papers.scanned(run).list(:mistakes)
+    == ["jump 1901-05-13..1901-05-14 from={from} to={to + shift}"]
+}
