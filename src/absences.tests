@@ -1,0 +1,40 @@
+// A lost edition that all its peers have, with a number of its own, is hunted on its own date,
+// whatever one thing is wrong with the numbers around it.
+import random
+import ./days { Day }
+import ./papers { Printed, scanned }
+import ./samples { day }
+
+// A complete run, the position of an issue to lose, and that of another within two days' issues.
+data Trial { run: List<Printed>, lost: Size, near: Size }
+
+// It has two or three numbers a day, and often a holiday close to the loss.
+fn Trial.draw(edit rng: random.Rng) -> Trial {
+  editions = ["morning", "noon", "evening"][rng.below(2)..]
+  weekdays = ["25", "12345", samples.mon_to_sat, samples.daily][rng.below(4)]
+  middle = day("1901-04-22") + rng.below(7)
+  holidays = List.filled(rng.below(2), Day(middle - 1 + rng.below(3)))
+  run = papers.steady(editions, 15, weekdays, holidays)
+  lost = run.count(it => it.day < middle) + rng.below(editions.size)
+  Trial { run, lost, near: lost + [-1, 1][rng.below(2)] * (1 + rng.below(2 * editions.size)) }
+}
+
+fn edition_line(lost: Printed) -> Text { "edition {days.date(lost.day)} {lost.edition}" }
+
+const trials_per_seed = 8
+
+test "wherever the numbering jumps, a lost edition has one line, on its own date" (seed: u32) {
+  var rng = random.new(seed)
+  for _ in 0..trials_per_seed {
+    trial = Trial.draw(edit rng)
+    var run = trial.run
+
+    // The lost edition may be the first with the new numbers.
+    from = trial.near + rng.below(2)
+    shift = [1_000, 50, -50, 1 - run[from].number][rng.below(4)]
+    for edit it in run[from..] { it.number += shift }
+    lost = run.remove(trial.lost)
+    expect scanned(run).list(:hunt).map(line => copy line.trim_suffix(" number={lost.number}"))
+      == [edition_line(lost)]
+  }
+}
