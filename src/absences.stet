@@ -3,13 +3,13 @@ import ./days { Day }
 import ./editions
 import ./eras { Era }
 import ./issues { Issue }
-import ./peers { Peers }
-import ./scan { Edition }
-import ./schedule { Mark, numbers_between }
+import ./peers { PeerNumbers, Peers }
+import ./scan { Edition, Number }
+import ./schedule { Mark, Schedule, numbers_between }
 import ./volumes
 
 // A regular edition that's absent from a due day. It's only lost if a gap has lost its number, or
-// if that comes after its volume's last.
+// if that falls in a jump or after its volume's last.
 pub data Absence { day: Day, edition: Edition, number: Int }
 
 // The believed marks have to be sorted, and the result is sorted by day.
@@ -18,7 +18,7 @@ pub fn find(issues: [Issue], believed: [Mark], history: [Era], starts: [Day]) ->
   for at in 1..believed.size {
     (before, after) = (believed[at - 1], believed[at])
     is_restart = volumes.are_apart(starts, before.day, after.day)
-    if is_restart or numbers_between(before, after) > 0 {
+    if is_restart or numbers_between(before, after) != 0 {
       beside_skips.extend([before.day, after.day])
     }
   }
@@ -28,32 +28,54 @@ pub fn find(issues: [Issue], believed: [Mark], history: [Era], starts: [Day]) ->
     day = today[0].day
     schedule = eras.schedule_on(history, day)
     if not (beside_skips.has(day) and schedule.is_due(day)) { return [] }
-    absent_on(today, others, is_believed, schedule.per_day)
+    absent_on(today, others, is_believed, schedule)
   })
 }
 
-fn absent_on(today: [Issue], others: Peers, believed: Set<Mark>, per_day: Int) -> List<Absence> {
+fn absent_on(
+  today: [Issue],
+  others: Peers,
+  believed: Set<Mark>,
+  schedule: Schedule,
+) -> List<Absence> {
   var absent = editions.absent_from(today, others.earlier + others.later)
   if absent.is_empty() { return [] }
   guides = today.filter(issue => believed.has(issue.mark()))
 
   // An edition that has ended, or only comes now and then, mustn't be given the number of the next
   // day's lost issue. So the day has to have room for it, or the peers to have it as a rule.
-  has_room = issues.marks_of(guides).size < per_day
+  marks = issues.marks_of(guides)
+  has_room = marks.size < schedule.per_day
   absent.retain(it => editions.is_regular(it, others) and (has_room or is_usual(it, others)))
   if absent.is_empty() { return [] }
 
   present = guides.map(issue => (issue.number, others.numbers_of(issue.edition)))
+  has_jump = jumps_within(marks, schedule)
   absent.filter_map(edition => {
-    own = others.numbers_of(edition)
-    shown = present.filter_map(((number, other)) => number + try own.lead_over(other))
-    number = try shown.first()
-    if shown.all(it => it == number) {
-      Absence { day: today[0].day, edition, number }
-    } else {
-      none
-    }
+    number = try shown_number(others.numbers_of(edition), present, has_jump)
+    Absence { day: today[0].day, edition, number }
   })
+}
+
+fn jumps_within(marks: [Mark], schedule: Schedule) -> Bool {
+  for at in 1..marks.size {
+    if not schedule.can_lead(marks[at - 1], marks[at]) { return true }
+  }
+
+  false
+}
+
+// Returns the number that a day's believed editions show for another. They have to agree, except
+// that if the numbering jumps between them, only the nearest count.
+fn shown_number(own: PeerNumbers, guides: [(Number, PeerNumbers)], has_jump: Bool) -> Int? {
+  var shown = guides.filter_map(((number, other)) => {
+    lead = try own.lead_over(other)
+    (lead.abs(), number + lead)
+  })
+
+  (nearest, number) = try shown.min()
+  if has_jump { shown.retain(((distance, _)) => distance == nearest) }
+  if shown.all(it => it.1 == number) { number } else { none }
 }
 
 // Whether most of the peers have this edition, on each side that has any.

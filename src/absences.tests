@@ -6,7 +6,7 @@ import ./papers { Printed, scanned }
 import ./samples { day }
 
 // A complete run, the position of an issue to lose, and that of another within two days' issues.
-data Trial { run: List<Printed>, lost: Size, near: Size }
+data Trial { run: List<Printed>, holidays: List<Day>, lost: Size, near: Size }
 
 // It has two or three numbers a day, and often a holiday close to the loss.
 fn Trial.draw(edit rng: random.Rng) -> Trial {
@@ -16,7 +16,12 @@ fn Trial.draw(edit rng: random.Rng) -> Trial {
   holidays = List.filled(rng.below(2), Day(middle - 1 + rng.below(3)))
   run = papers.steady(editions, 15, weekdays, holidays)
   lost = run.count(it => it.day < middle) + rng.below(editions.size)
-  Trial { run, lost, near: lost + [-1, 1][rng.below(2)] * (1 + rng.below(2 * editions.size)) }
+  Trial {
+    run,
+    holidays,
+    lost,
+    near: lost + [-1, 1][rng.below(2)] * (1 + rng.below(2 * editions.size)),
+  }
 }
 
 fn edition_line(lost: Printed) -> Text { "edition {days.date(lost.day)} {lost.edition}" }
@@ -34,7 +39,10 @@ test "wherever the numbering jumps, a lost edition has one line, on its own date
     shift = [1_000, 50, -50, 1 - run[from].number][rng.below(4)]
     for edit it in run[from..] { it.number += shift }
     lost = run.remove(trial.lost)
-    expect scanned(run).list(:hunt).map(line => copy line.trim_suffix(" number={lost.number}"))
-      == [edition_line(lost)]
+
+    // A jump can't say whether the paper appeared on a holiday in it.
+    unsure = trial.holidays.map(on => "unsure {days.date(on)} days=1")
+    hunt = scanned(run).list(:hunt).filter(line => not unsure.has(line))
+    expect hunt.map(line => copy line.trim_suffix(" number={lost.number}")) == [edition_line(lost)]
   }
 }

@@ -1,7 +1,8 @@
 // Tells extra editions from regular ones, and finds regular ones that are absent.
-import ./days { Day }
+import ./days { Day, Span }
+import ./endings
 import ./eras { Era }
-import ./history { History }
+import ./history { History, Tally }
 import ./issues { Issue }
 import ./peers { Peers, find_edition }
 import ./reels
@@ -29,7 +30,8 @@ pub data LostEdition { day: Day, edition: Edition }
 
 // An edition leaves no gap in the numbering when it's lost, if another of that day bears its
 // number. So it's missed only because the days before and after have it. One that would end its
-// volume leaves no gap either. This leaves out those that a gap hunts by number.
+// volume, or fall in a jump, leaves no gap either. This leaves out those that a gap hunts by
+// number.
 pub fn lost(history: History) -> List<LostEdition> {
   // It's only missed on a day that has been scanned, and so never on a skipped date.
   claim every lost in result {
@@ -41,25 +43,42 @@ pub fn lost(history: History) -> List<LostEdition> {
   named = Set.of(gaps.flat_map(gap => gap.named.map(it => (it.day, it.edition))))
   in_reels = reels.find(history.issues)
   peers.flat_map_days(history.issues, (today, others) => {
+    day = today[0].day
     has_appeared = today.any(it => misprinted.has(it.mark()) or shows_a_paper(it, others, history))
-    if is_day_off(history.eras, today[0].day) or not has_appeared { return [] }
-    tally = history.tally_on(today[0].day)
-    is_counted = tally.gaps_beside(today[0].day).any(gap => gap.has_numbers_over())
-    var missed = missed_on(today, others)
-    if in_reels.get(today[0].day) is some(in_reel) {
+    if is_day_off(history.eras, day) or not has_appeared { return [] }
+    tally = history.tally_on(day)
+    is_counted = tally.gaps_beside(day).any(gap => gap.has_numbers_over())
+    expected = expected_on(today, others)
+    var missed = may_share(expected, today, others) + hidden_on(day, tally, expected, is_counted)
+    if in_reels.get(day) is some(in_reel) {
       // Editions that are lost together with their number mustn't be in a gap's line as well.
       for it in in_reel {
         if it.has_partner or not is_counted { missed.push(it.edition) }
       }
     }
 
-    if today[0].day == tally.volume.last_mark().day { missed.extend(tally.late_editions) }
     missed.sort()
     missed.dedup()
     missed
-      .map(edition => LostEdition { day: today[0].day, edition })
-      .filter(it => not named.has((it.day, it.edition)))
+      .map(edition => LostEdition { day, edition })
+      .filter(it => not named.has((day, it.edition)))
   })
+}
+
+// Returns the absent editions whose numbers would fall in a jump, or after their volume's last.
+fn hidden_on(day: Day, tally: Tally, expected: [Edition], is_counted: Bool) -> List<Edition> {
+  beside = tally.gaps_beside(day)
+  placed = Span.of_day(day).select(tally.absent, it => it.day)
+  var hidden = placed
+    .filter(it => beside.any(gap => gap.hides(it)) or endings.hides(tally.volume, it))
+    .map(it => it.edition)
+
+  // If the peers don't show an edition's number, it may be on either side of its day.
+  if not is_counted and beside.any(gap => gap.lost is none) {
+    hidden.append(expected.filter(edition => placed.all(it => it.edition != edition)))
+  }
+
+  hidden
 }
 
 // Whether an issue shows that the paper came out on its date. A holiday may have a stray, or an
@@ -87,12 +106,17 @@ pub fn absent_from(today: [Issue], others: [[Issue]]) -> List<Edition> {
   absent
 }
 
-fn missed_on(today: [Issue], others: Peers) -> List<Edition> {
+// Returns the editions that today lacks, though most peers on each side have them.
+fn expected_on(today: [Issue], others: Peers) -> List<Edition> {
   var absent = absent_from(today, others.earlier)
   absent.retain(it => most_have(others.earlier, it) and most_have(others.later, it))
-  if absent.is_empty() { return absent }
+  absent
+}
 
-  // If each of today's numbers is known not to be an edition's, the numbering tells if it's lost.
+// Returns the absent editions whose number one of today's may bear. If each of today's numbers is
+// known not to be an edition's, the numbering tells if it's lost.
+fn may_share(absent: [Edition], today: [Issue], others: Peers) -> List<Edition> {
+  if absent.is_empty() { return [] }
   present = today.map(issue => (issue.number, others.numbers_of(issue.edition)))
   absent.filter(edition => {
     own = others.numbers_of(edition)

@@ -150,16 +150,27 @@ test "editions that share a lost number are left to the gap's line" {
   expect paper.list(:hunt) == ["extras after=1901-05-13 numbers=221 count=1"]
 }
 
-test "editions that take turns to come first are left to the gap's line" {
+// The evening of 05-13 is lost, and the numbers after it are shifted.
+fn taking_turns(shift: Int) -> Collection {
   var paper = Collection()
   for n in 0..240 {
     edition = if (n + n / 12) % 2 == 0 { "morning" } else { "evening" }
     if n != 121 {
-      paper.add_pages(day("1901-03-04") + n / 2 + n / 12, 100 + n, edition, [1, 2])
+      paper.add_pages(
+        day("1901-03-04") + n / 2 + n / 12,
+        100 + n + if n > 121 { shift } else { 0 },
+        edition,
+        [1, 2],
+      )
     }
   }
 
-  expect paper.list(:hunt) == ["extras after=1901-05-13 numbers=221 count=1"]
+  paper
+}
+
+test "editions that take turns to come first are left to the gap's line, unless it's a jump" {
+  expect taking_turns(0).list(:hunt) == ["extras after=1901-05-13 numbers=221 count=1"]
+  expect taking_turns(1_000).list(:hunt) == ["edition 1901-05-13 evening"]
 }
 
 test "a gap's numbers may lie on both sides of a named edition's" {

@@ -51,10 +51,9 @@ pub fn find(volume: Volume, history: [Era]) -> Ending? {
   }
 }
 
-// Returns the editions that are absent from a volume's last scanned date, and would bear a number
-// after its last. No gap can show that they're lost.
-pub fn late_editions(volume: Volume, absent: [Absence]) -> List<Edition> {
-  if not volume.is_closed { return [] }
+// Whether an edition is absent from a volume's last scanned date, and would bear a number after its
+// last. No gap can show that it's lost.
+pub fn hides(volume: Volume, absent: Absence) -> Bool {
   last = volume.last_mark()
-  absent.filter(it => it.day == last.day and it.number > last.number).map(it => it.edition)
+  volume.is_closed and absent.day == last.day and absent.number > last.number
 }

@@ -237,6 +237,13 @@ fn Gap.lost_editions(self, absent: [Absence], lost: Size) -> List<Absence> {
   if named.size <= lost { named } else { [] }
 }
 
+// Whether an edition would come between its ends, and the numbering breaks there, so that it can't
+// show the loss.
+pub fn Gap.hides(self, absent: Absence) -> Bool {
+  place = (absent.day, absent.number)
+  @lost is none and (@before.day, Int(@before.number)) < place < (@after.day, Int(@after.number))
+}
+
 // Returns how many issues are lost besides the named editions.
 pub fn Gap.unnamed(self) -> Int? { (try @lost) - @named.size }
 

@@ -9,7 +9,6 @@ import ./gaps { Gap }
 import ./issues { Issue }
 import ./misdated { Misdated }
 import ./numbering
-import ./scan { Edition }
 import ./schedule { Mark }
 import ./series { Series }
 import ./volumes { Volume }
@@ -28,7 +27,7 @@ pub data Tally {
   misfits: List<Mark>,
   gaps: List<Gap>,
   ending: Ending?,
-  late_editions: List<Edition>,  // those absent from its last scanned date, past its last number
+  absent: List<Absence>,  // by day
 }
 
 spec fn Tally.is_sound(self, history: [Era]) -> Bool {
@@ -177,7 +176,7 @@ fn Tally.of(reading: Reading, all_misfits: [Mark], all_absent: [Absence], histor
     misfits,
     gaps: gaps.find(volume.marks, path, misfits, absent, history),
     ending: endings.find(volume, history),
-    late_editions: endings.late_editions(volume, absent),
+    absent,
   }
 
   proof schedule.sorted_throughout(volume.marks)
