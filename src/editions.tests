@@ -319,3 +319,15 @@ test "an edition that's lost beside a jump or an undeclared restart is hunted wi
   expect papers.scanned(run).list(:mistakes)
     == ["jump 1901-05-13..1901-05-14 from={from} to={to + shift}"]
 }
+
+test "an extra with an odd number is a stray, and no misprint of the lost edition beside it" {
+  (on, lost, line) = each(
+    ("1901-05-12", 220, "edition 1901-05-13 morning number=220"),
+    ("1901-05-12", 219, "edition 1901-05-11 evening number=219"),
+    ("1901-05-11", 220, "edition 1901-05-13 morning number=220"),
+  )
+  var paper = twice_daily([lost])
+  paper.add("{on} 0 extra")
+  expect paper.list(:hunt) == [line]
+  expect paper.list(:mistakes) == ["stray {on} 0 extra"]
+}
