@@ -46,3 +46,18 @@ test "wherever the numbering jumps, a lost edition has one line, on its own date
     expect hunt.map(line => copy line.trim_suffix(" number={lost.number}")) == [edition_line(lost)]
   }
 }
+
+const wild_errors: List<Int> = [-100, -30, 30, 500]
+
+test "wherever an extra with an odd number falls, a lost edition is hunted by number" (seed: u32) {
+  var rng = random.new(seed)
+  for _ in 0..trials_per_seed {
+    trial = Trial.draw(edit rng)
+    var run = trial.run
+    lost = run.remove(trial.lost)
+    (on, number) = (lost.day - 3 + rng.below(7), lost.number + wild_errors[rng.below(4)])
+    paper = scanned(run + [Printed { day: on, number, edition: "extra" }])
+    expect paper.list(:hunt) == ["{edition_line(lost)} number={lost.number}"]
+    expect paper.list(:mistakes) == ["stray {days.date(on)} {number} extra"]
+  }
+}
