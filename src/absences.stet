@@ -1,5 +1,5 @@
 // Works out which number an edition would bear, on a scanned day that lacks it.
-import ./days { Day }
+import ./days { Day, Span }
 import ./editions
 import ./eras { Era }
 import ./issues { Issue }
@@ -10,16 +10,36 @@ import ./volumes
 
 // A regular edition that's absent from a due day. It's only lost if a gap has lost its number, or
 // if that falls in a jump or after its volume's last.
-pub data Absence { day: Day, edition: Edition, number: Int }
+pub data Absence {
+  day: Day,
+  edition: Edition,
+  number: Int,
+  is_usual: Bool,  // whether most peers have it, on each side that has any
+}
 
-// The believed marks have to be sorted, and the result is sorted by day.
-pub fn find(issues: [Issue], believed: [Mark], history: [Era], starts: [Day]) -> List<Absence> {
-  var beside_skips = Set<Day>()
+// What the peers show of a scanned due day.
+pub data Clue { day: Day, has_only_extras: Bool, absent: List<Absence> }
+
+// The clues have to be sorted by day.
+pub fn clue_on(clues: [Clue], day: Day) -> read Clue? {
+  Span.of_day(day).select(clues, it => it.day).first()
+}
+
+// Returns a clue for each due day that has a misfit, or where the numbering doesn't run on. The
+// believed marks have to be sorted, and the result is sorted by day.
+pub fn find(
+  issues: [Issue],
+  believed: [Mark],
+  misfits: [Mark],
+  history: [Era],
+  starts: [Day],
+) -> List<Clue> {
+  var doubtful_days = Set.of(misfits.map(it => it.day))
   for at in 1..believed.size {
     (before, after) = (believed[at - 1], believed[at])
     is_restart = volumes.are_apart(starts, before.day, after.day)
     if is_restart or numbers_between(before, after) != 0 {
-      beside_skips.extend([before.day, after.day])
+      doubtful_days.extend([before.day, after.day])
     }
   }
 
@@ -27,8 +47,9 @@ pub fn find(issues: [Issue], believed: [Mark], history: [Era], starts: [Day]) ->
   peers.flat_map_days(issues, (today, others) => {
     day = today[0].day
     schedule = eras.schedule_on(history, day)
-    if not (beside_skips.has(day) and schedule.is_due(day)) { return [] }
-    absent_on(today, others, is_believed, schedule)
+    if not (doubtful_days.has(day) and schedule.is_due(day)) { return [] }
+    has_only_extras = not today.any(it => editions.is_regular(it.edition, others))
+    [Clue { day, has_only_extras, absent: absent_on(today, others, is_believed, schedule) }]
   })
 }
 
@@ -53,7 +74,7 @@ fn absent_on(
   has_jump = jumps_within(marks, schedule)
   absent.filter_map(edition => {
     number = try shown_number(others.numbers_of(edition), present, has_jump)
-    Absence { day: today[0].day, edition, number }
+    Absence { day: today[0].day, edition, number, is_usual: is_usual(edition, others) }
   })
 }
 

@@ -131,12 +131,11 @@ test "an edition is named beside a misprint, or though one of its peers is one" 
   expect paper.list(:hunt) == [lost_evening]
 }
 
-test "an edition isn't given a number that a misprint has taken" {
+test "an edition keeps its number from an odd extra of its own day" {
   var paper = twice_daily([221, 222, 223])
   paper.add("1901-05-13 900 extra")
-  expect paper.list(:mistakes) == ["misprint 1901-05-13 900 extra probably=221"]
-  expect paper.list(:hunt)
-    == ["edition 1901-05-13 evening", "issues 1901-05-14 numbers=221..223 count=2"]
+  expect paper.list(:mistakes) == ["stray 1901-05-13 900 extra"]
+  expect paper.list(:hunt) == [lost_evening, "issues 1901-05-14 numbers=222..223 count=2"]
 }
 
 test "editions that share a lost number are left to the gap's line" {
@@ -330,4 +329,19 @@ test "an extra with an odd number is a stray, and no misprint of the lost editio
   paper.add("{on} 0 extra")
   expect paper.list(:hunt) == [line]
   expect paper.list(:mistakes) == ["stray {on} 0 extra"]
+}
+
+test "an odd extra hides no weekday's only edition, and is still a misprint beside a holiday" {
+  (saturday, number, hunt) =
+    each(("6", 209, "issues 1901-05-11 numbers=209 count=1"), ("66", 218, ""))
+  var paper = Paper()
+  for (last_day, weeks) in [(saturday, 9), ("6", 1), (saturday, 10)] {
+    paper.publish("1122334455{last_day}", weeks)
+  }
+
+  paper.marks.retain(mark => mark.number != number)
+
+  var scanned = paper.scanned()
+  scanned.add("1901-05-12 0 extra")
+  expect scanned.list(:hunt).join("\n") == hunt
 }

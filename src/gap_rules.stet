@@ -102,11 +102,13 @@ spec fn Gap.is_unscanned(self, span: Span, marks: [Mark]) -> Bool {
 }
 
 // While any number is lost, each due day that has a misfit takes one, whatever it bears. So does a
-// day off, if its misfit bears one of the gap's numbers.
+// day off, if its misfit bears one of the gap's numbers. Only a named edition can come before one
+// that doesn't.
 pub spec fn Gap.places_misfits(self, misfits: [Mark]) -> Bool {
   (@lost else 0) == 0 or every mark in misfits {
     fits = @before.number < mark.number < @after.number
-    if @before.day < mark.day < @after.day and (@by_eras.is_due(mark.day) or fits) {
+    is_ahead = @by_eras.is_due(mark.day) and not @is_all_named()
+    if @before.day < mark.day < @after.day and (fits or is_ahead) {
       any taker in @misprinted { taker.day == mark.day }
     }
   }

@@ -1,7 +1,7 @@
 // Compares each gap in the dates with the gap in the numbering.
 part gap_rules
 
-import ./absences { Absence }
+import ./absences { Absence, Clue, clue_on }
 import ./days { Day, Span }
 import ./eras { Era }
 import ./numbering
@@ -25,12 +25,12 @@ spec fn is_by_day(marks: [Mark]) -> Bool {
   every i in 1..marks.size { marks[i - 1].day <= marks[i].day }
 }
 
-// `believed` has positions in the marks. The absences have to be sorted by day.
+// `believed` has positions in the marks. The clues have to be sorted by day.
 pub fn find(
   marks: [Mark],
   believed: [Size],
   misfits: [Mark],
-  absent: [Absence],
+  clues: [Clue],
   history: [Era],
 ) -> List<Gap> {
   require every i in 1..marks.size { marks[i - 1].day <= marks[i].day }
@@ -81,15 +81,15 @@ pub fn find(
       next_misfit += 1
     }
 
+    near = Span { first: marks[from].day, last: last_day }.select(clues, it => it.day)
     earlier = eras.schedule_since(history, marks[from].day)
     later = eras.schedule_on(history, last_day)
 
     // What's lost between two eras may be of either.
     either = earlier.joined_with(later)
     is_plain =
-      earlier == later or examine(marks, from, to, waiting, absent, later, either).unnamed() == 0
-    var gap =
-      examine(marks, from, to, waiting, absent, if is_plain { later } else { either }, either)
+      earlier == later or examine(marks, from, to, waiting, near, later, either).unnamed() == 0
+    var gap = examine(marks, from, to, waiting, near, if is_plain { later } else { either }, either)
 
     // Or it may be of an era that could have reached this far. That adds only dates, since an extra
     // on one of them mustn't be given a lost issue's number.
@@ -111,13 +111,13 @@ pub fn find(
   found
 }
 
-// Works out the gap between the marks at two positions.
+// Works out the gap between the marks at two positions, from the misfits and clues of its days.
 fn examine(
   marks: [Mark],
   from: Size,
   to: Size,
   misfits: [Mark],
-  absent: [Absence],
+  clues: [Clue],
   schedule: Schedule,
   by_eras: Schedule,
 ) -> Gap {
@@ -150,9 +150,12 @@ fn examine(
   // The numbering is only given up on if it goes back, or runs ahead of an issue a day.
   claim if 0 <= skipped_numbers < marks[to].day - marks[from].day { result.lost is not none }
 
-  // A misprint on a due day between neighbors that are two apart leaves nothing to hunt for.
+  // A misprint on a due day between neighbors that are two apart leaves nothing to hunt for,
+  // unless the day has only extras.
   claim if skipped_numbers == 1 and any mark in misfits {
-    marks[from].day < mark.day < marks[to].day and by_eras.is_due(mark.day)
+    marks[from].day < mark.day < marks[to].day
+      and by_eras.is_due(mark.day)
+      and every clue in clues { clue.day != mark.day or not clue.has_only_extras }
   } {
     result.lost == 0 and result.suspects.is_empty()
   }
@@ -171,10 +174,19 @@ fn examine(
 
   gap.sort_due_days(marks, from, to)
   if not schedule.can_lead(gap.before, gap.after) { return gap }
-  gap.misprinted = gap.misfits_with_numbers(misfits)
-  lost = numbers_between(gap.before, gap.after) - gap.misprinted.size
+  numbers = numbers_between(gap.before, gap.after)
+  absent = clues.flat_map(it => it.absent)
+
+  // An edition that the peers have as a rule keeps its number from every misfit that may need none.
+  gap.misprinted = gap.misfits_with_numbers(marks, misfits, clues, reserved: numbers)
+  gap.named = gap.lost_editions(absent.filter(it => it.is_usual), numbers - gap.misprinted.size)
+  gap.misprinted = gap.misfits_with_numbers(marks, misfits, clues, reserved: gap.named.size)
+  lost = numbers - gap.misprinted.size
   gap.lost = lost
-  if lost > 0 { gap.named = gap.lost_editions(absent, lost) }
+  gap.named.truncate(lost)
+
+  with_others = gap.lost_editions(absent, lost)
+  if with_others.size > gap.named.size { gap.named = with_others }
   if gap.unnamed() == 0 { gap.holidays.append(replace(edit gap.suspects, [])) }
   gap
 }
@@ -215,13 +227,8 @@ fn Gap.sort_due_days(edit self, marks: [Mark], from: Size, to: Size) {
 fn Gap.lost_editions(self, absent: [Absence], lost: Size) -> List<Absence> {
   claim result.size <= lost and @could_name(result)
 
-  from = absent.partition_point(it => it.day < @before.day)
-  to = absent.partition_point(it => it.day <= @after.day)
-  claimants = absent[from..to]
-    .filter(
-      it => (it.day == @before.day or it.day == @after.day)
-        and @before.number < it.number < @after.number
-    )
+  claimants = absent
+    .filter(it => (it.day == @before.day or it.day == @after.day) and @skips(it.number))
     .sorted_by(it => it.number)
 
   readings = @true_numbers()
@@ -279,10 +286,19 @@ pub fn Gap.unnamed_numbers(self) -> List<Run> {
 pub fn Gap.true_numbers(self) -> List<(Int, Int)> {
   Gap { before, after, schedule, .. } = self
 
+  var lowest = before.number + 1, highest = after.number - 1
+  for it in @named {
+    if it.number == lowest { lowest += 1 }
+  }
+
+  for it in reverse @named {
+    if it.number == highest { highest -= 1 }
+  }
+
   var readings = List<(Int, Int)>()
   for at, mark in @misprinted {
     // The gap's other misprints need numbers too.
-    (least, most) = (before.number + 1 + at, after.number - @misprinted.size + at)
+    (least, most) = (lowest + at, highest + 1 - @misprinted.size + at)
     counting_up =
       before.number + 1 + schedule.per_day * schedule.count_due(before.day + 1, mark.day - 1)
     counting_down =
@@ -296,20 +312,23 @@ pub fn Gap.true_numbers(self) -> List<(Int, Int)> {
 
 // Returns the misfits that take up one of this gap's numbers. One with a day of its own has first
 // call. Any other may be an extra that has no number of its own, and would hide a lost issue if it
-// took one, so it gets only what the suspect days leave over.
-fn Gap.misfits_with_numbers(self, misfits: [Mark]) -> List<Mark> {
+// took one, so it gets only what the suspect days leave over. The reserved numbers are kept from
+// those too, and from an extra with an odd number on what may be a holiday.
+fn Gap.misfits_with_numbers(
+  self,
+  marks: [Mark],
+  misfits: [Mark],
+  clues: [Clue],
+  reserved: Size,
+) -> List<Mark> {
   proved require numbers_between(@before, @after) >= 0
   claim result.size <= numbers_between(@before, @after) and result.size <= misfits.size
   claim every mark in result { result.count_of(mark) <= misfits.count_of(mark) }
   claim every mark in result { not @is_repeating_extra(mark) }
-  claim result.size == numbers_between(@before, @after) or every mark in misfits {
-    if @has_own_day(mark) {
+  claim every mark in misfits {
+    if @has_own_day(mark) and result.size < @numbers_open_to(mark, clues, reserved) {
       any taker in result { taker.day == mark.day }
     }
-  }
-
-  claim if numbers_between(@before, @after) > 0 and any mark in misfits { @has_own_day(mark) } {
-    result.size > 0
   }
 
   numbers = numbers_between(@before, @after)
@@ -317,8 +336,8 @@ fn Gap.misfits_with_numbers(self, misfits: [Mark]) -> List<Mark> {
   for at, mark in misfits {
     // This step isn't needed, but makes the proof quick.
     invariant chosen.size + others.size <= at and chosen.size <= numbers
-    invariant chosen.size == numbers or every it in misfits[..at] {
-      if @has_own_day(it) {
+    invariant every it in misfits[..at] {
+      if @has_own_day(it) and chosen.size < @numbers_open_to(it, clues, reserved) {
         any taker in chosen { taker.day == it.day }
       }
     }
@@ -329,14 +348,46 @@ fn Gap.misfits_with_numbers(self, misfits: [Mark]) -> List<Mark> {
 
     if @is_repeating_extra(mark) { continue }
     has_first_call = @has_own_day(mark) and chosen.last()?.day != mark.day
-    if has_first_call and chosen.size < numbers { chosen.push(mark) } else { others.push(mark) }
+    if has_first_call and chosen.size < @numbers_open_to(mark, clues, reserved) {
+      chosen.push(mark)
+    } else {
+      others.push(mark)
+    }
   }
 
-  // A day needs all of its numbers, or else it's likelier to be a holiday.
-  spare = numbers - chosen.size
-  left_over = spare - min(@suspect_days(), spare / @schedule.per_day) * @schedule.per_day
-  if left_over > 0 { chosen.extend(others.first_items(left_over)) }
+  spare = numbers - reserved - chosen.size
+  if spare > 0 and not others.is_empty() {
+    chosen.extend(others.first_items(@left_over(spare, marks)))
+  }
+
   chosen.sorted_by(mark => mark.day)
+}
+
+fn Gap.numbers_open_to(self, mark: Mark, clues: [Clue], reserved: Size) -> Int {
+  is_odd_extra = not @skips(mark.number) and clue_on(clues, mark.day)?.has_only_extras == true
+  numbers_between(@before, @after) - if is_odd_extra { reserved } else { 0 }
+}
+
+fn Gap.skips(self, number: Int) -> Bool { @before.number < number < @after.number }
+
+// Returns how many of the spare numbers the suspect days don't need. A day needs all of its
+// numbers, or else it's likelier to be a holiday, unless its weekday has fewer than the others.
+fn Gap.left_over(self, spare: Size, marks: [Mark]) -> Size {
+  per_day = @schedule.per_day
+  if spare >= @suspect_days() * per_day { return spare - @suspect_days() * per_day }
+  for span in @suspects {
+    for day in span.first..=min(span.last, span.first + 6) {
+      if @schedule.is_due(day) and usually_has_fewer(marks, day, per_day) { return 0 }
+    }
+  }
+
+  spare % per_day
+}
+
+// Whether this weekday is scanned in most of the six weeks each way, and never has so many numbers.
+fn usually_has_fewer(marks: [Mark], day: Day, per_day: Int) -> Bool {
+  counts = List.filled_by(13, week => marks_on(marks, day + 7 * (week - 6)).size)
+  counts.count(it => it > 0) > 6 and counts.all(it => it < per_day)
 }
 
 // An extra on a day off often bears a neighbor's number, and needs none of its own.
@@ -348,8 +399,7 @@ fn Gap.is_repeating_extra(self, mark: Mark) -> Bool {
 // A day off counts only if the number fits. Any other may be an extra that has no number, or a
 // misdated page.
 fn Gap.has_own_day(self, mark: Mark) -> Bool {
-  fits = @before.number < mark.number < @after.number
-  @before.day < mark.day < @after.day and (@by_eras.is_due(mark.day) or fits)
+  @before.day < mark.day < @after.day and (@by_eras.is_due(mark.day) or @skips(mark.number))
 }
 
 // Whether the numbering runs straight on from this mark's day to the next mark's. Any edition of

@@ -1,7 +1,7 @@
 // Reconstructs a paper's publishing history from its scanned pages.
 part proofs/history
 
-import ./absences { Absence }
+import ./absences { Absence, Clue }
 import ./days { Day }
 import ./endings { Ending }
 import ./eras { Era }
@@ -113,9 +113,9 @@ pub fn History.of(paper: Series) -> History {
   believed = believed_issues(readings)
   inferred = eras.infer(believed, paper.starts)
   misfits = numbering.misfits(kept, believed, inferred)
-  absent = absences.find(kept, believed, inferred, paper.starts)
+  clues = absences.find(kept, believed, misfits, inferred, paper.starts)
   proof misfits_suit_readings(readings, marks, believed, misfits)
-  tallies = tallies_of(readings, misfits, absent, inferred)
+  tallies = tallies_of(readings, misfits, clues, inferred)
   proof misfits_stay_doubtful(tallies, readings, kept, believed, misfits, inferred)
   History { misdated: set_aside, issues: kept, eras: inferred, tallies }
 }
@@ -146,22 +146,17 @@ fn Reading.believed_issues(self) -> List<Mark> {
   @path.map(at => @volume.marks[at]).filter(mark => @volume.days.has(mark.day))
 }
 
-// The absences have to be sorted by day.
-fn tallies_of(
-  readings: [Reading],
-  misfits: [Mark],
-  absent: [Absence],
-  history: [Era],
-) -> List<Tally> {
+// The clues have to be sorted by day.
+fn tallies_of(readings: [Reading], misfits: [Mark], clues: [Clue], history: [Era]) -> List<Tally> {
   require every i in 1..misfits.size { misfits[i - 1].is_before(misfits[i]) }
   proved require every reading in readings { reading.is_sound() and reading.suits(misfits) }
   claim result.size == readings.size
   claim every i, tally in result { tally.is_of(readings[i], misfits, history) }
 
-  readings.map(reading => Tally.of(reading, misfits, absent, history))
+  readings.map(reading => Tally.of(reading, misfits, clues, history))
 }
 
-fn Tally.of(reading: Reading, all_misfits: [Mark], all_absent: [Absence], history: [Era]) -> Tally {
+fn Tally.of(reading: Reading, all_misfits: [Mark], all_clues: [Clue], history: [Era]) -> Tally {
   proved require every i in 1..all_misfits.size { all_misfits[i - 1].is_before(all_misfits[i]) }
   proved require reading.is_sound() and reading.suits(all_misfits)
   claim result.is_of(reading, all_misfits, history)
@@ -169,14 +164,14 @@ fn Tally.of(reading: Reading, all_misfits: [Mark], all_absent: [Absence], histor
   Reading { volume, path } = reading
   proof schedule.sorted_throughout(all_misfits)
   misfits = volume.days.select(all_misfits, it => it.day)
-  absent = volume.days.select(all_absent, it => it.day)
+  clues = volume.days.select(all_clues, it => it.day)
   tally = Tally {
     volume,
     believed: Set.of(path.map(at => volume.marks[at])),
     misfits,
-    gaps: gaps.find(volume.marks, path, misfits, absent, history),
+    gaps: gaps.find(volume.marks, path, misfits, clues, history),
     ending: endings.find(volume, history),
-    absent,
+    absent: clues.flat_map(it => it.absent),
   }
 
   proof schedule.sorted_throughout(volume.marks)
