@@ -345,3 +345,34 @@ test "an odd extra hides no weekday's only edition, and is still a misprint besi
   scanned.add("1901-05-12 0 extra")
   expect scanned.list(:hunt).join("\n") == hunt
 }
+
+test "a wild misprint stands for the number that its day and its peers show" {
+  var paper = twice_daily([221, 223])
+  paper.add("1901-05-14 723 evening")
+  expect paper.list(:hunt) == [lost_evening]
+  expect paper.list(:mistakes) == ["misprint 1901-05-14 723 evening probably=223"]
+}
+
+test "a wild misprint doesn't get its own number hunted in place of a lost extra's" {
+  var run = papers.steady(["morning", "evening"])
+  for edit it in run {
+    if it.number >= 222 {
+      it.number += if it.number == 223 { 501 } else { 1 }
+    }
+  }
+
+  expect papers.scanned(run).list(:hunt) == ["extras after=1901-05-13 numbers=222 count=1"]
+  expect papers.scanned(run).list(:mistakes) == ["misprint 1901-05-14 724 evening probably=224"]
+}
+
+test "a lost edition is named though no number of its day is believed" {
+  var paper = twice_daily([220, 221])
+  paper.add("1901-05-13 720 morning")
+  expect paper.list(:hunt) == [lost_evening]
+  expect paper.list(:mistakes) == ["misprint 1901-05-13 720 morning probably=220"]
+
+  paper = twice_daily([220, 221])
+  paper.add("1901-05-13 0 extra")
+  expect paper.list(:hunt) == ["edition 1901-05-13 morning number=220", lost_evening]
+  expect paper.list(:mistakes) == ["stray 1901-05-13 0 extra"]
+}
