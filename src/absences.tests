@@ -61,3 +61,33 @@ test "wherever an extra with an odd number falls, a lost edition is hunted by nu
     expect paper.list(:mistakes) == ["stray {days.date(on)} {number} extra"]
   }
 }
+
+test "whichever issue is wildly misprinted, it and a lost edition get their own numbers" (
+  seed: u32,
+) {
+  var rng = random.new(seed)
+  for _ in 0..trials_per_seed {
+    trial = Trial.draw(edit rng)
+    var run = trial.run
+    wrong = run[trial.near]
+    printed = wrong.number + wild_errors[rng.below(4)]
+    run[trial.near].number = printed
+    lost = run.remove(trial.lost)
+    paper = scanned(run)
+    expect paper.list(:hunt) == ["{edition_line(lost)} number={lost.number}"]
+    expect paper.list(:mistakes)
+      == ["misprint {days.date(wrong.day)} {printed} {wrong.edition} probably={wrong.number}"]
+  }
+}
+
+test "an edition that never appeared isn't given a misprint's number" (seed: u32) {
+  var rng = random.new(seed)
+  for _ in 0..trials_per_seed {
+    trial = Trial.draw(edit rng)
+    var run = trial.run
+    for edit it in run[trial.lost..] { it.number -= 1 }
+    run[trial.near].number += wild_errors[rng.below(4)]
+    _ = run.remove(trial.lost)
+    expect scanned(run).list(:hunt) == []
+  }
+}
