@@ -42,8 +42,10 @@ The first eight hold within each series and volume. In all of them, a misdated p
 - An era needs weeks of evidence, so a holiday week, a strike or a month of Sunday extras isn't one. It runs from its first scanned issue to its last, and uses up to three numbers a day. Where few days have two of their numbers scanned, the others are put down to more weekdays, if the week has room.
 - A day's peers are the six nearest scanned days on the same weekday, each way. An edition is regular if a third of them have it, and is missed on a due day if most on each side do. It's left to the numbering if the peers show that none of that day's numbers could be its own.
 - The peers show an absent edition's number if a third of them have both it and a believed edition of that day, and over two thirds of those put it the same distance from that one. If several of the day's editions show a number, they have to agree. If the numbering jumps within the day, only the nearest count.
-- An absent edition that most peers have keeps its number from an extra with an odd one, on any day. So does an unscanned day whose weekday has fewer numbers than the others, going by the six weeks each way.
-- An edition isn't named by a number that another absent edition would bear too, or that a misprint is known to stand for. If a gap's misprints leave fewer lost numbers than its absent editions would bear, only those that most peers have are named, and none if those are still too many.
+- They show a misprint's number in the same way, and it then takes that one and no other, if it's skipped. If it's a neighboring day's, no edition of the misprint's day is named.
+- Where a day has several numbers and none is believed, its absent editions are named if most peers have them, and counting from both ends of the gap agrees, or its printed numbers fit. A day with only extras has to be reached with no holiday.
+- An absent edition whose number is shown keeps it from an extra with an odd one, on any day. So does an unscanned day whose weekday has fewer numbers than the others, going by the six weeks each way.
+- An edition isn't named by a number that another absent edition would bear too, or that a misprint is known to stand for. If the misprints that surely need a number leave fewer than the absent editions would bear, none is named.
 - Nor is it named if its day already has all of its era's numbers, unless most peers have it, on each side that has any. It may have ended, or come only now and then, and would make a holiday of a lost issue beside it.
 - The same goes for an edition that would bear a number past its volume's last believed one, or in a jump: the peers have to show that number, and its day has to be due, and have room unless most peers have it.
 - Beside a jump, an edition whose number the peers don't show is missed if most on each side have it, unless a gap beside its day counts more issues than its unscanned due days have room for.

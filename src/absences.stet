@@ -1,4 +1,5 @@
-// Works out which number an edition would bear, on a scanned day that lacks it.
+// Works out which number an edition would bear, on a scanned day that lacks it or has it
+// misprinted.
 import ./days { Day, Span }
 import ./editions
 import ./eras { Era }
@@ -10,15 +11,24 @@ import ./volumes
 
 // A regular edition that's absent from a due day. It's only lost if a gap has lost its number, or
 // if that falls in a jump or after its volume's last.
-pub data Absence {
-  day: Day,
-  edition: Edition,
-  number: Int,
-  is_usual: Bool,  // whether most peers have it, on each side that has any
-}
+pub data Absence { day: Day, edition: Edition, number: Int }
+
+// A misfit, and the number that it stands for.
+pub data Misprint { printed: Number, number: Int }
 
 // What the peers show of a scanned due day.
-pub data Clue { day: Day, has_only_extras: Bool, absent: List<Absence> }
+pub data Clue {
+  day: Day,
+  has_only_extras: Bool,
+  is_relative: Bool,  // If no number of the day is believed, only the differences below are known.
+  absent: List<Absence> = [],
+  misprints: List<Misprint> = [],
+}
+
+// Returns the numbers that the day needs, besides those that are believed.
+pub fn Clue.numbers(self) -> List<Int> {
+  @absent.map(it => it.number) + @misprints.map(it => it.number)
+}
 
 // The clues have to be sorted by day.
 pub fn clue_on(clues: [Clue], day: Day) -> read Clue? {
@@ -43,59 +53,128 @@ pub fn find(
     }
   }
 
-  is_believed = Set.of(believed)
   peers.flat_map_days(issues, (today, others) => {
     day = today[0].day
     schedule = eras.schedule_on(history, day)
     if not (doubtful_days.has(day) and schedule.is_due(day)) { return [] }
-    has_only_extras = not today.any(it => editions.is_regular(it.edition, others))
-    [Clue { day, has_only_extras, absent: absent_on(today, others, is_believed, schedule) }]
+    doubted = Span.of_day(day).select(misfits, it => it.day)
+    [Clue.of(today, others, Believed.around(day, believed, starts), doubted, schedule)]
   })
 }
 
-fn absent_on(
-  today: [Issue],
-  others: Peers,
-  believed: Set<Mark>,
-  schedule: Schedule,
-) -> List<Absence> {
-  var absent = editions.absent_from(today, others.earlier + others.later)
-  if absent.is_empty() { return [] }
-  guides = today.filter(issue => believed.has(issue.mark()))
+// A day's believed marks, and the nearest of its volume on each side.
+data Believed { before: Mark?, own: [Mark], after: Mark? }
 
-  // An edition that has ended, or only comes now and then, mustn't be given the number of the next
-  // day's lost issue. So the day has to have room for it, or the peers to have it as a rule.
-  marks = issues.marks_of(guides)
-  has_room = marks.size < schedule.per_day
-  absent.retain(it => editions.is_regular(it, others) and (has_room or is_usual(it, others)))
-  if absent.is_empty() { return [] }
-
-  present = guides.map(issue => (issue.number, others.numbers_of(issue.edition)))
-  has_jump = jumps_within(marks, schedule)
-  absent.filter_map(edition => {
-    number = try shown_number(others.numbers_of(edition), present, has_jump)
-    Absence { day: today[0].day, edition, number, is_usual: is_usual(edition, others) }
-  })
+fn Believed.around(day: Day, all: [Mark], starts: [Day]) -> Believed {
+  (from, to) = (all.partition_point(it => it.day < day), all.partition_point(it => it.day <= day))
+  is_last = all.get(to) is some(next) and volumes.are_apart(starts, day, next.day)
+  Believed {
+    before: all.get(from - 1).map(it => volumes.zero_between(starts, it.day, day) else it),
+    own: all[from..to],
+    after: if is_last { none } else { all.get(to) },
+  }
 }
 
-fn jumps_within(marks: [Mark], schedule: Schedule) -> Bool {
-  for at in 1..marks.size {
-    if not schedule.can_lead(marks[at - 1], marks[at]) { return true }
+fn Believed.skips(self, number: Int) -> Bool {
+  at = @own.partition_point(it => it.number < number)
+  (@own.get(at - 1) else @before) is some(below)
+    and (@own.get(at) else @after) is some(above)
+    and below.number < number < above.number
+}
+
+fn Believed.borders_on(self, number: Int) -> Bool {
+  @before?.number == number or @after?.number == number
+}
+
+fn Believed.has_jump(self, schedule: Schedule) -> Bool {
+  for at in 1..@own.size {
+    if not schedule.can_lead(@own[at - 1], @own[at]) { return true }
   }
 
   false
 }
 
-// Returns the number that a day's believed editions show for another. They have to agree, except
-// that if the numbering jumps between them, only the nearest count.
-fn shown_number(own: PeerNumbers, guides: [(Number, PeerNumbers)], has_jump: Bool) -> Int? {
-  var shown = guides.filter_map(((number, other)) => {
-    lead = try own.lead_over(other)
-    (lead.abs(), number + lead)
+fn Clue.of(
+  today: [Issue],
+  others: Peers,
+  believed: Believed,
+  misfits: [Mark],
+  schedule: Schedule,
+) -> Clue {
+  day = today[0].day
+  blank = Clue {
+    day,
+    has_only_extras: not today.any(it => editions.is_regular(it.edition, others)),
+    is_relative: believed.own.is_empty(),
+  }
+
+  // An edition that has ended, or only comes now and then, mustn't be given the number of the next
+  // day's lost issue. So the day has to have room for it, or the peers to have it as a rule.
+  has_room = 0 < believed.own.size < schedule.per_day
+  var lacking = editions.absent_from(today, others.earlier + others.later)
+  lacking.retain(it => editions.is_regular(it, others) and (has_room or is_usual(it, others)))
+  if lacking.is_empty() and misfits.is_empty() { return blank }
+
+  var known = today.filter_map(it => {
+    if believed.own.has(it.mark()) { Guide.of(it.edition, it.number, others) } else { none }
+  })
+
+  if blank.is_relative and lacking.first() is some(it) { known.push(Guide.of(it, 0, others)) }
+  guides = Guides { known, others, has_jump: believed.has_jump(schedule) }
+  misprints = misprints_on(today, misfits, guides, believed) else return blank
+  absent =
+    lacking.filter_map(edition => Absence { day, edition, number: try guides.number_of(edition) })
+  clue = Clue { ..blank, absent, misprints }
+
+  // Where a day has just one number, its misfit takes that, whichever edition it is.
+  if clue.is_relative and clue.numbers().min() == clue.numbers().max() { blank } else { clue }
+}
+
+// Returns none if a misfit would stand for a neighboring day's number, which shows that its own day
+// had fewer editions than the peers.
+fn misprints_on(
+  today: [Issue],
+  misfits: [Mark],
+  guides: Guides,
+  believed: Believed,
+) -> List<Misprint>? {
+  var found = List<Misprint>()
+  for issue in today {
+    if not misfits.has(issue.mark()) { continue }
+    number = guides.number_of(issue.edition, is_doubted: true) else continue
+    if believed.own.is_empty() or believed.skips(number) {
+      if found.all(it => it.number != number) {
+        found.push(Misprint { printed: issue.number, number })
+      }
+    } else if number != issue.number and believed.borders_on(number) {
+      return none
+    }
+  }
+
+  // If two editions bear one number, and either could be the misprint, nothing shows which is.
+  found.filter(one => found.count(it => it.printed == one.printed) == 1)
+}
+
+// The editions of a day from whose numbers the others are counted.
+data Guides { known: List<Guide>, others: Peers, has_jump: Bool }
+data Guide { edition: Str, number: Int, on_peers: PeerNumbers }
+
+fn Guide.of(edition: Str, number: Int, others: Peers) -> Guide {
+  Guide { edition, number, on_peers: others.numbers_of(edition) }
+}
+
+// They have to agree, except that if the numbering jumps between them, only the nearest count. An
+// edition that's doubted is no guide to its own number.
+fn Guides.number_of(self, edition: Str, is_doubted: Bool = false) -> Int? {
+  own = @others.numbers_of(edition)
+  var shown = @known.filter_map(guide => {
+    if is_doubted and guide.edition == edition { return none }
+    lead = try own.lead_over(guide.on_peers)
+    (lead.abs(), guide.number + lead)
   })
 
   (nearest, number) = try shown.min()
-  if has_jump { shown.retain(((distance, _)) => distance == nearest) }
+  if @has_jump { shown.retain(((distance, _)) => distance == nearest) }
   if shown.all(it => it.1 == number) { number } else { none }
 }
 

@@ -47,7 +47,7 @@ pub fn infer(marks: [Mark], starts: [Day]) -> List<Era> {
     }
 
     // A volume's zero is no issue, so only the step from it is evidence.
-    zero = if at > 0 { volumes.zero_between(starts, marks[at - 1], mark) } else { none }
+    zero = if at > 0 { volumes.zero_between(starts, marks[at - 1].day, mark.day) } else { none }
     if zero is not none {
       for edit account in accounts { account.place = Place {} }
     }
@@ -149,7 +149,7 @@ fn furthest_change(
 data Step { before: Mark, after: Mark, is_restart: Bool }
 
 fn Step.to(marks: [Mark], starts: [Day], at: Size) -> Step {
-  zero = volumes.zero_between(starts, marks[at - 1], marks[at])
+  zero = volumes.zero_between(starts, marks[at - 1].day, marks[at].day)
   Step { before: zero else marks[at - 1], after: marks[at], is_restart: zero is not none }
 }
 

@@ -45,10 +45,10 @@ pub spec fn Gap.counts_numbers(self, misfits: [Mark]) -> Bool {
   }
 }
 
-// Whether each of these is on the day of one of the gap's ends, and has a skipped number to itself.
+// Whether each of these is on one of the gap's days, and has a skipped number to itself.
 pub spec fn Gap.could_name(self, editions: [Absence]) -> Bool {
   (every it in editions {
-    (it.day == @before.day or it.day == @after.day) and @before.number < it.number < @after.number
+    @before.day <= it.day <= @after.day and @before.number < it.number < @after.number
   })
     and every j in 0..editions.size {
       every i in 0..j { editions[i].number < editions[j].number }

@@ -1,5 +1,5 @@
 // Compares each gap in the dates with the gap in the numbering.
-part gap_rules
+part gap_clues, gap_rules
 
 import ./absences { Absence, Clue, clue_on }
 import ./days { Day, Span }
@@ -12,13 +12,14 @@ import ./schedule { Mark, Schedule, numbers_between }
 pub data Gap {
   before: Mark,
   after: Mark,
-  schedule: Schedule,      // that of its suspects and holidays
-  by_eras: Schedule,       // that of the eras at both ends, by which its misfits are judged
+  schedule: Schedule,  // that of its suspects and holidays
+  by_eras: Schedule,  // that of the eras at both ends, by which its misfits are judged
   misprinted: List<Mark>,  // the misfits that stand for some of the numbers between, by day
-  lost: Int?,              // how many issues, or none if the numbering breaks and so can't say
-  named: List<Absence>,    // those of them that are editions of either end's day, by number
-  suspects: List<Span>,    // where to look for the rest
-  holidays: List<Span>,    // where the paper was due, and the numbering shows that it didn't appear
+  readings: List<(Int, Int)>,  // the range of numbers that each of those may stand for
+  lost: Int?,  // how many issues, or none if the numbering breaks and so can't say
+  named: List<Absence>,  // those of them that are editions of a scanned day, by number
+  suspects: List<Span>,  // where to look for the rest
+  holidays: List<Span>,  // where the paper was due, and the numbering shows that it didn't appear
 }
 
 spec fn is_by_day(marks: [Mark]) -> Bool {
@@ -166,6 +167,7 @@ fn examine(
     schedule,
     by_eras,
     misprinted: [],
+    readings: [],
     lost: none,
     named: [],
     suspects: [],
@@ -175,18 +177,21 @@ fn examine(
   gap.sort_due_days(marks, from, to)
   if not schedule.can_lead(gap.before, gap.after) { return gap }
   numbers = numbers_between(gap.before, gap.after)
-  absent = clues.flat_map(it => it.absent)
+  absent = gap.absent_editions(clues)
 
-  // An edition that the peers have as a rule keeps its number from every misfit that may need none.
-  gap.misprinted = gap.misfits_with_numbers(marks, misfits, clues, reserved: numbers)
-  gap.named = gap.lost_editions(absent.filter(it => it.is_usual), numbers - gap.misprinted.size)
-  gap.misprinted = gap.misfits_with_numbers(marks, misfits, clues, reserved: gap.named.size)
+  // The misfits that surely need a number come first, then the absent editions, and then the rest.
+  gap.misprinted = gap.misfits_with_numbers(marks, misfits, clues, Reserved { named: numbers })
+  gap.readings = gap.true_numbers(clues)
+  claimants = absent.filter(it => not gap.readings.has((it.number, it.number)))
+  gap.named = gap.lost_editions(claimants, numbers - gap.misprinted.size)
+
+  unnamed = Set.of(claimants.map(it => it.number)).size - gap.named.size
+  gap.misprinted =
+    gap.misfits_with_numbers(marks, misfits, clues, Reserved { named: gap.named.size, unnamed })
   lost = numbers - gap.misprinted.size
   gap.lost = lost
   gap.named.truncate(lost)
-
-  with_others = gap.lost_editions(absent, lost)
-  if with_others.size > gap.named.size { gap.named = with_others }
+  gap.readings = gap.true_numbers(clues)
   if gap.unnamed() == 0 { gap.holidays.append(replace(edit gap.suspects, [])) }
   gap
 }
@@ -228,16 +233,14 @@ fn Gap.lost_editions(self, absent: [Absence], lost: Size) -> List<Absence> {
   claim result.size <= lost and @could_name(result)
 
   claimants = absent
-    .filter(it => (it.day == @before.day or it.day == @after.day) and @skips(it.number))
+    .filter(it => @before.day <= it.day <= @after.day and @skips(it.number))
     .sorted_by(it => it.number)
 
-  readings = @true_numbers()
   var named = List<Absence>()
   for at, it in claimants {
     is_shared =
       claimants.get(at - 1)?.number == it.number or claimants.get(at + 1)?.number == it.number
-    is_misprinted = readings.has((it.number, it.number))
-    if not (is_shared or is_misprinted) { named.push(it) }
+    if not is_shared { named.push(it) }
   }
 
   // If there are too many, a misprint has one of their numbers, and nothing says which.
@@ -281,10 +284,10 @@ pub fn Gap.unnamed_numbers(self) -> List<Run> {
   runs
 }
 
-// Returns the range of numbers that each misprinted mark may stand for. Counting due days from one
-// end of the gap and from the other gives the same answer, unless it hides a holiday or an extra.
-pub fn Gap.true_numbers(self) -> List<(Int, Int)> {
-  Gap { before, after, schedule, .. } = self
+// Returns the range of numbers that each misprinted mark may stand for. If the peers don't show it,
+// it's counted from each end of the gap. Those agree, unless the gap hides a holiday or an extra.
+fn Gap.true_numbers(self, clues: [Clue]) -> List<(Int, Int)> {
+  Gap { before, after, .. } = self
 
   var lowest = before.number + 1, highest = after.number - 1
   for it in @named {
@@ -297,12 +300,15 @@ pub fn Gap.true_numbers(self) -> List<(Int, Int)> {
 
   var readings = List<(Int, Int)>()
   for at, mark in @misprinted {
+    if @shown_number(mark, clues) is some(number) {
+      readings.push((number, number))
+      continue
+    }
+
     // The gap's other misprints need numbers too.
     (least, most) = (lowest + at, highest + 1 - @misprinted.size + at)
-    counting_up =
-      before.number + 1 + schedule.per_day * schedule.count_due(before.day + 1, mark.day - 1)
-    counting_down =
-      after.number - 1 - schedule.per_day * schedule.count_due(mark.day + 1, after.day - 1)
+    counting_up = before.number + 1 + @numbers_due_before(mark.day)
+    counting_down = after.number - 1 - @numbers_due_after(mark.day)
     (a, b) = (counting_up.clamp(least, most), counting_down.clamp(least, most))
     readings.push((min(a, b), max(a, b)))
   }
@@ -310,16 +316,20 @@ pub fn Gap.true_numbers(self) -> List<(Int, Int)> {
   readings
 }
 
-// Returns the misfits that take up one of this gap's numbers. One with a day of its own has first
-// call. Any other may be an extra that has no number of its own, and would hide a lost issue if it
-// took one, so it gets only what the suspect days leave over. The reserved numbers are kept from
-// those too, and from an extra with an odd number on what may be a holiday.
+// How many of a gap's numbers absent editions would bear. One that several share names none of
+// them.
+data Reserved { named: Size, unnamed: Size = 0 }
+
+// Returns the misfits that take up one of this gap's numbers. One has first call if it has a day of
+// its own, or the peers show its number. Any other may be an extra that has no number, and would
+// hide a lost issue if it took one, so it gets only what the suspect days leave over. The reserved
+// numbers are kept from it too, and from an odd extra on what may be a holiday.
 fn Gap.misfits_with_numbers(
   self,
   marks: [Mark],
   misfits: [Mark],
   clues: [Clue],
-  reserved: Size,
+  reserved: Reserved,
 ) -> List<Mark> {
   proved require numbers_between(@before, @after) >= 0
   claim result.size <= numbers_between(@before, @after) and result.size <= misfits.size
@@ -347,34 +357,38 @@ fn Gap.misfits_with_numbers(
     }
 
     if @is_repeating_extra(mark) { continue }
-    has_first_call = @has_own_day(mark) and chosen.last()?.day != mark.day
+    shown = @shown_number(mark, clues)
+    has_first_call = (@has_own_day(mark) and chosen.last()?.day != mark.day)
+      or (shown is some(number) and @skips(number))
     if has_first_call and chosen.size < @numbers_open_to(mark, clues, reserved) {
       chosen.push(mark)
-    } else {
+    } else if shown is none {
       others.push(mark)
     }
   }
 
-  spare = numbers - reserved - chosen.size
-  if spare > 0 and not others.is_empty() {
-    chosen.extend(others.first_items(@left_over(spare, marks)))
+  if not others.is_empty() {
+    chosen.extend(others.first_items(@left_over(numbers - chosen.size, reserved, marks)))
   }
 
   chosen.sorted_by(mark => mark.day)
 }
 
-fn Gap.numbers_open_to(self, mark: Mark, clues: [Clue], reserved: Size) -> Int {
+fn Gap.numbers_open_to(self, mark: Mark, clues: [Clue], reserved: Reserved) -> Int {
   is_odd_extra = not @skips(mark.number) and clue_on(clues, mark.day)?.has_only_extras == true
-  numbers_between(@before, @after) - if is_odd_extra { reserved } else { 0 }
+  numbers_between(@before, @after) - if is_odd_extra { reserved.named } else { 0 }
 }
 
 fn Gap.skips(self, number: Int) -> Bool { @before.number < number < @after.number }
 
-// Returns how many of the spare numbers the suspect days don't need. A day needs all of its
-// numbers, or else it's likelier to be a holiday, unless its weekday has fewer than the others.
-fn Gap.left_over(self, spare: Size, marks: [Mark]) -> Size {
-  per_day = @schedule.per_day
+// Returns how many of these numbers neither the absent editions nor the suspect days need.
+fn Gap.left_over(self, numbers: Size, reserved: Reserved, marks: [Mark]) -> Size {
+  (spare, per_day) = (numbers - reserved.named - reserved.unnamed, @schedule.per_day)
   if spare >= @suspect_days() * per_day { return spare - @suspect_days() * per_day }
+
+  // A day needs all of its numbers, or else it's likelier to be a holiday. But it may have one that
+  // an absent edition never bore, or its weekday may have fewer than the others.
+  if spare < numbers { return 0 }
   for span in @suspects {
     for day in span.first..=min(span.last, span.first + 6) {
       if @schedule.is_due(day) and usually_has_fewer(marks, day, per_day) { return 0 }

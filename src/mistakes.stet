@@ -74,7 +74,7 @@ fn numbering_mistakes(tally: Tally, own: [Issue], ordinary: Set<Mark>) -> List<M
 fn true_numbers(gaps: [Gap]) -> Map<Mark, (Int, Int)> {
   var readings = Map<Mark, (Int, Int)>()
   for gap in gaps {
-    for at, reading in gap.true_numbers() { readings[gap.misprinted[at]] = reading }
+    for at, reading in gap.readings { readings[gap.misprinted[at]] = reading }
   }
 
   readings

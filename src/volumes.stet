@@ -91,10 +91,10 @@ pub fn are_apart(starts: [Day], a: Day, b: Day) -> Bool {
   begun_by(starts, a) != begun_by(starts, b)
 }
 
-// Returns the zero that a mark counts from, if an earlier mark is of another volume.
-pub fn zero_between(starts: [Day], before: Mark, after: Mark) -> Mark? {
-  start = try starts[..begun_by(starts, after.day)].last()
-  if before.day < start { zero_before(start) } else { none }
+// Returns the zero that a day counts from, if an earlier day is of another volume.
+pub fn zero_between(starts: [Day], before: Day, after: Day) -> Mark? {
+  start = try starts[..begun_by(starts, after)].last()
+  if before < start { zero_before(start) } else { none }
 }
 
 // Finds an issue's number on the volume's scanned day before or after its own, or in its zero. The
