@@ -177,3 +177,8 @@ test "lengths give their issues just the pages that they lack, and change no oth
     expect measured.list(topic) == paper.list(topic)
   }
 }
+
+test "the last page that can be reported has no back" {
+  expect collection(["1901-03-04 100 main 9999"]).list(:hunt)
+    == ["pages 1901-03-04 100 main lost=1..9998"]
+}
