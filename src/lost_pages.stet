@@ -18,6 +18,7 @@ pub spec fn LostPages.follows(self, lengths: Lengths) -> Bool {
   length = length_of(@issue, lengths)
   @issue.pages.lacks_just(@holes, length)
     and (length is none or (@holes.size > 0 and @tail is none))
+    and if @tail is some(run) { @issue.pages.last() < run.first <= run.last <= 9_999 } else { true }
 }
 
 pub fn find(issues: [Issue], lengths: Lengths) -> List<LostPages> {
