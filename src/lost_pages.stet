@@ -59,13 +59,14 @@ fn likely_tail(issue: Issue, others: Peers) -> Run? {
   if likely > last { Run { first: last + 1, last: likely } } else { none }
 }
 
-// A leaf has two sides, so an issue ends on an even page unless its peers don't.
-fn likely_last_page(last: Int, usual: Int?) -> Int {
-  if usual is some(page) and page >= last { page } else { last + last % 2 }
+// A leaf has two sides, so an issue ends on an even page unless its peers don't, or that page
+// can't be reported.
+fn likely_last_page(last: Int, usual: Page?) -> Int {
+  if usual is some(page) and page >= last { page } else { Page.of(last + last % 2) else last }
 }
 
 // A paper whose size varies has no usual one, or every thin issue would be hunted.
-fn usual_last_page(last_pages: [Int]) -> Int? {
+fn usual_last_page(last_pages: [Page]) -> Page? {
   if last_pages.size < 2 { return none }
   last_pages.first_where(page => 3 * last_pages.count(it => it == page) > 2 * last_pages.size)
 }

@@ -2,6 +2,7 @@
 // the same weekday. That allows for a thick Sunday paper, and for habits that change within an era.
 import ./days
 import ./issues { Issue, by_day }
+import ./pages { Page }
 
 const peers_each_way = 6
 
@@ -47,8 +48,8 @@ pub fn count_having(side: [[Issue]], edition: Str) -> Int {
 }
 
 // Returns the last page of this edition, for each peer that has it.
-pub fn Peers.last_pages(self, edition: Str) -> List<Int> {
-  var found = List<Int>()
+pub fn Peers.last_pages(self, edition: Str) -> List<Page> {
+  var found = List<Page>()
   for side in [@earlier, @later] {
     for day in side {
       if find_edition(day, edition) is some(issue) { found.push(issue.pages.last()) }
