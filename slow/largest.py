@@ -73,6 +73,12 @@ def main():
         f"PAGE {date(n)} {editions * n + at} e{at} 1"
         for n in range(QUOTA // QUOTA_PER_DATE) for at in rng.sample(range(editions), QUOTA_PER_DATE)
     ], volumes(QUOTA // QUOTA_PER_DATE))
+
+    # Each edition shares its day's number for three weeks, and is then a lost reel for 51.
+    fill("reels", [
+        f"PAGE {date(n)} {n} e{at}-{n // 21 % 18} 1"
+        for n in range(QUOTA // QUOTA_PER_DATE) for at in range(QUOTA_PER_DATE)
+    ])
     fill("thick", [f"PAGE {date(0)} 1 main {page}" for page in range(9_999, 0, -1)])
 
 
