@@ -32,7 +32,12 @@ pub fn Clue.numbers(self) -> List<Int> {
 
 // The clues have to be sorted by day.
 pub fn clue_on(clues: [Clue], day: Day) -> read Clue? {
-  Span.of_day(day).select(clues, it => it.day).first()
+  clue = try clues.get(clues.partition_point(it => it.day < day))
+  if clue.day == day { clue } else { none }
+}
+
+pub fn has_only_extras(clues: [Clue], day: Day) -> Bool {
+  clue_on(clues, day)?.has_only_extras == true
 }
 
 // Returns a clue for each due day that has a misfit, or where the numbering doesn't run on. The

@@ -156,7 +156,7 @@ fn examine(
   claim if skipped_numbers == 1 and any mark in misfits {
     marks[from].day < mark.day < marks[to].day
       and by_eras.is_due(mark.day)
-      and every clue in clues { clue.day != mark.day or not clue.has_only_extras }
+      and not absences.has_only_extras(clues, mark.day)
   } {
     result.lost == 0 and result.suspects.is_empty()
   }
@@ -176,22 +176,7 @@ fn examine(
 
   gap.sort_due_days(marks, from, to)
   if not schedule.can_lead(gap.before, gap.after) { return gap }
-  numbers = numbers_between(gap.before, gap.after)
-  absent = gap.absent_editions(clues)
-
-  // The misfits that surely need a number come first, then the absent editions, and then the rest.
-  gap.misprinted = gap.misfits_with_numbers(marks, misfits, clues, Reserved { named: numbers })
-  gap.readings = gap.true_numbers(clues)
-  claimants = absent.filter(it => not gap.readings.has((it.number, it.number)))
-  gap.named = gap.lost_editions(claimants, numbers - gap.misprinted.size)
-
-  unnamed = Set.of(claimants.map(it => it.number)).size - gap.named.size
-  gap.misprinted =
-    gap.misfits_with_numbers(marks, misfits, clues, Reserved { named: gap.named.size, unnamed })
-  lost = numbers - gap.misprinted.size
-  gap.lost = lost
-  gap.named.truncate(lost)
-  gap.readings = gap.true_numbers(clues)
+  gap.share_out_numbers(marks, misfits, clues)
   if gap.unnamed() == 0 { gap.holidays.append(replace(edit gap.suspects, [])) }
   gap
 }
@@ -226,6 +211,46 @@ fn Gap.sort_due_days(edit self, marks: [Mark], from: Size, to: Size) {
     skipped = @schedule.due_between(marks[at].day, marks[at + 1].day) else continue
     if is_bridged(marks, at) { @holidays.push(skipped) } else { @suspects.push(skipped) }
   }
+}
+
+// Gives the skipped numbers to the misfits that surely need one, then to the absent editions, and
+// then to the other misfits. All that no misfit takes are lost.
+fn Gap.share_out_numbers(edit self, marks: [Mark], misfits: [Mark], clues: [Clue]) {
+  proved require is_by_day(marks) and numbers_between(@before, @after) >= 0
+  proved require every mark in misfits {
+    @before.day <= mark.day <= @after.day and misfits.count_of(mark) == 1
+  }
+
+  claim identical(self, Gap {
+    ..old self,
+    misprinted: @misprinted,
+    readings: @readings,
+    lost: @lost,
+    named: @named,
+  })
+
+  claim @lost is not none and @counts_numbers(misfits) and @misprinted.size <= misfits.size
+  claim @names_lost_numbers() and @ignores_repeating_extras()
+  claim @places_misfits(misfits)
+  claim @lost == 0 or every mark in misfits {
+    if @has_own_day(mark) and not @is_odd_extra(mark, clues) {
+      any taker in @misprinted { taker.day == mark.day }
+    }
+  }
+
+  numbers = numbers_between(@before, @after)
+  @misprinted = @misfits_with_numbers(marks, misfits, clues, Reserved { named: numbers })
+  taken = Set.of(@true_numbers(clues))
+  absent = @absent_editions(clues).filter(it => not taken.has((it.number, it.number)))
+  named = @lost_editions(absent, numbers - @misprinted.size)
+
+  unnamed = Set.of(absent.map(it => it.number)).size - named.size
+  @misprinted =
+    @misfits_with_numbers(marks, misfits, clues, Reserved { named: named.size, unnamed })
+  lost = numbers - @misprinted.size
+  @lost = lost
+  @named = named.first_items(lost)
+  @readings = @true_numbers(clues)
 }
 
 // Returns the absent editions whose numbers this gap has lost, by number.
@@ -331,7 +356,7 @@ fn Gap.misfits_with_numbers(
   clues: [Clue],
   reserved: Reserved,
 ) -> List<Mark> {
-  proved require numbers_between(@before, @after) >= 0
+  proved require is_by_day(marks) and numbers_between(@before, @after) >= 0
   claim result.size <= numbers_between(@before, @after) and result.size <= misfits.size
   claim every mark in result { result.count_of(mark) <= misfits.count_of(mark) }
   claim every mark in result { not @is_repeating_extra(mark) }
@@ -375,14 +400,19 @@ fn Gap.misfits_with_numbers(
 }
 
 fn Gap.numbers_open_to(self, mark: Mark, clues: [Clue], reserved: Reserved) -> Int {
-  is_odd_extra = not @skips(mark.number) and clue_on(clues, mark.day)?.has_only_extras == true
-  numbers_between(@before, @after) - if is_odd_extra { reserved.named } else { 0 }
+  numbers_between(@before, @after) - if @is_odd_extra(mark, clues) { reserved.named } else { 0 }
+}
+
+fn Gap.is_odd_extra(self, mark: Mark, clues: [Clue]) -> Bool {
+  not @skips(mark.number) and absences.has_only_extras(clues, mark.day)
 }
 
 fn Gap.skips(self, number: Int) -> Bool { @before.number < number < @after.number }
 
 // Returns how many of these numbers neither the absent editions nor the suspect days need.
 fn Gap.left_over(self, numbers: Size, reserved: Reserved, marks: [Mark]) -> Size {
+  proved require is_by_day(marks)
+
   (spare, per_day) = (numbers - reserved.named - reserved.unnamed, @schedule.per_day)
   if spare >= @suspect_days() * per_day { return spare - @suspect_days() * per_day }
 
@@ -400,6 +430,8 @@ fn Gap.left_over(self, numbers: Size, reserved: Reserved, marks: [Mark]) -> Size
 
 // Whether this weekday is scanned in most of the six weeks each way, and never has so many numbers.
 fn usually_has_fewer(marks: [Mark], day: Day, per_day: Int) -> Bool {
+  proved require is_by_day(marks)
+
   counts = List.filled_by(13, week => marks_on(marks, day + 7 * (week - 6)).size)
   counts.count(it => it > 0) > 6 and counts.all(it => it < per_day)
 }
