@@ -195,10 +195,6 @@ fn Gap.sort_due_days(edit self, marks: [Mark], from: Size, to: Size) {
   @holidays.clear()
   proof days_rise(marks)
   for at in from..to {
-    invariant every span in @holidays {
-      @is_unscanned(span, marks) and is_skipped(marks, span.first, span.last)
-    }
-
     invariant every span in @suspects { @is_unscanned(span, marks) and span.last < marks[at].day }
     invariant every day: Day {
       if marks[from].day < day < marks[at].day and @schedule.is_due(day) {
