@@ -2,6 +2,7 @@
 
 ## Open questions
 - **Should editions that are lost together with their number be hunted by name too?** Say that `late` bears `evening`'s number, and both are lost on a day whose `morning` is scanned. The rule for lost reels would give each an `edition` line. But the gap's line already hunts them, as `extras after=1901-05-13 numbers=221 count=1`, and no lost edition may be in two lines (rule 8). So the program gives only the gap's line, which doesn't say which editions to look for.
+- **Does rule 14 cover a count that slips by just a few, or an extra that repeats a neighbor's number?** The program takes it not to. If evening 221 is lost and the next morning is numbered 221 or 220, the reports are those of an evening that never appeared, so nothing is hunted. An extra on a holiday that repeats a neighbor's number can hide a lost edition too.
 
 ## Rules that must always hold
 The first eight hold within each series and volume. In all of them, a misdated page is no issue of its reported date.
@@ -18,6 +19,7 @@ The first eight hold within each series and volume. In all of them, a misdated p
 11. Issues of different volumes are never consecutive, a repeat or a jump.
 12. Once an issue has a page that isn't misdated, every page that it lacks up to its length is in HUNT. So is a hole before a scanned page, whatever the length.
 13. A length changes no line but its own in NUMBERINGS and the `pages` lines of its date and edition.
+14. A lost edition that all its peers have, with a number of its own, is hunted on its own date, even beside one jump, one wild misprint or one extra with an odd number.
 
 ## Other rules
 - One issue isn't a run. Where the same reports could come from a misprint, or from an extra beside one lost issue, that issue is hunted.

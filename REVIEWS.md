@@ -1,4 +1,5 @@
 # Reviews
+Each review describes the program as it then was. README.md's limits give what's still true.
 
 ## 2027-01-07
 Tried, through the built server: each gap that README.md and NOTES.md name; 1,200 made-up papers with up to three numbers a day, editions that share a number, extras, holidays, losses and misprints, against what really happened; odd dates, bytes and cut-off lines; and a century of 5.8 million pages from 48 stations, with six archivists at once and a restart after a kill. Parsing, saving and speed showed no fault.
