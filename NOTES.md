@@ -52,7 +52,7 @@ The first eight hold within each series and volume. In all of them, a misdated p
 - The same goes for an edition that would bear a number past its volume's last believed one, or in a jump: the peers have to show that number, and its day has to be due, and have room unless most peers have it.
 - Beside a jump, an edition whose number the peers don't show is missed if most on each side have it, unless a gap beside its day counts more issues than its unscanned due days have room for.
 - If a gap's lost numbers are all named, its unscanned due days are holidays.
-- No edition is missed on a day that has only strays, or extras that repeat a neighboring day's number and are given none of their own. An extra with its own number may be sharing a lost edition's, so that one is missed, even on a holiday.
+- No edition is missed on a day that has only strays, or extras that repeat a neighboring day's number and are given none of their own, unless it's named by number. An extra with its own number may be sharing a lost edition's, so that one is missed, even on a holiday.
 - A day of a lost reel is left to the numbering only if it has none of the editions that shared the number just before the reel, and a gap beside it counts more issues than its unscanned due days have room for.
 - Pages after the last are likely if over two thirds of the peers with that edition end on one later page. An odd last page is taken to have a back, unless it's where they end. A peer ends on its last scanned page, whatever its length.
 - A page that's scanned past its issue's length still counts, and is no mistake.
