@@ -7,7 +7,7 @@ import random
 import sys
 
 sys.path.insert(0, os.path.join(os.path.dirname(os.path.abspath(__file__)), "..", "test"))
-from client import read, running_server, scan
+from client import read, running_server, send
 
 QUOTA = 500_000
 QUOTA_PER_DATE = 200
@@ -33,18 +33,18 @@ def lengths(lines):
 def fill(name, lines, declarations=()):
     print(name)
     with running_server(name):
-        assert scan(lines) == {"OK new": len(lines)}
+        assert send(lines) == {"OK new": len(lines)}
         if len(lines) >= QUOTA:
-            assert scan(["PAGE 9999-12-31 1 main 1"]) == {"ERR full": 1}
+            assert send(["PAGE 9999-12-31 1 main 1"]) == {"ERR full": 1}
         for topic in TOPICS:
             read(topic)
         if not declarations:
             return
 
         print(f"{name}, with declarations")
-        assert scan(declarations) == {"OK changed": len(declarations)}
-        assert scan(lengths(lines)) == {"OK changed": LENGTHS}
-        assert scan(["VOLUME late 9999-12-31", "LENGTH 9999-12-31 late 4"]) == {"ERR full": 2}
+        assert send(declarations) == {"OK changed": len(declarations)}
+        assert send(lengths(lines)) == {"OK changed": LENGTHS}
+        assert send(["VOLUME late 9999-12-31", "LENGTH 9999-12-31 late 4"]) == {"ERR full": 2}
         for topic in TOPICS:
             read(topic)
 

@@ -4,7 +4,7 @@ against what really happened."""
 import datetime
 import random
 
-from client import read, running_server, scan
+from client import read, running_server, send
 
 # The year in which each era ends, its weekdays (Monday is 0) and its pages in an issue.
 ERAS = [(1865, [3], 4), (1880, [1, 4], 4), (1910, range(6), 8), (1950, range(7), 16)]
@@ -71,7 +71,7 @@ def publish():
 def main():
     lines, truth = publish()
     with running_server():
-        replies = scan(lines)
+        replies = send(lines)
         assert replies == {"OK new": len(set(lines)), "OK rescan": len(lines) - len(set(lines))}
 
     # The first server was killed, so this one has only what was on disk.

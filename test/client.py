@@ -8,7 +8,7 @@ import subprocess
 import time
 
 PORT = int(os.environ["PORT"])
-STATIONS = 4
+CONNECTIONS = 4
 LINES_IN_FLIGHT = 2_000
 
 
@@ -28,24 +28,24 @@ def connect():
     return socket.create_connection(("127.0.0.1", PORT), timeout=120).makefile("rw")
 
 
-def scan_at_one_station(lines):
+def send_on_one_connection(lines):
     replies = collections.Counter()
-    with connect() as station:
+    with connect() as connection:
         for at in range(0, len(lines), LINES_IN_FLIGHT):
             batch = lines[at : at + LINES_IN_FLIGHT]
-            station.write("\n".join(batch) + "\n")
-            station.flush()
-            replies.update(station.readline().rstrip("\n") for _ in batch)
+            connection.write("\n".join(batch) + "\n")
+            connection.flush()
+            replies.update(connection.readline().rstrip("\n") for _ in batch)
     return replies
 
 
-def scan(lines):
-    """Shares the lines among stations that send them at once, and counts each kind of reply."""
+def send(lines):
+    """Sends pages or declarations over several connections at once, and counts each kind of reply."""
     began = time.time()
-    with concurrent.futures.ThreadPoolExecutor(STATIONS) as pool:
-        shares = [lines[at::STATIONS] for at in range(STATIONS)]
-        replies = sum(pool.map(scan_at_one_station, shares), collections.Counter())
-    print(f"{len(lines)} pages in {time.time() - began:.1f} s")
+    with concurrent.futures.ThreadPoolExecutor(CONNECTIONS) as pool:
+        shares = [lines[at::CONNECTIONS] for at in range(CONNECTIONS)]
+        replies = sum(pool.map(send_on_one_connection, shares), collections.Counter())
+    print(f"{len(lines)} lines sent in {time.time() - began:.1f} s")
     return replies
 
 

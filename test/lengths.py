@@ -4,7 +4,7 @@ checks the built server's lists against what happened."""
 import datetime
 import random
 
-from client import read, running_server, scan
+from client import read, running_server, send
 
 QUOTA = 50_000
 EDITION = "e" * 32
@@ -30,15 +30,15 @@ def main():
     lines = pages + [f"LENGTH {it}" for it in lengths]
     rng.shuffle(lines)
     with running_server("lengths"):
-        assert scan(lines) == {"OK new": len(pages), "OK changed": QUOTA}
+        assert send(lines) == {"OK new": len(pages), "OK changed": QUOTA}
 
     # The first server was killed, so this one has only what was on disk.
     with running_server("lengths"):
-        assert scan(["LENGTH 1850-01-01 main 4"]) == {"ERR full": 1}
+        assert send(["LENGTH 1850-01-01 main 4"]) == {"ERR full": 1}
         assert read("NUMBERINGS") == [f"length {it}" for it in lengths]
         found = read("HUNT")
         assert found == hunt, sorted(set(found) ^ set(hunt))[:10]
-        assert scan([f"LENGTH 1850-01-01 {EDITION} 12"]) == {"OK changed": 1}
+        assert send([f"LENGTH 1850-01-01 {EDITION} 12"]) == {"OK changed": 1}
 
 
 if __name__ == "__main__":

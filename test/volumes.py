@@ -4,7 +4,7 @@ amid the archivists' declarations, and checks the built server's lists against w
 import datetime
 import random
 
-from client import read, running_server, scan
+from client import read, running_server, send
 
 YEARS = range(1850, 1950)
 
@@ -55,7 +55,7 @@ def main():
     lines = declarations + pages
     rng.shuffle(lines)
     with running_server("volumes"):
-        assert scan(lines) == {"OK new": len(pages), "OK changed": len(declarations)}
+        assert send(lines) == {"OK new": len(pages), "OK changed": len(declarations)}
 
     # The first server was killed, so this one has only what was on disk.
     with running_server("volumes"):
