@@ -2,19 +2,24 @@
 // whatever one thing is wrong with the numbers around it.
 import random
 import ./days { Day }
-import ./papers { Printed, scanned }
+import ./papers { Paper, Printed, daily, mon_to_sat, scanned }
 import ./samples { day }
 
 // A complete run, the position of an issue to lose, and that of another within two days' issues.
 data Trial { run: List<Printed>, holidays: List<Day>, lost: Size, near: Size }
 
+const three_editions: List<Text> = ["morning", "noon", "evening"]
+
 // It has two or three numbers a day, and often a holiday close to the loss.
 fn Trial.draw(edit rng: random.Rng) -> Trial {
-  editions = ["morning", "noon", "evening"][rng.below(2)..]
-  weekdays = ["25", "12345", samples.mon_to_sat, samples.daily][rng.below(4)]
+  editions = three_editions[rng.below(2)..]
+  weekdays = ["25", "12345", mon_to_sat, daily][rng.below(4)]
   middle = day("1901-04-22") + rng.below(7)
   holidays = List.filled(rng.below(2), Day(middle - 1 + rng.below(3)))
-  run = papers.steady(editions, 15, weekdays, holidays)
+
+  var paper = Paper(holidays)
+  paper.publish(weekdays, 15, editions)
+  run = paper.issues
   lost = run.count(it => it.day < middle) + rng.below(editions.size)
   Trial {
     run,

@@ -1,6 +1,6 @@
 import random
-import ./papers { Printed }
-import ./samples { Collection, Paper, collection, day, established, mon_to_sat, twenty_weeks }
+import ./papers { Paper, Printed, established, mon_to_sat, twenty_weeks, twice_daily }
+import ./samples { Collection, collection, day }
 
 test "an extra is found whether or not it has a number or a day of its own" {
   (extra, next) = each(
@@ -26,8 +26,8 @@ fn with_evenings(is_scanned: fn(Int) -> Bool) -> Collection {
   paper.publish(mon_to_sat, 12)
 
   var result = paper.scanned()
-  for mark in paper.marks {
-    if is_scanned(mark.number) { result.add_pages(mark.day, mark.number, "evening", [1, 2]) }
+  for it in paper.issues {
+    if is_scanned(it.number) { result.add_pages(it.day, it.number, "evening", [1, 2]) }
   }
 
   result
@@ -54,20 +54,15 @@ test "an edition isn't missed before it began or after it ended" {
 test "an edition with its own number is hunted once, by that number" {
   var paper = Paper()
   paper.publish("112233445566", 12)
-  paper.marks.retain(mark => mark.number != 161)
+  paper.issues.retain(it => it.number != 161)
   expect paper.scanned().list(:extras) == []
   expect paper.scanned().list(:hunt) == ["edition 1901-04-08 second number=161"]
 }
 
 test "the main edition is missed when only an extra bears its day's number" {
-  var paper = Paper()
-  paper.publish(mon_to_sat, 20)
-  paper.marks.retain(mark => mark.number != 160)
-
   // The extra shares the lost edition's number, or repeats Saturday's.
-  var scanned = paper.scanned()
-  scanned.add("1901-05-13 {each(160, 159)} extra")
-  expect scanned.list(:hunt) == ["edition 1901-05-13 main"]
+  paper = twenty_weeks().without_numbers([160]).scanned(["1901-05-13 {each(160, 159)} extra"])
+  expect paper.list(:hunt) == ["edition 1901-05-13 main"]
 }
 
 test "the regular editions aren't missed on a holiday that has an extra or a misdated page" {
@@ -77,20 +72,15 @@ test "the regular editions aren't missed on a holiday that has an extra or a mis
   }
 
   var scanned = paper.scanned()
-  for mark in paper.marks { scanned.add_pages(mark.day, mark.number, "evening", [1, 2]) }
+  for it in paper.issues { scanned.add_pages(it.day, it.number, "evening", [1, 2]) }
   scanned.add("1901-05-13 {each("159 extra", "160 extra", "135 main")}")
   expect scanned.list(:hunt) == []
-}
-
-// Mornings and evenings have their own numbers, which are 220 and 221 on Monday 05-13.
-fn twice_daily(lost: [Int], holidays: [Str] = []) -> Collection {
-  twenty_weeks(["morning", "evening"], lost, holidays)
 }
 
 const lost_evening = "edition 1901-05-13 evening number=221"
 
 test "an evening that's lost before a holiday is hunted on its own date" {
-  paper = twice_daily([221], holidays: ["1901-05-14"])
+  paper = twenty_weeks(twice_daily, [day("1901-05-14")]).without_numbers([221]).scanned()
   expect paper.list(:hunt) == [lost_evening]
   expect paper.list_on(:hunt, day("1901-05-13")) == [lost_evening]
   expect paper.list_on(:hunt, day("1901-05-14")) == []
@@ -98,19 +88,19 @@ test "an evening that's lost before a holiday is hunted on its own date" {
 }
 
 test "editions that are lost on both sides of a holiday leave it a holiday" {
-  paper = twice_daily([221, 222], holidays: ["1901-05-14"])
+  paper = twenty_weeks(twice_daily, [day("1901-05-14")]).without_numbers([221, 222]).scanned()
   expect paper.list(:hunt) == [lost_evening, "edition 1901-05-15 morning number=222"]
   expect paper.list(:holidays) == ["holiday 1901-05-14 days=1"]
 }
 
 test "a gap's line counts only the numbers that no edition's line has" {
-  paper = twice_daily([221, 222, 223])
+  paper = twenty_weeks(twice_daily).without_numbers([221, 222, 223]).scanned()
   expect paper.list(:hunt) == [lost_evening, "issues 1901-05-14 numbers=222..223 count=2"]
   expect paper.list(:holidays) == []
 }
 
 test "an edition is hunted by name though its number is in another gap than the lost day's" {
-  paper = twice_daily([220, 222, 223, 225])
+  paper = twenty_weeks(twice_daily).without_numbers([220, 222, 223, 225]).scanned()
   expect paper.list(:hunt) == [
     "edition 1901-05-13 morning number=220",
     "issues 1901-05-14 numbers=222..223 count=2",
@@ -120,78 +110,63 @@ test "an edition is hunted by name though its number is in another gap than the 
 }
 
 test "an edition is named in the first and last weeks, whose peers are all on one side" {
-  expect twice_daily([101, 338]).list(:hunt)
+  expect twenty_weeks(twice_daily).without_numbers([101, 338]).scanned().list(:hunt)
     == ["edition 1901-03-04 evening number=101", "edition 1901-07-20 morning number=338"]
 }
 
 test "an edition is named beside a misprint, or though one of its peers is one" {
   (number, misprint) = each((222, "1901-05-14 900 morning"), (209, "1901-05-06 900 evening"))
-  var paper = twice_daily([221, number])
-  paper.add(misprint)
+  paper = twenty_weeks(twice_daily).without_numbers([221, number]).scanned([misprint])
   expect paper.list(:hunt) == [lost_evening]
 }
 
 test "an edition keeps its number from an odd extra of its own day" {
-  var paper = twice_daily([221, 222, 223])
-  paper.add("1901-05-13 900 extra")
+  paper =
+    twenty_weeks(twice_daily).without_numbers([221, 222, 223]).scanned(["1901-05-13 900 extra"])
   expect paper.list(:mistakes) == ["stray 1901-05-13 900 extra"]
   expect paper.list(:hunt) == [lost_evening, "issues 1901-05-14 numbers=222..223 count=2"]
 }
 
 test "editions that share a lost number are left to the gap's line" {
-  var paper = twice_daily([221])
-  for n in 0..120 {
-    if n != 60 {
-      paper.add_pages(day("1901-03-04") + n + n / 6, 101 + 2 * n, "late", [1, 2])
-    }
-  }
-
+  paper = twenty_weeks(["morning", "evening", "late"]).without_numbers([221]).scanned()
   expect paper.list(:hunt) == ["extras after=1901-05-13 numbers=221 count=1"]
 }
 
-// The evening of 05-13 is lost, and the numbers after it are shifted.
-fn taking_turns(shift: Int) -> Collection {
-  var paper = Collection()
-  for n in 0..240 {
-    edition = if (n + n / 12) % 2 == 0 { "morning" } else { "evening" }
-    if n != 121 {
-      paper.add_pages(
-        day("1901-03-04") + n / 2 + n / 12,
-        100 + n + if n > 121 { shift } else { 0 },
-        edition,
-        [1, 2],
-      )
-    }
+test "editions that take turns to come first are left to the gap's line, unless it's a jump" {
+  var paper = Paper()
+  for _ in 0..10 {
+    paper.publish(mon_to_sat, 1, ["morning", "evening"])
+    paper.publish(mon_to_sat, 1, ["evening", "morning"])
   }
 
-  paper
-}
-
-test "editions that take turns to come first are left to the gap's line, unless it's a jump" {
-  expect taking_turns(0).list(:hunt) == ["extras after=1901-05-13 numbers=221 count=1"]
-  expect taking_turns(1_000).list(:hunt) == ["edition 1901-05-13 evening"]
+  lacking = paper.without(["05-13 evening"])
+  expect lacking.scanned().list(:hunt) == ["extras after=1901-05-13 numbers=221 count=1"]
+  expect lacking.shifted(from: 222, by: 1_000).scanned().list(:hunt)
+    == ["edition 1901-05-13 evening"]
 }
 
 test "a gap's numbers may lie on both sides of a named edition's" {
-  // The noon edition is seldom scanned, so nothing shows that 281 is its number.
-  noons = List.filled_by(120, n => 101 + 3 * n).filter(number => number % 5 != 0)
-  paper = twenty_weeks(["morning", "noon", "evening"], noons + [282, 283, 285])
+  // Only one noon edition in five is scanned, so nothing shows that 281 is that of 05-13.
+  var patchy = twenty_weeks(["morning", "noon", "evening"])
+  patchy.issues.retain(it => it.edition != "noon" or it.number % 5 == 0)
+  paper = patchy.without_numbers([282, 283, 285]).scanned()
   expect paper.list_on(:hunt, day("1901-05-13")) == ["edition 1901-05-13 evening number=282"]
   expect paper.list_on(:hunt, day("1901-05-14"))
     == ["issues 1901-05-14 numbers=281,283..285 count=4 extras=1"]
 }
 
 test "an edition that has ended, or hasn't begun, doesn't make a holiday of a lost issue" {
+  // The lost issue is the second after the change, or the last but one before it.
   twice = "112233445566"
-  (first, then, lost) = each((twice, mon_to_sat, 1), (mon_to_sat, twice, -2))
+  (first, then, offset) = each((twice, mon_to_sat, 1), (mon_to_sat, twice, -2))
   var paper = Paper()
   paper.publish(first, 12)
-  change = paper.marks.size
+  change = paper.issues.size
   paper.publish(then, 12)
 
-  mark = paper.marks.remove(change + lost)
+  lost = paper.issues.remove(change + offset)
   expect paper.scanned().list(:hunt)
-    == ["issues {days.date(mark.day)} numbers={mark.number} count=1"]
+    == ["issues {days.date(lost.day)} numbers={lost.number} count=1"]
   expect paper.scanned().list(:holidays) == []
 }
 
@@ -205,8 +180,14 @@ test "a weekly second edition is named, but a fortnightly one takes no lost issu
     paper.publish(if week % 2 == 0 { "1123456" } else { other_weeks }, 1)
   }
 
-  paper.marks.retain(mark => mark.number != lost)
+  paper.issues.retain(it => it.number != lost)
   expect paper.scanned().list(:hunt) == [line]
+}
+
+fn main_and_late(weeks: Int) -> List<Printed> {
+  var paper = Paper()
+  paper.publish(mon_to_sat, weeks, ["main", "late"])
+  paper.issues
 }
 
 // Scans all but the late editions of these dates.
@@ -222,7 +203,7 @@ fn late_lines(run: [Printed], first: Str, last: Str) -> List<Text> {
 
 test "a lost reel of an edition that shares a number is hunted, for up to 52 weeks" {
   (weeks, last, count) = each((20, "1901-06-01", 36), (80, "1902-04-12", 306))
-  run = papers.steady(["main", "late"], weeks)
+  run = main_and_late(weeks)
   hunt = without_late(run, "1901-04-22", last).list(:hunt)
   expect hunt.size == count
   expect hunt == late_lines(run, "1901-04-22", last)
@@ -230,11 +211,11 @@ test "a lost reel of an edition that shares a number is hunted, for up to 52 wee
 
 test "an edition isn't a lost reel if it never comes back, or only after 53 weeks" {
   (weeks, last) = each((20, "1901-07-20"), (80, "1902-04-19"))
-  expect without_late(papers.steady(["main", "late"], weeks), "1901-04-22", last).list(:hunt) == []
+  expect without_late(main_and_late(weeks), "1901-04-22", last).list(:hunt) == []
 }
 
 test "a lost reel isn't hunted on a holiday or a day off, even for a stray or a repeating extra" {
-  run = papers.steady(["main", "late"], holidays: [day("1901-05-13")])
+  run = twenty_weeks(["main", "late"], holidays: [day("1901-05-13")]).issues
   var paper = without_late(run, "1901-04-22", "1901-06-01")
   expect paper.list(:hunt).size == 35
 
@@ -244,10 +225,9 @@ test "a lost reel isn't hunted on a holiday or a day off, even for a stray or a 
 
 test "a reel is hunted by name beside lost numbers, unless a gap's line has its own number" {
   (partner, by_name) = each(("morning", 72), ("evening", 0))
-  hunt = papers.scanned(papers.steady(["morning", "evening", "late"]).filter(it => {
-    not (day("1901-04-01") <= it.day <= day("1901-06-22") and [partner, "late"].has(it.edition))
-  })).list(:hunt)
-
+  lacking = twenty_weeks(["morning", "evening", "late"])
+    .without(["04-01..06-22 {partner}", "04-01..06-22 late"])
+  hunt = lacking.scanned().list(:hunt)
   expect hunt.count(line => line.contains(" number")) == 72
   expect hunt.count(line => line.ends_with(" late")) == by_name
   expect hunt.size == 72 + by_name
@@ -287,6 +267,7 @@ test "whichever runs of a weekday lack an edition, just the short ones and the r
     by_weekday.push(copy weeks[..50])
   }
 
+  // The three weekdays are Monday, Wednesday and Friday.
   var run = List<Printed>(), number = 100, missed = List<Text>()
   for week in 0..50 {
     for weekday, weeks in by_weekday {
@@ -303,20 +284,15 @@ test "whichever runs of a weekday lack an edition, just the short ones and the r
 }
 
 test "an edition that's lost beside a jump or an undeclared restart is hunted without a number" {
-  shift = each(1_000, -221)
+  shift = each(1_000, -221)  // The second makes 222, the morning of 05-14, number 1.
   (lost, hunt, from, to) = each(
     (221, "edition 1901-05-13 evening", 220, 222),
     (222, "edition 1901-05-14 morning", 221, 223),
     (0, "", 221, 222),
   )
-  var run = papers.steady(["morning", "evening"]).filter(it => it.number != lost)
-  for edit it in run {
-    if it.day >= day("1901-05-14") { it.number += shift }
-  }
-
-  expect papers.scanned(run).list(:hunt).join("\n") == hunt
-  expect papers.scanned(run).list(:mistakes)
-    == ["jump 1901-05-13..1901-05-14 from={from} to={to + shift}"]
+  paper = twenty_weeks(twice_daily).without_numbers([lost]).shifted(from: 222, by: shift).scanned()
+  expect paper.list(:hunt).join("\n") == hunt
+  expect paper.list(:mistakes) == ["jump 1901-05-13..1901-05-14 from={from} to={to + shift}"]
 }
 
 test "an extra with an odd number is a stray, and no misprint of the lost edition beside it" {
@@ -325,8 +301,7 @@ test "an extra with an odd number is a stray, and no misprint of the lost editio
     ("1901-05-12", 219, "edition 1901-05-11 evening number=219"),
     ("1901-05-11", 220, "edition 1901-05-13 morning number=220"),
   )
-  var paper = twice_daily([lost])
-  paper.add("{on} 0 extra")
+  paper = twenty_weeks(twice_daily).without_numbers([lost]).scanned(["{on} 0 extra"])
   expect paper.list(:hunt) == [line]
   expect paper.list(:mistakes) == ["stray {on} 0 extra"]
 }
@@ -339,40 +314,33 @@ test "an odd extra hides no weekday's only edition, and is still a misprint besi
     paper.publish("1122334455{last_day}", weeks)
   }
 
-  paper.marks.retain(mark => mark.number != number)
-
-  var scanned = paper.scanned()
-  scanned.add("1901-05-12 0 extra")
+  scanned = paper.without_numbers([number]).scanned(["1901-05-12 0 extra"])
   expect scanned.list(:hunt).join("\n") == hunt
 }
 
 test "a wild misprint stands for the number that its day and its peers show" {
-  var paper = twice_daily([221, 223])
-  paper.add("1901-05-14 723 evening")
+  paper = twenty_weeks(twice_daily).without_numbers([221, 223]).scanned(["1901-05-14 723 evening"])
   expect paper.list(:hunt) == [lost_evening]
   expect paper.list(:mistakes) == ["misprint 1901-05-14 723 evening probably=223"]
 }
 
 test "a wild misprint doesn't get its own number hunted in place of a lost extra's" {
-  var run = papers.steady(["morning", "evening"])
-  for edit it in run {
-    if it.number >= 222 {
-      it.number += if it.number == 223 { 501 } else { 1 }
-    }
-  }
-
-  expect papers.scanned(run).list(:hunt) == ["extras after=1901-05-13 numbers=222 count=1"]
-  expect papers.scanned(run).list(:mistakes) == ["misprint 1901-05-14 724 evening probably=224"]
+  // The lost extra is 222, so the evening of 05-14 should be 224.
+  paper = twenty_weeks(twice_daily)
+    .shifted(from: 222, by: 1)
+    .without(["05-14 evening"])
+    .scanned(["1901-05-14 724 evening"])
+  expect paper.list(:hunt) == ["extras after=1901-05-13 numbers=222 count=1"]
+  expect paper.list(:mistakes) == ["misprint 1901-05-14 724 evening probably=224"]
 }
 
 test "a lost edition is named though no number of its day is believed" {
-  var paper = twice_daily([220, 221])
-  paper.add("1901-05-13 720 morning")
+  lacking = twenty_weeks(twice_daily).without_numbers([220, 221])
+  var paper = lacking.scanned(["1901-05-13 720 morning"])
   expect paper.list(:hunt) == [lost_evening]
   expect paper.list(:mistakes) == ["misprint 1901-05-13 720 morning probably=220"]
 
-  paper = twice_daily([220, 221])
-  paper.add("1901-05-13 0 extra")
+  paper = lacking.scanned(["1901-05-13 0 extra"])
   expect paper.list(:hunt) == ["edition 1901-05-13 morning number=220", lost_evening]
   expect paper.list(:mistakes) == ["stray 1901-05-13 0 extra"]
 }

@@ -1,7 +1,8 @@
-import ./samples { Collection, Paper, day, two_volumes }
+import ./papers { Paper, mon_to_sat, twice_daily, two_volumes }
+import ./samples { day }
 
 test "the days before a new volume are unsure, and those after it are counted" {
-  paper = two_volumes(["main"], ["05-10..05-14"])
+  paper = two_volumes().without(["05-10..05-14"]).scanned()
   expect paper.list(:hunt) == [
     "unsure 1901-05-10..1901-05-11 days=2 from=59",
     "issues 1901-05-13..1901-05-14 numbers=1..2 count=2",
@@ -12,7 +13,7 @@ test "the days before a new volume are unsure, and those after it are counted" {
 }
 
 test "numbers that run on into another volume make no holiday, and a volume may be unscanned" {
-  var paper = two_volumes(["main"], ["04-08..06-15"])
+  var paper = two_volumes().without(["04-08..06-15"]).scanned()
   counted = "issues 1901-05-13..1901-06-15 numbers=1..30 count=30"
   expect paper.list(:hunt) == ["unsure 1901-04-08..1901-05-11 days=30 from=31", counted]
   expect paper.list(:holidays) == []
@@ -30,70 +31,61 @@ test "numbers that run on into another volume make no holiday, and a volume may 
 }
 
 test "a volume with no due day has no line" {
-  var paper = two_volumes(["main"], [])
+  var paper = two_volumes().scanned()
   paper.add_volume(day("1901-05-12"))
   expect paper.list(:hunt) == []
 }
 
 test "a volume's end isn't hunted until the series is scanned later" {
-  expect two_volumes(["main"], ["05-10..07-20"]).list(:hunt) == []
-  expect two_volumes(["main"], ["03-04..05-14"]).list(:hunt) == []
+  expect two_volumes().without(["05-10..07-20"]).scanned().list(:hunt) == []
+  expect two_volumes().without(["03-04..05-14"]).scanned().list(:hunt) == []
 }
 
 test "a misprint on a volume's last scanned day is believed" {
-  var paper = two_volumes(["main"], ["05-10..05-11"])
-  paper.add("1901-05-10 590")
+  paper = two_volumes().without(["05-10..05-11"]).scanned(["1901-05-10 590"])
   expect paper.list(:mistakes) == ["jump 1901-05-09..1901-05-10 from=58 to=590"]
   expect paper.list(:hunt) == ["unsure 1901-05-11 days=1 from=591"]
 }
 
 test "a volume's last days are hunted on the weekdays of both eras around them" {
   var paper = Paper()
-  paper.publish(samples.mon_to_sat, 20)
+  paper.publish(mon_to_sat, 20)
   paper.restart()
   paper.publish("7", 20)
-  paper.marks.retain(mark => mark.number < 215)
-
-  var scanned = paper.scanned()
-  scanned.add_volume(day("1901-07-22"))
-  expect scanned.list(:hunt) == ["unsure 1901-07-16..1901-07-21 days=6 from=215"]
+  paper.issues.retain(it => it.number < 215)
+  expect paper.scanned().list(:hunt) == ["unsure 1901-07-16..1901-07-21 days=6 from=215"]
 }
 
-fn twice_daily(lost: [Str]) -> Collection { two_volumes(["morning", "evening"], lost) }
-
 test "an edition that would end its volume is hunted without a number" {
-  paper = twice_daily(["05-11 evening", "05-13 morning"])
+  paper = two_volumes(twice_daily).without(["05-11 evening", "05-13 morning"]).scanned()
   expect paper.list(:hunt) == ["edition 1901-05-11 evening", "edition 1901-05-13 morning number=1"]
   expect paper.list(:mistakes) == []
 }
 
 test "an edition of a volume's last scanned date is hunted by number if a later one shows it" {
-  expect twice_daily(["05-11 morning"]).list(:hunt) == ["edition 1901-05-11 morning number=119"]
+  expect two_volumes(twice_daily).without(["05-11 morning"]).scanned().list(:hunt)
+    == ["edition 1901-05-11 morning number=119"]
 }
 
 test "a volume's last scanned date may lack an edition, and have unsure days after it" {
-  expect twice_daily(["05-10 evening", "05-11"]).list(:hunt)
+  expect two_volumes(twice_daily).without(["05-10 evening", "05-11"]).scanned().list(:hunt)
     == ["edition 1901-05-10 evening", "unsure 1901-05-11 days=1 from=118"]
 }
 
 test "an edition isn't hunted after the last volume's last number" {
-  expect twice_daily(["07-20 evening"]).list(:hunt) == []
+  expect two_volumes(twice_daily).without(["07-20 evening"]).scanned().list(:hunt) == []
 }
 
 test "an edition that would end its volume is hunted once, though an extra may bear its number" {
-  var paper = twice_daily(["05-11 evening"])
-  paper.add("1901-05-11 5 extra")
+  paper = two_volumes(twice_daily).without(["05-11 evening"]).scanned(["1901-05-11 5 extra"])
   expect paper.list(:hunt) == ["edition 1901-05-11 evening"]
 }
 
 test "an edition that ended a week earlier isn't hunted at the end of its volume" {
   var paper = Paper()
   paper.publish("112233445566", 9)
-  paper.publish(samples.mon_to_sat, 1)
+  paper.publish(mon_to_sat, 1)
   paper.restart()
-  paper.publish(samples.mon_to_sat, 10)
-
-  var scanned = paper.scanned()
-  scanned.add_volume(day("1901-05-13"))
-  expect scanned.list(:hunt) == []
+  paper.publish(mon_to_sat, 10)
+  expect paper.scanned().list(:hunt) == []
 }

@@ -1,6 +1,7 @@
 import random
+import ./papers { Paper, daily, mon_to_sat }
 import ./report { Topic }
-import ./samples { Collection, Paper, collection, daily, day, mon_to_sat }
+import ./samples { Collection, collection }
 
 test "with nothing scanned there's no era, and one issue makes one" {
   expect collection([]).list(:eras) == []
@@ -38,7 +39,7 @@ test "a holiday week, a strike or a month of extras isn't an era" {
 test "the numbers reveal weekdays that nobody has scanned yet" {
   var paper = Paper()
   paper.publish(mon_to_sat, 20)
-  paper.marks.retain(mark => days.weekday(mark.day) == 2)
+  paper.issues.retain(it => days.weekday(it.day) == 2)
   expect weekdays_by_era(paper) == ["Mon,Tue,Wed,Thu,Fri,Sat"]
 }
 
@@ -46,7 +47,7 @@ test "eras show when only a quarter of the issues are scanned" {
   var paper = Paper(), rng = random.new(each(1..6))
   for weekdays in ["135", mon_to_sat, "112233445566"] { paper.publish(weekdays, 52) }
 
-  paper.marks.retain(_ => rng.below(4) == 0)
+  paper.issues.retain(_ => rng.below(4) == 0)
   expect weekdays_by_era(paper)
     == ["Mon,Wed,Fri", "Mon,Tue,Wed,Thu,Fri,Sat", "Mon,Tue,Wed,Thu,Fri,Sat numbers-per-day=2"]
 }
@@ -54,7 +55,7 @@ test "eras show when only a quarter of the issues are scanned" {
 test "three numbers a day show when only the mornings are scanned, so a lost month is no jump" {
   var paper = Paper()
   paper.publish("111222333444555666", 20)
-  paper.marks.retain(mark => mark.number % 3 == 1 and not 250 <= mark.number < 331)
+  paper.issues.retain(it => it.number % 3 == 1 and not 250 <= it.number < 331)
   expect paper.scanned().list(:mistakes) == []
   expect weekdays_by_era(paper) == ["Mon,Tue,Wed,Thu,Fri,Sat numbers-per-day=3"]
 }
@@ -69,7 +70,7 @@ test "whatever the weekdays and numbers a day, they show when much is unscanned"
   )
   (per_day, percent_scanned) = (each(1..4), each(30, 50, 70))
   paper.publish(weekdays.repeat(per_day), 52)
-  paper.marks.retain(_ => rng.below(100) < percent_scanned)
+  paper.issues.retain(_ => rng.below(100) < percent_scanned)
 
   // Where a weekly's two editions are seldom both scanned, it may as well appear on two days.
   found = weekdays_by_era(paper)
@@ -84,11 +85,7 @@ fn changing_to(weekdays: Str, first: Str, last: Str, has_volume: Bool) -> Collec
   paper.publish(mon_to_sat, 20)
   if has_volume { paper.restart() }
   paper.publish(weekdays, 20)
-  paper.marks.retain(mark => not day("1901-{first}") <= mark.day <= day("1901-{last}"))
-
-  var scanned = paper.scanned()
-  if has_volume { scanned.add_volume(day("1901-07-22")) }
-  scanned
+  paper.without(["{first}..{last}"]).scanned()
 }
 
 test "a volume's last days are hunted, though its last scanned ones fit the next one's weekdays" {
@@ -127,8 +124,5 @@ test "a holiday before a daily's last scanned Saturday doesn't pass for the chan
 
   paper.restart()
   paper.publish("6", 20)
-
-  var scanned = paper.scanned()
-  scanned.add_volume(day("1901-07-22"))
-  expect scanned.list(:hunt) == ["unsure 1901-06-03..1901-07-20 days=42 from=177"]
+  expect paper.scanned().list(:hunt) == ["unsure 1901-06-03..1901-07-20 days=42 from=177"]
 }

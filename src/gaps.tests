@@ -1,4 +1,5 @@
-import ./samples { Paper, established }
+import ./papers { Paper, established, mon_to_sat, twenty_weeks }
+import ./samples
 
 test "a complete run has nothing to hunt for, and its Sundays aren't holidays" {
   expect established([]).list(:hunt) == []
@@ -85,7 +86,7 @@ test "with two numbers a day, a misprint beside a holiday doesn't make it a lost
   paper.publish("112233445566", 6)
 
   // These are Saturday's second edition and Tuesday's first.
-  paper.marks[each(71, 72)].number += each(-90, -2, -1, 1, 2, 900)
+  paper.issues[each(71, 72)].number += each(-90, -2, -1, 1, 2, 900)
   expect paper.scanned().list(:hunt) == []
   expect paper.scanned().list(:holidays) == ["holiday 1901-04-15 days=1"]
 }
@@ -103,21 +104,11 @@ test "a change of weekdays isn't a holiday" {
 }
 
 test "an edition that shares another's number doesn't stand in for a lost one" {
-  var paper = Paper()
-  paper.publish("112233445566", 20)
-  paper.marks.retain(mark => mark.number != 220)
-
   // It's either a regular edition, or an extra on that day alone.
   is_regular = each(true, false)
-  var scanned = samples.Collection()
-  for mark in paper.marks {
-    is_second = mark.number % 2 == 1
-    scanned.add_pages(mark.day, mark.number, if is_second { "second" } else { "main" }, [1, 2])
-    if is_second and (is_regular or mark.number == 221) {
-      scanned.add_pages(mark.day, mark.number, "late", [1, 2])
-    }
-  }
-
+  var paper = twenty_weeks(["main", "second", "late"]).without_numbers([220])
+  paper.issues.retain(it => it.edition != "late" or is_regular or it.number == 221)
+  scanned = paper.scanned()
   expect scanned.list(:hunt) == ["edition 1901-05-13 main number=220"]
   expect scanned.list(:mistakes) == []
 }
@@ -131,8 +122,8 @@ test "an odd number on a day off doesn't make a holiday of the lost issue beside
 
 test "the last issues of an era are hunted on that era's weekdays" {
   var paper = Paper()
-  for weekdays in [samples.mon_to_sat, "7"] { paper.publish(weekdays, 20) }
-  paper.marks.retain(mark => not 215 <= mark.number <= 219)
+  for weekdays in [mon_to_sat, "7"] { paper.publish(weekdays, 20) }
+  paper.issues.retain(it => not 215 <= it.number <= 219)
 
   // They're of 07-16 to 07-20, and the first Sunday's issue is of 07-28.
   expect paper.scanned().list(:hunt)
@@ -143,18 +134,16 @@ test "an unscanned year is no jump, for ending in an era that uses fewer numbers
   var paper = Paper()
   paper.publish("112233445566", 100)
   paper.publish("7", 40)
-  paper.marks.retain(mark => not 620 <= mark.number < 1_308)
+  paper.issues.retain(it => not 620 <= it.number < 1_308)
   expect paper.scanned().list(:mistakes) == []
   expect paper.scanned().list(:hunt).map(line => samples.field(line, "count")) == ["688"]
 }
 
 test "with two numbers a day, a Sunday extra that repeats a number hides no lost edition" {
-  var paper = Paper()
-  paper.publish("112233445566", 20)
-  paper.marks.retain(mark => mark.number != 220)
-
-  var scanned = paper.scanned()
-  scanned.add("1901-05-12 219 extra")
+  // Monday's one issue is called `main`, so the peers can't name the edition that's lost.
+  scanned = twenty_weeks(["main", "second"])
+    .without(["05-13"])
+    .scanned(["1901-05-12 219 extra", "1901-05-13 221 main"])
   expect scanned.list(:hunt).has("extras after=1901-05-11 numbers=220 count=1")
   expect scanned.list(:mistakes) == []
 }

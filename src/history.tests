@@ -1,10 +1,11 @@
 // These tests read the lists as text, so they cover the whole way from a scan to an archivist.
 import random
 import time
-import ./papers { Habit, Printed, any_habits, made_up, scanned, with_editions }
+import ./papers { Paper, Printed, daily, mon_to_sat, scanned }
+import ./random_papers { Habit, any_habits, made_up, with_editions }
 import ./report { Topic }
 import ./scan
-import ./samples { Collection, Paper, day, daily, mon_to_sat }
+import ./samples { Collection, day }
 import ./days { Day }
 
 // The ranges are small, so that reports often collide.
@@ -77,8 +78,8 @@ test "whatever is reported, no date between consecutive issues is hunted" (repor
 fn with_holidays(weekdays: Str, edit rng: random.Rng) -> Paper {
   var paper = Paper()
   paper.publish(weekdays, 20)
-  paper.marks.retain(_ => rng.below(20) != 0)
-  for at in 0..paper.marks.size { paper.marks[at].number = 100 + at }
+  paper.issues.retain(_ => rng.below(20) != 0)
+  for at in 0..paper.issues.size { paper.issues[at].number = 100 + at }
   paper
 }
 
@@ -87,18 +88,18 @@ test "amid holidays and a misprint, the date of every lost issue is hunted" {
   var paper = with_holidays(each("25", mon_to_sat, daily), edit rng)
 
   // The ends stay, since nothing can show what lies beyond them.
-  lost = paper.marks[1..paper.marks.size - 1].filter(_ => rng.below(5) == 0)
-  paper.marks.retain(mark => not lost.has(mark))
-  paper.marks[1 + rng.below(paper.marks.size - 2)].number += 1_000
+  lost = paper.issues[1..paper.issues.size - 1].filter(_ => rng.below(5) == 0)
+  paper.issues.retain(it => not lost.has(it))
+  paper.issues[1 + rng.below(paper.issues.size - 2)].number += 1_000
 
   hunted = hunted_days(paper.scanned())
-  for mark in lost { expect hunted.has(mark.day) }
+  for it in lost { expect hunted.has(it.day) }
 }
 
 test "amid holidays, one misprint leaves a complete run complete" {
   var rng = random.new(each(0..40))
   var paper = with_holidays(each("25", mon_to_sat, daily), edit rng)
-  paper.marks[1 + rng.below(paper.marks.size - 2)].number += rng.below(9) - 4
+  paper.issues[1 + rng.below(paper.issues.size - 2)].number += rng.below(9) - 4
   expect paper.scanned().list(:hunt) == []
 }
 
@@ -147,9 +148,9 @@ test "one misprint loses no issue, wherever it falls around a change of weekdays
   weekdays = ["4", "25", mon_to_sat, daily]
   var paper = Paper()
   paper.publish(weekdays[each(0..weekdays.size)], 12)
-  change = paper.marks.size
+  change = paper.issues.size
   paper.publish(weekdays[each(0..weekdays.size)], 12)
-  paper.marks[change + each(-2..2)].number += each(-90, -2, -1, 1, 2, 900)
+  paper.issues[change + each(-2..2)].number += each(-90, -2, -1, 1, 2, 900)
   expect paper.scanned().list(:hunt) == []
 }
 
@@ -159,10 +160,10 @@ test "one misprint loses no issue where a second edition begins or ends, unless 
   (first, then, second_edition) = each((other, twice, 1), (twice, other, -1))
   var paper = Paper()
   paper.publish(first, 12)
-  change = paper.marks.size
+  change = paper.issues.size
   paper.publish(then, 12)
   offset = each(-2..2)
-  paper.marks[change + offset].number += each(-90, -2, -1, 1, 2, 900)
+  paper.issues[change + offset].number += each(-90, -2, -1, 1, 2, 900)
   if offset == second_edition {
     expect count_lost(paper.scanned()) <= 1
   } else {
@@ -221,7 +222,8 @@ fn is_shown_by_peers(lost: Printed, rest: [Printed]) -> Bool {
 
 test "whatever is lost of several editions, each number is hunted once, and on its own date" {
   var rng = random.new(each(0..60))
-  run = with_editions(each(2, 3), edit rng).filter(it => papers.numbered_editions.has(it.edition))
+  run = with_editions(each(2, 3), edit rng)
+    .filter(it => random_papers.numbered_editions.has(it.edition))
   lost = run[1..run.size - 1].filter(_ => rng.below(6) == 0)
   rest = run.filter(it => not lost.has(it))
   collection = scanned(rest)
@@ -243,9 +245,9 @@ test "whatever number turns up on a day off, every lost issue's date is still hu
   var rng = random.new(each(0..20)), paper = Paper()
   weekdays = each("4", "25", mon_to_sat)
   paper.publish(weekdays, 30)
-  (first, last) = (paper.marks[0], paper.marks[paper.marks.size - 1])
-  lost = paper.marks[1..paper.marks.size - 1].filter(_ => rng.below(5) == 0)
-  paper.marks.retain(mark => not lost.has(mark))
+  (first, last) = (paper.issues[0], paper.issues[paper.issues.size - 1])
+  lost = paper.issues[1..paper.issues.size - 1].filter(_ => rng.below(5) == 0)
+  paper.issues.retain(it => not lost.has(it))
 
   var collection = paper.scanned()
   for on in first.day..last.day {
@@ -254,7 +256,7 @@ test "whatever number turns up on a day off, every lost issue's date is still hu
   }
 
   hunted = hunted_days(collection)
-  for mark in lost { expect hunted.has(mark.day) }
+  for it in lost { expect hunted.has(it.day) }
 }
 
 test "a lost regular edition is hunted by number or by name, whatever is left of its day" {
@@ -265,7 +267,7 @@ test "a lost regular edition is hunted by number or by name, whatever is left of
   (first, last) = (run[0].day + 42, run[run.size - 1].day - 42)
   choices = run.filter(it => {
     first <= it.day <= last
-      and papers.numbered_editions.has(it.edition)
+      and random_papers.numbered_editions.has(it.edition)
       and run.count(other => other.day == it.day) > 1
   })
 
@@ -374,7 +376,7 @@ test "whatever a paper's habits, a complete run in volumes has no number hunted,
   var rng = random.new(seed)
   for habit in [Habit.one_edition, :shared_number, :two_numbers, :numbered_extras] {
     var run = made_up([habit, habit], edit rng)
-    starts = papers.restart(edit run, edit rng)
+    starts = random_papers.restart(edit run, edit rng)
     collection = scanned(run, starts)
     expect gap_lines(collection).all(line => samples.field(line, "from") is not none)
     expect collection.list(:mistakes) == []
@@ -389,7 +391,7 @@ test "whatever is lost of a volume, each number before its last scanned one is h
   var rng = random.new(seed)
   for habit in [Habit.one_edition, :two_numbers] {
     var run = made_up([habit, habit], edit rng)
-    starts = papers.restart(edit run, edit rng)
+    starts = random_papers.restart(edit run, edit rng)
     lost = run[1..run.size - 1].filter(_ => rng.below(5) == 0)
     rest = run.filter(it => not lost.has(it))
     shown = lost.filter(it => {
@@ -406,7 +408,7 @@ test "whatever is lost of a volume, each number before its last scanned one is h
 test "whatever is lost of a paper with volumes, every lost issue's date is hunted" {
   var rng = random.new(each(0..80))
   var run = with_editions(each(1, 2), edit rng).filter(it => it.edition is "main" | "second")
-  starts = papers.restart(edit run, edit rng)
+  starts = random_papers.restart(edit run, edit rng)
 
   // Losses are heavy around each restart.
   lost = run[1..run.size - 1].filter(it => {
@@ -441,13 +443,12 @@ test "whatever run is lost around a change of weekdays, each of its days is hunt
 
     reach = [7, 21, 49][rng.below(3)]
     (a, b) = (change - reach + rng.below(2 * reach), change - reach + rng.below(2 * reach))
-    lost = paper.marks.filter(mark => min(a, b) <= mark.day <= max(a, b))
-    paper.marks.retain(mark => not lost.has(mark))
+    lost = paper.issues.filter(it => min(a, b) <= it.day <= max(a, b))
+    paper.issues.retain(it => not lost.has(it))
 
-    var collection = paper.scanned()
-    if has_volume { collection.add_volume(change) }
+    collection = paper.scanned()
     hunted = hunted_days(collection)
-    expect lost.filter(mark => not hunted.has(mark.day)) == []
+    expect lost.filter(it => not hunted.has(it.day)) == []
     expect collection.list(:hunt).sum(line => days_in(line)) >= lost.size
   }
 }
@@ -456,7 +457,7 @@ test "one misprint makes no run of lost issues, even as a volume's first" (seed:
   var rng = random.new(seed)
   for _ in 0..papers_per_seed {
     var run = with_editions(1 + rng.below(2), edit rng)
-    starts = papers.restart(edit run, edit rng)
+    starts = random_papers.restart(edit run, edit rng)
     at = run.count(it => it.day < starts[0]) + rng.below(2)
 
     // A volume's last day has no neighbor on one side.
@@ -485,8 +486,7 @@ test "a volume's lines are those of a paper that begins with a number 0 on the d
   }
 
   with_zero = scanned([Printed { day: start - 1, number: 0, edition: "main" }] + run)
-  before = earlier.marks.map(it => Printed { day: it.day, number: it.number, edition: "main" })
-  declared = scanned(before + run, [start])
+  declared = scanned(earlier.issues + run, [start])
   for topic in [Topic.hunt, :holidays, :mistakes, :extras] {
     expect declared.list(topic) == with_zero.list(topic)
   }

@@ -1,8 +1,9 @@
 import random
 import ./days
-import ./papers { any_habits, made_up, restart }
+import ./papers { established, twenty_weeks }
+import ./random_papers { any_habits, made_up, restart }
 import ./report { Topic }
-import ./samples { Collection, Paper, collection, day, established, twenty_weeks }
+import ./samples { Collection, collection, day }
 
 test "holes before the last page are lost until someone scans them" {
   var paper = collection(["1901-03-04 100 main 2,5,6,8"])
@@ -53,9 +54,7 @@ test "thick Sundays, a paper that grows and one whose size varies lose no pages"
 
 // Twenty weeks that are all scanned, except that 04-01 has only these pages.
 fn with_april_first(scanned: Str) -> Collection {
-  var paper = twenty_weeks(["main"], [124])
-  paper.add("1901-04-01 124 main {scanned}")
-  paper
+  twenty_weeks().without(["04-01"]).scanned(["1901-04-01 124 main {scanned}"])
 }
 
 test "a length settles that a thin issue is whole, until it's withdrawn" {
@@ -84,7 +83,7 @@ test "an odd length has no back, and a later length replaces it" {
 }
 
 test "a lost issue's length does nothing until a page is scanned" {
-  var paper = twenty_weeks(["main"], [160])
+  var paper = twenty_weeks().without_numbers([160]).scanned()
   paper.set_length(day("1901-05-13"), "main", 8)
   expect paper.list(:hunt) == ["issues 1901-05-13 numbers=160 count=1"]
   paper.add("1901-05-13 160 main 3")
@@ -99,7 +98,7 @@ test "a length does nothing for a misdated page" {
 }
 
 test "a length is for its own edition, in whatever series" {
-  var paper = twenty_weeks(["main"], [])
+  var paper = twenty_weeks().scanned()
   for number in 1..=20 {
     paper.add_pages(day("1901-03-03") + 7 * number, number, "sunday", [1, 2, 3, 4])
   }

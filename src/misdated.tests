@@ -1,21 +1,17 @@
 import random
 import ./days { Day, date }
+import ./papers { twenty_weeks, two_volumes }
 import ./report { Topic }
-import ./samples { Collection, day, number_in, twenty_weeks, two_volumes }
+import ./samples { Collection, day, number_in }
 import ./scan { Scan }
 
-// Twenty weeks of one edition, in which these issues stand in for the lost numbers. 04-02 is 125,
-// 05-01 is 150, 05-13 is 160 and 06-13 is 187.
-fn paper_with(lost: [Int], issues: [Str]) -> Collection {
-  var paper = twenty_weeks(["main"], lost)
-  for issue in issues { paper.add(issue) }
-  paper
-}
-
+// In `twenty_weeks`, 04-02 is 125, 05-01 is 150, 05-13 is 160 and 06-13 is 187.
 const true_era = "era 1901-03-04..1901-07-20 Mon,Tue,Wed,Thu,Fri,Sat"
 
 test "a page with the wrong year makes no jump, and stretches no era" {
-  paper = paper_with([150], ["1901-05-01 150 main 1,3,4", "1991-05-01 150 main 2"])
+  paper = twenty_weeks()
+    .without_numbers([150])
+    .scanned(["1901-05-01 150 main 1,3,4", "1991-05-01 150 main 2"])
   expect paper.list(:hunt) == ["pages 1901-05-01 150 main lost=2"]
   expect paper.list(:mistakes) == ["misdated 1991-05-01 150 main page=2 probably=1901-05-01"]
   expect paper.list(:eras) == [true_era]
@@ -23,15 +19,12 @@ test "a page with the wrong year makes no jump, and stretches no era" {
 }
 
 test "two pages with the wrong year get no issues hunted between them" {
-  paper = paper_with(
-    [125, 187],
-    [
-      "1901-04-02 125 main 2,3,4",
-      "1801-04-02 125 main 1",
-      "1901-06-13 187 main 1,2,4",
-      "1801-06-13 187 main 3",
-    ],
-  )
+  paper = twenty_weeks().without_numbers([125, 187]).scanned([
+    "1901-04-02 125 main 2,3,4",
+    "1801-04-02 125 main 1",
+    "1901-06-13 187 main 1,2,4",
+    "1801-06-13 187 main 3",
+  ])
   expect paper.list(:hunt)
     == ["pages 1901-04-02 125 main lost=1", "pages 1901-06-13 187 main lost=3"]
   expect paper.list(:mistakes) == [
@@ -42,21 +35,23 @@ test "two pages with the wrong year get no issues hunted between them" {
 }
 
 test "a misdated page doesn't hide the lost issue on whose day it lands" {
-  paper = paper_with([160, 187], ["1901-06-13 187 main 1,2,4", "1901-05-13 187 main 3"])
+  paper = twenty_weeks()
+    .without_numbers([160, 187])
+    .scanned(["1901-06-13 187 main 1,2,4", "1901-05-13 187 main 3"])
   expect paper.list(:hunt)
     == ["issues 1901-05-13 numbers=160 count=1", "pages 1901-06-13 187 main lost=3"]
   expect paper.list(:mistakes) == ["misdated 1901-05-13 187 main page=3 probably=1901-06-13"]
 }
 
 test "a lone page that fits its date stays there, though a misprint bears its number" {
-  paper = paper_with([160, 187], ["1901-05-13 160 main 3", "1901-06-13 160"])
+  paper =
+    twenty_weeks().without_numbers([160, 187]).scanned(["1901-05-13 160 main 3", "1901-06-13 160"])
   expect paper.list(:hunt) == ["pages 1901-05-13 160 main lost=1..2 likely=4"]
   expect paper.list(:mistakes) == ["misprint 1901-06-13 160 main probably=187"]
 }
 
 test "a misdated page's date may be a holiday" {
-  var paper = twenty_weeks(["main"], [], holidays: ["1901-05-14"])
-  paper.add("1901-05-14 125 main 3")
+  paper = twenty_weeks(holidays: [day("1901-05-14")]).scanned(["1901-05-14 125 main 3"])
   expect paper.list(:holidays) == ["holiday 1901-05-14 days=1"]
   expect paper.list(:hunt) == []
 }
@@ -74,11 +69,9 @@ test "a lone page fits beside any report of the next number, even an outvoted on
 }
 
 test "a lone page fits before a new volume, and a misdated one goes to the volume that lacks it" {
-  var paper = two_volumes(["main"], ["04-01", "05-09..05-11"])
-  for issue in ["1901-05-10 59 main 3", "1901-04-01 25 main 1,3,4", "1991-04-01 25 main 2"] {
-    paper.add(issue)
-  }
-
+  paper = two_volumes()
+    .without(["04-01", "05-09..05-11"])
+    .scanned(["1901-05-10 59 main 3", "1901-04-01 25 main 1,3,4", "1991-04-01 25 main 2"])
   expect paper.list(:hunt) == [
     "pages 1901-04-01 25 main lost=2",
     "issues 1901-05-09 numbers=58 count=1",
@@ -89,7 +82,7 @@ test "a lone page fits before a new volume, and a misdated one goes to the volum
 }
 
 test "a misdated page doesn't fit a volume's zero, or get the volumes before it hunted" {
-  var paper = two_volumes(["main"], [])
+  var paper = two_volumes().scanned()
   paper.add_volume(day("1991-03-04"))
   paper.add("1991-03-04 1 main 2")
   expect paper.list(:hunt) == []

@@ -1,7 +1,8 @@
 import random
 import ./days { date }
-import ./papers { Printed }
-import ./samples { established, twenty_weeks }
+import ./papers { Printed, established, twenty_weeks, twice_daily }
+import ./random_papers
+import ./samples
 
 test "holidays, lost issues and extras aren't mistakes" {
   issues = each(
@@ -80,8 +81,7 @@ test "pages that disagree with their issue are named" {
 }
 
 test "an issue that's misdated onto a lost issue's day points to where it belongs" {
-  var paper = twenty_weeks(["main"], [160, 187])
-  paper.add("1901-05-13 187")
+  paper = twenty_weeks().without_numbers([160, 187]).scanned(["1901-05-13 187"])
   expect paper.list(:hunt) == ["issues 1901-06-13 numbers=187 count=1"]
   expect paper.list(:mistakes) == ["misprint 1901-05-13 187 main probably=160 lost-on=1901-06-13"]
 }
@@ -94,15 +94,16 @@ test "a misprint or a stray points to the date of the edition that has lost its 
     ("1901-05-13", "misprint 1901-05-13 275 evening probably=221"),
     ("1901-04-14", "stray 1901-04-14 275 evening"),
   )
-  var paper = twenty_weeks(["morning", "evening"], lost, [holiday])
-  paper.add("{on} 275 evening")
+  paper = twenty_weeks(twice_daily, [samples.day(holiday)])
+    .without_numbers(lost)
+    .scanned(["{on} 275 evening"])
   expect paper.list(:mistakes) == ["{line} lost-on=1901-06-13"]
 }
 
 test "wherever a whole issue is misdated to, its mistake gives the date on which it's hunted" {
   var rng = random.new(each(0..40))
-  run = papers.with_editions(each(1..4), edit rng)
-    .filter(it => papers.numbered_editions.has(it.edition))
+  run = random_papers.with_editions(each(1..4), edit rng)
+    .filter(it => random_papers.numbered_editions.has(it.edition))
 
   // It lands weeks away and inside the run, where its edition is either lost or scanned.
   inner = run.filter(it => run[0].day + 14 < it.day < run[run.size - 1].day - 14)

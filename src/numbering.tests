@@ -1,5 +1,6 @@
 import random
-import ./samples { Paper, collection, daily, established, mon_to_sat }
+import ./papers { Paper, daily, established, mon_to_sat }
+import ./samples { collection }
 
 test "three issues are enough to see through a misprint" {
   expect collection(["1901-03-04 100", "1901-03-05 {each(0..220)}", "1901-03-06 102"]).list(:hunt)
@@ -16,8 +17,8 @@ test "no single misprint loses an issue, wherever it falls around a holiday week
   paper.publish(weekdays[1..], 1)
   paper.publish(weekdays, 4)
 
-  at = paper.marks.size / 2 + each(-3..3)
-  paper.marks[at].number += errors[each(0..errors.size)]
+  at = paper.issues.size / 2 + each(-3..3)
+  paper.issues[at].number += errors[each(0..errors.size)]
   expect paper.scanned().list(:hunt) == []
 }
 
@@ -62,11 +63,11 @@ fn count_lost(paper: Paper) -> Int {
 test "in a patchy collection, a misprint leaves the count of lost issues exact" {
   var paper = Paper(), rng = random.new(each(0..10))
   paper.publish(mon_to_sat, 16)
-  paper.marks.retain(_ => rng.below(3) == 0)
-  lost = paper.marks[paper.marks.size - 1].number - paper.marks[0].number + 1 - paper.marks.size
+  paper.issues.retain(_ => rng.below(3) == 0)
+  lost = paper.issues[paper.issues.size - 1].number - paper.issues[0].number + 1 - paper.issues.size
   expect count_lost(paper) == lost
 
   error = errors[each(0..errors.size)]
-  paper.marks[1 + rng.below(paper.marks.size - 2)].number += error
+  paper.issues[1 + rng.below(paper.issues.size - 2)].number += error
   expect count_lost(paper) == lost
 }

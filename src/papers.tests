@@ -1,124 +1,115 @@
-// Makes up papers that are awkward to reconstruct: short or long, with changes of weekdays, several
-// editions, holidays, strikes and extras. Each is complete, and has no misprint.
-import random
+// Builds the papers that the tests use. A test prints a paper's true run, takes away or alters some
+// of its issues, and scans the rest.
 import ./days { Day }
-import ./samples { Collection }
+import ./pages { Page }
+import ./samples { Collection, day }
 import ./scan { Edition, Number }
+
+pub const mon_to_sat = "123456"
+pub const daily = "1234567"
+pub const twice_daily: List<Text> = ["morning", "evening"]
 
 pub data Printed { day: Day, number: Number, edition: Edition }
 
-pub type Habit =
-  | one_edition
-  | shared_number    // A second edition bears the first's number.
-  | two_numbers      // A second edition has its own.
-  | numbered_extras  // Extras appear on any day, with their own numbers.
-  | any_extras       // Half of them bear the last issue's number.
+// It starts on Monday 1901-03-04.
+pub type Paper {
+  pub issues: List<Printed> = [],
+  starts: List<Day> = [],
+  holidays: List<Day>,
+  today: Day = day("1901-03-04"),
+  next_number: Number,
+}
 
-const usual_weekdays: List<Text> = ["4", "25", "135", "12345", "123456", "1234567"]
+pub fn Paper.new(holidays: [Day] = [], first_number: Number = 100) -> Paper {
+  Paper { holidays, next_number: first_number }
+}
 
-// The paper has an era for each habit.
-pub fn made_up(habits: [Habit], edit rng: random.Rng) -> List<Printed> {
-  var run = List<Printed>(), day = samples.day("1901-03-04") + rng.below(7), number = 1_000
-  holiday_percent = [0, 5, 20][rng.below(3)]
-  for habit in habits {
-    weekdays = usual_weekdays[rng.below(usual_weekdays.size)]
-    var days_left = 3 + rng.below([3, 10, 40][rng.below(3)])
-    while days_left > 0 {
-      is_strike = holiday_percent > 0 and rng.below(150) == 0
-      day += if is_strike { 1 + rng.below(60) } else { 1 }
-      if habit is :numbered_extras | :any_extras and not run.is_empty() and rng.below(10) == 0 {
-        if habit is :numbered_extras or rng.below(2) == 0 { number += 1 }
-        run.push(Printed { day, number, edition: "extra" })
-      }
-
-      is_due = weekdays.contains("{days.date(day).weekday()}")
-      if not is_due or rng.below(100) < holiday_percent { continue }
-      days_left -= 1
-      number += 1
-      run.push(Printed { day, number, edition: "main" })
-      if habit is :two_numbers { number += 1 }
-      if habit is :shared_number | :two_numbers {
-        run.push(Printed { day, number, edition: "second" })
+// Prints these editions on each of the weekdays, where "1" is Monday. A weekday that's given again
+// also has a `second`, and then a `third`. Each edition has its own number, except that `late`
+// bears that of the one before it.
+pub fn Paper.publish(edit self, weekdays: Str, weeks: Int, editions: [Text] = ["main"]) {
+  all: List<Text> = editions + ["second", "third"]
+  for _ in 0..7 * weeks {
+    times = weekdays.count("{days.date(@today).weekday()}")
+    if times > 0 and not @holidays.has(@today) {
+      for edition in all[..editions.size + times - 1] {
+        if edition != "late" { @next_number += 1 }
+        @issues.push(Printed { day: @today, number: @next_number - 1, edition })
       }
     }
+
+    @today += 1
   }
-
-  run
 }
 
-// Returns one or two, which may differ.
-pub fn any_habits(edit rng: random.Rng) -> List<Habit> {
-  List.filled_by(1 + rng.below(2), _ => Habit.all[rng.below(Habit.all.size)])
+// Begins a volume, which is declared when the paper is scanned.
+pub fn Paper.restart(edit self) {
+  @starts.push(@today)
+  @next_number = 1
 }
 
-pub const numbered_editions: List<Text> = ["main", "second", "third"]
-
-// Half a year of a paper that has this many numbers a day, and a holiday now and then. A late
-// edition shares one of the numbers always, often or seldom, and a rare extra shares any of them.
-pub fn with_editions(numbers_per_day: Int, edit rng: random.Rng) -> List<Printed> {
-  weekdays = usual_weekdays[rng.below(usual_weekdays.size)]
-  (late_shares, late_percent) = (rng.below(numbers_per_day), [100, 50, 5][rng.below(3)])
-  first_day = samples.day("1901-03-04")
-
-  var run = List<Printed>(), number = 1_000
-  for day in first_day..first_day + 182 {
-    if not weekdays.contains("{days.date(day).weekday()}") or rng.below(30) == 0 { continue }
-    extra_shares = rng.below(20 * numbers_per_day)
-    for at, edition in numbered_editions[..numbers_per_day] {
-      number += 1
-      run.push(Printed { day, number, edition })
-      if at == late_shares and rng.below(100) < late_percent {
-        run.push(Printed { day, number, edition: "late" })
-      }
-
-      if at == extra_shares { run.push(Printed { day, number, edition: "extra" }) }
-    }
-  }
-
-  run
+// Each of the lost is a month and day of 1901, or a range of them, and may have an edition, as in
+// "05-11 evening".
+pub fn Paper.without(self, lost: [Str]) -> Paper {
+  Paper { ..self, issues: @issues.filter(issue => not lost.any(it => covers(it, issue))) }
 }
 
-// A paper that starts on Monday 1901-03-04, at number 100. Each edition has its own number, except
-// that `late` bears that of the one before it.
-pub fn steady(
-  editions: [Str],
-  weeks: Int = 20,
-  weekdays: Str = samples.mon_to_sat,
-  holidays: [Day] = [],
-) -> List<Printed> {
-  var run = List<Printed>(), number = 99
-  first_day = samples.day("1901-03-04")
-  for day in first_day..first_day + 7 * weeks {
-    if not weekdays.contains("{days.date(day).weekday()}") or holidays.has(day) { continue }
-    for edition in editions {
-      if edition != "late" { number += 1 }
-      run.push(Printed { day, number, edition })
-    }
-  }
-
-  run
+fn covers(lost: Str, issue: Printed) -> Bool {
+  (dates, only) = lost.cut(' ')
+  (first, last) = dates.cut_text("..")
+  day("1901-{first}") <= issue.day <= day("1901-{last else first}")
+    and (only is none or only == issue.edition)
 }
 
-// Cuts a run into up to five volumes, which may be empty, and numbers each but the first from 1.
-// Returns their first days.
-pub fn restart(edit run: List<Printed>, edit rng: random.Rng) -> List<Day> {
-  (first, last) = (run[0].day, run[run.size - 1].day)
-  var starts = List<Day>()
-  for _ in 0..1 + rng.below(4) { starts.push_unique(first + 1 + rng.below(last - first)) }
-  starts.sort()
-  for start in starts {
-    used = run.first_where(it => it.day >= start)?.number else panic("the last day has an issue")
-    for edit it in run {
-      if it.day >= start { it.number -= used - 1 }
-    }
-  }
-
-  starts
+pub fn Paper.without_numbers(self, lost: [Int]) -> Paper {
+  Paper { ..self, issues: @issues.filter(issue => not lost.has(issue.number)) }
 }
 
-pub fn scanned(run: [Printed], starts: [Day] = []) -> Collection {
+// Adds to every number from this one up.
+pub fn Paper.shifted(self, from: Number, by: Int) -> Paper {
+  issues =
+    @issues.map(it => if it.number < from { it } else { Printed { ..it, number: it.number + by } })
+  Paper { ..self, issues }
+}
+
+// Scans four pages of each issue, and then the others, which are as for `samples.collection`.
+pub fn Paper.scanned(self, others: [Str] = []) -> Collection {
+  var result = scanned(@issues, @starts, pages: [1, 2, 3, 4])
+  for issue in others { result.add(issue) }
+  result
+}
+
+// Declares a volume on each of the starts. Two pages are enough for a drawn paper, and quicker.
+pub fn scanned(run: [Printed], starts: [Day] = [], pages: [Page] = [1, 2]) -> Collection {
   var result = Collection()
   for start in starts { result.add_volume(start) }
-  for it in run { result.add_pages(it.day, it.number, it.edition, [1, 2]) }
+  for it in run { result.add_pages(it.day, it.number, it.edition, pages) }
+
   result
+}
+
+// It runs from Monday to Saturday, until 07-20. Monday 05-13 is 160 with one edition, and 220 and
+// 221 with two.
+pub fn twenty_weeks(editions: [Text] = ["main"], holidays: [Day] = []) -> Paper {
+  var paper = Paper(holidays)
+  paper.publish(mon_to_sat, 20, editions)
+  paper
+}
+
+// The same weeks, numbered from 1, and again from Monday 05-13. With one edition, 04-01 and 06-10
+// are both 25, and 05-11 and 07-20 are both 60.
+pub fn two_volumes(editions: [Text] = ["main"], holidays: [Day] = []) -> Paper {
+  var paper = Paper(holidays, first_number: 1)
+  paper.publish(mon_to_sat, 10, editions)
+  paper.restart()
+  paper.publish(mon_to_sat, 10, editions)
+  paper
+}
+
+// Scans ten weeks of a Monday-to-Saturday paper, which end with number 159 on Saturday 05-11, and
+// then these issues.
+pub fn established(issues: [Str]) -> Collection {
+  var paper = Paper()
+  paper.publish(mon_to_sat, 10)
+  paper.scanned(issues)
 }

@@ -1,11 +1,12 @@
 import random
 import ./days
-import ./papers { Printed, any_habits, made_up, scanned }
+import ./papers { Printed, scanned, twenty_weeks }
+import ./random_papers { any_habits, made_up }
 import ./report { Topic }
-import ./samples { Collection, collection, day, twenty_weeks }
+import ./samples { Collection, collection, day }
 
 test "a Sunday edition with its own series has its own lost issues and era" {
-  var paper = twenty_weeks(["main"], [160])
+  var paper = twenty_weeks().without_numbers([160]).scanned()
   for number in 1..=20 {
     on = day("1901-03-03") + 7 * number
     if number != 10 { paper.add_pages(on, number, "sunday", [1, 2, 3, 4]) }

@@ -1,22 +1,16 @@
+import ./papers { Paper, mon_to_sat, twenty_weeks, twice_daily, two_volumes }
 import ./report { Topic }
-import ./samples { Collection, collection, day, twenty_weeks, two_volumes }
-
-// In `two_volumes`, 04-01 and 06-10 are both 25, and 05-11 and 07-20 are both 60.
-fn paper_with(lost: [Str], issues: [Str], holidays: [Str] = []) -> Collection {
-  var paper = two_volumes(["main"], lost, holidays)
-  for issue in issues { paper.add(issue) }
-  paper
-}
+import ./samples { collection, day }
 
 test "a declared restart is no mistake, and its zero is no issue" {
-  paper = paper_with([], [])
+  paper = two_volumes().scanned()
   for topic in [Topic.hunt, :mistakes, :holidays, :extras] { expect paper.list(topic) == [] }
   expect paper.list(:eras) == ["era 1901-03-04..1901-07-20 Mon,Tue,Wed,Thu,Fri,Sat"]
   expect paper.list(:issues).size == 120
 }
 
 test "a volume that's declared by mistake is a jump from 0, until it's withdrawn" {
-  var paper = twenty_weeks(["main"], [])
+  var paper = twenty_weeks().scanned()
   paper.add_volume(day("1901-05-13"))
   expect paper.list(:mistakes) == ["jump 1901-05-12..1901-05-13 from=0 to=160"]
   expect paper.list(:hunt) == []
@@ -26,27 +20,29 @@ test "a volume that's declared by mistake is a jump from 0, until it's withdrawn
 }
 
 test "a volume's first issues are hunted by number" {
-  expect paper_with(["05-13..05-14"], []).list(:hunt)
+  expect two_volumes().without(["05-13..05-14"]).scanned().list(:hunt)
     == ["issues 1901-05-13..1901-05-14 numbers=1..2 count=2"]
-  expect two_volumes(["morning", "evening"], ["05-13 morning"]).list(:hunt)
+  expect two_volumes(twice_daily).without(["05-13 morning"]).scanned().list(:hunt)
     == ["edition 1901-05-13 morning number=1"]
 }
 
 test "a volume may begin with a holiday and a misprint, whose number is lost only in another" {
-  paper = paper_with(["04-01", "05-14"], ["1901-05-14 25"], holidays: ["05-13"])
+  paper = two_volumes(holidays: [day("1901-05-13")])
+    .without(["04-01", "05-14"])
+    .scanned(["1901-05-14 25"])
   expect paper.list(:hunt) == ["issues 1901-04-01 numbers=25 count=1"]
   expect paper.list(:mistakes) == ["misprint 1901-05-14 25 main probably=1"]
   expect paper.list(:holidays) == ["holiday 1901-05-13 days=1"]
 }
 
 test "a misprint points to its own volume's lost issue, though another has lost that number too" {
-  paper = paper_with(["04-01", "05-14", "06-10"], ["1901-05-14 25"])
+  paper = two_volumes().without(["04-01", "05-14", "06-10"]).scanned(["1901-05-14 25"])
   expect paper.list(:mistakes) == ["misprint 1901-05-14 25 main probably=2 lost-on=1901-06-10"]
 }
 
 test "an issue repeats its own volume's zero, but not the last number of the volume before" {
   (number, line) = each((0, "repeat 1901-05-13 0 main"), (60, "stray 1901-05-13 60 main"))
-  paper = paper_with(["05-13"], ["1901-05-13 {number}"], holidays: ["05-13"])
+  paper = two_volumes(holidays: [day("1901-05-13")]).scanned(["1901-05-13 {number}"])
   expect paper.list(:mistakes) == [line]
 }
 
@@ -60,24 +56,21 @@ test "a misfit on the zero's day takes none of the new volume's numbers" {
 }
 
 test "a volume changes nothing if it begins by the first scanned date, or after the last" {
-  plain = twenty_weeks(["main"], [160])
-  var declared = twenty_weeks(["main"], [160])
+  plain = twenty_weeks().without_numbers([160]).scanned()
+  var declared = twenty_weeks().without_numbers([160]).scanned()
   declared.add_volume(day(each("0000-01-01", "1901-03-04", "1901-07-21", "9999-12-31")))
   for topic in Topic.all { expect declared.list(topic) == plain.list(topic) }
 }
 
 test "a volume's first issues are hunted on the weekdays of the era before too" {
-  var paper = samples.Paper()
-  paper.publish(samples.mon_to_sat, 10)
+  var paper = Paper()
+  paper.publish(mon_to_sat, 10)
   paper.restart()
-  paper.publish(samples.mon_to_sat, 1)
+  paper.publish(mon_to_sat, 1)
   paper.publish("7", 20)
 
   // The six issues from 05-13 are lost, and the first Sunday's is of 05-26.
-  paper.marks.retain(mark => mark.number > 6)
-
-  var scanned = paper.scanned()
-  scanned.add_volume(day("1901-05-13"))
-  expect scanned.list_on(:hunt, day("1901-05-13"))
+  paper.issues.retain(it => it.number > 6)
+  expect paper.scanned().list_on(:hunt, day("1901-05-13"))
     == ["issues 1901-05-13..1901-05-25 numbers=1..6 count=6 holidays=7"]
 }
