@@ -1,11 +1,16 @@
-// A lost edition that all its peers have, with a number of its own, is hunted on its own date,
-// whatever one thing is wrong with the numbers around it.
+// These tests lose editions from drawn papers.
 import random
 import ./days { Day }
+import ./lines { count_lost, hunted_days, hunted_numbers }
 import ./papers { Paper, Printed, daily, mon_to_sat, scanned }
+import ./random_papers { is_shown_by_peers, numbered_editions, with_editions }
 import ./samples { day }
 
-// A complete run, the position of an issue to lose, and that of another within two days' issues.
+// A lost edition that all its peers have, with a number of its own, is hunted on its own date,
+// whatever one thing is wrong with the numbers around it.
+//
+// A trial has a complete run, the position of an issue to lose, and that of another within two
+// days' issues.
 data Trial { run: List<Printed>, holidays: List<Day>, lost: Size, near: Size }
 
 const three_editions: List<Text> = ["morning", "noon", "evening"]
@@ -95,4 +100,63 @@ test "an edition that never appeared isn't given a misprint's number" (seed: u32
     _ = run.remove(trial.lost)
     expect scanned(run).list(:hunt) == []
   }
+}
+
+test "whatever is lost of several editions, each number is hunted once, and on its own date" {
+  var rng = random.new(each(0..60))
+  run = with_editions(each(2, 3), edit rng).filter(it => numbered_editions.has(it.edition))
+  lost = run[1..run.size - 1].filter(_ => rng.below(6) == 0)
+  rest = run.filter(it => not lost.has(it))
+  collection = scanned(rest)
+  expect hunted_numbers(collection).sorted() == lost.map(it => Int(it.number))
+  expect count_lost(collection) == lost.size
+
+  named = lost
+    .filter(it => is_shown_by_peers(it, rest))
+    .map(it => "edition {days.date(it.day)} {it.edition} number={it.number}")
+  expect collection.list(:hunt).filter(it => it.starts_with("edition ")).sorted() == named.sorted()
+
+  hunted = hunted_days(collection)
+  for it in lost {
+    expect hunted.has(it.day) or rest.any(other => other.day == it.day)
+  }
+}
+
+test "a lost regular edition is hunted by number or by name, whatever is left of its day" {
+  var rng = random.new(each(0..60))
+  run = with_editions(each(1..4), edit rng)
+
+  // It's on a day with company, and far enough from the ends to have peers on each side.
+  (first, last) = (run[0].day + 42, run[run.size - 1].day - 42)
+  choices = run.filter(it => {
+    first <= it.day <= last
+      and numbered_editions.has(it.edition)
+      and run.count(other => other.day == it.day) > 1
+  })
+
+  lost = rng.choice(choices) else return
+  rest = run.filter(it => it != lost)
+  if rest.any(it => it.number == lost.number) {
+    expect scanned(rest).list(:hunt).has("edition {days.date(lost.day)} {lost.edition}")
+  } else {
+    expect hunted_numbers(scanned(rest)) == [lost.number]
+  }
+}
+
+test "no holiday is hunted for an extra or a misdated page that bears its date" {
+  var rng = random.new(each(0..40))
+  var run = with_editions(each(1..4), edit rng)
+  holidays = List
+    .filled_by(run[run.size - 1].day - run[0].day, at => run[0].day + at)
+    .filter(on => {
+      run.any(it => it.day == on - 7) and not run.any(it => it.day == on)
+    })
+
+  holiday = rng.choice(holidays) else return
+  previous = run[run.count(it => it.day < holiday) - 1].number
+  (number, edition) = each((previous, "extra"), (previous + 1, "extra"), (previous - 30, "main"))
+  run.push(Printed { day: holiday, number, edition })
+
+  hunted = hunted_days(scanned(run))
+  for on in holidays { expect not hunted.has(on) }
 }

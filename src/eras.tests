@@ -1,7 +1,9 @@
 import random
+import ./lines { days_in, hunted_days }
 import ./papers { Paper, daily, mon_to_sat }
+import ./random_papers { papers_per_seed }
 import ./report { Topic }
-import ./samples { Collection, collection }
+import ./samples { Collection, collection, day }
 
 test "with nothing scanned there's no era, and one issue makes one" {
   expect collection([]).list(:eras) == []
@@ -125,4 +127,27 @@ test "a holiday before a daily's last scanned Saturday doesn't pass for the chan
   paper.restart()
   paper.publish("6", 20)
   expect paper.scanned().list(:hunt) == ["unsure 1901-06-03..1901-07-20 days=42 from=177"]
+}
+
+test "whatever run is lost around a change of weekdays, each of its days is hunted" (seed: u32) {
+  var rng = random.new(seed)
+  weekdays = ["6", "4", "25", "135", "12345", "23456", "123457", mon_to_sat, daily]
+  change = day("1901-08-19")
+  for _ in 0..papers_per_seed {
+    var paper = Paper()
+    has_volume = rng.below(2) == 0
+    paper.publish(weekdays[rng.below(weekdays.size)], 24)
+    if has_volume { paper.restart() }
+    paper.publish(weekdays[rng.below(weekdays.size)], 24)
+
+    reach = [7, 21, 49][rng.below(3)]
+    (a, b) = (change - reach + rng.below(2 * reach), change - reach + rng.below(2 * reach))
+    lost = paper.issues.filter(it => min(a, b) <= it.day <= max(a, b))
+    paper.issues.retain(it => not lost.has(it))
+
+    collected = paper.scanned()
+    hunted = hunted_days(collected)
+    expect lost.filter(it => not hunted.has(it.day)) == []
+    expect collected.list(:hunt).sum(line => days_in(line)) >= lost.size
+  }
 }

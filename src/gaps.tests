@@ -1,5 +1,7 @@
-import ./papers { Paper, established, mon_to_sat, twenty_weeks }
-import ./samples
+import random
+import ./lines { count_lost, field, gap_lines, hunted_days, hunted_numbers }
+import ./papers { Paper, Printed, daily, established, mon_to_sat, scanned, twenty_weeks }
+import ./random_papers { Habit, any_habits, made_up, papers_per_seed, with_editions, with_holidays }
 
 test "a complete run has nothing to hunt for, and its Sundays aren't holidays" {
   expect established([]).list(:hunt) == []
@@ -108,9 +110,9 @@ test "an edition that shares another's number doesn't stand in for a lost one" {
   is_regular = each(true, false)
   var paper = twenty_weeks(["main", "second", "late"]).without_numbers([220])
   paper.issues.retain(it => it.edition != "late" or is_regular or it.number == 221)
-  scanned = paper.scanned()
-  expect scanned.list(:hunt) == ["edition 1901-05-13 main number=220"]
-  expect scanned.list(:mistakes) == []
+  collection = paper.scanned()
+  expect collection.list(:hunt) == ["edition 1901-05-13 main number=220"]
+  expect collection.list(:mistakes) == []
 }
 
 test "an odd number on a day off doesn't make a holiday of the lost issue beside it" {
@@ -136,14 +138,75 @@ test "an unscanned year is no jump, for ending in an era that uses fewer numbers
   paper.publish("7", 40)
   paper.issues.retain(it => not 620 <= it.number < 1_308)
   expect paper.scanned().list(:mistakes) == []
-  expect paper.scanned().list(:hunt).map(line => samples.field(line, "count")) == ["688"]
+  expect paper.scanned().list(:hunt).map(line => field(line, "count")) == ["688"]
 }
 
 test "with two numbers a day, a Sunday extra that repeats a number hides no lost edition" {
   // Monday's one issue is called `main`, so the peers can't name the edition that's lost.
-  scanned = twenty_weeks(["main", "second"])
+  collection = twenty_weeks(["main", "second"])
     .without(["05-13"])
     .scanned(["1901-05-12 219 extra", "1901-05-13 221 main"])
-  expect scanned.list(:hunt).has("extras after=1901-05-11 numbers=220 count=1")
-  expect scanned.list(:mistakes) == []
+  expect collection.list(:hunt).has("extras after=1901-05-11 numbers=220 count=1")
+  expect collection.list(:mistakes) == []
+}
+
+test "amid holidays and a misprint, the date of every lost issue is hunted" {
+  var rng = random.new(each(0..40))
+  var paper = with_holidays(each("25", mon_to_sat, daily), edit rng)
+
+  // The ends stay, since nothing can show what lies beyond them.
+  lost = paper.issues[1..paper.issues.size - 1].filter(_ => rng.below(5) == 0)
+  paper.issues.retain(it => not lost.has(it))
+  paper.issues[1 + rng.below(paper.issues.size - 2)].number += 1_000
+
+  hunted = hunted_days(paper.scanned())
+  for it in lost { expect hunted.has(it.day) }
+}
+
+test "whatever a paper's habits, no date or number of a complete run is hunted" (seed: u32) {
+  var rng = random.new(seed)
+  for _ in 0..papers_per_seed {
+    expect gap_lines(scanned(made_up(any_habits(edit rng), edit rng))) == []
+  }
+}
+
+// Loses one number in five, and checks that just those are hunted.
+fn expect_losses_are_hunted(run: [Printed], edit rng: random.Rng) {
+  (first, last) = (run[0].number, run[run.size - 1].number)
+  lost = List.filled_by(last - first - 1, at => first + 1 + at).filter(_ => rng.below(5) == 0)
+
+  collection = scanned(run.filter(it => not lost.has(it.number)))
+  hunted = hunted_numbers(collection)
+  expect lost.all(number => hunted.has(number))
+  expect count_lost(collection) == lost.size
+}
+
+test "whatever is lost of a paper, its number is hunted, and the count is exact" (seed: u32) {
+  var rng = random.new(seed)
+  for habit in [Habit.one_edition, :shared_number, :two_numbers, :numbered_extras] {
+    expect_losses_are_hunted(made_up([habit, habit], edit rng), edit rng)
+  }
+}
+
+test "whichever editions share a number, every lost number is hunted" {
+  var rng = random.new(each(0..40))
+  expect_losses_are_hunted(with_editions(each(1..4), edit rng), edit rng)
+}
+
+test "whatever number turns up on a day off, every lost issue's date is still hunted" {
+  var rng = random.new(each(0..20)), paper = Paper()
+  weekdays = each("4", "25", mon_to_sat)
+  paper.publish(weekdays, 30)
+  (first, last) = (paper.issues[0], paper.issues[paper.issues.size - 1])
+  lost = paper.issues[1..paper.issues.size - 1].filter(_ => rng.below(5) == 0)
+  paper.issues.retain(it => not lost.has(it))
+
+  var collection = paper.scanned()
+  for on in first.day..last.day {
+    if weekdays.contains("{days.date(on).weekday()}") or rng.below(20) != 0 { continue }
+    collection.add_pages(on, [0, rng.below(90), 1_000 + rng.below(9_000)][rng.below(3)], "odd", [1])
+  }
+
+  hunted = hunted_days(collection)
+  for it in lost { expect hunted.has(it.day) }
 }

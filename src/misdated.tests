@@ -1,8 +1,9 @@
 import random
 import ./days { Day, date }
+import ./lines { Listed, listed_issues }
 import ./papers { twenty_weeks, two_volumes }
 import ./report { Topic }
-import ./samples { Collection, day, number_in }
+import ./samples { collect, day }
 import ./scan { Scan }
 
 // In `twenty_weeks`, 04-02 is 125, 05-01 is 150, 05-13 is 160 and 06-13 is 187.
@@ -98,14 +99,6 @@ test "a lone page doesn't run on from the volume before" {
 }
 
 // The rest of this file is a slow model of the rule, which works from the reports and from ISSUES.
-data Listed { day: Day, number: Int, edition: Text, is_lone: Bool }
-
-fn listed_issues(collection: Collection) -> List<Listed> {
-  collection.list(:issues).map(line => {
-    ["issue", on, number, edition, pages] = line.words().list() else panic("not an issue: {line}")
-    Listed { day: day(on), number: number_in(number), edition, is_lone: pages == "pages=1" }
-  })
-}
 
 // The volumes are put end to end, with a wide gap between them.
 fn overall(on: Day, number: Int, starts: [Day]) -> Int {
@@ -155,16 +148,6 @@ fn model(scans: [Scan], starts: [Day]) -> (List<Text>, List<Scan>) {
   }
 
   (lines, rest)
-}
-
-fn collect(scans: [Scan], starts: [Day]) -> Collection {
-  var result = Collection()
-  for start in starts { result.add_volume(start) }
-  for it in scans {
-    result.add_pages(it.date.day_number(), it.number, it.edition, [it.page])
-  }
-
-  result
 }
 
 // Up to three weeks with many lone pages. Half of the numbers follow the dates, and some reports

@@ -1,5 +1,6 @@
 import random
 import ./days { date }
+import ./lines { field }
 import ./papers { Printed, established, twenty_weeks, twice_daily }
 import ./random_papers
 import ./samples
@@ -118,8 +119,7 @@ test "wherever a whole issue is misdated to, its mistake gives the date on which
   expect line.words().list()[1..4].join(" ") == "{date(host.day)} {moved.number} {moved.edition}"
 
   // A holiday beside its own day may be hunted with it.
-  (first, last) = (samples.field(line, "lost-on") else panic("no date: {line}")).cut_text("..")
+  (first, last) = (field(line, "lost-on") else panic("no date: {line}")).cut_text("..")
   expect samples.day(first) <= moved.day <= samples.day(last else first)
-  expect paper.list_on(:hunt, moved.day)
-    .any(it => it.words().get(1) == samples.field(line, "lost-on"))
+  expect paper.list_on(:hunt, moved.day).any(it => it.words().get(1) == field(line, "lost-on"))
 }

@@ -1,5 +1,9 @@
 import random
-import ./papers { Paper, daily, established, mon_to_sat }
+import ./lines { count_lost, field }
+import ./papers { Paper, daily, established, mon_to_sat, scanned }
+import ./random_papers {
+  any_habits, made_up, papers_per_seed, restart, volume_on, with_editions, with_holidays,
+}
 import ./samples { collection }
 
 test "three issues are enough to see through a misprint" {
@@ -53,11 +57,10 @@ test "a misprint loses no issues for being beside an extra that repeats a number
   expect paper.list(:mistakes) == ["stray 1901-05-11 162 extra"]
 }
 
-fn count_lost(paper: Paper) -> Int {
-  paper.scanned().list(:hunt).sum(line => {
-    count = line.words().list().filter_map(word => word.strip_prefix("count=")).first()
-    count?.to_int() else panic("the line has no count: {line}")
-  })
+fn expect_just_lost(paper: Paper, lost: Int) {
+  collected = paper.scanned()
+  expect collected.list(:hunt).all(line => field(line, "count") is not none)
+  expect count_lost(collected) == lost
 }
 
 test "in a patchy collection, a misprint leaves the count of lost issues exact" {
@@ -65,9 +68,76 @@ test "in a patchy collection, a misprint leaves the count of lost issues exact" 
   paper.publish(mon_to_sat, 16)
   paper.issues.retain(_ => rng.below(3) == 0)
   lost = paper.issues[paper.issues.size - 1].number - paper.issues[0].number + 1 - paper.issues.size
-  expect count_lost(paper) == lost
+  expect_just_lost(paper, lost)
 
   error = errors[each(0..errors.size)]
   paper.issues[1 + rng.below(paper.issues.size - 2)].number += error
-  expect count_lost(paper) == lost
+  expect_just_lost(paper, lost)
+}
+
+test "amid holidays, one misprint leaves a complete run complete" {
+  var rng = random.new(each(0..40))
+  var paper = with_holidays(each("25", mon_to_sat, daily), edit rng)
+  paper.issues[1 + rng.below(paper.issues.size - 2)].number += rng.below(9) - 4
+  expect paper.scanned().list(:hunt) == []
+}
+
+// A drawn paper's numbers are higher, and so can be further off.
+const drawn_errors: List<Int> = [-900, -10, -4, -3, -2, -1, 1, 2, 3, 4, 10, 900]
+
+// One may be hunted, where the same reports could as well come from a lost issue and an extra.
+test "whatever a paper's habits, one misprint never makes a run of lost issues" (seed: u32) {
+  var rng = random.new(seed)
+  for _ in 0..papers_per_seed {
+    var run = made_up(any_habits(edit rng), edit rng)
+
+    // The first and last days have no neighbor on one side.
+    from = run.count(it => it.day == run[0].day)
+    to = run.size - run.count(it => it.day == run[run.size - 1].day)
+    run[from + rng.below(to - from)].number += drawn_errors[rng.below(drawn_errors.size)]
+    expect count_lost(scanned(run)) <= 1
+  }
+}
+
+test "one misprint loses no issue, wherever it falls around a change of weekdays" {
+  weekdays = ["4", "25", mon_to_sat, daily]
+  var paper = Paper()
+  paper.publish(weekdays[each(0..weekdays.size)], 12)
+  change = paper.issues.size
+  paper.publish(weekdays[each(0..weekdays.size)], 12)
+  paper.issues[change + each(-2..2)].number += each(-90, -2, -1, 1, 2, 900)
+  expect paper.scanned().list(:hunt) == []
+}
+
+// The very first or last second edition could as well be an extra, beside one lost issue.
+test "one misprint loses no issue where a second edition begins or ends, unless it's in that" {
+  (other, twice) = (each("4", mon_to_sat, daily), "112233445566")
+  (first, then, second_edition) = each((other, twice, 1), (twice, other, -1))
+  var paper = Paper()
+  paper.publish(first, 12)
+  change = paper.issues.size
+  paper.publish(then, 12)
+  offset = each(-2..2)
+  paper.issues[change + offset].number += each(-90, -2, -1, 1, 2, 900)
+  if offset == second_edition {
+    expect count_lost(paper.scanned()) <= 1
+  } else {
+    expect paper.scanned().list(:hunt) == []
+  }
+}
+
+test "one misprint makes no run of lost issues, even as a volume's first" (seed: u32) {
+  var rng = random.new(seed)
+  for _ in 0..papers_per_seed {
+    var run = with_editions(1 + rng.below(2), edit rng)
+    starts = restart(edit run, edit rng)
+    at = run.count(it => it.day < starts[0]) + rng.below(2)
+
+    // A volume's last day has no neighbor on one side.
+    wrong = run.get(at) else continue
+    next = run.first_where(it => it.day > wrong.day) else continue
+    if volume_on(next.day, starts) != volume_on(wrong.day, starts) { continue }
+    run[at].number = (wrong.number + drawn_errors[rng.below(drawn_errors.size)]).abs()
+    expect count_lost(scanned(run, starts)) <= 1
+  }
 }

@@ -2,7 +2,7 @@
 // editions, holidays, strikes and extras. Each is complete, and has no misprint.
 import random
 import ./days { Day }
-import ./papers { Printed }
+import ./papers { Paper, Printed }
 import ./samples
 
 pub type Habit =
@@ -11,6 +11,9 @@ pub type Habit =
   | two_numbers      // A second edition has its own.
   | numbered_extras  // Extras appear on any day, with their own numbers.
   | any_extras       // Half of them bear the last issue's number.
+
+// A test that takes a seed draws this many.
+pub const papers_per_seed = 8
 
 const usual_weekdays: List<Text> = ["4", "25", "135", "12345", "123456", "1234567"]
 
@@ -76,6 +79,15 @@ pub fn with_editions(numbers_per_day: Int, edit rng: random.Rng) -> List<Printed
   run
 }
 
+// Twenty weeks in which one issue in twenty falls to a holiday, and the numbering runs on.
+pub fn with_holidays(weekdays: Str, edit rng: random.Rng) -> Paper {
+  var paper = Paper()
+  paper.publish(weekdays, 20)
+  paper.issues.retain(_ => rng.below(20) != 0)
+  for at in 0..paper.issues.size { paper.issues[at].number = 100 + at }
+  paper
+}
+
 // Cuts a run into up to five volumes, which may be empty, and numbers each but the first from 1.
 // Returns their first days.
 pub fn restart(edit run: List<Printed>, edit rng: random.Rng) -> List<Day> {
@@ -91,4 +103,17 @@ pub fn restart(edit run: List<Printed>, edit rng: random.Rng) -> List<Day> {
   }
 
   starts
+}
+
+pub fn volume_on(on: Day, starts: [Day]) -> Int { starts.count(start => start <= on) }
+
+// Whether a third of its day's peers have both this edition and one that its day has.
+pub fn is_shown_by_peers(lost: Printed, rest: [Printed]) -> Bool {
+  alike = rest.filter(it => (it.day - lost.day) % 7 == 0).group_by(it => it.day).values()
+  peers = alike.filter(it => it[0].day < lost.day).last_items(6)
+    + alike.filter(it => it[0].day > lost.day).first_items(6)
+  rest.filter(it => it.day == lost.day).any(guide => {
+    both = peers.count(peer => [guide, lost].all(one => peer.any(it => it.edition == one.edition)))
+    3 * both >= peers.size
+  })
 }

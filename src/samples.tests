@@ -21,6 +21,16 @@ pub fn collection(issues: [Str]) -> Collection {
   result
 }
 
+pub fn collect(scans: [Scan], starts: [Day] = []) -> Collection {
+  var result = Collection {}
+  for start in starts { result.add_volume(start) }
+  for it in scans {
+    result.add_pages(it.date.day_number(), it.number, it.edition, [it.page])
+  }
+
+  result
+}
+
 pub fn Collection.add(edit self, issue: Str) {
   words = issue.words().list()
   pages = (words.get(3) else "1,2,3,4").split(',').map(page => Page(number_in(page)))
@@ -28,11 +38,6 @@ pub fn Collection.add(edit self, issue: Str) {
 }
 
 pub fn number_in(word: Str) -> Int { word.to_int() else panic("not a number") }
-
-// Returns what follows `name=` in a line of a list.
-pub fn field(line: Str, name: Str) -> Text? {
-  line.words().filter_map(word => word.strip_prefix("{name}=")).first().map(it => copy it)
-}
 
 pub fn Collection.add_pages(edit self, on: Day, number: Number, edition: Edition, pages: [Page]) {
   for page in pages {

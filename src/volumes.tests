@@ -1,4 +1,9 @@
-import ./papers { Paper, mon_to_sat, twenty_weeks, twice_daily, two_volumes }
+import random
+import ./lines { field, gap_lines, hunted_days, numbers_in }
+import ./papers {
+  Paper, Printed, daily, mon_to_sat, scanned, twenty_weeks, twice_daily, two_volumes,
+}
+import ./random_papers { Habit, is_shown_by_peers, made_up, restart, volume_on, with_editions }
 import ./report { Topic }
 import ./samples { collection, day }
 
@@ -73,4 +78,78 @@ test "a volume's first issues are hunted on the weekdays of the era before too" 
   paper.issues.retain(it => it.number > 6)
   expect paper.scanned().list_on(:hunt, day("1901-05-13"))
     == ["issues 1901-05-13..1901-05-25 numbers=1..6 count=6 holidays=7"]
+}
+
+test "whatever a paper's habits, a complete run in volumes has no number hunted, and no jump" (
+  seed: u32,
+) {
+  var rng = random.new(seed)
+  for habit in [Habit.one_edition, :shared_number, :two_numbers, :numbered_extras] {
+    var run = made_up([habit, habit], edit rng)
+    starts = restart(edit run, edit rng)
+    paper = scanned(run, starts)
+    expect gap_lines(paper).all(line => field(line, "from") is not none)
+    expect paper.list(:mistakes) == []
+  }
+}
+
+test "whatever is lost of a volume, each number before its last scanned one is hunted once" (
+  seed: u32,
+) {
+  var rng = random.new(seed)
+  for habit in [Habit.one_edition, :two_numbers] {
+    var run = made_up([habit, habit], edit rng)
+    starts = restart(edit run, edit rng)
+    lost = run[1..run.size - 1].filter(_ => rng.below(5) == 0)
+    rest = run.filter(it => not lost.has(it))
+    shown = lost.filter(it => {
+      rest.any(later => {
+        later.number > it.number and volume_on(later.day, starts) == volume_on(it.day, starts)
+      })
+    })
+
+    counted = gap_lines(scanned(rest, starts)).filter(line => field(line, "from") is none)
+    expect numbers_in(counted).sorted() == shown.map(it => Int(it.number)).sorted()
+  }
+}
+
+test "whatever is lost of a paper with volumes, every lost issue's date is hunted" {
+  var rng = random.new(each(0..80))
+  var run = with_editions(each(1, 2), edit rng).filter(it => it.edition is "main" | "second")
+  starts = restart(edit run, edit rng)
+
+  // Losses are heavy around each restart.
+  lost = run[1..run.size - 1].filter(it => {
+    rng.below(if starts.any(start => (it.day - start).abs() <= 3) { 2 } else { 12 }) == 0
+  })
+
+  rest = run.filter(it => not lost.has(it))
+  hunted = hunted_days(scanned(rest, starts))
+  for it in lost {
+    is_unshown_edition = rest.any(other => other.day == it.day) and not is_shown_by_peers(it, rest)
+    expect hunted.has(it.day) or is_unshown_edition
+  }
+}
+
+test "a volume's lines are those of a paper that begins with a number 0 on the day before" {
+  var rng = random.new(each(0..100)), earlier = Paper(), run = List<Printed>()
+  earlier.publish(daily, 4)
+  start = day("1901-04-01")
+  for on in start..start + 42 {
+    is_early = on < start + 5
+    if not (is_early and rng.below(5) == 0) {
+      run.push(Printed { day: on, number: run.size + 1, edition: "main" })
+    }
+  }
+
+  run.retain(it => it.day > start + 5 or rng.below(3) != 0)
+  for edit it in run[..3] {
+    if rng.below(3) == 0 { it.number = rng.below(40) }
+  }
+
+  with_zero = scanned([Printed { day: start - 1, number: 0, edition: "main" }] + run)
+  declared = scanned(earlier.issues + run, [start])
+  for topic in [Topic.hunt, :holidays, :mistakes, :extras] {
+    expect declared.list(topic) == with_zero.list(topic)
+  }
 }
