@@ -1,5 +1,6 @@
 import random
-import ./papers { Paper, Printed, established, mon_to_sat, twenty_weeks, twice_daily }
+import ./days { Span }
+import ./papers { Paper, Printed, established, mon_to_sat, twenty_weeks, twice_daily, two_volumes }
 import ./samples { Collection, collection, day }
 
 test "an extra is found whether or not it has a number or a day of its own" {
@@ -343,4 +344,60 @@ test "a lost edition is named though no number of its day is believed" {
   paper = lacking.scanned(["1901-05-13 0 extra"])
   expect paper.list(:hunt) == ["edition 1901-05-13 morning number=220", lost_evening]
   expect paper.list(:mistakes) == ["stray 1901-05-13 0 extra"]
+}
+
+test "a lost reel is hunted within its series, and by number if it has a series to itself" {
+  var paper = twenty_weeks(["main", "late"]).without(["04-22..06-01 late"]).scanned()
+  paper.move_edition("late", "night")
+  expect paper.list(:hunt)
+    == ["issues 1901-04-22..1901-06-01 numbers=142..177 count=36 series=night"]
+  expect paper.list(:mistakes) == []
+
+  for edition in ["main", "late"] { paper.move_edition(edition, "city") }
+
+  expect paper.list(:hunt, Span { first: day("1901-05-12"), last: day("1901-05-14") })
+    == ["edition 1901-05-13 late series=city", "edition 1901-05-14 late series=city"]
+  expect paper.list(:mistakes) == []
+}
+
+test "a lost reel runs on into the next volume" {
+  paper = two_volumes(["main", "late"], first_number: 100)
+  scanned = paper.without(["04-22..06-01 late"]).scanned()
+  expect scanned.list(:hunt).size == 36
+  expect scanned.list(:hunt) == late_lines(paper.issues, "1901-04-22", "1901-06-01")
+  expect scanned.list(:mistakes) == []
+}
+
+test "an edition that's lost in a jump is hunted beside the jump's unsure day" {
+  paper = twenty_weeks(twice_daily)
+    .without(["05-13 evening", "05-14"])
+    .shifted(from: 222, by: 1_000)
+    .scanned()
+  expect paper.list(:hunt) == ["edition 1901-05-13 evening", "unsure 1901-05-14 days=1"]
+  expect paper.list(:mistakes) == ["jump 1901-05-13..1901-05-15 from=220 to=1224"]
+}
+
+test "the last edition before a restart is hunted, whether or not the volume is declared" {
+  var paper = two_volumes(twice_daily, first_number: 100).without(["05-11 evening"]).scanned()
+  expect paper.list(:hunt) == ["edition 1901-05-11 evening"]
+  expect paper.list(:mistakes) == []
+
+  paper.remove_volume(day("1901-05-13"))
+  expect paper.list(:hunt) == ["edition 1901-05-11 evening"]
+  expect paper.list(:mistakes) == ["jump 1901-05-11..1901-05-13 from=218 to=1"]
+}
+
+test "a length adds nothing to a lost edition, and applies to a misprinted one" {
+  var paper =
+    twenty_weeks(twice_daily).without(["05-13..05-14 evening"]).scanned(["1901-05-14 723 evening"])
+  for on in ["1901-05-13", "1901-05-14"] { paper.set_length(day(on), "evening", 6) }
+
+  expect paper.list(:hunt) == [lost_evening, "pages 1901-05-14 723 evening lost=5..6"]
+  expect paper.list(:mistakes) == ["misprint 1901-05-14 723 evening probably=223"]
+}
+
+test "an evening that never appeared isn't hunted, since the numbers run on" {
+  paper = twenty_weeks(twice_daily).without(["05-13 evening"]).shifted(from: 222, by: -1).scanned()
+  expect paper.list(:hunt) == []
+  expect paper.list(:mistakes) == []
 }

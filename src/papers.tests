@@ -98,8 +98,12 @@ pub fn twenty_weeks(editions: [Text] = ["main"], holidays: [Day] = []) -> Paper 
 
 // The same weeks, numbered from 1, and again from Monday 05-13. With one edition, 04-01 and 06-10
 // are both 25, and 05-11 and 07-20 are both 60.
-pub fn two_volumes(editions: [Text] = ["main"], holidays: [Day] = []) -> Paper {
-  var paper = Paper(holidays, first_number: 1)
+pub fn two_volumes(
+  editions: [Text] = ["main"],
+  holidays: [Day] = [],
+  first_number: Number = 1,
+) -> Paper {
+  var paper = Paper(holidays, first_number)
   paper.publish(mon_to_sat, 10, editions)
   paper.restart()
   paper.publish(mon_to_sat, 10, editions)

@@ -1,6 +1,6 @@
 // Helpers that build a collection, and read its lists as an archivist would.
 import time
-import ./days { Day }
+import ./days { Day, Span }
 import ./pages { Page }
 import ./report { Topic }
 import ./scan { Edition, Number, Scan }
@@ -65,10 +65,10 @@ pub fn Collection.remove_length(edit self, on: Day, edition: Edition) {
   expect @state.declare(:no_length(days.date(on), edition)) == :changed
 }
 
-pub fn Collection.list(self, topic: Topic) -> List<Text> {
-  report.list(@state.all_sheaves(), @state.numberings(), topic, days.all_time)
+pub fn Collection.list(self, topic: Topic, period: Span = days.all_time) -> List<Text> {
+  report.list(@state.all_sheaves(), @state.numberings(), topic, period)
 }
 
 pub fn Collection.list_on(self, topic: Topic, on: Day) -> List<Text> {
-  report.list(@state.all_sheaves(), @state.numberings(), topic, days.Span.of_day(on))
+  @list(topic, Span.of_day(on))
 }
