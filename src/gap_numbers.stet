@@ -29,7 +29,7 @@ fn Gap.share_out_numbers(edit self, marks: [Mark], misfits: [Mark], clues: [Clue
   numbers = numbers_between(@before, @after)
   @misprinted = @misfits_with_numbers(marks, misfits, clues, Reserved { named: numbers })
   taken = Set.of(@true_numbers(clues))
-  absent = @absent_editions(clues).filter(it => not taken.has((it.number, it.number)))
+  absent = @absent_editions(clues).filter(it => not taken.has(Run.of(it.number)))
   named = @lost_editions(absent, numbers - @misprinted.size)
 
   unnamed = Set.of(absent.map(it => it.number)).size - named.size
@@ -62,7 +62,7 @@ fn Gap.lost_editions(self, absent: [Absence], lost: Size) -> List<Absence> {
 
 // Returns the range of numbers that each misprinted mark may stand for. If the peers don't show it,
 // it's counted from each end of the gap. Those agree, unless the gap hides a holiday or an extra.
-fn Gap.true_numbers(self, clues: [Clue]) -> List<(Int, Int)> {
+fn Gap.true_numbers(self, clues: [Clue]) -> List<Run> {
   Gap { before, after, .. } = self
 
   var lowest = before.number + 1, highest = after.number - 1
@@ -74,10 +74,10 @@ fn Gap.true_numbers(self, clues: [Clue]) -> List<(Int, Int)> {
     if it.number == highest { highest -= 1 }
   }
 
-  var readings = List<(Int, Int)>()
+  var readings = List<Run>()
   for at, mark in @misprinted {
     if @shown_number(mark, clues) is some(number) {
-      readings.push((number, number))
+      readings.push(Run.of(number))
       continue
     }
 
@@ -86,7 +86,7 @@ fn Gap.true_numbers(self, clues: [Clue]) -> List<(Int, Int)> {
     counting_up = before.number + 1 + @numbers_due_before(mark.day)
     counting_down = after.number - 1 - @numbers_due_after(mark.day)
     (a, b) = (counting_up.clamp(least, most), counting_down.clamp(least, most))
-    readings.push((min(a, b), max(a, b)))
+    readings.push(Run { first: min(a, b), last: max(a, b) })
   }
 
   readings

@@ -5,21 +5,21 @@ import ./absences { Absence, Clue, clue_on }
 import ./days { Day, Span }
 import ./eras { Era }
 import ./numbering
-import ./pages { Run }
+import ./runs { Run }
 import ./schedule { Mark, Schedule, numbers_between }
 
 // What lies between one issue whose number is believed and the next.
 pub data Gap {
   before: Mark,
   after: Mark,
-  schedule: Schedule,  // that of its suspects and holidays
-  by_eras: Schedule,  // that of the eras at both ends, by which its misfits are judged
+  schedule: Schedule,      // that of its suspects and holidays
+  by_eras: Schedule,       // that of the eras at both ends, by which its misfits are judged
   misprinted: List<Mark>,  // the misfits that stand for some of the numbers between, by day
-  readings: List<(Int, Int)>,  // the range of numbers that each of those may stand for
-  lost: Int?,  // how many issues, or none if the numbering breaks and so can't say
-  named: List<Absence>,  // those of them that are editions of a scanned day, by number
-  suspects: List<Span>,  // where to look for the rest
-  holidays: List<Span>,  // where the paper was due, and the numbering shows that it didn't appear
+  readings: List<Run>,     // the range of numbers that each of those may stand for
+  lost: Int?,              // how many issues, or none if the numbering breaks and so can't say
+  named: List<Absence>,    // those of them that are editions of a scanned day, by number
+  suspects: List<Span>,    // where to look for the rest
+  holidays: List<Span>,    // where the paper was due, and the numbering shows that it didn't appear
 }
 
 spec fn is_by_day(marks: [Mark]) -> Bool {

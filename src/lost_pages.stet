@@ -1,7 +1,8 @@
 // Finds the pages that an issue lacks.
 import ./issues { Issue }
-import ./pages { Page, Run }
+import ./pages { Page }
 import ./peers { Peers }
+import ./runs { Run }
 import ./series { Lengths }
 
 pub data LostPages {

@@ -1,7 +1,8 @@
 // Sets aside the lone pages that bear the wrong date, before anything is concluded from dates.
 import ./days { Day }
 import ./issues { Issue, Sheaf }
-import ./pages { Page, Run }
+import ./pages { Page }
+import ./runs { Run }
 import ./schedule { Mark }
 import ./volumes
 
@@ -70,7 +71,7 @@ fn holders_in(fuller: [Issue]) -> Map<Page, List<Run>> {
       if runs.last()?.last == at - 1 {
         runs[runs.size - 1].last = at
       } else {
-        runs.push(Run { first: at, last: at })
+        runs.push(Run.of(at))
       }
     }
   }

@@ -5,14 +5,15 @@ import ./gaps { Gap }
 import ./history { History, Tally }
 import ./issues { Issue, Sheaf }
 import ./misdated { Misdated }
+import ./runs { Run }
 import ./scan { Edition }
 import ./schedule { Mark, numbers_between }
 
 // `lost_on` is where the number that it bears is lost, if anywhere, so its date may be what's
 // wrong.
 pub type Mistake =
-  // Its true number is probably in this range.
-  | misprint(issue: Issue, low: Int, high: Int, lost_on: List<Span>)
+  // Its true number is probably in this run.
+  | misprint(issue: Issue, probably: Run, lost_on: List<Span>)
   | repeat(issue: Issue)                      // It bears a neighboring day's number.
   | stray(issue: Issue, lost_on: List<Span>)  // It doesn't fit here.
   | twin(issue: Issue, other: Int)            // Another issue has the same date and edition.
@@ -53,8 +54,8 @@ fn numbering_mistakes(tally: Tally, own: [Issue], ordinary: Set<Mark>) -> List<M
 
   var found = List<Mistake>()
   for issue in own {
-    if readings.get(issue.mark()) is some((low, high)) {
-      found.push(:misprint(issue, low, high, homes.dates_of(issue.number)))
+    if readings.get(issue.mark()) is some(probably) {
+      found.push(:misprint(issue, probably, homes.dates_of(issue.number)))
       continue
     }
 
@@ -71,8 +72,8 @@ fn numbering_mistakes(tally: Tally, own: [Issue], ordinary: Set<Mark>) -> List<M
 }
 
 // Returns the range of numbers that each misprinted mark may stand for.
-fn true_numbers(gaps: [Gap]) -> Map<Mark, (Int, Int)> {
-  var readings = Map<Mark, (Int, Int)>()
+fn true_numbers(gaps: [Gap]) -> Map<Mark, Run> {
+  var readings = Map<Mark, Run>()
   for gap in gaps {
     for at, reading in gap.readings { readings[gap.misprinted[at]] = reading }
   }

@@ -1,5 +1,6 @@
 // A set of page numbers.
 import server/store
+import ./runs { Run }
 
 // The thickest newspaper on record had 1,612 pages.
 pub type Page = Int where 1 <= it <= 9_999
@@ -52,9 +53,6 @@ pub proof fn part_is_no_larger(some_of: Pages, all: Pages) {
 
 // Returns 0 if there are no pages.
 pub fn Pages.last(self) -> Int { @numbers.last() else 0 }
-
-// Consecutive pages, including both ends.
-pub data Run { first: Int, last: Int }
 
 // Whether this page is absent, though it's within the length, or a later one is there.
 pub spec fn Pages.lacks(self, page: Page, length: Page?) -> Bool {

@@ -12,7 +12,8 @@ import ./issues { Issue, Sheaf }
 import ./lost_pages { LostPages }
 import ./misdated { Misdated }
 import ./mistakes { Mistake }
-import ./pages { Page, Run }
+import ./pages { Page }
+import ./runs { Run }
 import ./series { Lengths, Numberings, Series, SeriesName, main_series }
 
 pub type Topic = issues | eras | holidays | extras | hunt | mistakes
@@ -244,7 +245,7 @@ fn lost_pages_line(lost: LostPages) -> Line {
 
   var details = ""
   if not lost.holes.is_empty() { details.add(" lost={runs_text(lost.holes)}") }
-  if lost.tail is some(run) { details.add(" likely={range_text(run.first, run.last)}") }
+  if lost.tail is some(run) { details.add(" likely={run.text()}") }
   about("pages", lost.issue, details)
 }
 
@@ -254,8 +255,8 @@ fn mistake_line(mistake: Mistake) -> Line {
   }
 
   match mistake {
-    :misprint(issue, low, high, lost_on) =>
-      about("misprint", issue, " probably={range_text(low, high)}{lost_on_text(lost_on)}")
+    :misprint(issue, probably, lost_on) =>
+      about("misprint", issue, " probably={probably.text()}{lost_on_text(lost_on)}")
     :repeat(issue) => about("repeat", issue)
     :stray(issue, lost_on) => about("stray", issue, lost_on_text(lost_on))
     :twin(issue, other) => about("twin", issue, " of={other}")
@@ -286,11 +287,7 @@ fn dates_text(spans: [Span]) -> Text {
 fn runs_text(runs: [Run]) -> Text {
   claim result == spelled_runs(runs)
 
-  runs.map(run => range_text(run.first, run.last)).join(",")
-}
-
-fn range_text(first: Int, last: Int) -> Text {
-  if first == last { "{first}" } else { "{first}..{last}" }
+  runs.map(run => run.text()).join(",")
 }
 
 fn about(kind: Str, issue: Issue, details: Str = "") -> Line {
