@@ -2,7 +2,7 @@
 // misprinted.
 import ./days { Day, Span }
 import ./editions
-import ./eras { Era }
+import ./eras { Era, schedule_on }
 import ./issues { Issue }
 import ./peers { PeerNumbers, Peers }
 import ./scan { Edition, Number }
@@ -46,7 +46,7 @@ pub fn find(
   issues: [Issue],
   believed: [Mark],
   misfits: [Mark],
-  history: [Era],
+  eras: [Era],
   starts: [Day],
 ) -> List<Clue> {
   var doubtful_days = Set.of(misfits.map(it => it.day))
@@ -60,7 +60,7 @@ pub fn find(
 
   peers.flat_map_days(issues, (today, others) => {
     day = today[0].day
-    schedule = eras.schedule_on(history, day)
+    schedule = schedule_on(eras, day)
     if not (doubtful_days.has(day) and schedule.is_due(day)) { return [] }
     doubted = Span.of_day(day).select(misfits, it => it.day)
     [Clue.of(today, others, Believed.around(day, believed, starts), doubted, schedule)]

@@ -1,7 +1,7 @@
 // Tells extra editions from regular ones, and finds regular ones that are absent.
 import ./days { Day, Span }
 import ./endings
-import ./eras { Era }
+import ./eras { Era, schedule_on }
 import ./history { History, Tally }
 import ./issues { Issue }
 import ./peers { Peers, find_edition }
@@ -9,16 +9,16 @@ import ./reels
 import ./scan { Edition }
 
 // An extra appears on a day off, or beside another edition without being a regular one itself.
-pub fn extras(issues: [Issue], history: [Era]) -> List<Issue> {
+pub fn extras(issues: [Issue], eras: [Era]) -> List<Issue> {
   peers.flat_map_days(issues, (today, others) => {
-    if is_day_off(history, today[0].day) { return copy today }
+    if is_day_off(eras, today[0].day) { return copy today }
     main = today.max_by(it => (others.count_with(it.edition), it.pages.count(), -it.number))
       else panic("a scanned day has an issue")
     today.filter(issue => issue.edition != main.edition and not is_regular(issue.edition, others))
   })
 }
 
-fn is_day_off(history: [Era], day: Day) -> Bool { not eras.schedule_on(history, day).is_due(day) }
+fn is_day_off(eras: [Era], day: Day) -> Bool { not schedule_on(eras, day).is_due(day) }
 
 // A third is enough, since the scanning of the peers may be patchy.
 pub fn is_regular(edition: Edition, others: Peers) -> Bool {

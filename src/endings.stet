@@ -1,7 +1,7 @@
 // Nobody knows a volume's last number, so what follows its last scanned issue can't be counted.
 import ./absences { Absence }
 import ./days { Day, Span }
-import ./eras { Era }
+import ./eras { Era, may_be_due, schedule_between }
 import ./scan { Edition }
 import ./volumes { Volume }
 
@@ -14,17 +14,17 @@ pub data Ending {
 
 // Whether a volume may still have appeared on this day, after its last mark and before the next
 // volume.
-pub spec fn is_left_over(day: Day, volume: Volume, history: [Era]) -> Bool {
+pub spec fn is_left_over(day: Day, volume: Volume, eras: [Era]) -> Bool {
   last = volume.marks.last() else return false
   volume.is_closed
     and last.day < day <= volume.days.last
-    and eras.may_be_due(history, last.day, volume.days.last, day)
+    and may_be_due(eras, last.day, volume.days.last, day)
 }
 
 // Whether it has each day that's left over, and no day that's scanned or of another volume.
-pub spec fn is_ending_of(ending: Ending?, volume: Volume, history: [Era]) -> Bool {
+pub spec fn is_ending_of(ending: Ending?, volume: Volume, eras: [Era]) -> Bool {
   (every day: Day {
-    if is_left_over(day, volume, history) { ending is some(it) and it.suspects.has(day) }
+    if is_left_over(day, volume, eras) { ending is some(it) and it.suspects.has(day) }
   })
     and if ending is some(it) {
       volume.is_closed
@@ -37,12 +37,12 @@ pub spec fn is_ending_of(ending: Ending?, volume: Volume, history: [Era]) -> Boo
     }
 }
 
-pub fn find(volume: Volume, history: [Era]) -> Ending? {
-  claim is_ending_of(result, volume, history)
+pub fn find(volume: Volume, eras: [Era]) -> Ending? {
+  claim is_ending_of(result, volume, eras)
 
   if not volume.is_closed { return none }
   last = volume.last_mark()
-  schedule = eras.schedule_between(history, last.day, volume.days.last)
+  schedule = schedule_between(eras, last.day, volume.days.last)
   suspects = try schedule.due_between(last.day, volume.days.last + 1)
   Ending {
     suspects,

@@ -135,11 +135,11 @@ pub spec fn Gap.has_suspects_in_order(self) -> Bool {
 
 // If anything but named editions may be lost, a gap is due whenever the era at either of its ends
 // is, or one that may have reached it, since nothing shows when one gave way to another.
-pub spec fn Gap.allows_for_eras(self, history: [Era]) -> Bool {
-  earlier = eras.schedule_since(history, @before.day)
-  later = eras.schedule_on(history, @after.day)
+pub spec fn Gap.allows_for_eras(self, eras: [Era]) -> Bool {
+  earlier = schedule_since(eras, @before.day)
+  later = schedule_on(eras, @after.day)
   is_widest = @schedule.per_day == @by_eras.per_day and every day: Day {
-    @schedule.is_due(day) == eras.may_be_due(history, @before.day, @after.day, day)
+    @schedule.is_due(day) == may_be_due(eras, @before.day, @after.day, day)
   }
 
   is_either(@by_eras, earlier, later)

@@ -3,7 +3,7 @@ part gap_numbers, gap_rules
 
 import ./absences { Absence, Clue, clue_on }
 import ./days { Day, Span }
-import ./eras { Era }
+import ./eras { Era, may_be_due, schedule_between, schedule_on, schedule_since }
 import ./numbering
 import ./runs { Run }
 import ./schedule { Mark, Schedule, numbers_between }
@@ -32,7 +32,7 @@ pub fn find(
   believed: [Size],
   misfits: [Mark],
   clues: [Clue],
-  history: [Era],
+  eras: [Era],
 ) -> List<Gap> {
   require every i in 1..marks.size { marks[i - 1].day <= marks[i].day }
   require every i in 1..misfits.size { misfits[i - 1].is_before(misfits[i]) }
@@ -45,7 +45,7 @@ pub fn find(
   }
 
   claim every gap in result { gap.is_sound(marks, misfits) }
-  claim every gap in result { gap.allows_for_eras(history) }
+  claim every gap in result { gap.allows_for_eras(eras) }
 
   // A skipped date between consecutively numbered issues is never hunted, whichever are believed.
   claim every gap in result {
@@ -83,8 +83,8 @@ pub fn find(
     }
 
     near = Span { first: marks[from].day, last: last_day }.select(clues, it => it.day)
-    earlier = eras.schedule_since(history, marks[from].day)
-    later = eras.schedule_on(history, last_day)
+    earlier = schedule_since(eras, marks[from].day)
+    later = schedule_on(eras, last_day)
 
     // What's lost between two eras may be of either.
     either = earlier.joined_with(later)
@@ -94,7 +94,7 @@ pub fn find(
 
     // Or it may be of an era that could have reached this far. That adds only dates, since an extra
     // on one of them mustn't be given a lost issue's number.
-    widest = eras.schedule_between(history, marks[from].day, last_day)
+    widest = schedule_between(eras, marks[from].day, last_day)
     if gap.unnamed() != 0 and widest != gap.schedule {
       gap.schedule = widest
       gap.sort_due_days(marks, from, to)

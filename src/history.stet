@@ -30,7 +30,7 @@ pub data Tally {
   absent: List<Absence>,  // by day
 }
 
-spec fn Tally.is_sound(self, history: [Era]) -> Bool {
+spec fn Tally.is_sound(self, eras: [Era]) -> Bool {
   marks = @volume.marks
 
   // A skipped date between consecutively numbered issues is never a suspect.
@@ -41,9 +41,7 @@ spec fn Tally.is_sound(self, history: [Era]) -> Bool {
   // From the first mark to the last, every skipped number and every due day is accounted for.
   is_complete = gaps.cover(@gaps, marks)
     and (every gap in @gaps { @believed.has(gap.before) and @believed.has(gap.after) })
-    and (every gap in @gaps {
-      gap.is_sound(marks, @misfits) and gap.allows_for_eras(history)
-    })
+    and (every gap in @gaps { gap.is_sound(marks, @misfits) and gap.allows_for_eras(eras) })
     and every mark in marks { @believed.has(mark) or @misfits.has(mark) }
 
   // However much is lost around it, a number isn't believed if it's out of order between neighbors
@@ -123,10 +121,10 @@ pub fn History.of(paper: Series) -> History {
 // A volume, and the positions of the marks to believe in it.
 data Reading { volume: Volume, path: List<Size> }
 
-fn Reading.of(volume: Volume, history: [Era]) -> Reading {
+fn Reading.of(volume: Volume, eras: [Era]) -> Reading {
   claim result.volume == volume and result.is_sound()
 
-  Reading { volume, path: numbering.believed(volume.marks, history) }
+  Reading { volume, path: numbering.believed(volume.marks, eras) }
 }
 
 fn believed_issues(readings: [Reading]) -> List<Mark> {
@@ -147,19 +145,19 @@ fn Reading.believed_issues(self) -> List<Mark> {
 }
 
 // The clues have to be sorted by day.
-fn tallies_of(readings: [Reading], misfits: [Mark], clues: [Clue], history: [Era]) -> List<Tally> {
+fn tallies_of(readings: [Reading], misfits: [Mark], clues: [Clue], eras: [Era]) -> List<Tally> {
   require every i in 1..misfits.size { misfits[i - 1].is_before(misfits[i]) }
   proved require every reading in readings { reading.is_sound() and reading.suits(misfits) }
   claim result.size == readings.size
-  claim every i, tally in result { tally.is_of(readings[i], misfits, history) }
+  claim every i, tally in result { tally.is_of(readings[i], misfits, eras) }
 
-  readings.map(reading => Tally.of(reading, misfits, clues, history))
+  readings.map(reading => Tally.of(reading, misfits, clues, eras))
 }
 
-fn Tally.of(reading: Reading, all_misfits: [Mark], all_clues: [Clue], history: [Era]) -> Tally {
+fn Tally.of(reading: Reading, all_misfits: [Mark], all_clues: [Clue], eras: [Era]) -> Tally {
   proved require every i in 1..all_misfits.size { all_misfits[i - 1].is_before(all_misfits[i]) }
   proved require reading.is_sound() and reading.suits(all_misfits)
-  claim result.is_of(reading, all_misfits, history)
+  claim result.is_of(reading, all_misfits, eras)
 
   Reading { volume, path } = reading
   proof schedule.sorted_throughout(all_misfits)
@@ -169,8 +167,8 @@ fn Tally.of(reading: Reading, all_misfits: [Mark], all_clues: [Clue], history: [
     volume,
     believed: Set.of(path.map(at => volume.marks[at])),
     misfits,
-    gaps: gaps.find(volume.marks, path, misfits, clues, history),
-    ending: endings.find(volume, history),
+    gaps: gaps.find(volume.marks, path, misfits, clues, eras),
+    ending: endings.find(volume, eras),
     absent: clues.flat_map(it => it.absent),
   }
 

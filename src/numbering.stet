@@ -4,7 +4,7 @@
 // it leaves out as a misfit, and for each step that the schedule can't explain.
 part proofs/numbering
 
-import ./eras { Era }
+import ./eras { Era, schedule_on }
 import ./issues { Issue }
 import ./peers { Peers }
 import ./schedule { Mark, Schedule, max_holiday_cost, numbers_between }
@@ -73,7 +73,7 @@ pub spec fn is_in_order(before: Mark, mark: Mark, after: Mark) -> Bool {
 
 // Returns the positions of the marks to believe, in order. The marks have to be sorted. The first
 // and last have only one neighbor to judge them by, and are always believed.
-pub fn believed(marks: [Mark], history: [Era]) -> List<Size> {
+pub fn believed(marks: [Mark], eras: [Era]) -> List<Size> {
   claim is_path(result, marks)
   claim doubts_misprints(result, marks)
   claim every i in 2..result.size {
@@ -83,12 +83,12 @@ pub fn believed(marks: [Mark], history: [Era]) -> List<Size> {
   var kept = List<Size>()
 
   // With other misfits beside it, a lone misprint may be cheaper to take for a break.
-  path = cheapest_path(marks, history)
+  path = cheapest_path(marks, eras)
   for step, at in path {
     invariant every it in kept { path.has(it) }
     invariant step == 0 or (kept[0] == 0 and kept[kept.size - 1] == path[step - 1])
 
-    schedule = eras.schedule_on(history, marks[at].day)
+    schedule = schedule_on(eras, marks[at].day)
     while kept is [.., before, last] and is_lone(schedule, marks[before], marks[last], marks[at]) {
       // Dropping the last mark leaves the others in order.
       invariant every i in 2..kept.size {
@@ -114,7 +114,7 @@ fn is_lone(schedule: Schedule, before: Mark, mark: Mark, after: Mark) -> Bool {
   schedule.can_lead(before, after) and not before.number < mark.number <= after.number
 }
 
-fn cheapest_path(marks: [Mark], history: [Era]) -> List<Size> {
+fn cheapest_path(marks: [Mark], eras: [Era]) -> List<Size> {
   claim is_path(result, marks)
   claim doubts_misprints(result, marks)
 
@@ -124,7 +124,7 @@ fn cheapest_path(marks: [Mark], history: [Era]) -> List<Size> {
       if route.previous is some(from) { from < i } else { i == 0 }
     }
 
-    schedule = eras.schedule_on(history, mark.day)
+    schedule = schedule_on(eras, mark.day)
     var best = Route { cost: 0, previous: none }
     for from in max(to - 1 - max_misfits_in_a_row, 0)..to {
       invariant (best.previous is none) == (from == max(to - 1 - max_misfits_in_a_row, 0))
@@ -205,12 +205,12 @@ fn is_number_skipped_after(marks: [Mark], at: Int) -> Bool {
 }
 
 // Returns a mark for each issue whose true number may not be the printed one, sorted by day.
-pub fn misfits(issues: [Issue], believed: [Mark], history: [Era]) -> List<Mark> {
+pub fn misfits(issues: [Issue], believed: [Mark], eras: [Era]) -> List<Mark> {
   claim every mark in result { is_doubtful(mark, issues, believed) }
   claim every issue in issues { believed.has(issue.mark()) or result.has(issue.mark()) }
 
   is_believed = Set.of(believed)
-  peers.flat_map_days(issues, (today, others) => misfits_on(today, others, is_believed, history))
+  peers.flat_map_days(issues, (today, others) => misfits_on(today, others, is_believed, eras))
 }
 
 // Whether an issue bears this mark, and either it isn't believed or another edition bears it too.
@@ -222,7 +222,7 @@ pub spec fn is_doubtful(mark: Mark, issues: [Issue], believed: [Mark]) -> Bool {
   }
 }
 
-fn misfits_on(today: [Issue], others: Peers, believed: Set<Mark>, history: [Era]) -> List<Mark> {
+fn misfits_on(today: [Issue], others: Peers, believed: Set<Mark>, eras: [Era]) -> List<Mark> {
   claim every mark in result {
     any issue in today {
       issue.mark() == mark
@@ -235,7 +235,7 @@ fn misfits_on(today: [Issue], others: Peers, believed: Set<Mark>, history: [Era]
 
   marks = issues.marks_of(today)
 
-  is_short = marks.size < eras.schedule_on(history, today[0].day).per_day
+  is_short = marks.size < schedule_on(eras, today[0].day).per_day
   marks.filter(mark => not believed.has(mark) or (is_short and is_clash(mark, today, others)))
 }
 

@@ -28,10 +28,10 @@ spec fn Reading.suits(self, misfits: [Mark]) -> Bool {
     }
 }
 
-spec fn Tally.is_of(self, reading: Reading, misfits: [Mark], history: [Era]) -> Bool {
+spec fn Tally.is_of(self, reading: Reading, misfits: [Mark], eras: [Era]) -> Bool {
   @volume == reading.volume
-    and @is_sound(history)
-    and endings.is_ending_of(@ending, @volume, history)
+    and @is_sound(eras)
+    and endings.is_ending_of(@ending, @volume, eras)
     and (every mark in @misfits { misfits.has(mark) and @volume.days.has(mark.day) })
     and every mark: Mark { @believed.has(mark) == reading.believes(mark) }
 }
@@ -62,10 +62,10 @@ proof fn misfits_stay_doubtful(
   kept: [Issue],
   believed: [Mark],
   misfits: [Mark],
-  history: [Era],
+  eras: [Era],
 ) {
   require tallies.size == readings.size
-  require every i, tally in tallies { tally.is_of(readings[i], misfits, history) }
+  require every i, tally in tallies { tally.is_of(readings[i], misfits, eras) }
   require every mark in misfits { numbering.is_doubtful(mark, kept, believed) }
   require every it in readings {
     every mark in misfits {
