@@ -71,12 +71,13 @@ pub fn find(
 data Believed { before: Mark?, own: [Mark], after: Mark? }
 
 fn Believed.around(day: Day, all: [Mark], starts: [Day]) -> Believed {
-  (from, to) = (all.partition_point(it => it.day < day), all.partition_point(it => it.day <= day))
-  is_last = all.get(to) is some(next) and volumes.are_apart(starts, day, next.day)
+  before = days.nearest_before(day, all, it => it.day).last()
+  after = days.nearest_after(day, all, it => it.day).first()
+  is_last = after is some(next) and volumes.are_apart(starts, day, next.day)
   Believed {
-    before: all.get(from - 1).map(it => volumes.zero_between(starts, it.day, day) else it),
-    own: all[from..to],
-    after: if is_last { none } else { all.get(to) },
+    before: before.map(it => volumes.zero_between(starts, it.day, day) else it),
+    own: Span.of_day(day).select(all, it => it.day),
+    after: if is_last { none } else { after },
   }
 }
 

@@ -25,6 +25,19 @@ pub inline fn Span.select<T>(self, items: [T], day_of: fn(T) -> Day) -> [T] {
   items[from..items.partition_point(it => day_of(it) <= @last)]
 }
 
+// These return the items of the nearest other day that has any. They have to be sorted by day.
+pub inline fn nearest_before<T>(day: Day, items: [T], day_of: fn(T) -> Day) -> [T] {
+  earlier = items[..items.partition_point(it => day_of(it) < day)]
+  nearest = earlier.last() else return earlier
+  earlier[earlier.partition_point(it => day_of(it) < day_of(nearest))..]
+}
+
+pub inline fn nearest_after<T>(day: Day, items: [T], day_of: fn(T) -> Day) -> [T] {
+  later = items[items.partition_point(it => day_of(it) <= day)..]
+  nearest = later.first() else return later
+  later[..later.partition_point(it => day_of(it) <= day_of(nearest))]
+}
+
 pub fn Span.text(self) -> Text {
   if @first == @last { "{date(@first)}" } else { "{date(@first)}..{date(@last)}" }
 }

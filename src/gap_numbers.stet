@@ -183,7 +183,9 @@ fn Gap.left_over(self, numbers: Size, reserved: Reserved, marks: [Mark]) -> Size
 fn usually_has_fewer(marks: [Mark], day: Day, per_day: Int) -> Bool {
   proved require is_by_day(marks)
 
-  counts = List.filled_by(13, week => marks_on(marks, day + 7 * (week - 6)).size)
+  // The calendar may end within six weeks.
+  weeks = List.filled_by(13, week => day + 7 * (week - 6))
+  counts = weeks.filter_map(it => marks_on(marks, try Day.of(it)).size)
   counts.count(it => it > 0) > 6 and counts.all(it => it < per_day)
 }
 

@@ -270,7 +270,7 @@ fn is_bridged(marks: [Mark], at: Size) -> Bool {
   marks_on(marks, marks[at].day).any(a => later.any(b => b.number == a.number + 1))
 }
 
-fn marks_on(marks: [Mark], day: Int) -> [Mark] {
+fn marks_on(marks: [Mark], day: Day) -> [Mark] {
   proved require is_by_day(marks)
   claim every mark in marks {
     if mark.day == day { result.has(mark) }
@@ -278,9 +278,7 @@ fn marks_on(marks: [Mark], day: Int) -> [Mark] {
 
   claim every mark in result { marks.has(mark) and mark.day == day }
 
-  marks[
-    marks.partition_point(mark => mark.day < day)..marks.partition_point(mark => mark.day <= day)
-  ]
+  Span.of_day(day).select(marks, mark => mark.day)
 }
 
 pub fn Gap.suspect_days(self) -> Int {

@@ -175,20 +175,13 @@ fn day_of(issue: Issue) -> Day { issue.day }
 // Finds an issue's number on the scanned day before or after its own. They have to be sorted by
 // day.
 pub fn same_number_nearby(issue: Issue, issues: [Issue]) -> Mark? {
-  (start, end) = positions_on(issues, issue.day)
-  for at in [start - 1, end] {
-    neighbor = issues.get(at) else continue
-    (from, to) = positions_on(issues, neighbor.day)
-    if issues[from..to].first_where(it => it.number == issue.number) is some(it) {
-      return it.mark()
-    }
+  before = days.nearest_before(issue.day, issues, day_of)
+  after = days.nearest_after(issue.day, issues, day_of)
+  for neighbors in [before, after] {
+    if neighbors.first_where(it => it.number == issue.number) is some(it) { return it.mark() }
   }
 
   none
-}
-
-fn positions_on(issues: [Issue], day: Day) -> (Int, Int) {
-  (issues.partition_point(it => it.day < day), issues.partition_point(it => it.day <= day))
 }
 
 pub fn Issue.mark(self) -> Mark { Mark { day: @day, number: @number } }

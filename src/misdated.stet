@@ -1,5 +1,5 @@
 // Sets aside the lone pages that bear the wrong date, before anything is concluded from dates.
-import ./days { Day }
+import ./days { Day, nearest_after, nearest_before }
 import ./issues { Issue, Sheaf }
 import ./pages { Page }
 import ./runs { Run }
@@ -143,11 +143,13 @@ fn run_around(runs: [Run], at: Int) -> Run? {
 
 // Whether a number runs on from a neighboring date's, or lies between those of fuller issues.
 fn Evidence.fits(self, mark: Mark) -> Bool {
-  day_before(@reported, mark.day).any(it => is_one_above(mark, it, @starts))
-    or day_after(@reported, mark.day).any(it => is_one_above(it, mark, @starts))
-    or (day_before(@fuller_marks, mark.day).any(it => is_above(mark, it, @starts))
-      and day_after(@fuller_marks, mark.day).any(it => is_above(it, mark, @starts)))
+  nearest_before(mark.day, @reported, day_of).any(it => is_one_above(mark, it, @starts))
+    or nearest_after(mark.day, @reported, day_of).any(it => is_one_above(it, mark, @starts))
+    or (nearest_before(mark.day, @fuller_marks, day_of).any(it => is_above(mark, it, @starts))
+      and nearest_after(mark.day, @fuller_marks, day_of).any(it => is_above(it, mark, @starts)))
 }
+
+fn day_of(mark: Mark) -> Day { mark.day }
 
 // Any number of a later volume is above any of an earlier one, but never one above.
 fn is_above(later: Mark, earlier: Mark, starts: [Day]) -> Bool {
@@ -156,17 +158,4 @@ fn is_above(later: Mark, earlier: Mark, starts: [Day]) -> Bool {
 
 fn is_one_above(later: Mark, earlier: Mark, starts: [Day]) -> Bool {
   later.number == earlier.number + 1 and not volumes.are_apart(starts, earlier.day, later.day)
-}
-
-// These return the marks of the nearest other day that has any. The marks have to be sorted by day.
-fn day_before(marks: [Mark], day: Day) -> [Mark] {
-  earlier = marks[..marks.partition_point(it => it.day < day)]
-  nearest = earlier.last() else return earlier
-  earlier[earlier.partition_point(it => it.day < nearest.day)..]
-}
-
-fn day_after(marks: [Mark], day: Day) -> [Mark] {
-  later = marks[marks.partition_point(it => it.day <= day)..]
-  nearest = later.first() else return later
-  later[..later.partition_point(it => it.day <= nearest.day)]
 }
