@@ -28,6 +28,24 @@ fn all_schedules() -> List<Schedule> {
   all.sorted_by(it => (it.per_day, it.days_per_week()))
 }
 
+// A step begins at the previous mark, or at the zero of a volume that has begun since. A zero is no
+// issue, so only the step from it is evidence.
+data Step { before: Mark, after: Mark, is_restart: Bool }
+
+fn Step.to(marks: [Mark], starts: [Day], at: Size) -> Step {
+  zero = volumes.zero_between(starts, marks[at - 1].day, marks[at].day)
+  Step { before: zero else marks[at - 1], after: marks[at], is_restart: zero is not none }
+}
+
+// Returns its cost, and the place of `after`, given that of `before`.
+inline fn Step.judged(self, schedule: Schedule, place: Place) -> (Int, Place) {
+  // A misprint costs every schedule the same, and so favors none.
+  if not schedule.can_lead(@before, @after) { return (max_surprise, Place {}) }
+  (schedule.surprise(@before, @after, place), schedule.next_place(@before, @after, place))
+}
+
+fn Step.cost(self, schedule: Schedule) -> Int { @judged(schedule, Place {}).0 }
+
 // The cheapest account of the marks so far that ends in this schedule, which began at mark `start`.
 data Account {
   schedule: Schedule,
@@ -46,16 +64,9 @@ pub fn infer(marks: [Mark], starts: [Day]) -> List<Era> {
       for edit account in accounts { account.consider_change(at, best) }
     }
 
-    // A volume's zero is no issue, so only the step from it is evidence.
-    zero = if at > 0 { volumes.zero_between(starts, marks[at - 1].day, mark.day) } else { none }
-    if zero is not none {
-      for edit account in accounts { account.place = Place {} }
-    }
-
-    previous = zero else marks.get(at - 1)
+    if at > 0 { follow(edit accounts, Step.to(marks, starts, at)) }
     for edit account in accounts {
       account.cost += mark_cost(account.schedule, mark, earlier_today)
-      if previous is some(before) { account.step(before, mark) }
     }
 
     best_through.push(accounts.min_by(it => it.cost) else panic("there are candidates"))
@@ -91,13 +102,15 @@ fn mark_cost(schedule: Schedule, mark: Mark, earlier_today: Int) -> Int {
 
 // The place is carried on, or each step could count on the same spare numbers of a day, and two a
 // day would explain a numbering that rises by three.
-fn Account.step(edit self, before: Mark, after: Mark) {
-  if @schedule.can_lead(before, after) {
-    @cost += @schedule.surprise(before, after, @place)
-    @place = @schedule.next_place(before, after, @place)
-  } else {
-    @cost += max_surprise  // A misprint costs every schedule the same, and so favors none.
-    @place = Place {}
+fn follow(edit accounts: [Account], step: Step) {
+  if step.is_restart {
+    for edit account in accounts { account.place = Place {} }
+  }
+
+  for edit account in accounts {
+    (cost, place) = step.judged(account.schedule, account.place)
+    account.cost += cost
+    account.place = place
   }
 }
 
@@ -143,18 +156,6 @@ fn furthest_change(
   }
 
   furthest
-}
-
-// A step begins at the previous mark, or at the zero of a volume that has begun since.
-data Step { before: Mark, after: Mark, is_restart: Bool }
-
-fn Step.to(marks: [Mark], starts: [Day], at: Size) -> Step {
-  zero = volumes.zero_between(starts, marks[at - 1].day, marks[at].day)
-  Step { before: zero else marks[at - 1], after: marks[at], is_restart: zero is not none }
-}
-
-fn Step.cost(self, schedule: Schedule) -> Int {
-  if schedule.can_lead(@before, @after) { schedule.surprise(@before, @after) } else { max_surprise }
 }
 
 // The day mustn't be after the last era. One that's between two eras belongs to the later.
