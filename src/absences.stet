@@ -1,7 +1,6 @@
 // Works out which number an edition would bear, on a scanned day that lacks it or has it
 // misprinted.
 import ./days { Day, Span }
-import ./editions
 import ./eras { Era, schedule_on }
 import ./issues { Issue }
 import ./peers { PeerNumbers, Peers }
@@ -110,15 +109,15 @@ fn Clue.of(
   day = today[0].day
   blank = Clue {
     day,
-    has_only_extras: not today.any(it => editions.is_regular(it.edition, others)),
+    has_only_extras: not today.any(it => others.is_regular(it.edition)),
     is_relative: believed.own.is_empty(),
   }
 
   // An edition that has ended, or only comes now and then, mustn't be given the number of the next
   // day's lost issue. So the day has to have room for it, or the peers to have it as a rule.
   has_room = 0 < believed.own.size < schedule.per_day
-  var lacking = editions.absent_from(today, others.earlier + others.later)
-  lacking.retain(it => editions.is_regular(it, others) and (has_room or is_usual(it, others)))
+  var lacking = peers.absent_from(today, others.earlier + others.later)
+  lacking.retain(it => others.is_regular(it) and (has_room or others.is_usual(it)))
   if lacking.is_empty() and misfits.is_empty() { return blank }
 
   var known = today.filter_map(it => {
@@ -182,11 +181,4 @@ fn Guides.number_of(self, edition: Str, is_doubted: Bool = false) -> Int? {
   (nearest, number) = try shown.min()
   if @has_jump { shown.retain(((distance, _)) => distance == nearest) }
   if shown.all(it => it.1 == number) { number } else { none }
-}
-
-// Whether most of the peers have this edition, on each side that has any.
-fn is_usual(edition: Edition, others: Peers) -> Bool {
-  [others.earlier, others.later].all(side => {
-    side.is_empty() or 2 * peers.count_having(side, edition) > side.size
-  })
 }

@@ -1,30 +1,12 @@
-// Tells extra editions from regular ones, and finds regular ones that are absent.
+// Finds the editions that are lost without a trace in the numbering.
 import ./days { Day, Span }
 import ./endings
-import ./eras { Era, schedule_on }
+import ./eras { is_day_off }
 import ./history { History, Tally }
 import ./issues { Issue }
-import ./peers { Peers, find_edition }
+import ./peers { Peers }
 import ./reels
 import ./scan { Edition }
-
-// An extra appears on a day off, or beside another edition without being a regular one itself.
-pub fn extras(issues: [Issue], eras: [Era]) -> List<Issue> {
-  peers.flat_map_days(issues, (today, others) => {
-    if is_day_off(eras, today[0].day) { return copy today }
-    main = today.max_by(it => (others.count_with(it.edition), it.pages.count(), -it.number))
-      else panic("a scanned day has an issue")
-    today.filter(issue => issue.edition != main.edition and not is_regular(issue.edition, others))
-  })
-}
-
-fn is_day_off(eras: [Era], day: Day) -> Bool { not schedule_on(eras, day).is_due(day) }
-
-// A third is enough, since the scanning of the peers may be patchy.
-pub fn is_regular(edition: Edition, others: Peers) -> Bool {
-  count = others.count_with(edition)
-  count > 0 and 3 * count >= others.earlier.size + others.later.size
-}
 
 pub data LostEdition { day: Day, edition: Edition }
 
@@ -88,28 +70,14 @@ fn shows_a_paper(issue: Issue, others: Peers, history: History) -> Bool {
   if tally.volume.same_number_nearby(issue, history.issues) is none {
     tally.believed.has(issue.mark())
   } else {
-    is_regular(issue.edition, others)
+    others.is_regular(issue.edition)
   }
-}
-
-// Returns the editions that these other days have and today lacks, in order.
-pub fn absent_from(today: [Issue], others: [[Issue]]) -> List<Edition> {
-  var absent = List<Edition>()
-  for day in others {
-    for issue in day {
-      if find_edition(today, issue.edition) is none { absent.push(issue.edition) }
-    }
-  }
-
-  absent.sort()
-  absent.dedup()
-  absent
 }
 
 // Returns the editions that today lacks, though most peers on each side have them.
 fn expected_on(today: [Issue], others: Peers) -> List<Edition> {
-  var absent = absent_from(today, others.earlier)
-  absent.retain(it => most_have(others.earlier, it) and most_have(others.later, it))
+  var absent = peers.absent_from(today, others.earlier)
+  absent.retain(it => others.is_expected(it))
   absent
 }
 
@@ -126,10 +94,4 @@ fn may_share(absent: [Edition], today: [Issue], others: Peers) -> List<Edition> 
 
     today.any(issue => not not_its_own.has(issue.number))
   })
-}
-
-// Whether several of these days, and most, have this edition.
-fn most_have(side: [[Issue]], edition: Edition) -> Bool {
-  count = peers.count_having(side, edition)
-  count >= 2 and 2 * count > side.size
 }

@@ -168,6 +168,8 @@ pub fn schedule_since(eras: [Era], day: Day) -> Schedule {
   eras[eras.partition_point(era => era.span.first <= day) - 1].schedule
 }
 
+pub fn is_day_off(eras: [Era], day: Day) -> Bool { not schedule_on(eras, day).is_due(day) }
+
 // Whether something that's lost between two scanned days may be of this day. Nothing shows just
 // when one era gave way to another, so it may if either end's era is due, or a rival is.
 pub spec fn may_be_due(eras: [Era], before: Day, after: Day, day: Day) -> Bool {

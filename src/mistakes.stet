@@ -1,6 +1,6 @@
 // Says what the printer probably got wrong.
 import ./days { Day, Span }
-import ./editions
+import ./extras
 import ./gaps { Gap }
 import ./history { History, Tally }
 import ./issues { Issue, Sheaf }
@@ -27,9 +27,9 @@ const max_numbers_in_home = 7
 pub fn find(history: History) -> List<Mistake> {
   claim every it in history.misdated { result.has(:misdated(it)) }
 
-  extras = Set.of(editions.extras(history.issues, history.eras).map(it => (it.mark(), it.edition)))
+  is_extra = Set.of(extras.find(history.issues, history.eras).map(it => (it.mark(), it.edition)))
 
-  var found = history.tallies.flat_map(tally => in_volume(tally, history.issues, extras))
+  var found = history.tallies.flat_map(tally => in_volume(tally, history.issues, is_extra))
   for issue in history.issues {
     for sheaf in issue.outvoted { found.push(:page(issue, sheaf)) }
   }
@@ -37,12 +37,12 @@ pub fn find(history: History) -> List<Mistake> {
   found + history.misdated.map(it => Mistake.misdated(it))
 }
 
-fn in_volume(tally: Tally, all: [Issue], extras: Set<(Mark, Edition)>) -> List<Mistake> {
+fn in_volume(tally: Tally, all: [Issue], is_extra: Set<(Mark, Edition)>) -> List<Mistake> {
   own = tally.volume.days.select(all, it => it.day)
 
   // An extra may well bear the number of an issue beside it, so these are the marks that mustn't.
   var ordinary =
-    Set.of(own.filter(it => not extras.has((it.mark(), it.edition))).map(it => it.mark()))
+    Set.of(own.filter(it => not is_extra.has((it.mark(), it.edition))).map(it => it.mark()))
   if tally.volume.zero is some(zero) { ordinary.add(zero) }
 
   numbering_mistakes(tally, own, ordinary) + twins(tally, own) + jumps(tally.gaps, ordinary)

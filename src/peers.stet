@@ -3,6 +3,7 @@
 import ./days
 import ./issues { Issue, by_day }
 import ./pages { Page }
+import ./scan { Edition }
 
 const peers_each_way = 6
 
@@ -43,8 +44,45 @@ pub fn find_edition(day: [Issue], edition: Str) -> read Issue? {
   if issue.edition == edition { issue } else { none }
 }
 
-pub fn count_having(side: [[Issue]], edition: Str) -> Int {
+// Returns the editions that these other days have and today lacks, in order.
+pub fn absent_from(today: [Issue], others: [[Issue]]) -> List<Edition> {
+  var absent = List<Edition>()
+  for day in others {
+    for issue in day {
+      if find_edition(today, issue.edition) is none { absent.push(issue.edition) }
+    }
+  }
+
+  absent.sort()
+  absent.dedup()
+  absent
+}
+
+fn count_having(side: [[Issue]], edition: Str) -> Int {
   side.count(day => find_edition(day, edition) is not none)
+}
+
+pub fn Peers.count_with(self, edition: Str) -> Int {
+  count_having(@earlier, edition) + count_having(@later, edition)
+}
+
+// Whether an edition is no extra. A third of the peers are enough, since the scanning may be
+// patchy.
+pub fn Peers.is_regular(self, edition: Str) -> Bool {
+  count = @count_with(edition)
+  count > 0 and 3 * count >= @earlier.size + @later.size
+}
+
+// Whether most of the peers have an edition, on each side that has any. That's enough to hunt for
+// it if the numbering bears them out.
+pub fn Peers.is_usual(self, edition: Str) -> Bool {
+  [@earlier, @later].all(side => side.is_empty() or 2 * count_having(side, edition) > side.size)
+}
+
+// Whether the peers are enough by themselves. That takes several on each side, or an edition would
+// be hunted before it began or after it ended.
+pub fn Peers.is_expected(self, edition: Str) -> Bool {
+  @earlier.size >= 2 and @later.size >= 2 and @is_usual(edition)
 }
 
 // Returns the last page of this edition, for each peer that has it.
@@ -58,8 +96,6 @@ pub fn Peers.last_pages(self, edition: Str) -> List<Page> {
 
   found
 }
-
-pub fn Peers.count_with(self, edition: Str) -> Int { @last_pages(edition).size }
 
 // An edition's number on each of a day's peers, or none where it's absent.
 pub type PeerNumbers { numbers: List<Int?> }

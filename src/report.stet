@@ -6,6 +6,7 @@ import ./days { Day, Span, date }
 import ./editions { LostEdition }
 import ./endings { Ending }
 import ./eras { Era }
+import ./extras
 import ./gaps { Gap }
 import ./history { History, Tally }
 import ./issues { Issue, Sheaf }
@@ -79,7 +80,7 @@ fn lines_of(paper: Series, lengths: Lengths, topic: Topic, period: Span) -> List
     :issues => issue_counts(issues.assemble(paper.sheaves), period)
     :eras => lines_in(period, History.of(paper).eras.map(era => era_line(era)))
     :holidays => holidays(History.of(paper).gaps(), period)
-    :extras => extras(History.of(paper), period)
+    :extras => extras_in(History.of(paper), period)
     :hunt => hunt(History.of(paper), lengths, period)
     :mistakes => mistakes_in(History.of(paper), period)
   }
@@ -104,8 +105,8 @@ fn holidays(found: [Gap], period: Span) -> List<Line> {
   lines_in(period, found.flat_map(gap => holiday_lines(gap)))
 }
 
-fn extras(history: History, period: Span) -> List<Line> {
-  lines_in(period, editions.extras(history.issues, history.eras).map(it => about("extra", it)))
+fn extras_in(history: History, period: Span) -> List<Line> {
+  lines_in(period, extras.find(history.issues, history.eras).map(it => about("extra", it)))
 }
 
 fn hunt(history: History, lengths: Lengths, period: Span) -> List<Line> {
