@@ -8,25 +8,33 @@ import ./scan { Edition, Number }
 import ./schedule { Mark, Schedule, numbers_between }
 import ./volumes
 
-// A regular edition that's absent from a due day. It's only lost if a gap has lost its number, or
-// if that falls in a jump or after its volume's last.
+// A regular edition that's absent from a due day, and the issue number that it would bear. It's
+// only lost if a gap has lost that number, or if it falls in a jump or after its volume's last.
 pub data Absence { day: Day, edition: Edition, number: Int }
 
-// A misfit, and the number that it stands for.
-pub data Misprint { printed: Number, number: Int }
-
-// What the peers show of a scanned due day.
+// What the peers show of a scanned due day. They only show how far apart its numbers are, so each
+// is given as an offset from the day's base.
 pub data Clue {
   day: Day,
   has_only_extras: Bool,
-  is_relative: Bool,  // If no number of the day is believed, only the differences below are known.
-  absent: List<Absence> = [],
-  misprints: List<Misprint> = [],
+  base: Int?,  // If no number of the day is believed, it's left to the gap around it to find one.
+  vacancies: List<Vacancy> = [],
+  corrections: List<Correction> = [],
 }
 
-// Returns the numbers that the day needs, besides those that are believed.
-pub fn Clue.numbers(self) -> List<Int> {
-  @absent.map(it => it.number) + @misprints.map(it => it.number)
+// Where an absent edition belongs in its day.
+pub data Vacancy { edition: Edition, offset: Int }
+
+// Where a misfit belongs in its day.
+pub data Correction { printed: Number, offset: Int }
+
+// Returns the offsets of the numbers that the day needs, besides those that are believed.
+pub fn Clue.offsets(self) -> List<Int> {
+  @vacancies.map(it => it.offset) + @corrections.map(it => it.offset)
+}
+
+pub fn Clue.absence(self, vacancy: Vacancy, base: Int) -> Absence {
+  Absence { day: @day, edition: vacancy.edition, number: base + vacancy.offset }
 }
 
 // The clues have to be sorted by day.
@@ -80,6 +88,8 @@ fn Believed.around(day: Day, all: [Mark], starts: [Day]) -> Believed {
   }
 }
 
+fn Believed.base(self) -> Int? { @own.first().map(it => Int(it.number)) }
+
 fn Believed.skips(self, number: Int) -> Bool {
   at = @own.partition_point(it => it.number < number)
   (@own.get(at - 1) else @before) is some(below)
@@ -110,7 +120,7 @@ fn Clue.of(
   blank = Clue {
     day,
     has_only_extras: not today.any(it => others.is_regular(it.edition)),
-    is_relative: believed.own.is_empty(),
+    base: believed.base(),
   }
 
   // An edition that has ended, or only comes now and then, mustn't be given the number of the next
@@ -120,39 +130,33 @@ fn Clue.of(
   lacking.retain(it => others.is_regular(it) and (has_room or others.is_usual(it)))
   if lacking.is_empty() and misfits.is_empty() { return blank }
 
-  var known = today.filter_map(it => {
-    if believed.own.has(it.mark()) { Guide.of(it.edition, it.number, others) } else { none }
-  })
-
-  if blank.is_relative and lacking.first() is some(it) { known.push(Guide.of(it, 0, others)) }
+  known = guides_on(today, lacking, believed, others)
   guides = Guides { known, others, has_jump: believed.has_jump(schedule) }
-  misprints = misprints_on(today, misfits, guides, believed) else return blank
-  absent =
-    lacking.filter_map(edition => Absence { day, edition, number: try guides.number_of(edition) })
-  clue = Clue { ..blank, absent, misprints }
+  corrections = corrections_on(today, misfits, guides, believed) else return blank
+  vacancies =
+    lacking.filter_map(edition => Vacancy { edition, offset: try guides.offset_of(edition) })
+  clue = Clue { ..blank, vacancies, corrections }
 
   // Where a day has just one number, its misfit takes that, whichever edition it is.
-  if clue.is_relative and clue.numbers().min() == clue.numbers().max() { blank } else { clue }
+  if clue.base is none and clue.offsets().min() == clue.offsets().max() { blank } else { clue }
 }
 
 // Returns none if a misfit would stand for a neighboring day's number, which shows that its own day
 // had fewer editions than the peers.
-fn misprints_on(
+fn corrections_on(
   today: [Issue],
   misfits: [Mark],
   guides: Guides,
   believed: Believed,
-) -> List<Misprint>? {
-  var found = List<Misprint>()
+) -> List<Correction>? {
+  var found = List<Correction>()
   for issue in today {
     if not misfits.has(issue.mark()) { continue }
-    number = guides.number_of(issue.edition, is_doubted: true) else continue
-    if believed.own.is_empty() or believed.skips(number) {
-      if found.all(it => it.number != number) {
-        found.push(Misprint { printed: issue.number, number })
-      }
-    } else if number != issue.number and believed.borders_on(number) {
-      return none
+    offset = guides.offset_of(issue.edition, is_doubted: true) else continue
+    if believed.base() is some(base) and not believed.skips(base + offset) {
+      if base + offset != issue.number and believed.borders_on(base + offset) { return none }
+    } else if found.all(it => it.offset != offset) {
+      found.push(Correction { printed: issue.number, offset })
     }
   }
 
@@ -162,23 +166,31 @@ fn misprints_on(
 
 // The editions of a day from whose numbers the others are counted.
 data Guides { known: List<Guide>, others: Peers, has_jump: Bool }
-data Guide { edition: Str, number: Int, on_peers: PeerNumbers }
+data Guide { edition: Str, offset: Int, on_peers: PeerNumbers }
 
-fn Guide.of(edition: Str, number: Int, others: Peers) -> Guide {
-  Guide { edition, number, on_peers: others.numbers_of(edition) }
+fn Guide.of(edition: Str, offset: Int, others: Peers) -> Guide {
+  Guide { edition, offset, on_peers: others.numbers_of(edition) }
+}
+
+// The guides are the believed editions. If there are none, an absent one marks the base.
+fn guides_on(today: [Issue], lacking: [Edition], believed: Believed, others: Peers) -> List<Guide> {
+  base = believed.base() else return lacking.first_items(1).map(it => Guide.of(it, 0, others))
+  today.filter_map(it => {
+    if believed.own.has(it.mark()) { Guide.of(it.edition, it.number - base, others) } else { none }
+  })
 }
 
 // They have to agree, except that if the numbering jumps between them, only the nearest count. An
 // edition that's doubted is no guide to its own number.
-fn Guides.number_of(self, edition: Str, is_doubted: Bool = false) -> Int? {
+fn Guides.offset_of(self, edition: Str, is_doubted: Bool = false) -> Int? {
   own = @others.numbers_of(edition)
   var shown = @known.filter_map(guide => {
     if is_doubted and guide.edition == edition { return none }
     lead = try own.lead_over(guide.on_peers)
-    (lead.abs(), guide.number + lead)
+    (lead.abs(), guide.offset + lead)
   })
 
-  (nearest, number) = try shown.min()
+  (nearest, offset) = try shown.min()
   if @has_jump { shown.retain(((distance, _)) => distance == nearest) }
-  if shown.all(it => it.1 == number) { number } else { none }
+  if shown.all(it => it.1 == offset) { offset } else { none }
 }

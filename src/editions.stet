@@ -1,5 +1,6 @@
 // Finds the editions that are lost without a trace in the numbering.
-import ./days { Day, Span }
+import ./absences { Clue, clue_on }
+import ./days { Day }
 import ./endings
 import ./eras { is_day_off }
 import ./history { History, Tally }
@@ -31,7 +32,8 @@ pub fn lost(history: History) -> List<LostEdition> {
     tally = history.tally_on(day)
     is_counted = tally.gaps_beside(day).any(gap => gap.has_numbers_over())
     expected = expected_on(today, others)
-    var missed = may_share(expected, today, others) + hidden_on(day, tally, expected, is_counted)
+    var missed = may_share(expected, today, others)
+      + hidden_on(day, clue_on(history.clues, day), tally, expected, is_counted)
     if in_reels.get(day) is some(in_reel) {
       // Editions that are lost together with their number mustn't be in a gap's line as well.
       for it in in_reel {
@@ -48,16 +50,30 @@ pub fn lost(history: History) -> List<LostEdition> {
 }
 
 // Returns the absent editions whose numbers would fall in a jump, or after their volume's last.
-fn hidden_on(day: Day, tally: Tally, expected: [Edition], is_counted: Bool) -> List<Edition> {
+fn hidden_on(
+  day: Day,
+  clue: read Clue?,
+  tally: Tally,
+  expected: [Edition],
+  is_counted: Bool,
+) -> List<Edition> {
   beside = tally.gaps_beside(day)
-  placed = Span.of_day(day).select(tally.absent, it => it.day)
-  var hidden = placed
-    .filter(it => beside.any(gap => gap.hides(it)) or endings.hides(tally.volume, it))
-    .map(it => it.edition)
+  var hidden = List<Edition>(), placed = List<Edition>()
+  if clue is some(shown) {
+    for it in shown.vacancies {
+      placed.push(it.edition)
+      is_hidden = match shown.base.map(base => shown.absence(it, base)) {
+        some(absent) => beside.any(gap => gap.hides(absent)) or endings.hides(tally.volume, absent)
+        none => beside.any(gap => gap.lost is none)
+      }
+
+      if is_hidden { hidden.push(it.edition) }
+    }
+  }
 
   // If the peers don't show an edition's number, it may be on either side of its day.
   if not is_counted and beside.any(gap => gap.lost is none) {
-    hidden.append(expected.filter(edition => placed.all(it => it.edition != edition)))
+    hidden.append(expected.filter(edition => not placed.has(edition)))
   }
 
   hidden

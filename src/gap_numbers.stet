@@ -206,8 +206,8 @@ fn Gap.absent_editions(self, clues: [Clue]) -> List<Absence> {
   var found = List<Absence>()
   for clue in clues {
     base = (@base(clue, clues) else @printed_base(clue)) else continue
-    for it in clue.absent {
-      if @skips(base + it.number) { found.push(Absence { ..it, number: base + it.number }) }
+    for it in clue.vacancies {
+      if @skips(base + it.offset) { found.push(clue.absence(it, base)) }
     }
   }
 
@@ -217,25 +217,26 @@ fn Gap.absent_editions(self, clues: [Clue]) -> List<Absence> {
 // Returns the number that a misfit stands for, if the peers show it. It may be another gap's.
 fn Gap.shown_number(self, mark: Mark, clues: [Clue]) -> Int? {
   clue = try clue_on(clues, mark.day)
-  misprint = try clue.misprints.first_where(it => it.printed == mark.number)
-  misprint.number + try @base(clue, clues)
+  correction = try clue.corrections.first_where(it => it.printed == mark.number)
+  correction.offset + try @base(clue, clues)
 }
 
-// Returns what to add to a clue's numbers. A day with no believed number is placed by counting from
+// Returns what to add to a clue's offsets. A day with no believed number is placed by counting from
 // both ends of the gap, which have to agree.
 fn Gap.base(self, clue: Clue, clues: [Clue]) -> Int? {
-  if not clue.is_relative { return 0 }
+  if clue.base is some(base) { return base }
 
   // The ends' own days may account for some of the numbers.
   var above = Int(@before.number), below = Int(@after.number)
   for end in [clues[0], clues[clues.size - 1]] {
-    for number in end.numbers().filter(it => @skips(it)) {
+    base = end.base else continue
+    for number in end.offsets().map(it => base + it).filter(it => @skips(it)) {
       if end.day == @before.day { above = max(above, number) }
       if end.day == @after.day { below = min(below, number) }
     }
   }
 
-  (least, most) = (above + 1 - try clue.numbers().min(), below - 1 - try clue.numbers().max())
+  (least, most) = (above + 1 - try clue.offsets().min(), below - 1 - try clue.offsets().max())
   if least > most { return none }
   (up, down) = (least + @numbers_due_before(clue.day), most - @numbers_due_after(clue.day))
 
@@ -246,9 +247,9 @@ fn Gap.base(self, clue: Clue, clues: [Clue]) -> Int? {
 
 // Beside a small jump, a day may be doubted though its numbers suit each other and the gap.
 fn Gap.printed_base(self, clue: Clue) -> Int? {
-  first = try clue.misprints.first()
-  base = first.printed - first.number
-  if clue.misprints.all(it => @skips(it.printed) and it.printed - it.number == base) {
+  first = try clue.corrections.first()
+  base = first.printed - first.offset
+  if clue.corrections.all(it => @skips(it.printed) and it.printed - it.offset == base) {
     base
   } else {
     none

@@ -1,7 +1,7 @@
 // Reconstructs a paper's publishing history from its scanned pages.
 part proofs/history
 
-import ./absences { Absence, Clue }
+import ./absences { Clue }
 import ./days { Day }
 import ./endings { Ending }
 import ./eras { Era }
@@ -17,6 +17,7 @@ pub data History {
   misdated: List<Misdated>,
   issues: List<Issue>,  // all the others, from which the rest is worked out
   eras: List<Era>,
+  clues: List<Clue>,  // by day
   tallies: List<Tally>,
 }
 
@@ -27,7 +28,6 @@ pub data Tally {
   misfits: List<Mark>,
   gaps: List<Gap>,
   ending: Ending?,
-  absent: List<Absence>,  // by day
 }
 
 spec fn Tally.is_sound(self, eras: [Era]) -> Bool {
@@ -115,7 +115,7 @@ pub fn History.of(paper: Series) -> History {
   proof misfits_suit_readings(readings, marks, believed, misfits)
   tallies = tallies_of(readings, misfits, clues, inferred)
   proof misfits_stay_doubtful(tallies, readings, kept, believed, misfits, inferred)
-  History { misdated: set_aside, issues: kept, eras: inferred, tallies }
+  History { misdated: set_aside, issues: kept, eras: inferred, clues, tallies }
 }
 
 // A volume, and the positions of the marks to believe in it.
@@ -169,7 +169,6 @@ fn Tally.of(reading: Reading, all_misfits: [Mark], all_clues: [Clue], eras: [Era
     misfits,
     gaps: gaps.find(volume.marks, path, misfits, clues, eras),
     ending: endings.find(volume, eras),
-    absent: clues.flat_map(it => it.absent),
   }
 
   proof schedule.sorted_throughout(volume.marks)
