@@ -33,8 +33,12 @@ pub fn Clue.offsets(self) -> List<Int> {
   @vacancies.map(it => it.offset) + @corrections.map(it => it.offset)
 }
 
-pub fn Clue.absence(self, vacancy: Vacancy, base: Int) -> Absence {
-  Absence { day: @day, edition: vacancy.edition, number: base + vacancy.offset }
+// Returns the absent editions whose numbers, counted from this base, are wanted.
+pub inline fn Clue.absences(self, base: Int, is_wanted: fn(Int) -> Bool) -> List<Absence> {
+  @vacancies.filter_map(it => {
+    number = base + it.offset
+    if is_wanted(number) { Absence { day: @day, edition: it.edition, number } } else { none }
+  })
 }
 
 // The clues have to be sorted by day.

@@ -1,8 +1,6 @@
 // Nobody knows a volume's last number, so what follows its last scanned issue can't be counted.
-import ./absences { Absence }
 import ./days { Day, Span }
 import ./eras { Era, may_be_due, schedule_between }
-import ./scan { Edition }
 import ./volumes { Volume }
 
 // The due days that a volume has left after its last scanned date.
@@ -51,9 +49,9 @@ pub fn find(volume: Volume, eras: [Era]) -> Ending? {
   }
 }
 
-// Whether an edition is absent from a volume's last scanned date, and would bear a number after its
-// last. No gap can show that it's lost.
-pub fn hides(volume: Volume, absent: Absence) -> Bool {
+// Whether a lost issue would be of a volume's last scanned date, and bear a number after its last.
+// No gap can show that loss.
+pub fn hides(volume: Volume, day: Day, number: Int) -> Bool {
   last = volume.last_mark()
-  volume.is_closed and absent.day == last.day and absent.number > last.number
+  volume.is_closed and day == last.day and number > last.number
 }

@@ -206,9 +206,7 @@ fn Gap.absent_editions(self, clues: [Clue]) -> List<Absence> {
   var found = List<Absence>()
   for clue in clues {
     base = (@base(clue, clues) else @printed_base(clue)) else continue
-    for it in clue.vacancies {
-      if @skips(base + it.offset) { found.push(clue.absence(it, base)) }
-    }
+    found.append(clue.absences(base, number => @skips(number)))
   }
 
   found

@@ -209,10 +209,10 @@ fn Gap.sort_due_days(edit self, marks: [Mark], from: Size, to: Size) {
   }
 }
 
-// Whether an edition would come between its ends, and the numbering breaks there, so that it can't
-// show the loss.
-pub fn Gap.hides(self, absent: Absence) -> Bool {
-  place = (absent.day, absent.number)
+// Whether a lost issue would come between its ends, and the numbering breaks there, so that it
+// can't show the loss.
+pub fn Gap.hides(self, day: Day, number: Int) -> Bool {
+  place = (day, number)
   @lost is none and (@before.day, Int(@before.number)) < place < (@after.day, Int(@after.number))
 }
 

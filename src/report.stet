@@ -3,13 +3,13 @@ part line_rules, proofs/report
 
 import ./absences { Absence }
 import ./days { Day, Span, date }
-import ./editions { LostEdition }
 import ./endings { Ending }
 import ./eras { Era }
 import ./extras
 import ./gaps { Gap }
 import ./history { History, Tally }
 import ./issues { Issue, Sheaf }
+import ./lost_editions { LostEdition }
 import ./lost_pages { LostPages }
 import ./misdated { Misdated }
 import ./mistakes { Mistake }
@@ -121,7 +121,7 @@ fn hunt(history: History, lengths: Lengths, period: Span) -> List<Line> {
   for_endings = history.tallies.filter_map(tally => ending_line(try tally.ending))
   for_gaps = all_gaps.filter_map(gap => lost_issues_line(gap))
   for_named = named_edition_lines(all_gaps)
-  for_editions = editions.lost(history).map(lost => lost_edition_line(lost))
+  for_editions = lost_editions.find(history).map(lost => lost_edition_line(lost))
   for_pages = lost_pages.find(history.issues, lengths).map(lost => lost_pages_line(lost))
   proof lines_make_a_hunt(
     for_endings, for_gaps, for_named, for_editions, for_pages, history, lengths, period,
