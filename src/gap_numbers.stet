@@ -1,48 +1,57 @@
 // Shares out the numbers that a gap skips among its misfits and its absent editions.
+//
+// Each depends on the other. An absent edition can't have a number that a misprint stands for, and
+// a misfit that may be a mere extra mustn't take an absent edition's. So it goes in two rounds. The
+// first reserves numbers for the editions, going by the misfits that need one whatever is reserved.
+// The second chooses among all of the misfits, and what they don't take is lost.
 part of gaps
 
-// Gives the skipped numbers to the misfits that surely need one, then to the absent editions, and
-// then to the other misfits. All that no misfit takes are lost.
 fn Gap.share_out_numbers(edit self, marks: [Mark], misfits: [Mark], clues: [Clue]) {
   proved require is_by_day(marks) and numbers_between(@before, @after) >= 0
   proved require every mark in misfits {
     @before.day <= mark.day <= @after.day and misfits.count_of(mark) == 1
   }
 
-  claim identical(self, Gap {
-    ..old self,
-    misprinted: @misprinted,
-    readings: @readings,
-    lost: @lost,
-    named: @named,
-  })
+  claim identical(self, Gap { ..old self, misprints: @misprints, lost: @lost, named: @named })
 
-  claim @lost is not none and @counts_numbers(misfits) and @misprinted.size <= misfits.size
+  claim @lost is not none and @counts_numbers(misfits) and @misprints.size <= misfits.size
   claim @names_lost_numbers() and @ignores_repeating_extras()
   claim @places_misfits(misfits)
   claim @lost == 0 or every mark in misfits {
     if @has_own_day(mark) and not @is_odd_extra(mark, clues) {
-      any taker in @misprinted { taker.day == mark.day }
+      any taker in @misprinted() { taker.day == mark.day }
     }
   }
 
-  numbers = numbers_between(@before, @after)
-  @misprinted = @misfits_with_numbers(marks, misfits, clues, Reserved { named: numbers })
-  taken = Set.of(@true_numbers(clues))
-  absent = @absent_editions(clues).filter(it => not taken.has(Run.of(it.number)))
-  named = @lost_editions(absent, numbers - @misprinted.size)
-
-  unnamed = Set.of(absent.map(it => it.number)).size - named.size
-  @misprinted =
-    @misfits_with_numbers(marks, misfits, clues, Reserved { named: named.size, unnamed })
-  lost = numbers - @misprinted.size
+  reserved = @reserve_for_editions(misfits, clues)
+  takers = @takers(marks, misfits, clues, reserved)
+  lost = numbers_between(@before, @after) - takers.size
   @lost = lost
-  @named = named.first_items(lost)
-  @readings = @true_numbers(clues)
+  @named = reserved.named.first_items(lost)
+  @misprints = @as_misprints(takers, @named, clues)
 }
 
-// Returns the absent editions whose numbers this gap has lost, by number.
-fn Gap.lost_editions(self, absent: [Absence], lost: Size) -> List<Absence> {
+// The numbers of a gap that absent editions would bear.
+data Reserved {
+  named: List<Absence> = [],  // by number
+  contested: Size = 0,  // how many more there are, which can't be put down to one edition each
+}
+
+fn Gap.reserve_for_editions(self, misfits: [Mark], clues: [Clue]) -> Reserved {
+  var absent = @absent_editions(clues)
+  if absent.is_empty() { return Reserved {} }
+
+  // An odd extra is left out, since what it may take depends on what's reserved here.
+  sure = @rank(misfits, clues, open_to_odd_extras: 0).first_call
+  spoken_for = Set.of(@as_misprints(sure, [], clues).map(it => it.probably))
+  absent.retain(it => not spoken_for.has(Run.of(it.number)))
+
+  named = @nameable(absent, numbers_between(@before, @after) - sure.size)
+  Reserved { named, contested: Set.of(absent.map(it => it.number)).size - named.size }
+}
+
+// Returns the absent editions that would each have a number to itself, by number.
+fn Gap.nameable(self, absent: [Absence], lost: Size) -> List<Absence> {
   claim result.size <= lost and @could_name(result)
 
   claimants = absent
@@ -60,47 +69,8 @@ fn Gap.lost_editions(self, absent: [Absence], lost: Size) -> List<Absence> {
   if named.size <= lost { named } else { [] }
 }
 
-// Returns the range of numbers that each misprinted mark may stand for. If the peers don't show it,
-// it's counted from each end of the gap. Those agree, unless the gap hides a holiday or an extra.
-fn Gap.true_numbers(self, clues: [Clue]) -> List<Run> {
-  Gap { before, after, .. } = self
-
-  var lowest = before.number + 1, highest = after.number - 1
-  for it in @named {
-    if it.number == lowest { lowest += 1 }
-  }
-
-  for it in reverse @named {
-    if it.number == highest { highest -= 1 }
-  }
-
-  var readings = List<Run>()
-  for at, mark in @misprinted {
-    if @shown_number(mark, clues) is some(number) {
-      readings.push(Run.of(number))
-      continue
-    }
-
-    // The gap's other misprints need numbers too.
-    (least, most) = (lowest + at, highest + 1 - @misprinted.size + at)
-    counting_up = before.number + 1 + @numbers_due_before(mark.day)
-    counting_down = after.number - 1 - @numbers_due_after(mark.day)
-    (a, b) = (counting_up.clamp(least, most), counting_down.clamp(least, most))
-    readings.push(Run { first: min(a, b), last: max(a, b) })
-  }
-
-  readings
-}
-
-// How many of a gap's numbers absent editions would bear. One that several share names none of
-// them.
-data Reserved { named: Size, unnamed: Size = 0 }
-
-// Returns the misfits that take up one of this gap's numbers. One has first call if it has a day of
-// its own, or the peers show its number. Any other may be an extra that has no number, and would
-// hide a lost issue if it took one, so it gets only what the suspect days leave over. The reserved
-// numbers are kept from it too, and from an odd extra on what may be a holiday.
-fn Gap.misfits_with_numbers(
+// Returns the misfits that take a number, by day.
+fn Gap.takers(
   self,
   marks: [Mark],
   misfits: [Mark],
@@ -111,47 +81,68 @@ fn Gap.misfits_with_numbers(
   claim result.size <= numbers_between(@before, @after) and result.size <= misfits.size
   claim every mark in result { result.count_of(mark) <= misfits.count_of(mark) }
   claim every mark in result { not @is_repeating_extra(mark) }
-  claim every mark in misfits {
-    if @has_own_day(mark) and result.size < @numbers_open_to(mark, clues, reserved) {
-      any taker in result { taker.day == mark.day }
-    }
-  }
+  claim @serves_own_days(
+    result,
+    misfits,
+    clues,
+    numbers_between(@before, @after) - reserved.named.size,
+  )
 
   numbers = numbers_between(@before, @after)
-  var chosen = List<Mark>(), others = List<Mark>()
-  for at, mark in misfits {
-    // This step isn't needed, but makes the proof quick.
-    invariant chosen.size + others.size <= at and chosen.size <= numbers
-    invariant every it in misfits[..at] {
-      if @has_own_day(it) and chosen.size < @numbers_open_to(it, clues, reserved) {
-        any taker in chosen { taker.day == it.day }
-      }
-    }
-
-    invariant every it: Mark {
-      chosen.count_of(it) + others.count_of(it) <= misfits[..at].count_of(it)
-    }
-
-    if @is_repeating_extra(mark) { continue }
-    shown = @shown_number(mark, clues)
-    has_first_call = (@has_own_day(mark) and chosen.last()?.day != mark.day)
-      or (shown is some(number) and @skips(number))
-    if has_first_call and chosen.size < @numbers_open_to(mark, clues, reserved) {
-      chosen.push(mark)
-    } else if shown is none {
-      others.push(mark)
-    }
-  }
-
-  if not others.is_empty() {
-    chosen.extend(others.first_items(@left_over(numbers - chosen.size, reserved, marks)))
-  }
-
-  chosen.sorted_by(mark => mark.day)
+  Ranks { first_call, others } =
+    @rank(misfits, clues, open_to_odd_extras: numbers - reserved.named.size)
+  if others.is_empty() { return first_call }
+  left_over = @left_over(numbers - first_call.size, reserved, marks)
+  (first_call + others.first_items(left_over)).sorted_by(mark => mark.day)
 }
 
-fn Gap.numbers_open_to(self, mark: Mark, clues: [Clue], reserved: Reserved) -> Int {
-  numbers_between(@before, @after) - if @is_odd_extra(mark, clues) { reserved.named } else { 0 }
+// A misfit has first call on a number if it has a day of its own, or the peers show its number. Any
+// other may be an extra that has none, and would hide a lost issue if it took one, so it gets only
+// what's left over.
+data Ranks { first_call: List<Mark> = [], others: List<Mark> = [] }
+
+// An odd extra may be on a holiday, so it has first call only until so many numbers are taken.
+fn Gap.rank(self, misfits: [Mark], clues: [Clue], open_to_odd_extras: Int) -> Ranks {
+  var ranks = Ranks {}
+  for mark in misfits {
+    if @is_repeating_extra(mark) { continue }
+    shown = @shown_number(mark, clues)
+    has_first_call = (@has_own_day(mark) and ranks.first_call.last()?.day != mark.day)
+      or (shown is some(number) and @skips(number))
+    if has_first_call
+        and ranks.first_call.size < @numbers_open_to(mark, clues, open_to_odd_extras) {
+      ranks.first_call.push(mark)
+    } else if shown is none {
+      ranks.others.push(mark)
+    }
+  }
+
+  ranks
+}
+
+// Whether each misfit with a day of its own has a taker on that day, while numbers are open to it.
+spec fn Gap.serves_own_days(
+  self,
+  takers: [Mark],
+  misfits: [Mark],
+  clues: [Clue],
+  open_to_odd_extras: Int,
+) -> Bool {
+  every mark in misfits {
+    open = if @is_odd_extra(mark, clues) {
+      open_to_odd_extras
+    } else {
+      @after.number - @before.number - 1
+    }
+
+    if @has_own_day(mark) and takers.size < open {
+      any taker in takers { taker.day == mark.day }
+    }
+  }
+}
+
+fn Gap.numbers_open_to(self, mark: Mark, clues: [Clue], open_to_odd_extras: Int) -> Int {
+  if @is_odd_extra(mark, clues) { open_to_odd_extras } else { numbers_between(@before, @after) }
 }
 
 fn Gap.is_odd_extra(self, mark: Mark, clues: [Clue]) -> Bool {
@@ -164,7 +155,7 @@ fn Gap.skips(self, number: Int) -> Bool { @before.number < number < @after.numbe
 fn Gap.left_over(self, numbers: Size, reserved: Reserved, marks: [Mark]) -> Size {
   proved require is_by_day(marks)
 
-  (spare, per_day) = (numbers - reserved.named - reserved.unnamed, @schedule.per_day)
+  (spare, per_day) = (numbers - reserved.named.size - reserved.contested, @schedule.per_day)
   if spare >= @suspect_days() * per_day { return spare - @suspect_days() * per_day }
 
   // A day needs all of its numbers, or else it's likelier to be a holiday. But it may have one that
@@ -199,6 +190,38 @@ fn Gap.is_repeating_extra(self, mark: Mark) -> Bool {
 // misdated page.
 fn Gap.has_own_day(self, mark: Mark) -> Bool {
   @before.day < mark.day < @after.day and (@by_eras.is_due(mark.day) or @skips(mark.number))
+}
+
+// Says which numbers each taker may stand for. If the peers don't show it, it's counted from each
+// end of the gap. Those agree, unless the gap hides a holiday or an extra.
+fn Gap.as_misprints(self, takers: [Mark], named: [Absence], clues: [Clue]) -> List<Misprint> {
+  Gap { before, after, .. } = self
+
+  var lowest = before.number + 1, highest = after.number - 1
+  for it in named {
+    if it.number == lowest { lowest += 1 }
+  }
+
+  for it in reverse named {
+    if it.number == highest { highest -= 1 }
+  }
+
+  var misprints = List<Misprint>()
+  for at, mark in takers {
+    if @shown_number(mark, clues) is some(number) {
+      misprints.push(Misprint { mark, probably: Run.of(number) })
+      continue
+    }
+
+    // The gap's other misprints need numbers too.
+    (least, most) = (lowest + at, highest + 1 - takers.size + at)
+    counting_up = before.number + 1 + @numbers_due_before(mark.day)
+    counting_down = after.number - 1 - @numbers_due_after(mark.day)
+    (a, b) = (counting_up.clamp(least, most), counting_down.clamp(least, most))
+    misprints.push(Misprint { mark, probably: Run { first: min(a, b), last: max(a, b) } })
+  }
+
+  misprints
 }
 
 // Returns the absent editions that would bear one of its numbers.

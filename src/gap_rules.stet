@@ -35,13 +35,17 @@ pub spec fn cover(gaps: [Gap], marks: [Mark]) -> Bool {
     and every gap in gaps { marks.has(gap.after) and gap.before.day <= gap.after.day }
 }
 
+pub spec fn Gap.misprinted(self) -> [Mark] { @misprints.map(it => it.mark) }
+
 // Each skipped number is lost, unless a misfit from the gap's own dates takes it, and none takes
 // two. The numbering is only given up on if it stalls, goes back or outruns the dates.
 pub spec fn Gap.counts_numbers(self, misfits: [Mark]) -> Bool {
   skipped = @after.number - @before.number - 1
   lost = @lost else return not 0 <= skipped <= @schedule.per_day * (@after.day - @before.day + 1)
-  lost >= 0 and lost + @misprinted.size == skipped and every mark in @misprinted {
-    misfits.has(mark) and @before.day <= mark.day <= @after.day and @misprinted.count_of(mark) == 1
+  lost >= 0 and lost + @misprinted().size == skipped and every mark in @misprinted() {
+    misfits.has(mark)
+      and @before.day <= mark.day <= @after.day
+      and @misprinted().count_of(mark) == 1
   }
 }
 
@@ -109,14 +113,14 @@ pub spec fn Gap.places_misfits(self, misfits: [Mark]) -> Bool {
     fits = @before.number < mark.number < @after.number
     is_ahead = @by_eras.is_due(mark.day) and not @is_all_named()
     if @before.day < mark.day < @after.day and (fits or is_ahead) {
-      any taker in @misprinted { taker.day == mark.day }
+      any taker in @misprinted() { taker.day == mark.day }
     }
   }
 }
 
 // Nothing is struck off the hunt for an extra that repeats a neighbor's number on a day off.
 pub spec fn Gap.ignores_repeating_extras(self) -> Bool {
-  every mark in @misprinted {
+  every mark in @misprinted() {
     if mark.number == @before.number or mark.number == @after.number {
       mark.day == @before.day or mark.day == @after.day or @by_eras.is_due(mark.day)
     }

@@ -12,15 +12,17 @@ import ./schedule { Mark, Schedule, numbers_between }
 pub data Gap {
   before: Mark,
   after: Mark,
-  schedule: Schedule,      // that of its suspects and holidays
-  by_eras: Schedule,       // that of the eras at both ends, by which its misfits are judged
-  misprinted: List<Mark>,  // the misfits that stand for some of the numbers between, by day
-  readings: List<Run>,     // the range of numbers that each of those may stand for
-  lost: Int?,              // how many issues, or none if the numbering breaks and so can't say
-  named: List<Absence>,    // those of them that are editions of a scanned day, by number
-  suspects: List<Span>,    // where to look for the rest
-  holidays: List<Span>,    // where the paper was due, and the numbering shows that it didn't appear
+  schedule: Schedule,  // that of its suspects and holidays
+  by_eras: Schedule,  // that of the eras at both ends, by which its misfits are judged
+  misprints: List<Misprint>,  // the misfits that stand for some of the numbers between, by day
+  lost: Int?,  // how many issues, or none if the numbering breaks and so can't say
+  named: List<Absence>,  // those of them that are editions of a scanned day, by number
+  suspects: List<Span>,  // where to look for the rest
+  holidays: List<Span>,  // where the paper was due, and the numbering shows that it didn't appear
 }
+
+// A misfit that has taken a skipped number, and which that may be.
+pub data Misprint { mark: Mark, probably: Run }
 
 spec fn is_by_day(marks: [Mark]) -> Bool {
   every i in 1..marks.size { marks[i - 1].day <= marks[i].day }
@@ -104,7 +106,7 @@ pub fn find(
     gap.holidays.retain(span => earlier.count_due(span.first, span.last) > 0)
 
     // Nothing shows the order of a day's editions, so a misfit may belong on either side of one.
-    waiting.retain(mark => mark.day == last_day and not gap.misprinted.has(mark))
+    waiting.retain(mark => mark.day == last_day and gap.misprints.all(it => it.mark != mark))
     prove gap.has_true_holidays(marks)
     found.push(gap)
   }
@@ -143,10 +145,10 @@ fn examine(
   // part. So a wild misprint can't add to the count.
   spec skipped_numbers = marks[to].number - marks[from].number - 1
   claim if result.lost is some(lost) {
-    0 <= lost <= skipped_numbers and lost + result.misprinted.size == skipped_numbers
+    0 <= lost <= skipped_numbers and lost + result.misprints.size == skipped_numbers
   }
 
-  claim result.misprinted.size <= misfits.size
+  claim result.misprints.size <= misfits.size
 
   // The numbering is only given up on if it goes back, or runs ahead of an issue a day.
   claim if 0 <= skipped_numbers < marks[to].day - marks[from].day { result.lost is not none }
@@ -166,8 +168,7 @@ fn examine(
     after: marks[to],
     schedule,
     by_eras,
-    misprinted: [],
-    readings: [],
+    misprints: [],
     lost: none,
     named: [],
     suspects: [],

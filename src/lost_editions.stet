@@ -21,7 +21,7 @@ pub fn find(history: History) -> List<LostEdition> {
   }
 
   all_gaps = history.gaps()
-  misprinted = Set.of(all_gaps.flat_map(gap => gap.misprinted))
+  misprinted = Set.of(all_gaps.flat_map(gap => gap.misprints.map(it => it.mark)))
   named = Set.of(all_gaps.flat_map(gap => gap.named.map(it => (it.day, it.edition))))
   in_reels = reels.find(history.issues)
   peers.flat_map_days(history.issues, (today, others) => {

@@ -49,12 +49,12 @@ fn in_volume(tally: Tally, all: [Issue], is_extra: Set<(Mark, Edition)>) -> List
 }
 
 fn numbering_mistakes(tally: Tally, own: [Issue], ordinary: Set<Mark>) -> List<Mistake> {
-  readings = true_numbers(tally.gaps)
+  misprints = Map.of(tally.gaps.flat_map(gap => gap.misprints), it => (it.mark, it.probably))
   homes = Homes.of(tally.gaps)
 
   var found = List<Mistake>()
   for issue in own {
-    if readings.get(issue.mark()) is some(probably) {
+    if misprints.get(issue.mark()) is some(probably) {
       found.push(:misprint(issue, probably, homes.dates_of(issue.number)))
       continue
     }
@@ -69,16 +69,6 @@ fn numbering_mistakes(tally: Tally, own: [Issue], ordinary: Set<Mark>) -> List<M
   }
 
   found
-}
-
-// Returns the range of numbers that each misprinted mark may stand for.
-fn true_numbers(gaps: [Gap]) -> Map<Mark, Run> {
-  var readings = Map<Mark, Run>()
-  for gap in gaps {
-    for at, reading in gap.readings { readings[gap.misprinted[at]] = reading }
-  }
-
-  readings
 }
 
 // The dates of each line of HUNT that may have lost a number: an edition's, or a short gap's.

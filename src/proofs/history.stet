@@ -114,12 +114,16 @@ proof fn inner_marks_take_numbers(gap: Gap, inner: [Mark], exceptions: [Mark]) {
   }
 
   require every mark in inner {
-    exceptions.has(mark) or any taker in gap.misprinted { taker.day == mark.day }
+    exceptions.has(mark) or any taker in gap.misprinted() { taker.day == mark.day }
   }
 
-  claim inner.size <= gap.misprinted.size + exceptions.size
+  claim inner.size <= gap.misprinted().size + exceptions.size
 
-  pigeonhole(inner, mark => Int(mark.day), (gap.misprinted + exceptions).map(mark => Int(mark.day)))
+  pigeonhole(
+    inner,
+    mark => Int(mark.day),
+    (gap.misprinted() + exceptions).map(mark => Int(mark.day)),
+  )
 }
 
 proof fn gap_loses_little(
