@@ -49,10 +49,10 @@ pub spec fn Gap.counts_numbers(self, misfits: [Mark]) -> Bool {
   }
 }
 
-// Whether each of these is on one of the gap's days, and has a skipped number to itself.
-pub spec fn Gap.could_name(self, editions: [Absence]) -> Bool {
+// Whether each of these lies between two marks, by day and by number, and has its number to itself.
+spec fn could_name(editions: [Absence], before: Mark, after: Mark) -> Bool {
   (every it in editions {
-    @before.day <= it.day <= @after.day and @before.number < it.number < @after.number
+    before.day <= it.day <= after.day and before.number < it.number < after.number
   })
     and every j in 0..editions.size {
       every i in 0..j { editions[i].number < editions[j].number }
@@ -61,7 +61,7 @@ pub spec fn Gap.could_name(self, editions: [Absence]) -> Bool {
 
 // The named editions are among the issues that are lost.
 pub spec fn Gap.names_lost_numbers(self) -> Bool {
-  @could_name(@named) and @named.size <= (@lost else 0)
+  could_name(@named, @before, @after) and @named.size <= (@lost else 0)
 }
 
 // Whether every issue that's lost is a named edition, as it is if none is lost.
@@ -79,15 +79,21 @@ pub spec fn Gap.leaves_just(self, runs: [Run]) -> Bool {
 
 // Each due day with no issue is a suspect, unless the numbering leaves no issue for it.
 pub spec fn Gap.suspects_due_days(self, marks: [Mark]) -> Bool {
-  @is_all_named() or @has_due_days(marks)
+  @is_all_named() or has_due_days(@suspects, @before, @after, @schedule, marks)
 }
 
-spec fn Gap.has_due_days(self, marks: [Mark]) -> Bool {
+spec fn has_due_days(
+  spans: [Span],
+  before: Mark,
+  after: Mark,
+  schedule: Schedule,
+  marks: [Mark],
+) -> Bool {
   every day: Day {
-    if @before.day < day < @after.day and @schedule.is_due(day) {
+    if before.day < day < after.day and schedule.is_due(day) {
       (any mark in marks { mark.day == day })
         or is_skipped(marks, day, day)
-        or any span in @suspects { span.first <= day <= span.last }
+        or any span in spans { span.first <= day <= span.last }
     }
   }
 }
@@ -95,59 +101,75 @@ spec fn Gap.has_due_days(self, marks: [Mark]) -> Bool {
 // A holiday has no scanned issue, and the numbering leaves none for it.
 pub spec fn Gap.has_true_holidays(self, marks: [Mark]) -> Bool {
   every span in @holidays {
-    @is_unscanned(span, marks) and (@is_all_named() or is_skipped(marks, span.first, span.last))
+    is_unscanned(span, @before, @after, marks)
+      and (@is_all_named() or is_skipped(marks, span.first, span.last))
   }
 }
 
-spec fn Gap.is_unscanned(self, span: Span, marks: [Mark]) -> Bool {
-  @before.day < span.first
-    and span.last < @after.day
+spec fn is_unscanned(span: Span, before: Mark, after: Mark, marks: [Mark]) -> Bool {
+  before.day < span.first
+    and span.last < after.day
     and every mark in marks { not span.first <= mark.day <= span.last }
 }
 
-// While any number is lost, each due day that has a misfit takes one, whatever it bears. So does a
-// day off, if its misfit bears one of the gap's numbers. Only a named edition can come before one
-// that doesn't.
-pub spec fn Gap.places_misfits(self, misfits: [Mark]) -> Bool {
+// While any number is lost, each day takes one if it has a misfit that bears one of the gap's.
+pub spec fn Gap.places_fitting_misfits(self, misfits: [Mark]) -> Bool {
   (@lost else 0) == 0 or every mark in misfits {
-    fits = @before.number < mark.number < @after.number
-    is_ahead = @by_eras.is_due(mark.day) and not @is_all_named()
-    if @before.day < mark.day < @after.day and (fits or is_ahead) {
+    if @before.day < mark.day < @after.day and @before.number < mark.number < @after.number {
+      any taker in @misprinted() { taker.day == mark.day }
+    }
+  }
+}
+
+// So does a day that's due by the era at either end, whatever its misfit bears. Only a named
+// edition can come before it.
+spec fn Gap.places_due_misfits(self, misfits: [Mark], earlier: Schedule, later: Schedule) -> Bool {
+  (@lost else 0) == 0 or @is_all_named() or every mark in misfits {
+    if @before.day < mark.day < @after.day
+        and (earlier.is_due(mark.day) or later.is_due(mark.day)) {
       any taker in @misprinted() { taker.day == mark.day }
     }
   }
 }
 
 // Nothing is struck off the hunt for an extra that repeats a neighbor's number on a day off.
-pub spec fn Gap.ignores_repeating_extras(self) -> Bool {
+spec fn Gap.ignores_repeating_extras(self, earlier: Schedule, later: Schedule) -> Bool {
   every mark in @misprinted() {
     if mark.number == @before.number or mark.number == @after.number {
-      mark.day == @before.day or mark.day == @after.day or @by_eras.is_due(mark.day)
+      mark.day == @before.day
+        or mark.day == @after.day
+        or earlier.is_due(mark.day)
+        or later.is_due(mark.day)
     }
   }
 }
 
-// The suspects lie inside the gap, from the first of them to the last.
-pub spec fn Gap.has_suspects_in_order(self) -> Bool {
-  every span in @suspects {
-    @before.day < span.first
-      and span.last < @after.day
-      and @suspects[0].first <= span.first
-      and span.last <= @suspects[@suspects.size - 1].last
+pub spec fn Gap.has_suspects_in_order(self) -> Bool { are_in_order(@suspects, @before, @after) }
+
+// Whether the spans lie between two marks, from the first of them to the last.
+spec fn are_in_order(spans: [Span], before: Mark, after: Mark) -> Bool {
+  every span in spans {
+    before.day < span.first
+      and span.last < after.day
+      and spans[0].first <= span.first
+      and span.last <= spans[spans.size - 1].last
   }
 }
 
 // If anything but named editions may be lost, a gap is due whenever the era at either of its ends
 // is, or one that may have reached it, since nothing shows when one gave way to another.
-pub spec fn Gap.allows_for_eras(self, eras: [Era]) -> Bool {
-  earlier = schedule_since(eras, @before.day)
-  later = schedule_on(eras, @after.day)
-  is_widest = @schedule.per_day == @by_eras.per_day and every day: Day {
+spec fn Gap.allows_for_eras(self, eras: [Era]) -> Bool {
+  (earlier, later) = (schedule_since(eras, @before.day), schedule_on(eras, @after.day))
+  is_widest = @schedule.per_day == max(earlier.per_day, later.per_day) and every day: Day {
     @schedule.is_due(day) == may_be_due(eras, @before.day, @after.day, day)
   }
 
-  is_either(@by_eras, earlier, later)
-    and (is_widest or (@is_all_named() and (@schedule == later or @schedule == @by_eras)))
+  is_widest or @is_settled_by(earlier, later)
+}
+
+// Whether only named editions are lost, and it's dated by the later era or by both.
+spec fn Gap.is_settled_by(self, earlier: Schedule, later: Schedule) -> Bool {
+  @is_all_named() and (@schedule == later or is_either(@schedule, earlier, later))
 }
 
 spec fn is_either(schedule: Schedule, a: Schedule, b: Schedule) -> Bool {
@@ -155,12 +177,22 @@ spec fn is_either(schedule: Schedule, a: Schedule, b: Schedule) -> Bool {
     and every day: Day { schedule.is_due(day) == (a.is_due(day) or b.is_due(day)) }
 }
 
-pub spec fn Gap.is_sound(self, marks: [Mark], misfits: [Mark]) -> Bool {
+// These are the rules for its numbers. The schedules are those of the eras at its ends.
+spec fn Gap.shares_soundly(self, misfits: [Mark], earlier: Schedule, later: Schedule) -> Bool {
   @counts_numbers(misfits)
     and @names_lost_numbers()
-    and @places_misfits(misfits)
-    and @ignores_repeating_extras()
-    and @suspects_due_days(marks)
-    and @has_true_holidays(marks)
-    and @has_suspects_in_order()
+    and @places_fitting_misfits(misfits)
+    and @places_due_misfits(misfits, earlier, later)
+    and @ignores_repeating_extras(earlier, later)
+}
+
+// These are the rules for its unscanned days.
+spec fn Gap.dates_soundly(self, marks: [Mark]) -> Bool {
+  @suspects_due_days(marks) and @has_true_holidays(marks) and @has_suspects_in_order()
+}
+
+pub spec fn Gap.is_sound(self, marks: [Mark], misfits: [Mark], eras: [Era]) -> Bool {
+  @shares_soundly(misfits, schedule_since(eras, @before.day), schedule_on(eras, @after.day))
+    and @dates_soundly(marks)
+    and @allows_for_eras(eras)
 }

@@ -41,7 +41,7 @@ spec fn Tally.is_sound(self, eras: [Era]) -> Bool {
   // From the first mark to the last, every skipped number and every due day is accounted for.
   is_complete = gaps.cover(@gaps, marks)
     and (every gap in @gaps { @believed.has(gap.before) and @believed.has(gap.after) })
-    and (every gap in @gaps { gap.is_sound(marks, @misfits) and gap.allows_for_eras(eras) })
+    and (every gap in @gaps { gap.is_sound(marks, @misfits, eras) })
     and every mark in marks { @believed.has(mark) or @misfits.has(mark) }
 
   // However much is lost around it, a number isn't believed if it's out of order between neighbors
@@ -151,7 +151,15 @@ fn tallies_of(readings: [Reading], misfits: [Mark], clues: [Clue], eras: [Era]) 
   claim result.size == readings.size
   claim every i, tally in result { tally.is_of(readings[i], misfits, eras) }
 
-  readings.map(reading => Tally.of(reading, misfits, clues, eras))
+  // This is much quicker to prove as a loop than as a `map`.
+  var tallies = List<Tally>()
+  for reading in readings {
+    invariant every i, tally in tallies { tally.is_of(readings[i], misfits, eras) }
+
+    tallies.push(Tally.of(reading, misfits, clues, eras))
+  }
+
+  tallies
 }
 
 fn Tally.of(reading: Reading, all_misfits: [Mark], all_clues: [Clue], eras: [Era]) -> Tally {

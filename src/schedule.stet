@@ -45,6 +45,10 @@ pub fn Schedule.count_due(self, first: Int, last: Int) -> Int {
   length / 7 * @days_per_week() + Int(u8(part_week).count_ones())
 }
 
+pub fn Schedule.count_due_in(self, spans: [Span]) -> Int {
+  spans.sum(span => @count_due(span.first, span.last))
+}
+
 // Returns the span from the first to the last day that's due, strictly between two others.
 pub fn Schedule.due_between(self, before: Day, after: Day) -> Span? {
   claim if result is some(span) { before < span.first and span.last < after }

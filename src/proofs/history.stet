@@ -94,7 +94,7 @@ spec fn Tally.follows(self, marks: [Mark], path: [Size]) -> Bool {
       gap.before == marks[path[i]]
         and gap.after == marks[path[i + 1]]
         and gap.counts_numbers(@misfits)
-        and gap.places_misfits(@misfits)
+        and gap.places_fitting_misfits(@misfits)
     }
 }
 
@@ -138,7 +138,7 @@ proof fn gap_loses_little(
 ) {
   require numbering.is_complete_but_for(marks, first, wrong, last), first <= from < to <= last
   require gap.before == marks[from], gap.after == marks[to]
-  require gap.counts_numbers(misfits), gap.places_misfits(misfits)
+  require gap.counts_numbers(misfits), gap.places_fitting_misfits(misfits)
   require every i in from + 1..to { misfits.has(marks[i]) }
   require (from != wrong and to != wrong) or -1 <= numbering.error_at(marks, first, wrong) <= 1
   claim loses_little(gap, marks[wrong])
