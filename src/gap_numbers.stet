@@ -118,6 +118,8 @@ fn Stretch.rank(self, schedule: Schedule, open_to_odd_extras: Int) -> Ranks {
   var first_call = List<Mark>(), others = List<Mark>()
   for at, mark in @misfits {
     invariant first_call.size + others.size <= at and first_call.size <= @skipped()
+
+    // The prover can find this step, but it's the reason for the last claim.
     invariant @serves_own_days(first_call, @misfits[..at], open_to_odd_extras)
     invariant every it: Mark {
       first_call.count_of(it) + others.count_of(it) <= @misfits[..at].count_of(it)
