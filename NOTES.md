@@ -18,12 +18,12 @@ The first eight hold within each series and volume. In all of them, a misdated p
 14. A lost edition that all its peers have, with a number of its own, is hunted on its own date, even beside one jump, one wild misprint or one extra with an odd number. This doesn't cover a count that slips by just a few, or an extra that repeats a number.
 
 ## Other rules
-README.md has the protocol, and explains the words *peers*, *believed*, *misfit*, *gap* and *named*.
+These use the code's words. The server *believes* most printed numbers, and an issue whose number it doubts is a *misfit*. A *gap* runs from one believed issue to the next of its volume. A misfit may *take* a number that its gap skips, and is then a misprint. An absent edition that's hunted by such a number is *named*. README.md defines a day's *peers*.
 
 ### Issues and pages
 - An issue is one edition of one date. Its number is the one that most of its pages bear, and in a tie the front page's, or else the lowest. If several numbers each have a front page and another, each is an issue. A page with any other number then goes to the thickest, and counts only if none of them has that page, since it may be a misread rescan.
 - Pages are filed by their printed date, so a page or an issue with the wrong date is still hunted where it belongs.
-- A lone page may fit beside any report, even another misdated page or a number that its issue outvotes. If two dates are equally near, its `probably=` is the earlier.
+- A lone page fits its date if its number is one above any that's reported on the previous scanned date, or one below any on the next, even a misdated or outvoted one. It also fits if it's above a fuller issue's number on the nearest earlier date that has one, and below one on the nearest later date. Any number of a later volume is above any of an earlier one, but never one above. If it doesn't fit, and two dates are equally near, its `probably=` is the earlier.
 - Pages after the last are likely if over two thirds of the peers with that edition end on one later page. An odd last page is taken to have a back, unless it's where they end.
 
 ### Eras
@@ -36,7 +36,7 @@ README.md has the protocol, and explains the words *peers*, *believed*, *misfit*
 - Numbers that rise faster than the paper could print by appearing every day, with two extras and one more every ten days, are a jump and not lost issues. A number that's repeated, however often, is no jump if the numbering then runs on.
 - Up to three misprints in a row that agree with each other are misprints, and a longer run is two jumps. But where they'd also fill a strike's dates, they're taken for lost issues and one jump.
 - One issue isn't a run. Where the same reports could come from a misprint, or from an extra beside one lost issue, that issue is hunted.
-- An issue on a day off, with a number that doesn't fit there, is a misprint only if the due days around it leave a number over, and never if it repeats a neighbor's. An unscanned day whose weekday has fewer numbers than the others, going by the six weeks each way, leaves none over.
+- A misfit on a due day of its own takes a number before any is counted as lost, except a named edition's. An issue on a day off, with a number that doesn't fit there, is a misprint only if the due days around it leave a number over, and never if it repeats a neighbor's. An unscanned day whose weekday has fewer numbers than the others, going by the six weeks each way, leaves none over.
 - Where two editions that usually have their own numbers bear the same one, and their day is a number short, both are listed as misprints. Other editions may share a number freely.
 - A misprint or a stray gets `lost-on=` if just one `edition` line of its volume has its number. If none does, it gets it if just one `issues` line does, of those whose gap skips up to seven numbers.
 
@@ -49,7 +49,8 @@ An edition is *regular* if a third of a day's peers have it. It's *usual* if mos
   - if another absent edition would bear that number too, or a misprint is known to stand for it.
   - if a misprint of its day would stand for a neighboring day's number.
   - if the misprints that surely need a number leave the gap fewer than its absent editions would bear.
-- **An absent edition is hunted without a number** if it isn't named, and its day is due and has more than strays, or extras that repeat a neighboring day's number and are given none of their own. One of these has to hold too:
+- **A lost reel** is a run of one weekday's scanned days that lack an edition, if the three before and the three after all have it, bearing another edition's number, and the nearest on each side are at most 52 weeks apart.
+- **An absent edition is hunted without a number** if it isn't named, its day is due, and the paper came out that day. A stray doesn't show that it did, and nor does an extra that repeats a neighboring day's number and is given none of its own. One of these has to hold too:
   - It's expected, and the peers don't rule out that one of its day's numbers is its own. Even an extra on a holiday may be sharing it.
   - It's part of a lost reel, and its day has one of the editions that shared its number just before the reel, or no gap beside it has numbers over. A gap has *numbers over* if it counts more issues than its unscanned due days have room for.
   - It would be named, but that its number falls in a jump, or after its volume's last believed one.
